@@ -1,0 +1,17 @@
+# Notes
+
+## Open questions
+- SPEC.md asks for one label per voxel, but doesn't say how wide. Labels are 32 bits here, so a grid
+  has at most 4,294,967,295 voxels (17 GB of labels), and a larger one is refused. Going further
+  would double the memory of every grid.
+
+## Rules that must always hold
+1. Two empty voxels share a label exactly when a path of empty voxels links them, as a plain flood
+   fill would find. A solid voxel has no label.
+2. A region is named after its first voxel in scan order.
+3. Every region is reported once, with its true size, and is said to carry water exactly when it
+   touches both the top and the bottom.
+4. Labels and reports are the same for any number of threads and any thickness of slab.
+5. A hundred million voxels take seconds, and little memory beyond one label each, however many
+   regions they hold.
+6. The same recipe always makes the same puck.
