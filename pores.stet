@@ -2,10 +2,11 @@
 
 pub module
 
+import ./grid
 import ./shape
 
 pub type Side = shape.Side
-
 pub type Shape = shape.Shape
 pub type BadShape = shape.BadShape
 pub type Position = shape.Position
+pub type Grid = grid.Grid

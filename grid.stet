@@ -1,0 +1,56 @@
+// A grid of solid and empty voxels, at one bit for each.
+
+import ./shape { Shape }
+
+// Bit i of the words is set if voxel i is empty. Rows aren't padded, so a narrow grid costs no more
+// than a cube. The last word is spare, so that `empty_bits` can always read two.
+pub type Grid { pub readonly shape: Shape, words: List<u64> }
+
+Grid is Equal
+
+// Returns a grid that's all solid.
+pub fn Grid.new(shape: Shape) -> Grid {
+  Grid { shape, words: List.filled(shape.voxel_count().ceil_div(64) + 1, u64(0)) }
+}
+
+// Calls `is_empty(x, y, z)` once for each voxel, in scan order.
+pub fn Grid.of<E>(shape: Shape, is_empty: fn(Int, Int, Int) -> Bool fails E) -> Grid fails E {
+  var grid = Grid(shape), index = 0
+  for z in 0..shape.height {
+    for y in 0..shape.depth {
+      for x in 0..shape.width {
+        grid.words[index >> 6] |= u64(Int(is_empty(x, y, z))) << (index & 63)
+        index += 1
+      }
+    }
+  }
+
+  grid
+}
+
+pub fn Grid.is_empty_at(self, x: Int, y: Int, z: Int) -> Bool {
+  require @shape.has(x, y, z)
+
+  index = @shape.index_of(x, y, z)
+  ((@words[index >> 6] >> (index & 63)) & 1) == 1
+}
+
+pub fn Grid.set(edit self, x: Int, y: Int, z: Int, is_empty: Bool) {
+  require @shape.has(x, y, z)
+
+  index = @shape.index_of(x, y, z)
+  bit = u64(1) << (index & 63)
+  if is_empty { @words[index >> 6] |= bit } else { @words[index >> 6] &= ~bit }
+}
+
+pub fn Grid.empty_count(self) -> Int { @words.sum(word => word.count_ones()) }
+
+// Returns a word whose bit k is set if k < count and voxel `first + k` is empty.
+internal inline fn Grid.empty_bits(self, first: Int, count: Int) -> u64 {
+  require first >= 0, 1 <= count <= 64
+
+  shift = first & 63
+  low = @words[first >> 6] >> shift
+  high = (@words[(first >> 6) + 1] <<% 1) <<% (63 - shift)  // A single shift can't be by 64.
+  (low | high) & (u64.max_value() >> (64 - count))
+}

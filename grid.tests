@@ -1,0 +1,52 @@
+type SmallSide = Int where 1 <= it <= 9
+
+test "a new grid is all solid" {
+  grid = Grid(Shape(5, 4, 7))
+  expect grid.empty_count() == 0
+  expect grid == Grid.of(grid.shape, (_, _, _) => false)
+}
+
+test "a grid agrees with a plain list of voxels" (
+  width: SmallSide,
+  depth: SmallSide,
+  height: SmallSide,
+  changes: List<(u16, Bool)>,
+) {
+  shape = Shape(width, depth, height)
+  var model = List.filled_by(shape.voxel_count(), i => i % 3 == 0)
+  var grid = Grid.of(shape, (x, y, z) => model[shape.index_of(x, y, z)])
+  for (pick, is_empty) in changes {
+    index = Int(pick) % model.size
+    at = shape.position_of(index)
+    grid.set(at.x, at.y, at.z, is_empty)
+    model[index] = is_empty
+  }
+
+  expect grid.empty_count() == model.count(is_empty => is_empty)
+  for index, is_empty in model {
+    at = shape.position_of(index)
+    expect grid.is_empty_at(at.x, at.y, at.z) == is_empty
+  }
+}
+
+test "bits can be read from any voxel, up to the very last" {
+  size = each(127, 128, 129)
+  grid = Grid.of(Shape(size, 1, 1), (x, _, _) => x * x % 7 < 2)
+  for first in 0..size {
+    var expected = u64(0)
+    for count in 1..=min(64, size - first) {
+      if grid.is_empty_at(first + count - 1, 0, 0) { expected |= u64(1) << (count - 1) }
+      expect grid.empty_bits(first, count) == expected
+    }
+  }
+}
+
+data Unreadable { z: Int }
+
+fn read_layer(z: Int) -> Bool {
+  if z == 0 { true } else { fail Unreadable { z } }
+}
+
+test "a source of voxels can fail" {
+  expect Grid.of(Shape(2, 2, 3), (_, _, z) => read_layer(z)) fails Unreadable { z: 1 }
+}
