@@ -1,0 +1,69 @@
+import random
+import ./test/support/flood { flood }
+
+// Each string is a layer, from the top down, with a space between its rows. A dot is empty.
+fn drawn(layers: [Str]) -> Grid {
+  rows = layers.map(layer => layer.split(' ').list())
+  size = Shape(rows[0][0].size, rows[0].size, rows.size)
+  Grid.of(size, (x, y, z) => rows[z][y][x] == '.')
+}
+
+fn noise(size: Shape, percent_empty: Int, seed: Int) -> Grid {
+  var rng = random.new(seed)
+  Grid.of(size, (_, _, _) => rng.below(100) < percent_empty)
+}
+
+fn all_labels(found: Labelling) -> List<Int?> {
+  List.filled_by(found.shape.voxel_count(), index => found.label_of(index))
+}
+
+fn expect_flood_fill(voxels: Grid) {
+  size = voxels.shape
+  expected = flood(size.width, size.depth, size.height, (x, y, z) => voxels.is_empty_at(x, y, z))
+  expect all_labels(label(voxels)) == expected.labels.map(name => name.map(it => Int(it)))
+}
+
+test "a region is named after its first voxel, and a solid voxel has no label" {
+  found = label(drawn(["#.#.", "..#."]))
+  expect all_labels(found) == [none, 1, none, 3, 1, 1, none, 3]
+  expect found.label_at(0, 0, 1) == 1 and found.label_at(2, 0, 1) is none
+}
+
+test "edges and corners don't link voxels" {
+  expect all_labels(label(drawn([".# #.", "#. ##"]))) == [0, none, none, 3, none, 5, none, none]
+  expect all_labels(label(drawn([".# ##", "## #."]))).last() == some(7)
+}
+
+test "the end of a row or a layer isn't linked to the start of the next" {
+  expect label(drawn(["#. .#"])).label_at(0, 1, 0) == 2
+  expect label(drawn(["# .", ". #"])).label_at(0, 0, 1) == 2
+}
+
+test "every small grid agrees with a flood fill" {
+  set_time_limit(120s)
+  size = each(Shape(3, 2, 2), Shape(2, 2, 3), Shape(1, 3, 4), Shape(3, 1, 4))
+  for bits in 0..1 << 12 {
+    expect_flood_fill(Grid.of(size, (x, y, z) => ((bits >> size.index_of(x, y, z)) & 1) == 1))
+  }
+}
+
+type Width = Int where 1 <= it <= 140
+type SmallSide = Int where 1 <= it <= 9
+
+// Pores begin to join up at about 31% empty, which is where regions are most tangled.
+test "noise agrees with a flood fill" (
+  width: Width,
+  depth: SmallSide,
+  height: SmallSide,
+  seed: Int,
+) {
+  set_time_limit(120s)
+  for percent in [33, 50, 90] {
+    expect_flood_fill(noise(Shape(width, depth, height), percent, seed))
+  }
+}
+
+test "rows that end near a word's end agree with a flood fill" {
+  size = Shape(each(63, 64, 65, 127, 128, 129, 192, 193), 3, 4)
+  expect_flood_fill(noise(size, each(0, 40, 70, 98, 100), 1))
+}
