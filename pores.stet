@@ -5,6 +5,7 @@
 
 pub module
 
+import bitset { BitSet }
 import ./forest
 import ./grid
 import ./shape
@@ -16,8 +17,18 @@ pub type BadShape = shape.BadShape
 pub type Position = shape.Position
 pub type Grid = grid.Grid
 
-// The cells are a forest in which every empty voxel is a root or points straight at one.
-pub type Labelling { pub readonly shape: Shape, cells: List<u32> }
+pub data Region {
+  name: Int,            // The number of its first voxel in scan order.
+  size: Int,            // How many voxels it has.
+  carries_water: Bool,  // Whether it touches both the top and the bottom.
+}
+
+// The cells are a forest in which every empty voxel is a root or points straight at one. Reports
+// are read from the roots when they're asked for, as a list of them could be larger than the
+// labels.
+pub type Labelling { pub readonly shape: Shape, cells: List<u32>, wet_names: BitSet }
+
+Labelling is Equal
 
 // Gives each empty voxel the name of its region, which is the number of the region's first voxel in
 // scan order.
@@ -25,7 +36,19 @@ pub fn label(voxels: Grid) -> Labelling {
   var cells = List.filled(voxels.shape.voxel_count(), u32(0))
   slabs.link(voxels, edit cells, 0)
   slabs.paint(voxels, edit cells, 0)
-  Labelling { shape: voxels.shape, cells }
+  Labelling { shape: voxels.shape, wet_names: wet_names(cells, voxels.shape.layer_size()), cells }
+}
+
+// Returns the names of the regions that touch both the top and the bottom. Scan order starts with
+// the top layer, so a region touches it exactly when its name is in it.
+fn wet_names(cells: [u32], layer_size: Int) -> BitSet {
+  var names = BitSet()
+  for voxel in cells.size - layer_size..cells.size {
+    name = forest.parent(cells, 0, voxel)
+    if cells[voxel] != slabs.solid and name < layer_size { names.add(name) }
+  }
+
+  names
 }
 
 // Returns the name of the region that a voxel is in, or none if the voxel is solid.
@@ -40,4 +63,37 @@ pub fn Labelling.label_of(self, index: Int) -> Int? {
   require 0 <= index < @shape.voxel_count()
 
   if @cells[index] == slabs.solid { none } else { forest.parent(@cells, 0, index) }
+}
+
+// Returns the region that a voxel is in, or none if the voxel is solid.
+pub fn Labelling.region_at(self, x: Int, y: Int, z: Int) -> Region? {
+  require @shape.has(x, y, z)
+
+  @region(try @label_at(x, y, z))
+}
+
+// Returns the regions that touch both the top and the bottom, in order of name.
+pub fn Labelling.wet_regions(self) -> List<Region> { @wet_names.iter().map(name => @region(name)) }
+
+// Goes through all the regions in order of name, in one pass over the labels.
+pub fn Labelling.regions(self) -> Regions { Regions { labelling: self, next_voxel: 0 } }
+
+fn Labelling.region(self, name: Int) -> Region {
+  Region { name, size: forest.tree_size(@cells, 0, name), carries_water: @wet_names.has(name) }
+}
+
+pub type Regions { labelling: read Labelling, next_voxel: Int }
+
+pub Regions is Iterator {
+  fn next(edit self) -> Region? {
+    for voxel in @next_voxel..@labelling.cells.size {
+      if @labelling.label_of(voxel) == voxel {
+        @next_voxel = voxel + 1
+        return @labelling.region(voxel)
+      }
+    }
+
+    @next_voxel = @labelling.cells.size
+    none
+  }
 }

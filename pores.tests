@@ -20,7 +20,16 @@ fn all_labels(found: Labelling) -> List<Int?> {
 fn expect_flood_fill(voxels: Grid) {
   size = voxels.shape
   expected = flood(size.width, size.depth, size.height, (x, y, z) => voxels.is_empty_at(x, y, z))
-  expect all_labels(label(voxels)) == expected.labels.map(name => name.map(it => Int(it)))
+  regions = expected.pools.map(pool => Region {
+    name: pool.first,
+    size: pool.size,
+    carries_water: pool.touches_top and pool.touches_bottom,
+  })
+
+  found = label(voxels)
+  expect all_labels(found) == expected.labels.map(name => name.map(it => Int(it)))
+  expect found.regions().list() == regions
+  expect found.wet_regions() == regions.filter(region => region.carries_water)
 }
 
 test "a region is named after its first voxel, and a solid voxel has no label" {
@@ -37,6 +46,23 @@ test "edges and corners don't link voxels" {
 test "the end of a row or a layer isn't linked to the start of the next" {
   expect label(drawn(["#. .#"])).label_at(0, 1, 0) == 2
   expect label(drawn(["# .", ". #"])).label_at(0, 0, 1) == 2
+}
+
+test "only a region that touches both the top and the bottom carries water" {
+  found = label(drawn([".#.####", ".#.#.#.", ".####.."]))
+  channel = Region { name: 0, size: 3, carries_water: true }
+  dead_end = Region { name: 2, size: 2, carries_water: false }
+  sealed = Region { name: 11, size: 1, carries_water: false }
+  drain = Region { name: 13, size: 3, carries_water: false }
+  expect found.regions().list() == [channel, dead_end, sealed, drain]
+  expect found.wet_regions() == [channel]
+  expect found.region_at(5, 0, 2) == drain and found.region_at(1, 0, 0) is none
+}
+
+test "a single layer is both the top and the bottom" {
+  expect label(drawn([".#.."])).wet_regions().map(region => region.name) == [0, 2]
+  expect label(drawn(["."])).wet_regions() == [Region { name: 0, size: 1, carries_water: true }]
+  expect label(drawn(["#"])).regions().count() == 0
 }
 
 test "every small grid agrees with a flood fill" {
