@@ -39,8 +39,24 @@ pub fn Grid.set(edit self, x: Int, y: Int, z: Int, is_empty: Bool) {
   require @shape.has(x, y, z)
 
   index = @shape.index_of(x, y, z)
-  bit = u64(1) << (index & 63)
-  if is_empty { @words[index >> 6] |= bit } else { @words[index >> 6] &= ~bit }
+  _ = @set_range(index, index + 1, is_empty)
+}
+
+// Sets the voxels in `first..end`, and returns how many of them changed.
+internal fn Grid.set_range(edit self, first: Int, end: Int, is_empty: Bool) -> Int {
+  require 0 <= first <= end <= @shape.voxel_count()
+
+  var at = first, changed = 0
+  while at < end {
+    count = min(end - at, 64 - (at & 63))
+    edit word = @words[at >> 6]
+    flipped = (low_bits(count) << (at & 63)) & (if is_empty { ~word } else { word })
+    word ^= flipped
+    changed += flipped.count_ones()
+    at += count
+  }
+
+  changed
 }
 
 pub fn Grid.empty_count(self) -> Int { @words.sum(word => word.count_ones()) }
@@ -52,5 +68,7 @@ internal inline fn Grid.empty_bits(self, first: Int, count: Int) -> u64 {
   shift = first & 63
   low = @words[first >> 6] >> shift
   high = (@words[(first >> 6) + 1] <<% 1) <<% (63 - shift)  // A single shift can't be by 64.
-  (low | high) & (u64.max_value() >> (64 - count))
+  (low | high) & low_bits(count)
 }
+
+fn low_bits(count: Int) -> u64 { u64.max_value() >> (64 - count) }

@@ -41,6 +41,15 @@ test "bits can be read from any voxel, up to the very last" {
   }
 }
 
+test "setting a range changes just that range, and counts the changes" (a: u8, b: u8, to: Bool) {
+  (first, end) = (Int(min(a, b)), Int(max(a, b)))
+  shape = Shape(255, 1, 1)
+  var grid = Grid.of(shape, (x, _, _) => x % 3 == 0)
+  differing = List.filled_by(end - first, i => first + i).count(x => (x % 3 == 0) != to)
+  expect grid.set_range(first, end, to) == differing
+  expect grid == Grid.of(shape, (x, _, _) => if first <= x < end { to } else { x % 3 == 0 })
+}
+
 data Unreadable { z: Int }
 
 fn read_layer(z: Int) -> Bool {

@@ -1,0 +1,68 @@
+fn porosity_of(grid: Grid) -> F64 {
+  F64(grid.empty_count()) / F64(empty_basket(grid.shape).empty_count())
+}
+
+fn top_layer(grid: Grid) -> List<Text> {
+  List.filled_by(grid.shape.depth, y => {
+    List
+      .filled_by(grid.shape.width, x => if grid.is_empty_at(x, y, 0) { "." } else { "#" })
+      .join("")
+  })
+}
+
+test "the basket is round, and fills the grid's sides" {
+  expect top_layer(pack(Shape(8, 6, 1), Recipe { porosity: 1.0 }))
+    == ["##....##", "#......#", "........", "........", "#......#", "##....##"]
+}
+
+test "a ground fills the voxels whose centres are in it" (seed: Int) {
+  shape = Shape(9, 8, 7)
+  var rng = random.new(seed), grid = Grid.of(shape, (_, _, _) => true)
+  ground = random_ground(edit rng, shape, 7.0)
+  filled = add_ground(edit grid, ground)
+  expect filled == shape.voxel_count() - grid.empty_count()
+  expect grid == Grid.of(shape, (x, y, z) => {
+    (dx, dy, dz) = (F64(x) + 0.5 - ground.x, F64(y) + 0.5 - ground.y, F64(z) + 0.5 - ground.z)
+    dx * dx + dy * dy + dz * dz > ground.radius * ground.radius
+  })
+}
+
+test "a puck has the porosity that was asked for" {
+  porosity = each(0.05, 0.3, 0.9)
+  recipe = Recipe { grind: each(1.0, 5.0), fines: each(0.0, 0.2, 1.0), porosity }
+  expect porosity - 0.01 < porosity_of(pack(Shape(40, 30, 20), recipe)) <= porosity
+}
+
+test "packing ends for a puck with no pores, whatever the grind" {
+  shape = each(Shape(1, 1, 1), Shape(1, 1, 50), Shape(7, 6, 5))
+  grind = each(1.0, 16.0, F64(max_voxels))
+  expect pack(shape, Recipe { grind, porosity: 0.0 }).empty_count() == 0
+}
+
+test "a recipe always makes the same puck, and another seed makes another" {
+  shape = Shape(12, 6, 3)
+  grid = pack(shape, Recipe { grind: 3.0, porosity: 0.5, seed: 1 })
+  expect top_layer(grid) == [
+    "####.###.###",
+    "###..###...#",
+    "####..#..###",
+    ".###...##...",
+    "#.........##",
+    "###..#..####",
+  ]
+
+  expect grid != pack(shape, Recipe { grind: 3.0, porosity: 0.5, seed: 2 })
+}
+
+test "tamping harder never opens a pore" (seed: Int) {
+  shape = Shape(12, 12, 6)
+  loose = pack(shape, Recipe { grind: 4.0, porosity: 0.5, seed })
+  tight = pack(shape, Recipe { grind: 4.0, porosity: 0.2, seed })
+  expect tight
+    == Grid.of(shape, (x, y, z) => tight.is_empty_at(x, y, z) and loose.is_empty_at(x, y, z))
+}
+
+test "it takes many fines to match the volume of one ground" {
+  expect share_by_count(0.25, 3.0) == 0.9
+  expect share_by_count(0.0, 4.0) == 0.0 and share_by_count(1.0, 4.0) == 1.0
+}
