@@ -1,0 +1,78 @@
+// A program that uses the package. It tamps one puck harder and harder, until no water gets
+// through.
+import cli
+import pores { Labelling, Shape }
+import ../puck { Diameter, Recipe }
+
+// Tamps a made-up espresso puck, and shows which pores carry water.
+data Options {
+  width: Int = 200,        // voxels across the basket
+  height: Int = 60,        // voxels from top to bottom
+  grind: Diameter = 12.0,  // voxels across a typical ground
+  seed: Int = 0,           // picks the puck
+}
+
+Options is cli.Cli
+
+const percents_empty = [30, 20, 10, 5, 3, 1]
+const pictured_percent = 10
+
+fn main() -> u8 {
+  options = cli.read<Options>("demo") catch e { return cli.report(e) }
+  shape = Shape(options.width, options.width, options.height)
+  var picture = ""
+  print_row(["porosity", "regions", "largest", "wet regions", "wet pores"])
+  for percent in percents_empty {
+    recipe = Recipe { grind: options.grind, porosity: F64(percent) / 100.0, seed: options.seed }
+    found = pores.label(puck.pack(shape, recipe))
+    print_summary(percent, found)
+    if percent == pictured_percent { picture = cross_section(found) }
+  }
+
+  Console.print("\nA cut through the middle, at {pictured_percent}% porosity.")
+  Console.print("Wet pores are #, dry ones are o, and coffee is blank.{picture}")
+  0
+}
+
+fn print_summary(percent: Int, found: Labelling) {
+  var count = 0, largest = 0, empty = 0
+  for region in found.regions() {
+    count += 1
+    largest = max(largest, region.size)
+    empty += region.size
+  }
+
+  wet = found.wet_regions()
+  wet_percent = if empty == 0 { 0.0 } else { 100.0 * F64(wet.sum(it => it.size)) / F64(empty) }
+  print_row([
+    "{percent}%",
+    count.with_commas(),
+    largest.with_commas(),
+    wet.size.with_commas(),
+    "{wet_percent.to_fixed(1)}%",
+  ])
+}
+
+fn print_row(cells: [Str]) {
+  Console.print(cells.map(cell => cell.pad_start(13)).join(""))
+}
+
+// Draws a vertical cut through the middle of the puck, shrunk to fit a terminal.
+fn cross_section(found: Labelling) -> Text {
+  shape = found.shape
+  step = shape.width.ceil_div(100)
+  var picture = ""
+  for z in 0..shape.height by 2 * step {  // A character is twice as tall as it's wide.
+    picture.add("\n|")
+    for x in 0..shape.width by step {
+      picture.add(match found.region_at(x, shape.depth / 2, z) {
+        some(region) => if region.carries_water { "#" } else { "o" }
+        none => " "
+      })
+    }
+
+    picture.add("|")
+  }
+
+  picture
+}
