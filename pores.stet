@@ -8,6 +8,7 @@ pub module
 import bitset { BitSet }
 import ./forest
 import ./grid
+import ./seams
 import ./shape
 import ./slabs
 
@@ -16,6 +17,12 @@ pub type Shape = shape.Shape
 pub type BadShape = shape.BadShape
 pub type Position = shape.Position
 pub type Grid = grid.Grid
+
+// A number of layers.
+pub type Thickness = Int where it >= 1
+
+// More slabs keep more threads busy, but each seam costs a little.
+const default_slab_count = 16
 
 pub data Region {
   name: Int,            // The number of its first voxel in scan order.
@@ -32,9 +39,16 @@ Labelling is Equal
 
 // Gives each empty voxel the name of its region, which is the number of the region's first voxel in
 // scan order.
-pub fn label(voxels: Grid) -> Labelling {
+//
+// The grid is cut into slabs of `slab_thickness` layers, which are shared among the program's
+// threads. That changes only how long it takes.
+pub fn label(voxels: Grid, slab_thickness: Thickness? = none) -> Labelling {
+  height = voxels.shape.height
+  thickness = min(slab_thickness else height.ceil_div(default_slab_count), height)
+  slab_size = thickness * voxels.shape.layer_size()
   var cells = List.filled(voxels.shape.voxel_count(), u32(0))
-  slabs.link(voxels, edit cells, 0)
+  cells.parallel_chunks(slab_size, (base, edit slab) => slabs.link(voxels, edit slab, base))
+  seams.join_all(voxels, edit cells, slab_size)
   slabs.paint(voxels, edit cells, 0)
   Labelling { shape: voxels.shape, wet_names: wet_names(cells, voxels.shape.layer_size()), cells }
 }

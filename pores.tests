@@ -1,4 +1,5 @@
 import random
+import ./puck
 import ./test/support/flood { flood }
 
 // Each string is a layer, from the top down, with a space between its rows. A dot is empty.
@@ -17,6 +18,7 @@ fn all_labels(found: Labelling) -> List<Int?> {
   List.filled_by(found.shape.voxel_count(), index => found.label_of(index))
 }
 
+// Tries every thickness of slab.
 fn expect_flood_fill(voxels: Grid) {
   size = voxels.shape
   expected = flood(size.width, size.depth, size.height, (x, y, z) => voxels.is_empty_at(x, y, z))
@@ -26,10 +28,13 @@ fn expect_flood_fill(voxels: Grid) {
     carries_water: pool.touches_top and pool.touches_bottom,
   })
 
-  found = label(voxels)
-  expect all_labels(found) == expected.labels.map(name => name.map(it => Int(it)))
-  expect found.regions().list() == regions
-  expect found.wet_regions() == regions.filter(region => region.carries_water)
+  labels = expected.labels.map(name => name.map(it => Int(it)))
+  for thickness in 1..=size.height {
+    found = label(voxels, thickness)
+    expect all_labels(found) == labels
+    expect found.regions().list() == regions
+    expect found.wet_regions() == regions.filter(region => region.carries_water)
+  }
 }
 
 test "a region is named after its first voxel, and a solid voxel has no label" {
@@ -92,4 +97,27 @@ test "noise agrees with a flood fill" (
 test "rows that end near a word's end agree with a flood fill" {
   size = Shape(each(63, 64, 65, 127, 128, 129, 192, 193), 3, 4)
   expect_flood_fill(noise(size, each(0, 40, 70, 98, 100), 1))
+}
+
+test "a path that crosses every seam many times is one region" {
+  snake = drawn([".#...#...", ".#.#.#.#.", ".#.#.#.#.", ".#.#.#.#.", "...#...#."])
+  found = label(snake, each(1..6))
+  expect found.regions().list() == [Region { name: 0, size: 29, carries_water: true }]
+  expect_flood_fill(snake)
+}
+
+test "tall noise, with many rounds of seams, agrees with a flood fill" (seed: Int) {
+  set_time_limit(120s)
+  expect_flood_fill(noise(Shape(9, 2, 19), 60, seed))
+}
+
+test "a puck agrees with a flood fill" {
+  recipe = puck.Recipe { grind: 5.0, porosity: each(0.05, 0.15) }
+  expect_flood_fill(puck.pack(Shape(70, 20, 12), recipe))
+}
+
+test "a slab may be thicker than the grid, or be left to the package" {
+  voxels = noise(Shape(5, 5, 37), 40, 1)
+  expect label(voxels, each(38, Int.max_value())) == label(voxels, 37)
+  expect label(voxels) == label(voxels, 37)
 }

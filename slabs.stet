@@ -1,11 +1,10 @@
 // Labels a slab, which is some whole layers of the grid. Its cells begin at voxel `base`.
 //
-// Rows are cut into pieces of up to 64 voxels, so that a piece is one word. The forest's nodes are
-// the runs of empty voxels in those pieces, and each is kept in its first voxel's cell. The other
-// cells aren't touched until `paint`.
+// Until `paint`, only the first cell of each run is used.
 
 import ./forest
 import ./grid { Grid }
+import ./pieces
 import ./runs
 import ./shape { max_voxels }
 
@@ -19,13 +18,12 @@ internal fn link(grid: Grid, edit cells: [u32], base: Int) {
   for layer in base..base + cells.size by layer_size {
     for row in layer..layer + layer_size by width {
       var left = u64(0)
-      for piece in row..row + width by 64 {
-        count = min(64, row + width - piece)
+      pieces.each_piece(grid, row, row + width, (piece, count) => {
         bits = grid.empty_bits(piece, count)
-        runs.each_run(
-          bits,
-          (start, end) => forest.plant(edit cells, base, piece + start, end - start),
-        )
+        runs.each_run(bits, (start, end) => {
+          forest.plant(edit cells, base, piece + start, end - start)
+        })
+
         if (bits & (left >> 63)) != 0 {
           forest.union(edit cells, base, piece, piece - 64 + runs.start_of_run(left, 63))
         }
@@ -39,39 +37,34 @@ internal fn link(grid: Grid, edit cells: [u32], base: Int) {
         }
 
         left = bits
-      }
+      })
     }
   }
 }
 
-// Joins the runs that touch, in two pieces that lie face to face.
 inline fn join_pieces(grid: Grid, edit cells: [u32], base: Int, a: Int, b: Int, count: Int) {
-  bits_a = grid.empty_bits(a, count)
-  bits_b = grid.empty_bits(b, count)
-  runs.each_run(bits_a & bits_b, (contact, _) => {
-    run_a = a + runs.start_of_run(bits_a, contact)
-    run_b = b + runs.start_of_run(bits_b, contact)
-    forest.union(edit cells, base, run_a, run_b)
-  })
+  pieces.each_contact(
+    grid,
+    a,
+    b,
+    count,
+    (run_a, run_b) => forest.union(edit cells, base, run_a, run_b),
+  )
 }
 
 // Points every empty voxel straight at its root, and marks the solid ones. Roots keep their sizes.
 internal fn paint(grid: Grid, edit cells: [u32], base: Int) {
-  width = grid.shape.width
-  for row in base..base + cells.size by width {
-    for piece in row..row + width by 64 {
-      count = min(64, row + width - piece)
-      at = piece - base
-      var done = 0
-      runs.each_run(grid.empty_bits(piece, count), (start, end) => {
-        // A parent comes before its children, so it already points at the root.
-        root = forest.parent(cells, base, forest.parent(cells, base, piece + start))
-        cells[at + done..at + start].fill(solid)
-        cells[at + start + Int(root == piece + start)..at + end].fill(u32(root))
-        done = end
-      })
+  pieces.each_piece(grid, base, base + cells.size, (piece, count) => {
+    at = piece - base
+    var done = 0
+    runs.each_run(grid.empty_bits(piece, count), (start, end) => {
+      // A parent comes before its children, so it already points at the root.
+      root = forest.parent(cells, base, forest.parent(cells, base, piece + start))
+      cells[at + done..at + start].fill(solid)
+      cells[at + start + Int(root == piece + start)..at + end].fill(u32(root))
+      done = end
+    })
 
-      cells[at + done..at + count].fill(solid)
-    }
-  }
+    cells[at + done..at + count].fill(solid)
+  })
 }

@@ -1,21 +1,30 @@
 #!/bin/sh
-# Compares an optimized build with the flood fill, on grids of a hundred million voxels.
+# Compares an optimized build with the flood fill, on grids of a hundred million voxels. The other
+# tests run each parallel loop in order, so this is where threads really work at the same time.
 set -e
 work=$(mktemp -d)
 trap 'rm -r "$work"' EXIT
 stet build test/support/digest.stet -o "$work/digest"
 
-# Takes a pattern and three sides.
+# Takes a grid, as a pattern and three sides, and then runs, each as THREADS or THREADS:THICKNESS.
 compare() {
-  expected=$("$work/digest" "$@" --flood)
-  found=$("$work/digest" "$@")
-  if [ "$found" != "$expected" ]; then
-    echo "$*: found $found, but the flood fill found $expected"
-    exit 1
-  fi
+  grid=$1
+  shift
+  expected=$("$work/digest" $grid --flood)
+  for run in "$@"; do
+    case $run in
+      *:*) slab="--slab ${run#*:}" ;;
+      *) slab= ;;
+    esac
+    found=$(STET_CORES=${run%:*} "$work/digest" $grid $slab)
+    if [ "$found" != "$expected" ]; then
+      echo "$grid, run $run: found $found, but the flood fill found $expected"
+      exit 1
+    fi
+  done
 }
 
-compare puck 640 640 250
-compare noise 465 465 465
-compare checkerboard 465 465 465
-compare snake 465 465 465
+compare "puck 640 640 250" 1 2 4 3:1 8:7 4:250
+compare "noise 465 465 465" 4 3:2
+compare "checkerboard 465 465 465" 4
+compare "snake 465 465 465" 4 8:1

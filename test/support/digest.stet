@@ -2,7 +2,7 @@
 // compare runs with each other and with the flood fill. The time that labelling took goes to the
 // log.
 import cli
-import pores { Grid, Shape }
+import pores { Grid, Shape, Thickness }
 import random
 import ../../puck
 import ./flood { flood }
@@ -15,7 +15,8 @@ data Options {
   width: Int,
   depth: Int,
   height: Int,
-  flood: Bool,  // use the flood fill, and not the package
+  slab: Thickness?,  // layers in a slab
+  flood: Bool,       // use the flood fill, and not the package
 }
 
 Options is cli.Cli {
@@ -25,7 +26,7 @@ Options is cli.Cli {
 fn main() -> u8 {
   options = cli.read<Options>("digest") catch e { return cli.report(e) }
   grid = make_grid(options.pattern, Shape(options.width, options.depth, options.height))
-  digest = if options.flood { flood_digest(grid) } else { package_digest(grid) }
+  digest = if options.flood { flood_digest(grid) } else { package_digest(grid, options.slab) }
   Console.print("{digest.regions} regions, {digest.wet} wet, digest {digest.hash.hex(16)}")
   0
 }
@@ -46,9 +47,9 @@ fn is_on_snake(shape: Shape, x: Int, y: Int, z: Int) -> Bool {
   y % 2 == 0 and (x % 2 == 0 or z == if x % 4 == 1 { shape.height - 1 } else { 0 })
 }
 
-fn package_digest(grid: Grid) -> Digest {
+fn package_digest(grid: Grid, thickness: Thickness?) -> Digest {
   start = Clock.monotonic()
-  found = pores.label(grid)
+  found = pores.label(grid, thickness)
   Log.line("labelled in {Clock.monotonic() - start}")
   var digest = Digest {}
   for index in 0..grid.shape.voxel_count() { digest.add(found.label_of(index) else -1) }
