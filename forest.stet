@@ -37,6 +37,12 @@ internal inline fn find(edit cells: [u32], base: Int, voxel: Int) -> Int {
   }
 }
 
+// Points a voxel straight at its root, unless it is the root.
+internal inline fn point_at_root(edit cells: [u32], base: Int, voxel: Int) {
+  root = find(edit cells, base, voxel)
+  if root != voxel { cells[voxel - base] = u32(root) }
+}
+
 internal inline fn union(edit cells: [u32], base: Int, a: Int, b: Int) {
   root_a = find(edit cells, base, a)
   root_b = find(edit cells, base, b)

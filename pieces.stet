@@ -15,6 +15,13 @@ internal inline fn each_piece(grid: Grid, first: Int, end: Int, visit: fn(Int, I
   }
 }
 
+// Calls `visit` with each run of the layer that begins at voxel `layer`.
+internal inline fn each_run_in_layer(grid: Grid, layer: Int, visit: fn(Int)) {
+  each_piece(grid, layer, layer + grid.shape.layer_size(), (piece, count) => {
+    runs.each_run(grid.empty_bits(piece, count), (start, _) => visit(piece + start))
+  })
+}
+
 // Calls `visit` with each pair of runs that touch, in two pieces that lie face to face.
 internal inline fn each_contact(grid: Grid, a: Int, b: Int, count: Int, visit: fn(Int, Int)) {
   bits_a = grid.empty_bits(a, count)

@@ -49,7 +49,8 @@ pub fn label(voxels: Grid, slab_thickness: Thickness? = none) -> Labelling {
   var cells = List.filled(voxels.shape.voxel_count(), u32(0))
   cells.parallel_chunks(slab_size, (base, edit slab) => slabs.link(voxels, edit slab, base))
   seams.join_all(voxels, edit cells, slab_size)
-  slabs.paint(voxels, edit cells, 0)
+  seams.settle(voxels, edit cells, slab_size)
+  cells.parallel_chunks(slab_size, (base, edit slab) => slabs.paint(voxels, edit slab, base))
   Labelling { shape: voxels.shape, wet_names: wet_names(cells, voxels.shape.layer_size()), cells }
 }
 

@@ -11,7 +11,8 @@ import ./shape { max_voxels }
 // The cell of a solid voxel. No voxel has this number.
 internal const solid: u32 = max_voxels
 
-// Makes one tree of each group of runs that are linked inside the slab.
+// Makes one tree of each group of runs that are linked inside the slab. For the seams' sake, the
+// runs of its first and last layers end up pointing straight at their roots.
 internal fn link(grid: Grid, edit cells: [u32], base: Int) {
   width = grid.shape.width
   layer_size = grid.shape.layer_size()
@@ -40,6 +41,10 @@ internal fn link(grid: Grid, edit cells: [u32], base: Int) {
       })
     }
   }
+
+  for layer in [base, base + cells.size - layer_size] {
+    pieces.each_run_in_layer(grid, layer, run => forest.point_at_root(edit cells, base, run))
+  }
 }
 
 inline fn join_pieces(grid: Grid, edit cells: [u32], base: Int, a: Int, b: Int, count: Int) {
@@ -53,13 +58,15 @@ inline fn join_pieces(grid: Grid, edit cells: [u32], base: Int, a: Int, b: Int, 
 }
 
 // Points every empty voxel straight at its root, and marks the solid ones. Roots keep their sizes.
+// The seams must have been settled.
 internal fn paint(grid: Grid, edit cells: [u32], base: Int) {
   pieces.each_piece(grid, base, base + cells.size, (piece, count) => {
     at = piece - base
     var done = 0
     runs.each_run(grid.empty_bits(piece, count), (start, end) => {
-      // A parent comes before its children, so it already points at the root.
-      root = forest.parent(cells, base, forest.parent(cells, base, piece + start))
+      // A parent in another slab is the root. One in this slab has already been painted.
+      parent = forest.parent(cells, base, piece + start)
+      root = if parent < base { parent } else { forest.parent(cells, base, parent) }
       cells[at + done..at + start].fill(solid)
       cells[at + start + Int(root == piece + start)..at + end].fill(u32(root))
       done = end
