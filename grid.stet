@@ -5,6 +5,7 @@ import ./shape { Shape }
 // Bit i of the words is set if voxel i is empty. Rows aren't padded, so a narrow grid costs no more
 // than a cube. The last word is spare, so that `empty_bits` can always read two.
 pub type Grid { pub readonly shape: Shape, words: List<u64> }
+  where words.size == shape.voxel_count().ceil_div(64) + 1
 
 Grid is Equal
 

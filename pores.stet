@@ -43,6 +43,11 @@ Labelling is Equal
 // The grid is cut into slabs of `slab_thickness` layers, which are shared among the program's
 // threads. That changes only how long it takes.
 pub fn label(voxels: Grid, slab_thickness: Thickness? = none) -> Labelling {
+  // No pore is lost, and no open channel is cut in two, at a seam or anywhere else.
+  tested claim every index in 0..voxels.shape.voxel_count() {
+    keeps_its_neighbours(voxels, result, voxels.shape.position_of(index))
+  }
+
   height = voxels.shape.height
   thickness = min(slab_thickness else height.ceil_div(default_slab_count), height)
   slab_size = thickness * voxels.shape.layer_size()
@@ -111,4 +116,17 @@ pub Regions is Iterator {
     @next_voxel = @labelling.cells.size
     none
   }
+}
+
+// A voxel has a label exactly if it's empty, and then shares it with the empty neighbours before
+// it.
+spec fn keeps_its_neighbours(voxels: Grid, found: Labelling, at: Position) -> Bool {
+  (x, y, z) = (at.x, at.y, at.z)
+  name = found.label_at(x, y, z)
+  if not voxels.is_empty_at(x, y, z) { return name is none }
+
+  name is not none
+    and (x == 0 or not voxels.is_empty_at(x - 1, y, z) or found.label_at(x - 1, y, z) == name)
+    and (y == 0 or not voxels.is_empty_at(x, y - 1, z) or found.label_at(x, y - 1, z) == name)
+    and (z == 0 or not voxels.is_empty_at(x, y, z - 1) or found.label_at(x, y, z - 1) == name)
 }
