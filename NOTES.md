@@ -15,3 +15,11 @@
 5. A hundred million voxels take seconds, and little memory beyond one label each, however many
    regions they hold.
 6. The same recipe always makes the same puck.
+
+## Other rules
+- In a grid with one layer, that layer is both the top and the bottom, so every region carries water.
+- A slab that's thicker than the grid is the whole grid, and the last slab may be thinner than the rest.
+- A puck's porosity is a share of its basket, and not of the whole grid, whose corners are solid.
+  Packing stops at the first ground that reaches it, so grounds that are large for the grid overshoot.
+- Each ground is 0.7 to 1.3 times its typical size. Fines are typically a quarter of the grind, and
+  at least one voxel.
