@@ -1,5 +1,6 @@
 // A grid of solid and empty voxels, at one bit for each.
 
+import masks
 import ./shape { Shape }
 
 // Bit i of the words is set if voxel i is empty. Rows aren't padded, so a narrow grid costs no more
@@ -10,23 +11,47 @@ pub type Grid { pub readonly shape: Shape, words: List<u64> }
 Grid is Equal
 
 // Returns a grid that's all solid.
-pub fn Grid.new(shape: Shape) -> Grid {
-  Grid { shape, words: List.filled(shape.voxel_count().ceil_div(64) + 1, u64(0)) }
+pub fn Grid.new(shape: Shape) -> Grid { Grid { shape, words: solid_words(shape) } }
+
+fn solid_words(shape: Shape) -> List<u64> {
+  List.filled(shape.voxel_count().ceil_div(64) + 1, u64(0))
 }
 
 // Calls `is_empty(x, y, z)` once for each voxel, in scan order.
-pub fn Grid.of<E>(shape: Shape, is_empty: fn(Int, Int, Int) -> Bool fails E) -> Grid fails E {
-  var grid = Grid(shape), index = 0
+pub simd fn Grid.of<E>(shape: Shape, is_empty: fn(Int, Int, Int) -> Bool fails E) -> Grid fails E {
+  // The answers wait as bytes before they're packed into bits. That leaves the innermost loop
+  // simple enough to be vectorized along with the caller's closure.
+  var words = solid_words(shape), packed = 0
+  var answers = [u8(0); 2 * longest_stretch], waiting = 0
   for z in 0..shape.height {
     for y in 0..shape.depth {
-      for x in 0..shape.width {
-        grid.words[index >> 6] |= u64(Int(is_empty(x, y, z))) << (index & 63)
-        index += 1
+      for first in 0..shape.width by longest_stretch {
+        end = min(first + longest_stretch, shape.width)
+        edit stretch = answers[waiting..waiting + end - first]
+        for x in first..end { stretch[x - first] = u8(Int(is_empty(x, y, z))) }
+        waiting += end - first
+        if waiting >= 256 {
+          whole = waiting >> 6
+          pack_answers(answers, edit words[packed..packed + whole])
+          answers.copy_items(whole * 64, 0, waiting & 63)
+          (packed, waiting) = (packed + whole, waiting & 63)
+        }
       }
     }
   }
 
-  grid
+  answers[waiting..waiting + 64].fill(0)
+  pack_answers(answers, edit words[packed..packed + waiting.ceil_div(64)])
+  Grid { shape, words }
+}
+
+const longest_stretch = 1024
+
+inline fn pack_answers(answers: [u8], edit words: [u64]) {
+  for i, edit word in words {
+    bytes = answers[64 * i..64 * i + 64]
+    word = masks.bitmask_x64(k => bytes[k] != 0)
+  }
 }
 
 pub fn Grid.is_empty_at(self, x: Int, y: Int, z: Int) -> Bool {

@@ -59,3 +59,21 @@ fn read_layer(z: Int) -> Bool {
 test "a source of voxels can fail" {
   expect Grid.of(Shape(2, 2, 3), (_, _, z) => read_layer(z)) fails Unreadable { z: 1 }
 }
+
+test "a source is asked once for each voxel, in scan order, however wide the rows are" {
+  shape = Shape(each(1, 3, 63, 64, 65, 255, 256, 1023, 1024, 1025, 2500), each(1, 7), 2)
+  var asked = 0
+  grid = Grid.of(shape, (x, y, z) => {
+    expect shape.index_of(x, y, z) == asked
+    asked += 1
+    asked * asked % 11 < 4
+  })
+
+  var expected = Grid(shape)
+  for index in 0..shape.voxel_count() {
+    at = shape.position_of(index)
+    expected.set(at.x, at.y, at.z, (index + 1) * (index + 1) % 11 < 4)
+  }
+
+  expect asked == shape.voxel_count() and grid == expected
+}
