@@ -1,24 +1,48 @@
 import ./shape { max_voxels }
 
-const voxel_count = 12
+const run_count = 12
 
-type Offset = Int where 0 <= it < voxel_count
+type Offset = Int where 0 <= it < run_count
 
-test "a tree has its first voxel as its root, and knows its size" (pairs: List<(Offset, Offset)>) {
-  // The second base is the end of the largest grid, where a cell has no bits to spare.
-  base = each(0, max_voxels - voxel_count)
-  var cells = [u32(0); voxel_count], names = List.filled_by(voxel_count, i => base + i)
-  for voxel in names { plant(edit cells, base, voxel, 1) }
+// Returns each run's root, by renaming a whole tree at every union.
+fn plain_roots(base: Int, pairs: [(Offset, Offset)]) -> List<Int> {
+  var names = List.filled_by(run_count, i => base + i)
   for (a, b) in pairs {
-    union(edit cells, base, base + a, base + b)
     kept = min(names[a], names[b])
     dropped = max(names[a], names[b])
     names = names.map(name => if name == dropped { kept } else { name })
   }
 
+  names
+}
+
+test "a tree has its first run as its root, and knows its size" (pairs: List<(Offset, Offset)>) {
+  // The second base is the end of the largest grid, where a cell has no bits to spare.
+  base = each(0, max_voxels - run_count)
+  var cells = [u32(0); run_count], adopted = List<Int>()
+  plant(edit cells, u32(base), u32(base), run_count)
+  for (a, b) in pairs {
+    if union(edit cells, base, base + a, base + b) is some(run) { adopted.push(run) }
+  }
+
+  names = plain_roots(base, pairs)
   for offset, name in names {
     expect find(edit cells, base, base + offset) == name
     expect tree_size(cells, base, name) == names.count(other => other == name)
+    expect adopted.count(run => run == base + offset) == Int(name != base + offset)
+  }
+}
+
+test "links that take turns make the same trees" (pairs: List<(Offset, Offset)>, cut: u8) {
+  base = each(0, max_voxels - run_count)
+  var cells = [u32(0); run_count]
+  var links = pairs.map(((a, b)) => Link.between(u32(base + a), u32(base + b)))
+  plant(edit cells, u32(base), u32(base), run_count)
+  middle = Int(cut) % (links.size + 1)
+  union_all(edit cells, u32(base), edit links[..middle])
+  union_all(edit cells, u32(base), edit links[middle..])
+  for offset, name in plain_roots(base, pairs) {
+    expect find(edit cells, base, base + offset) == name and cells[name - base] == name
   }
 }
 

@@ -4,16 +4,14 @@ import masks
 import ./shape { Shape }
 
 // Bit i of the words is set if voxel i is empty. Rows aren't padded, so a narrow grid costs no more
-// than a cube. The last word is spare, so that `empty_bits` can always read two.
-//
-// A labelling shares the words, which are copied only if the grid is changed while it does.
-pub type Grid { pub readonly shape: Shape, words: Frozen<List<u64>> }
-  where words.value.size == shape.voxel_count().ceil_div(64) + 1
+// than a cube. The last word is spare, so that `read_bits` can always read two.
+pub type Grid { pub readonly shape: Shape, words: List<u64> }
+  where words.size == shape.voxel_count().ceil_div(64) + 1
 
 Grid is Equal
 
 // Returns a grid that's all solid.
-pub fn Grid.new(shape: Shape) -> Grid { Grid { shape, words: Frozen.of(solid_words(shape)) } }
+pub fn Grid.new(shape: Shape) -> Grid { Grid { shape, words: solid_words(shape) } }
 
 fn solid_words(shape: Shape) -> List<u64> {
   List.filled(shape.voxel_count().ceil_div(64) + 1, u64(0))
@@ -44,7 +42,7 @@ pub simd fn Grid.of<E>(shape: Shape, is_empty: fn(Int, Int, Int) -> Bool fails E
 
   answers[waiting..waiting + 64].fill(0)
   pack_answers(answers, edit words[packed..packed + waiting.ceil_div(64)])
-  Grid { shape, words: Frozen.of(words) }
+  Grid { shape, words }
 }
 
 const longest_stretch = 1024
@@ -66,45 +64,46 @@ internal inline fn Grid.is_empty(self, voxel: Int) -> Bool {
   ((@word(voxel >> 6) >> (voxel & 63)) & 1) == 1
 }
 
-internal inline fn Grid.word(self, number: Int) -> u64 { @words.value[number] }
+internal inline fn Grid.word(self, number: Int) -> u64 { @words[number] }
 
 pub fn Grid.set(edit self, x: Int, y: Int, z: Int, is_empty: Bool) {
   require @shape.has(x, y, z)
 
   index = @shape.index_of(x, y, z)
-  @words.edit_value(words => {
-    edit word = words[index >> 6]
-    word = (word & ~(u64(1) << (index & 63))) | (u64(Int(is_empty)) << (index & 63))
-  })
+  edit word = @words[index >> 6]
+  word = (word & ~(u64(1) << (index & 63))) | (u64(Int(is_empty)) << (index & 63))
 }
 
 // Sets the voxels in `first..end`, and returns how many of them changed.
 internal fn Grid.set_range(edit self, first: Int, end: Int, is_empty: Bool) -> Int {
   require 0 <= first <= end <= @shape.voxel_count()
 
+  fill_bits(edit @words, first, end, is_empty)
+}
+
+// Sets or clears the bits in `first..end`, and returns how many of them changed.
+internal inline fn fill_bits(edit words: [u64], first: Int, end: Int, to: Bool) -> Int {
   var at = first, changed = 0
-  @words.edit_value(words => {
-    while at < end {
-      count = min(end - at, 64 - (at & 63))
-      edit word = words[at >> 6]
-      flipped = (low_bits(count) << (at & 63)) & (if is_empty { ~word } else { word })
-      word ^= flipped
-      changed += flipped.count_ones()
-      at += count
-    }
-  })
+  while at < end {
+    count = min(end - at, 64 - (at & 63))
+    edit word = words[at >> 6]
+    flipped = (low_bits(count) << (at & 63)) & (if to { ~word } else { word })
+    word ^= flipped
+    changed += flipped.count_ones()
+    at += count
+  }
 
   changed
 }
 
-pub simd fn Grid.empty_count(self) -> Int { @words.value.sum(word => word.count_ones()) }
+pub simd fn Grid.empty_count(self) -> Int { @words.sum(word => word.count_ones()) }
 
 // Copies the bits of `count` voxels from `first` on, and clears the rest of `out`.
 internal inline fn Grid.read_bits(self, first: Int, count: Int, edit out: [u64]) {
   require first >= 0, 0 < count <= 64 * out.size
 
   used = count.ceil_div(64)
-  words = @words.value[first >> 6..(first >> 6) + used + 1]
+  words = @words[first >> 6..(first >> 6) + used + 1]
   shift = first & 63
   for i in 0..used {
     // A single shift can't be by 64.
@@ -113,16 +112,6 @@ internal inline fn Grid.read_bits(self, first: Int, count: Int, edit out: [u64])
 
   out[used - 1] &= low_bits(count - 64 * (used - 1))
   out[used..].fill(0)
-}
-
-// Returns a word whose bit k is set if k < count and voxel `first + k` is empty.
-internal inline fn Grid.empty_bits(self, first: Int, count: Int) -> u64 {
-  require first >= 0, 1 <= count <= 64
-
-  shift = first & 63
-  low = @words.value[first >> 6] >> shift
-  high = (@words.value[(first >> 6) + 1] <<% 1) <<% (63 - shift)  // A single shift can't be by 64.
-  (low | high) & low_bits(count)
 }
 
 fn low_bits(count: Int) -> u64 { u64.max_value() >> (64 - count) }

@@ -36,7 +36,9 @@ test "bits can be read from any voxel, up to the very last" {
     var expected = u64(0)
     for count in 1..=min(64, size - first) {
       if grid.is_empty_at(first + count - 1, 0, 0) { expected |= u64(1) << (count - 1) }
-      expect grid.empty_bits(first, count) == expected
+      var bits = [u64.max_value(); 2]
+      grid.read_bits(first, count, edit bits)
+      expect bits == [expected, 0]
     }
   }
 }

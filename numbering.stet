@@ -15,7 +15,7 @@ internal type Numbering {
   row_pattern: u64,  // Where rows start, in a word that starts with one.
 }
 
-internal fn Numbering.new(grid: Grid) -> Numbering {
+internal fn Numbering.new(take grid: Grid) -> Numbering {
   word_count = grid.shape.voxel_count().ceil_div(64)
   var before_word = List.filled(word_count, u16(0))
   var before_block = List.filled(word_count.ceil_div(block_words) + 1, u32(0))
@@ -34,7 +34,7 @@ simd fn count_block(grid: Grid, block: Int, edit before_word: [u16]) -> u32 {
   var window = Window(), total = 0
   for word in 0..before_word.size by window_words {
     first = 64 * (block * block_words + word)
-    window.read(grid, first, min(window_size, grid.shape.voxel_count() - first))
+    window.read_voxels(grid, first, min(window_size, grid.shape.voxel_count() - first))
     edit counts = before_word[word..min(word + window_words, before_word.size)]
     for i, edit count in counts { count = u16(total + window.before[i]) }
     total += window.run_count
@@ -48,6 +48,16 @@ internal fn Numbering.run_count(self) -> Int { @before_block[@before_block.size 
 // Returns how many runs start before a voxel, or in all if it's just past the last one.
 internal fn Numbering.runs_before(self, voxel: Int) -> Int {
   if voxel == 0 { 0 } else { @run_at(voxel - 1) + 1 }
+}
+
+// Cuts the grid into parts of `part_size` voxels, and returns how many runs come before each cut,
+// including those at the two ends.
+internal fn Numbering.bounds(self, part_size: Int) -> List<Int> {
+  voxel_count = @grid.shape.voxel_count()
+  List.filled_by(
+    voxel_count.ceil_div(part_size) + 1,
+    part => @runs_before(min(part * part_size, voxel_count)),
+  )
 }
 
 // Returns the last run that starts at or before a voxel. For an empty voxel, that's its own.
@@ -72,20 +82,28 @@ inline fn voxels_to_row(voxel: Int, width: Int) -> Int {
 internal const window_words = 128
 internal const window_size = 64 * window_words
 
+internal type Words = [u64; window_words]
+
 // Some voxels that follow each other in scan order, moved so that the first is the lowest bit. Only
 // the first `word_count` words are used, which is whole groups, and they end in solid voxels.
 internal type Window {
   internal readonly word_count: Int where 0 <= it <= window_words = 0,
+  internal readonly first_run: u32 = 0,  // The first that starts in the window, if any does.
   internal readonly run_count: Int = 0,
-  internal readonly empty: [u64; window_words] = [0; window_words],
-  internal readonly starts: [u64; window_words] = [0; window_words],  // Runs' first voxels.
+  internal readonly empty: Words = [0; window_words],
+  internal readonly starts: Words = [0; window_words],                // Runs' first voxels.
   internal readonly before: [u16; window_words] = [0; window_words],  // Starts in earlier words.
 }
 
 internal fn Window.new() -> Window { Window {} }
 
 // Moves the window to `count` voxels from `first` on.
-internal simd fn Window.read(edit self, grid: Grid, first: Int, count: Int) {
+internal inline fn Window.read(edit self, numbering: Numbering, first: Int, count: Int) {
+  @read_voxels(numbering.grid, first, count)
+  @first_run = u32(numbering.runs_before(first))
+}
+
+simd fn Window.read_voxels(edit self, grid: Grid, first: Int, count: Int) {
   require 0 < count <= window_size
 
   word_count = count.ceil_div(64).round_up(lanes)

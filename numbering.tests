@@ -28,8 +28,8 @@ test "a window may begin and end anywhere" (first: u8, size: u16) {
   grid = noise(Shape(each(1, 7, 130), 100, 90), 70)
   count = Int(size) % window_size + 1
   var window = Window(), run_count = 0
-  window.read(grid, 0, window_size)  // None of this may be left over.
-  window.read(grid, first, count)
+  window.read_voxels(grid, 0, window_size)  // None of this may be left over.
+  window.read_voxels(grid, first, count)
   for at in 0..64 * window.word_count {
     if at % 64 == 0 { expect window.before[at / 64] == run_count }
     is_start = at < count and starts_a_run(grid, first + at)

@@ -6,8 +6,12 @@
 pub module
 
 import bitset { BitSet }
+import parallel
+import ./census { District, district_size }
 import ./forest
 import ./grid
+import ./linking
+import ./numbering { Numbering }
 import ./seams
 import ./shape
 import ./slabs
@@ -24,51 +28,84 @@ pub type Thickness = Int where it >= 1
 // More slabs keep more threads busy, but each seam costs a little.
 const default_slab_count = 16
 
+// Each slab takes a little time and memory of its own, and no machine has threads for more.
+const most_slabs = 4096
+
 pub data Region {
   name: Int,            // The number of its first voxel in scan order.
   size: Int,            // How many voxels it has.
   carries_water: Bool,  // Whether it touches both the top and the bottom.
 }
 
-// The cells are a forest in which every empty voxel is a root or points straight at one. Reports
-// are read from the roots when they're asked for, as a list of them could be larger than the
-// labels.
-pub type Labelling { pub readonly shape: Shape, cells: List<u32>, wet_names: BitSet }
+// The cells are a forest of runs, in which each root's cell is its region's name, and no run is
+// more than two steps from its root.
+pub type Labelling {
+  pub readonly shape: Shape,
+  numbering: Numbering,
+  cells: List<u32>,
+  districts: List<District>,
+  wet_names: BitSet,
+}
 
-Labelling is Equal
+// The forest depends on where the seams were, but every answer depends only on the grid.
+pub Labelling is Equal {
+  fn equals(self, other: Labelling) -> Bool { @numbering.grid == other.numbering.grid }
+}
 
 // Gives each empty voxel the name of its region, which is the number of the region's first voxel in
 // scan order.
 //
 // The grid is cut into slabs of `slab_thickness` layers, which are shared among the program's
 // threads. That changes only how long it takes.
-pub fn label(voxels: Grid, slab_thickness: Thickness? = none) -> Labelling {
+pub fn label(take voxels: Grid, slab_thickness: Thickness? = none) -> Labelling {
   // No pore is lost, and no open channel is cut in two, at a seam or anywhere else.
   tested claim every index in 0..voxels.shape.voxel_count() {
     keeps_its_neighbours(voxels, result, voxels.shape.position_of(index))
   }
 
-  height = voxels.shape.height
-  thickness = min(slab_thickness else height.ceil_div(default_slab_count), height)
-  slab_size = thickness * voxels.shape.layer_size()
-  var cells = List.filled(voxels.shape.voxel_count(), u32(0))
-  cells.parallel_chunks(slab_size, (base, edit slab) => slabs.link(voxels, edit slab, base))
-  seams.join_all(voxels, edit cells, slab_size)
-  seams.settle(voxels, edit cells, slab_size)
-  cells.parallel_chunks(slab_size, (base, edit slab) => slabs.paint(voxels, edit slab, base))
-  Labelling { shape: voxels.shape, wet_names: wet_names(cells, voxels.shape.layer_size()), cells }
+  size = voxels.shape
+  asked = slab_thickness else size.height.ceil_div(default_slab_count)
+  slab_size = asked.clamp(size.height.ceil_div(most_slabs), size.height) * size.layer_size()
+  numbering = Numbering(voxels)
+  bounds = numbering.bounds(slab_size)
+  var cells = List.filled(numbering.run_count(), u32(0))
+  parallel.parts(edit cells, bounds, (number, edit slab) => {
+    (first, end) = (number * slab_size, min((number + 1) * slab_size, size.voxel_count()))
+    linking.link(numbering, edit slab, first, end)
+    slabs.measure(numbering, edit slab, first, end)
+  })
+
+  seams.join_all(numbering, edit cells, slab_size)
+  parts = parallel.map_parts(edit cells, bounds, (number, edit slab) => {
+    (first, end) = (number * slab_size, min((number + 1) * slab_size, size.voxel_count()))
+    slabs.name(numbering, edit slab, first, end)
+  })
+
+  var districts = List.filled(size.voxel_count().ceil_div(district_size), District())
+  for number, slab in take parts {
+    for i, part in take slab {
+      districts[number * slab_size / district_size + i].append(part)
+    }
+  }
+
+  Labelling { shape: size, wet_names: wet_names(numbering, cells), numbering, cells, districts }
 }
 
 // Returns the names of the regions that touch both the top and the bottom. Scan order starts with
 // the top layer, so a region touches it exactly when its name is in it.
-fn wet_names(cells: [u32], layer_size: Int) -> BitSet {
+fn wet_names(numbering: Numbering, cells: [u32]) -> BitSet {
+  size = numbering.grid.shape
   var names = BitSet()
-  for voxel in cells.size - layer_size..cells.size {
-    name = forest.parent(cells, 0, voxel)
-    if cells[voxel] != slabs.solid and name < layer_size { names.add(name) }
+  for run in numbering.runs_before(size.voxel_count() - size.layer_size())..cells.size {
+    name = name_of_run(cells, run)
+    if name < size.layer_size() { names.add(name) }
   }
 
   names
+}
+
+inline fn name_of_run(cells: [u32], run: Int) -> Int {
+  cells[forest.parent(cells, 0, forest.parent(cells, 0, run))]
 }
 
 // Returns the name of the region that a voxel is in, or none if the voxel is solid.
@@ -82,7 +119,7 @@ pub fn Labelling.label_at(self, x: Int, y: Int, z: Int) -> Int? {
 pub fn Labelling.label_of(self, index: Int) -> Int? {
   require 0 <= index < @shape.voxel_count()
 
-  if @cells[index] == slabs.solid { none } else { forest.parent(@cells, 0, index) }
+  if @numbering.grid.is_empty(index) { name_of_run(@cells, @numbering.run_at(index)) } else { none }
 }
 
 // Returns the region that a voxel is in, or none if the voxel is solid.
@@ -95,25 +132,31 @@ pub fn Labelling.region_at(self, x: Int, y: Int, z: Int) -> Region? {
 // Returns the regions that touch both the top and the bottom, in order of name.
 pub fn Labelling.wet_regions(self) -> List<Region> { @wet_names.iter().map(name => @region(name)) }
 
-// Goes through all the regions in order of name, in one pass over the labels.
-pub fn Labelling.regions(self) -> Regions { Regions { labelling: self, next_voxel: 0 } }
+// Goes through all the regions in order of name.
+pub fn Labelling.regions(self) -> Regions { Regions { labelling: self, district: 0, entry: 0 } }
 
 fn Labelling.region(self, name: Int) -> Region {
-  Region { name, size: forest.tree_size(@cells, 0, name), carries_water: @wet_names.has(name) }
+  district = @districts[name / district_size]
+  size = district.size(district.entry_of(name % district_size))
+  Region { name, size, carries_water: @wet_names.has(name) }
 }
 
-pub type Regions { labelling: read Labelling, next_voxel: Int }
+pub type Regions { labelling: read Labelling, district: Size, entry: Size }
 
 pub Regions is Iterator {
-  fn next(edit self) -> Region? {
-    for voxel in @next_voxel..@labelling.cells.size {
-      if @labelling.label_of(voxel) == voxel {
-        @next_voxel = voxel + 1
-        return @labelling.region(voxel)
+  inline fn next(edit self) -> Region? {
+    while @district < @labelling.districts.size {
+      district = @labelling.districts[@district]
+      if @entry < district.count() {
+        name = @district * district_size + district.offset(@entry)
+        size = district.size(@entry)
+        @entry += 1
+        return Region { name, size, carries_water: @labelling.wet_names.has(name) }
       }
+
+      (@district, @entry) = (@district + 1, 0)
     }
 
-    @next_voxel = @labelling.cells.size
     none
   }
 }

@@ -20,6 +20,10 @@ fn all_labels(found: Labelling) -> List<Int?> {
 
 // Tries every thickness of slab.
 fn expect_flood_fill(voxels: Grid) {
+  expect_flood_fill_with(voxels, List.filled_by(voxels.shape.height, i => i + 1))
+}
+
+fn expect_flood_fill_with(voxels: Grid, thicknesses: [Int?]) {
   size = voxels.shape
   expected = flood(size.width, size.depth, size.height, (x, y, z) => voxels.is_empty_at(x, y, z))
   regions = expected.pools.map(pool => Region {
@@ -29,11 +33,15 @@ fn expect_flood_fill(voxels: Grid) {
   })
 
   labels = expected.labels.map(name => name.map(it => Int(it)))
-  for thickness in 1..=size.height {
+  for thickness in thicknesses {
     found = label(voxels, thickness)
     expect all_labels(found) == labels
     expect found.regions().list() == regions
     expect found.wet_regions() == regions.filter(region => region.carries_water)
+    for region in regions {
+      at = size.position_of(region.name)
+      expect found.region_at(at.x, at.y, at.z) == region
+    }
   }
 }
 
@@ -116,8 +124,32 @@ test "a puck agrees with a flood fill" {
   expect_flood_fill(puck.pack(Shape(70, 20, 12), recipe))
 }
 
+test "a grid with many windows and districts agrees with a flood fill" {
+  set_time_limit(120s)
+  size = each(Shape(131, 97, 11), Shape(9001, 3, 5), Shape(2, 3, 12_000), Shape(1, 150, 500))
+  expect_flood_fill_with(noise(size, each(33, 60, 99), 1), [none, 1, 3])
+}
+
+test "a run may be longer than a window or a district" {
+  found = label(Grid.of(Shape(140_000, 1, 2), (x, _, z) => x > 0 and (z == 0 or x != 70_000)), 1)
+  expect found.regions().list() == [Region { name: 1, size: 279_997, carries_water: true }]
+  expect found.label_at(139_999, 0, 1) == 1
+}
+
 test "a slab may be thicker than the grid, or be left to the package" {
+  expect_flood_fill_with(noise(Shape(5, 5, 37), 40, 1), [38, Int.max_value(), none])
+}
+
+test "labellings are equal if their grids are, wherever the seams were" {
   voxels = noise(Shape(5, 5, 37), 40, 1)
-  expect label(voxels, each(38, Int.max_value())) == label(voxels, 37)
+  expect label(voxels, each(1, 38, Int.max_value())) == label(voxels, 37)
   expect label(voxels) == label(voxels, 37)
+  expect label(voxels) != label(noise(voxels.shape, 40, 2))
+}
+
+test "changing a grid doesn't change what was found in it" {
+  var voxels = drawn([".#."])
+  found = label(voxels)
+  voxels.set(1, 0, 0, true)
+  expect all_labels(found) == [0, none, 2] and all_labels(label(voxels)) == [0, 0, 0]
 }

@@ -1,26 +1,23 @@
-fn runs_of(bits: u64) -> List<(Int, Int)> {
-  var found = List<(Int, Int)>()
-  each_run(bits, (start, end) => found.push((start, end)))
-  found
+test first_stops {
+  0, 0, 0                               => 0
+  0b1101_1100, 0b0100_0100, 0b0001_1001 => 0b1000_1000
+  0b1111, 0b0101, 0b0100                => 0b0110
+  0b0111_0011, 0b0001_0000, 0b0010_0001 => 0b0010_0000
+  0xffff_ffff_ffff_ffff, 1, 0           => 0x8000_0000_0000_0000
 }
 
-test runs_of {
-  0                     => []
-  0b1101_1100           => [(2, 5), (6, 8)]
-  0x8000_0000_0000_0001 => [(0, 1), (63, 64)]
-  0xffff_ffff_ffff_ffff => [(0, 64)]
-}
-
-test "the runs are apart, and make up the whole word" (bits: u64) {
-  var rebuilt = u64(0), last_end = -1
-  for (start, end) in runs_of(bits) {
-    expect last_end < start < end
-    last_end = end
-    for at in start..end {
-      rebuilt |= u64(1) << at
-      expect start_of_run(bits, at) == start
+test "each run gives its first stop, or else its last bit" (bits: u64, cuts: u64, stops: u64) {
+  // Bit 0 may be in a run that began in the word before.
+  starts = (run_starts(bits) & ~u64(1)) | (bits & cuts)
+  var expected = u64(0), is_looking = false
+  for k in 0..64 {
+    if ((starts >> k) & 1) == 1 { is_looking = true }
+    is_last = k == 63 or (((bits & ~starts) >> (k + 1)) & 1) == 0
+    if is_looking and (is_last or ((stops >> k) & 1) == 1) {
+      expected |= u64(1) << k
+      is_looking = false
     }
   }
 
-  expect rebuilt == bits
+  expect first_stops(bits, starts, stops) == expected
 }

@@ -1,48 +1,52 @@
-// Joins the trees of slabs that have each been linked alone. A seam goes by the number of the first
-// voxel below it.
-//
-// The only cells that joining changes are those of the slabs' own roots. Each run beside a seam is
-// such a root or points straight at one, so `settle` finds them all again without keeping a list.
+// Joins the trees of slabs that have each been linked and measured alone. A seam goes by the number
+// of the first voxel below it.
 
+import parallel
+import ./contacts { Contacts, contact_starts }
 import ./forest
-import ./grid { Grid }
-import ./pieces
+import ./numbering { Numbering, Window, Words, window_size, window_words }
 
 // Joins slabs in pairs, then those pairs in pairs, and so on. No tree reaches outside the slabs
 // that have been joined so far, so the seams of one round can go to separate threads.
-internal fn join_all(grid: Grid, edit cells: [u32], slab_size: Int) {
-  var joined_size = slab_size
-  while joined_size < cells.size {
+//
+// Afterward, no run is more than two steps from its root.
+internal fn join_all(numbering: Numbering, edit cells: [u32], slab_size: Int) {
+  voxel_count = numbering.grid.shape.voxel_count()
+  var joined_size = slab_size, adopted = List<List<u32>>()
+  while joined_size < voxel_count {
     upper_size = joined_size
-    cells.parallel_chunks(2 * upper_size, (base, edit pair) => {
-      if pair.size > upper_size { join(grid, edit pair, base, base + upper_size) }
-    })
+    bounds = numbering.bounds(2 * upper_size)
+    adopted.append(parallel.map_parts(edit cells, bounds, (number, edit pair) => {
+      seam = (2 * number + 1) * upper_size
+      if seam < voxel_count { join(numbering, edit pair, u32(bounds[number]), seam) } else { [] }
+    }))
 
     joined_size *= 2
   }
-}
 
-fn join(grid: Grid, edit cells: [u32], base: Int, seam: Int) {
-  layer_size = grid.shape.layer_size()
-  pieces.each_piece(grid, seam, seam + layer_size, (piece, count) => {
-    pieces.each_contact(grid, piece, piece - layer_size, count, (below, above) => {
-      // Starting from the runs themselves would halve their paths, and lose the way to those roots.
-      root_below = forest.parent(cells, base, below)
-      root_above = forest.parent(cells, base, above)
-      forest.union(edit cells, base, root_below, root_above)
-    })
-  })
-}
-
-// Makes every pointer that leaves a slab lead straight to a root of the whole grid, so that each
-// slab can then be painted without reading another.
-internal fn settle(grid: Grid, edit cells: [u32], slab_size: Int) {
-  for seam in slab_size..cells.size by slab_size {
-    for layer in [seam - grid.shape.layer_size(), seam] {
-      pieces.each_run_in_layer(grid, layer, run => {
-        forest.point_at_root(edit cells, 0, forest.parent(cells, 0, run))
-        forest.point_at_root(edit cells, 0, run)  // The run may be one of its slab's roots itself.
-      })
-    }
+  // A former root's parent is a root, or stopped being one later. So going backward needs no
+  // search.
+  for former_roots in reverse adopted {
+    for run in reverse former_roots { cells[run] = u32(forest.parent(cells, 0, cells[run])) }
   }
+}
+
+// Returns the runs that stopped being roots, in the order that they did.
+simd fn join(numbering: Numbering, edit cells: [u32], base: u32, seam: Int) -> List<u32> {
+  layer_size = numbering.grid.shape.layer_size()
+  var below = Window(), above = Window(), marks: Words = [0; window_words], adopted = List<u32>()
+  var touching = Contacts(layer_size)
+  for at in seam..seam + layer_size by window_size {
+    count = min(seam + layer_size - at, window_size)
+    below.read(numbering, at, count)
+    above.read(numbering, at - layer_size, count)
+    for word in 0..below.word_count { marks[word] = contact_starts(below, above, word) }
+    touching.list(below, above, marks)
+    touching.each(0, (a, b) => {
+      (root_a, root_b) = (forest.parent(cells, base, a), forest.parent(cells, base, b))
+      if forest.union(edit cells, base, root_a, root_b) is some(run) { adopted.push(u32(run)) }
+    })
+  }
+
+  adopted
 }
