@@ -16,16 +16,14 @@ internal fn District.new() -> District { District {} }
 internal simd fn District.of(offsets: [u32], sizes: [u32]) -> District {
   require offsets.size == sizes.size
 
-  var large = List<Large>()
-  for entry, size in sizes {
-    if size >= large_mark { large.push(Large { entry: u16(entry), size }) }
+  small = sizes.map(size => u8(min(size, large_mark)))
+  var large = List<Large>(), from = 0
+  while small[from..].find(large_mark) is some(skipped) {
+    large.push(Large { entry: u16(from + skipped), size: sizes[from + skipped] })
+    from += skipped + 1
   }
 
-  District {
-    offsets: offsets.map(offset => u16(offset)),
-    sizes: sizes.map(size => u8(min(size, large_mark))),
-    large,
-  }
+  District { offsets: offsets.map(offset => u16(offset)), sizes: small, large }
 }
 
 // Adds regions whose names all come later, as for a district that a seam runs through.

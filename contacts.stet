@@ -1,7 +1,7 @@
 // Lists the runs that touch, in two windows that lie face to face.
 
-import ./numbering { Window, Words, window_size }
-import ./tallies { Pair, first_of, second_of }
+import ./numbering { Window, window_size }
+import ./tallies { Pair, Words, first_of, second_of }
 
 // Marks the voxel where each contact begins, in one word of the windows.
 internal inline fn contact_starts(here: Window, other: Window, word: Int) -> u64 {

@@ -13,12 +13,6 @@
 // A thread sees only its own part of the cells, so each function takes `base`, the number of the
 // run at `cells[0]`. Runs keep the numbers that they have in the whole grid.
 
-// Makes a tree of each of `count` runs.
-internal inline fn plant(edit cells: [u32], base: u32, first_run: u32, count: Int) {
-  from = Int(first_run - base)
-  for i, edit cell in cells[from..from + count] { cell = first_run + u32(i) }
-}
-
 // A root is its own parent.
 internal inline fn parent(cells: [u32], base: Int, run: Int) -> Int {
   min(Int(cells[run - base]), run)

@@ -19,8 +19,7 @@ fn plain_roots(base: Int, pairs: [(Offset, Offset)]) -> List<Int> {
 test "a tree has its first run as its root, and knows its size" (pairs: List<(Offset, Offset)>) {
   // The second base is the end of the largest grid, where a cell has no bits to spare.
   base = each(0, max_voxels - run_count)
-  var cells = [u32(0); run_count], adopted = List<Int>()
-  plant(edit cells, u32(base), u32(base), run_count)
+  var cells = List.filled_by(run_count, i => u32(base + i)), adopted = List<Int>()
   for (a, b) in pairs {
     if union(edit cells, base, base + a, base + b) is some(run) { adopted.push(run) }
   }
@@ -35,9 +34,8 @@ test "a tree has its first run as its root, and knows its size" (pairs: List<(Of
 
 test "links that take turns make the same trees" (pairs: List<(Offset, Offset)>, cut: u8) {
   base = each(0, max_voxels - run_count)
-  var cells = [u32(0); run_count]
+  var cells = List.filled_by(run_count, i => u32(base + i))
   var links = pairs.map(((a, b)) => Link.between(u32(base + a), u32(base + b)))
-  plant(edit cells, u32(base), u32(base), run_count)
   middle = Int(cut) % (links.size + 1)
   union_all(edit cells, u32(base), edit links[..middle])
   union_all(edit cells, u32(base), edit links[middle..])

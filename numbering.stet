@@ -3,7 +3,7 @@
 import parallel
 import ./grid { Grid }
 import ./runs
-import ./tallies { lanes }
+import ./tallies { Counts, Words, batch_words, count_before }
 
 // Counts are kept for each word, from the start of its block, so that they fit in 16 bits.
 const block_words = 1 << 10
@@ -79,61 +79,59 @@ inline fn voxels_to_row(voxel: Int, width: Int) -> Int {
 }
 
 // The work is done a window at a time, which is few enough voxels for its lists to stay in cache.
-internal const window_words = 128
+internal const window_words = tallies.most_words
 internal const window_size = 64 * window_words
 
-internal type Words = [u64; window_words]
-
 // Some voxels that follow each other in scan order, moved so that the first is the lowest bit. Only
-// the first `word_count` words are used, which is whole groups, and they end in solid voxels.
+// the first `word_count` words are used, which is whole batches, and they end in solid voxels.
 internal type Window {
+  end: Int = 0,
   internal readonly word_count: Int where 0 <= it <= window_words = 0,
   internal readonly first_run: u32 = 0,  // The first that starts in the window, if any does.
   internal readonly run_count: Int = 0,
   internal readonly empty: Words = [0; window_words],
-  internal readonly starts: Words = [0; window_words],                // Runs' first voxels.
-  internal readonly before: [u16; window_words] = [0; window_words],  // Starts in earlier words.
+  internal readonly starts: Words = [0; window_words],   // Runs' first voxels.
+  internal readonly before: Counts = [0; window_words],  // Starts in earlier words.
 }
 
 internal fn Window.new() -> Window { Window {} }
 
 // Moves the window to `count` voxels from `first` on.
 internal inline fn Window.read(edit self, numbering: Numbering, first: Int, count: Int) {
+  @first_run =
+    u32(if first == @end { @first_run + @run_count } else { numbering.runs_before(first) })
   @read_voxels(numbering.grid, first, count)
-  @first_run = u32(numbering.runs_before(first))
+  @end = first + count
 }
 
 simd fn Window.read_voxels(edit self, grid: Grid, first: Int, count: Int) {
   require 0 < count <= window_size
 
-  word_count = count.ceil_div(64).round_up(lanes)
-  edit empty = @empty[..word_count]
-  edit starts = @starts[..word_count]
-  grid.read_bits(first, count, edit empty)
-  left = u64(Int(first > 0 and grid.is_empty(first - 1)))
-  starts[0] = runs.run_starts(empty[0]) & ~left
-  for i in 1..word_count {
-    starts[i] = runs.run_starts(empty[i]) & ~(empty[i - 1] >> 63)
+  word_count = count.ceil_div(64).round_up(batch_words)
+  width = grid.shape.width
+  @starts = [0; window_words]
+  for row in voxels_to_row(first, width)..count by width {
+    @starts[row >> 6] |= u64(1) << (row & 63)
   }
 
-  width = grid.shape.width
-  for row in voxels_to_row(first, width)..count by width {
-    starts[row >> 6] |= empty[row >> 6] & (u64(1) << (row & 63))
+  grid.read_bits(first, count, edit @empty[..word_count])
+  var last = [u64(0); 8]
+  last[7] = u64(Int(first > 0 and grid.is_empty(first - 1))) << 63
+  for group in 0..word_count - 7 by 8 {
+    var bits = [u64(0); 8], left = [u64(0); 8]
+    for k in 0..8 { bits[k] = @empty[group + k] }
+    for k in 0..8 {
+      left[k] = if k == 0 { last[7] } else { bits[(k - 1) & 7] }
+    }
+
+    for k in 0..8 {
+      @starts[group + k] =
+        (bits[k] & @starts[group + k]) | (runs.run_starts(bits[k]) & ~(left[k] >> 63))
+    }
+
+    last = bits
   }
 
   @word_count = word_count
-  @run_count = count_before(starts, edit @before[..word_count])
-}
-
-// Says how many bits are set before each word, and returns how many are in all.
-internal inline fn count_before(words: [u64], edit before: [u16]) -> Int {
-  require words.size == before.size, words.size <= window_words
-
-  var total = 0
-  for i, word in words {
-    before[i] = u16(total)
-    total += word.count_ones()
-  }
-
-  total
+  @run_count = count_before(@starts, word_count, edit @before)
 }

@@ -11,10 +11,11 @@ import ./census { District, district_size }
 import ./forest
 import ./grid
 import ./linking
+import ./naming
 import ./numbering { Numbering }
 import ./seams
 import ./shape
-import ./slabs
+import ./sizing
 
 pub type Side = shape.Side
 pub type Shape = shape.Shape
@@ -72,13 +73,13 @@ pub fn label(take voxels: Grid, slab_thickness: Thickness? = none) -> Labelling 
   parallel.parts(edit cells, bounds, (number, edit slab) => {
     (first, end) = (number * slab_size, min((number + 1) * slab_size, size.voxel_count()))
     linking.link(numbering, edit slab, first, end)
-    slabs.measure(numbering, edit slab, first, end)
+    sizing.measure(numbering, edit slab, first, end)
   })
 
   seams.join_all(numbering, edit cells, slab_size)
   parts = parallel.map_parts(edit cells, bounds, (number, edit slab) => {
     (first, end) = (number * slab_size, min((number + 1) * slab_size, size.voxel_count()))
-    slabs.name(numbering, edit slab, first, end)
+    naming.name(numbering, edit slab, first, end)
   })
 
   var districts = List.filled(size.voxel_count().ceil_div(district_size), District())

@@ -4,7 +4,8 @@
 import parallel
 import ./contacts { Contacts, contact_starts }
 import ./forest
-import ./numbering { Numbering, Window, Words, window_size, window_words }
+import ./numbering { Numbering, Window, window_size, window_words }
+import ./tallies { Words }
 
 // Joins slabs in pairs, then those pairs in pairs, and so on. No tree reaches outside the slabs
 // that have been joined so far, so the seams of one round can go to separate threads.

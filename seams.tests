@@ -4,7 +4,7 @@ import random
 import ./grid { Grid }
 import ./linking
 import ./shape { Shape }
-import ./slabs
+import ./sizing
 
 fn is_root(cells: [u32], run: Int) -> Bool { cells[run] >= run }
 
@@ -19,7 +19,7 @@ test "a run points at its slab's root, and then is within two steps of the grid'
   parallel.parts(edit cells, bounds, (number, edit slab) => {
     (first, end) = (number * slab_size, min((number + 1) * slab_size, shape.voxel_count()))
     linking.link(numbered, edit slab, first, end)
-    slabs.measure(numbered, edit slab, first, end)
+    sizing.measure(numbered, edit slab, first, end)
   })
 
   measured = copy cells

@@ -5,50 +5,83 @@
 // words give up their lowest marks side by side, a few to a round. Every word then writes a whole
 // round's worth, and the next word writes over the part that stood for no mark.
 
-// Words come in whole groups of this many.
-internal const lanes = 8
+const lanes = 8
+
+// Words are used in whole batches.
+internal const batch_words = 32
+internal const most_words = 128
+internal type Words = [u64; most_words]
+internal type Count = u16 where it <= 64 * most_words
+internal type Counts = [Count; most_words]
+internal const room = 64 * most_words + slack
+internal type Numbers = [u16; room]
 
 // The room that a list needs beyond its items.
-internal const slack = 256 * lanes
+internal const slack = 64
 
-// Lists each mark's tally in `counted`, plus its word's base, in order. Returns how many there are.
-internal simd fn list(marks: [u64], counted: [u64], bases: [u16], edit out: [u32]) -> Int {
-  require marks.size % lanes == 0, counted.size == marks.size, bases.size == marks.size
+// Lists a 16-bit number for each mark, in order. `before` says how many marks come before each
+// word. `number(word, up_to)` is given the bits up to and including the mark, or all 64 for no
+// mark.
+internal inline fn list(
+  marks: Words,
+  before: Counts,
+  word_count: Int,
+  edit out: Numbers,
+  number: fn(Int, u64) -> u64,
+) {
+  require 0 <= word_count <= most_words
 
-  var rounds = [[u64(0); lanes]; 8], listed: Size = 0
-  for group in 0..marks.size - (lanes - 1) by lanes {
+  var rounds = [[[u64(0); lanes]; 2]; 8]
+  for group in 0..word_count - (lanes - 1) by lanes {
     var left = [u64(0); lanes], round_count = 0
     for k in 0..lanes { left[k] = marks[group + k] }
     while has_any(left) {
-      var bytes = [u64(0); lanes]
+      var numbers = [[u64(0); lanes]; 2]
       for step in 0..8 {
         for k in 0..lanes {
-          bytes[k] |= tally_of_lowest(left[k], counted[group + k]) << (8 * step)
+          numbers[step / 4][k] |= number(group + k, up_to_lowest(left[k])) <<% (16 * (step % 4))
           left[k] &= left[k] -% 1
         }
       }
 
-      rounds[round_count] = bytes
+      rounds[round_count] = numbers
       round_count += 1
     }
 
     // Later rounds go first, as what they write in vain may lie where an earlier round belongs.
-    edit room = out[listed..listed + slack]
-    var at: Size = 0
     for round in reverse 0..round_count {
-      at = 0
+      numbers = copy rounds[round]
       for k in 0..lanes {
-        bytes = rounds[round][k].le_bytes()
-        base = u32(bases[group + k])
-        for step in 0..8 { room[8 * round + at + step] = base + u32(bytes[step]) }
-        at += marks[group + k].count_ones()
+        at = 8 * round + before[group + k]
+        for step in 0..8 {
+          out[at + step] = u16.wrap(numbers[step / 4][k] >> (16 * (step % 4)))
+        }
+      }
+    }
+  }
+}
+
+// Says how many bits are set before each word, and returns how many are in all.
+internal inline fn count_before(words: Words, word_count: Int, edit before: Counts) -> Int {
+  require 0 <= word_count <= most_words
+
+  var total = u16(0)
+  for first in 0..word_count by 32 {
+    var own = [u16(0); 32]
+    for k in 0..32 { own[k] = u16(words[first + k].count_ones()) }
+    var sums = copy own
+    for step in 0..5 {
+      earlier = copy sums
+      for k in 0..32 {
+        sums[k] += if k >= 1 << step { earlier[(k - (1 << step)) & 31] } else { 0 }
       }
     }
 
-    listed += at
+    for k in 0..32 { before[first + k] = total + sums[k] - own[k] }
+    total += sums[31]
   }
 
-  listed
+  total
 }
 
 // Two 16-bit numbers, which `first_of` and `second_of` take apart.
@@ -61,9 +94,9 @@ internal inline fn second_of(pair: Pair) -> Int { Int(pair >> 16) }
 internal simd fn list_pairs(
   marks: [u64],
   first: [u64],
-  first_bases: [u16],
+  first_bases: [Count],
   second: [u64],
-  second_bases: [u16],
+  second_bases: [Count],
   edit out: [Pair],
 ) -> Int {
   require marks.size % lanes == 0, first.size == marks.size, first_bases.size == marks.size
@@ -82,21 +115,21 @@ internal simd fn list_pairs(
       for k in 0..lanes { taken[k] = u8(min(left[k].count_ones(), 4)) }
       for step in 0..4 {
         for k in 0..lanes {
-          in_first = tally_of_lowest(left[k], first[group + k])
-          in_second = tally_of_lowest(left[k], second[group + k])
+          in_first = tally(first[group + k], up_to_lowest(left[k]))
+          in_second = tally(second[group + k], up_to_lowest(left[k]))
           pairs[step / 2][k] |= (bases[k] + in_first + (in_second << 16)) <<% (32 * (step % 2))
           left[k] &= left[k] -% 1
         }
       }
 
-      edit room = out[listed..listed + slack]
+      edit items = out[listed..listed + slack]
       var at: Size = 0
       for k in 0..lanes {
         for step in 0..4 {
-          room[at + step] = u32.wrap(pairs[step / 2][k] >> (32 * (step % 2)))
+          items[at + step] = u32.wrap(pairs[step / 2][k] >> (32 * (step % 2)))
         }
 
-        at += taken[k]
+        at += taken[k] & 7
       }
 
       listed += at
@@ -106,9 +139,9 @@ internal simd fn list_pairs(
   listed
 }
 
-inline fn tally_of_lowest(marks: u64, counted: u64) -> u64 {
-  u64((counted & (marks ^ (marks -% 1))).count_ones())
-}
+internal inline fn tally(counted: u64, up_to: u64) -> u64 { u64((counted & up_to).count_ones()) }
+
+inline fn up_to_lowest(marks: u64) -> u64 { marks ^ (marks -% 1) }
 
 inline fn has_any(row: [u64; lanes]) -> Bool {
   var any_bits = u64(0)
