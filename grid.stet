@@ -13,6 +13,17 @@ Grid is Equal
 // Returns a grid that's all solid.
 pub fn Grid.new(shape: Shape) -> Grid { Grid { shape, words: solid_words(shape) } }
 
+// Makes a grid on threads. `fill` is given each part of the words, all solid, and where it starts.
+internal inline fn Grid.by_parts(
+  shape: Shape,
+  part_size: Int,
+  fill: pure fn(Int, edit [u64]),
+) -> Grid {
+  var words = solid_words(shape)
+  words.parallel_chunks(part_size, fill)
+  Grid { shape, words }
+}
+
 fn solid_words(shape: Shape) -> List<u64> {
   List.filled(shape.voxel_count().ceil_div(64) + 1, u64(0))
 }

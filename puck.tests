@@ -1,3 +1,5 @@
+import ./test/support/plain_puck { plain_pack }
+
 fn porosity_of(grid: Grid) -> F64 {
   F64(grid.empty_count()) / F64(empty_basket(grid.shape).empty_count())
 }
@@ -18,7 +20,7 @@ test "the basket is round, and fills the grid's sides" {
 test "a ground fills the voxels whose centres are in it" (seed: Int) {
   shape = Shape(9, 8, 7)
   var rng = random.new(seed), grid = Grid.of(shape, (_, _, _) => true)
-  ground = random_ground(edit rng, shape, 7.0)
+  ground = Mix(shape, 7.0, 0.0).draw(edit rng)
   filled = add_ground(edit grid, ground)
   expect filled == shape.voxel_count() - grid.empty_count()
   expect grid == Grid.of(shape, (x, y, z) => {
@@ -62,7 +64,26 @@ test "tamping harder never opens a pore" (seed: Int) {
     == Grid.of(shape, (x, y, z) => tight.is_empty_at(x, y, z) and loose.is_empty_at(x, y, z))
 }
 
-test "it takes many fines to match the volume of one ground" {
-  expect share_by_count(0.25, 3.0) == 0.9
-  expect share_by_count(0.0, 4.0) == 0.0 and share_by_count(1.0, 4.0) == 1.0
+type SmallSide = Int where 1 <= it <= 12
+
+test "any recipe makes the plain packer's puck" (
+  width: u8,
+  depth: SmallSide,
+  height: SmallSide,
+  seed: Int,
+) {
+  set_time_limit(120s)
+  var rng = random.new(seed)
+  shape = Shape(Int(width) + 1, depth, height)
+  grind = 1.0 + 40.0 * rng.float().powi(3)
+  recipe = Recipe { grind, fines: rng.float(), porosity: 0.2 + 0.8 * rng.float(), seed }
+  expected = plain_pack(shape, recipe)
+  expect pack(shape, recipe) == expected
+  expect pack_rows(Mix(shape, grind, recipe.fines), recipe) == expected
+}
+
+test "grids of unusual shapes make the plain packer's puck" {
+  shape = each(Shape(2, 3, 7000), Shape(700, 40, 1), Shape(1, 17_000, 1), Shape(130, 70, 16))
+  recipe = Recipe { grind: each(9.0, 150.0), porosity: 0.6 }
+  expect pack(shape, recipe) == plain_pack(shape, recipe)
 }
