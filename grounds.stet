@@ -21,6 +21,8 @@ fn share_by_count(fines: F64, size_ratio: F64) -> F64 {
   fine_count / (fine_count + (1.0 - fines))
 }
 
+internal const draws_per_ground = 5
+
 internal inline fn Mix.draw(self, edit rng: random.Rng) -> Ground {
   radius = @radius(rng.float(), rng.float())
   x = centre(rng.float(), F64(@shape.width), radius)

@@ -10,6 +10,7 @@ import ./grounds { Ground, Mix, span }
 import ./pores { Grid, Shape }
 import ./shape { max_voxels }
 import ./strips { Layout }
+import ./tamping
 
 // From one voxel up to the longest side that a grid can have.
 pub type Diameter = F64 where 1.0 <= it <= F64(max_voxels)
@@ -31,14 +32,7 @@ pub fn pack(shape: Shape, recipe: Recipe = Recipe {}) -> Grid {
   layout = Layout(shape)
   if layout.is_wasteful() { return pack_rows(mix, recipe) }
 
-  var rng = random.new(recipe.seed)
-  var (words, room) = layout.empty_basket()
-  wanted_room = F64(room) * recipe.porosity
-  while F64(room) > wanted_room {
-    room -= layout.add_grounds(edit words, 0, [mix.draw(edit rng)])
-  }
-
-  layout.grid(words)
+  tamping.tamp(mix, layout, recipe.porosity, recipe.seed)
 }
 
 // Packs a grid in place, a row at a time.

@@ -1,0 +1,73 @@
+// Drops grounds until a puck is tight enough, and stops at exactly the ground that makes it so.
+//
+// That ground can't be known ahead, but its place can be estimated. So batches are poured while
+// they're very unlikely to pass it, and the last few grounds go in one by one. The estimate changes
+// only how long that takes: if a batch does go too far, the puck is made again without it.
+
+import math { pi }
+import random
+import ./dice { lanes }
+import ./grid { Grid }
+import ./grounds { Mix }
+import ./pouring { Pourer }
+import ./strips { Layout }
+
+// A smaller batch isn't worth sharing among threads.
+const smallest_batch = 512
+
+// A batch stops short by `caution` standard deviations.
+internal fn tamp(mix: Mix, layout: Layout, porosity: F64, seed: Int, caution: F64 = 4.0) -> Grid {
+  var (words, room) = layout.empty_basket()
+  (basket, wanted_room) = (F64(room), F64(room) * porosity)
+  var pourer = Pourer(mix, layout), rng = random.new(seed), batches = List<Int>()
+  while F64(room) > wanted_room {
+    safe = safe_count(mix, basket, F64(room), wanted_room, caution)
+    count = safe.to_int_clamped(0, pourer.largest_batch()).round_down(lanes)
+    if count < smallest_batch { break }
+
+    left = room - pourer.pour(edit words, edit rng, count)
+    if F64(left) <= wanted_room {
+      (words, rng) = (layout.empty_basket().0, random.new(seed))
+      for earlier in batches { _ = pourer.pour(edit words, edit rng, earlier) }
+      break
+    }
+
+    room = left
+    batches.push(count)
+  }
+
+  while F64(room) > wanted_room {
+    room -= layout.add_grounds(edit words, 0, [mix.draw(edit rng)])
+  }
+
+  layout.grid(words)
+}
+
+// Estimates how many more grounds can be added with the room still above what's wanted. Every voxel
+// has the same chance of being in a ground, so the room's logarithm falls at a steady rate.
+fn safe_count(mix: Mix, basket: F64, room: F64, wanted_room: F64, caution: F64) -> F64 {
+  fall = (room / max(wanted_room, 1.0)).ln()
+
+  // The fall is uneven if a ground is a large share of the basket, or a pore is of the room.
+  diameter = 2.0 * mix.radius(1.0, 1.0)
+  largest = pi / 6.0 * volume(mix, side => min(side, diameter))
+  variance = min(fall, 1.0) * (largest / basket + 64.0 / room)
+  min(fall - caution * variance.sqrt(), 1.0) / chance_per_ground(mix)
+}
+
+// Returns the chance that one ground covers a given voxel.
+fn chance_per_ground(mix: Mix) -> F64 {
+  var chance = 0.0
+  for (kind, share) in [(0.0, mix.fine_chance), (1.0, 1.0 - mix.fine_chance)] {
+    for sample in 0..16 {
+      diameter = 2.0 * mix.radius(kind, (F64(sample) + 0.5) / 16.0)
+      chance += share / 16.0 * pi / 6.0 * diameter.powi(3) / volume(mix, side => side + diameter)
+    }
+  }
+
+  chance
+}
+
+inline fn volume(mix: Mix, length: fn(F64) -> F64) -> F64 {
+  length(F64(mix.shape.width)) * length(F64(mix.shape.depth)) * length(F64(mix.shape.height))
+}

@@ -1,0 +1,18 @@
+import ./puck { Recipe }
+import ./shape { Shape }
+import ./test/support/plain_puck { plain_pack }
+
+test "batches make the plain packer's puck, even if one goes too far" {
+  set_time_limit(120s)
+  shape = each(Shape(70, 30, 19), Shape(30, 70, 50))
+  recipe = Recipe { grind: each(2.0, 5.0), porosity: 0.1, seed: 3 }
+  mix = Mix(shape, recipe.grind, recipe.fines)
+  expect tamp(mix, Layout(shape), recipe.porosity, recipe.seed, each(4.0, -4.0))
+    == plain_pack(shape, recipe)
+}
+
+test "nearly all of a large puck is poured in batches" {
+  shape = Shape(640, 640, 250)
+  mix = Mix(shape, each(8.0, 24.0), 0.15)
+  expect safe_count(mix, 8e7, 0.202 * 8e7, 0.2 * 8e7, 4.0) > F64(smallest_batch)
+}
