@@ -7,6 +7,20 @@ import ./shape { Shape }
 // A ball. The voxel at (0, 0, 0) has its centre at (0.5, 0.5, 0.5).
 internal data Ground { x: F64, y: F64, z: F64, radius: F64 }
 
+internal const handful_size = 64
+
+// Some grounds, with each field side by side.
+internal data Handful {
+  x: [F64; handful_size] = [0.0; handful_size],
+  y: [F64; handful_size] = [0.0; handful_size],
+  z: [F64; handful_size] = [0.0; handful_size],
+  radius: [F64; handful_size] = [0.0; handful_size],
+}
+
+internal inline fn Handful.ground(self, i: Int) -> Ground {
+  Ground { x: @x[i], y: @y[i], z: @z[i], radius: @radius[i] }
+}
+
 // What's dropped into a grid: grounds of two typical diameters.
 internal data Mix { shape: Shape, grind: F64, fine_diameter: F64, fine_chance: F64 }
 

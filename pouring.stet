@@ -6,8 +6,9 @@ import parallel
 import random
 import cpu/simd512
 import ./dice { Dice, lanes }
-import ./grounds { Ground, Mix, centre, draws_per_ground, span }
-import ./strips { Layout }
+import ./grounds { Ground, Handful, Mix, centre, draws_per_ground, handful_size, span }
+import ./specks { Speck }
+import ./strips { Bands, Layout }
 
 const band_count = 16
 const scoop_count = 16
@@ -16,37 +17,42 @@ const scoop_count = 16
 const scoop_size = 1 << 14
 
 // The grounds that a scoop has for one band.
-type Bin { grounds: List<Ground> = [] }
+type Bin { grounds: List<Ground> = [], specks: List<Speck> = [] }
 
 // The bins are kept from one batch to the next, for their memory.
-internal type Pourer { mix: Mix, layout: Layout, band_layers: Int, scoops: List<List<Bin>> = [] }
+internal type Pourer { mix: Mix, bands: Bands, scoops: List<List<Bin>> = [] }
 
 internal fn Pourer.new(mix: Mix, layout: Layout) -> Pourer {
-  Pourer { mix, layout, band_layers: mix.shape.height.ceil_div(band_count) }
+  Pourer { mix, bands: Bands { layout, layers: max(mix.shape.height.ceil_div(band_count), 3) } }
 }
 
-internal fn Pourer.largest_batch(self) -> Int { scoop_count * scoop_size }
+// A batch has to fetch the whole puck into cache, so it's as large as a few megabytes of bins
+// allow.
+internal fn Pourer.largest_batch(self) -> Int {
+  (if has_specks(@mix) and @mix.fine_chance > 0.8 { 3 } else { 1 }) * scoop_count * scoop_size
+}
+
+fn has_specks(mix: Mix) -> Bool { mix.radius(0.0, 0.5) < specks.largest_radius }
 
 // Adds the next `count` grounds of `rng`, and returns how many empty voxels they filled.
 internal fn Pourer.pour(edit self, edit words: [u64], edit rng: random.Rng, count: Int) -> Int {
   require count % lanes == 0, count > 0
 
-  (mix, layout, band_layers, start) = (@mix, @layout, @band_layers, copy rng)
-  bands = mix.shape.height.ceil_div(band_layers)
+  (mix, bands, start) = (@mix, @bands, copy rng)
+  var filled = List.filled(mix.shape.height.ceil_div(bands.layers), 0)
   used = count.ceil_div(scoop_size)
-  @scoops.grow_to(used, List.filled(bands, Bin {}))
+  @scoops.grow_to(used, List.filled(filled.size, Bin {}))
   @scoops[..used].parallel_each((number, edit bins) => {
     turns = min(scoop_size, count - number * scoop_size) / lanes
     dice = Dice(start, number * scoop_size * draws_per_ground, turns * draws_per_ground)
-    scoop(mix, band_layers, dice, turns, edit bins)
+    scoop(mix, bands, dice, turns, edit bins)
   })
 
   rng = Dice(start, count * draws_per_ground, 0).first()
   scoops = @scoops[..used]
-  var filled = List.filled(bands, 0)
-  parallel.each_index(bands, band => {
-    edit part = words.chunk_up_to(band, band_layers * layout.layer_words)
-    filled[band] = fill_band(layout, edit part, band * band_layers, scoops, band)
+  parallel.each_index(filled.size, band => {
+    edit part = words.chunk_up_to(band, bands.layers * bands.layout.layer_words)
+    filled[band] = fill_band(bands.layout, edit part, band * bands.layers, scoops, band)
   })
 
   filled.sum()
@@ -54,6 +60,12 @@ internal fn Pourer.pour(edit self, edit words: [u64], edit rng: random.Rng, coun
 
 fn fill_band(layout: Layout, edit words: [u64], top: Int, scoops: [List<Bin>], band: Int) -> Int {
   var filled = 0
+  if scoops.any(bins => not bins[band].specks.is_empty()) {
+    before = empty_count(words)  // This also fetches the band, faster than the specks would.
+    for bins in scoops { specks.add(layout, edit words, bins[band].specks) }
+    filled = before - empty_count(words)
+  }
+
   for bins in scoops {
     filled += layout.add_grounds(edit words, top, bins[band].grounds)
   }
@@ -61,45 +73,49 @@ fn fill_band(layout: Layout, edit words: [u64], top: Int, scoops: [List<Bin>], b
   filled
 }
 
-const handful_size = 64
-
-// Some grounds, with each field side by side.
-type Handful {
-  x: [F64; handful_size] = [0.0; handful_size],
-  y: [F64; handful_size] = [0.0; handful_size],
-  z: [F64; handful_size] = [0.0; handful_size],
-  radius: [F64; handful_size] = [0.0; handful_size],
-}
+simd fn empty_count(words: [u64]) -> Int { words.sum(word => word.count_ones()) }
 
 // Sorts the grounds of `turns` throws of the dice into the bins, in place of what they held.
-simd fn scoop(mix: Mix, band_layers: Int, start: Dice, turns: Int, edit bins: [Bin]) {
-  for edit bin in bins { bin.grounds.clear() }
-  var handful = Handful {}, dice = copy start
-  for done in 0..turns * lanes by handful_size {
-    count = min(handful_size, turns * lanes - done)
-    var left = handful.draw(mix, edit dice, count)
-    while left != 0 {
-      i = left.trailing_zeros()
-      left &= left - 1
-      ground = Ground {
-        x: handful.x[i],
-        y: handful.y[i],
-        z: handful.z[i],
-        radius: handful.radius[i],
-      }
+simd fn scoop(mix: Mix, bands: Bands, start: Dice, turns: Int, edit bins: [Bin]) {
+  for edit bin in bins {
+    bin.grounds.clear()
+    bin.specks.clear()
+  }
 
+  var handful = Handful {}, found = specks.Found(), dice = copy start
+  seeks_specks = has_specks(mix)
+  for done in 0..turns * lanes by handful_size {
+    drawn = draw(mix, edit dice, min(handful_size, turns * lanes - done), edit handful)
+    if seeks_specks { found.find(handful, bands) }
+    each_bit(drawn & found.whole, i => bins[found.bands[i]].specks.push(found.specks[i]))
+    each_bit(drawn & found.cut, i => {
+      (upper, lower) = specks.split(found.specks[i], bands)
+      bins[found.bands[i]].specks.push(upper)
+      bins[found.bands[i] + 1].specks.push(lower)
+    })
+
+    each_bit(drawn & ~(found.whole | found.cut), i => {
+      ground = handful.ground(i)
       (first_z, end_z) = span(ground.z, ground.radius, mix.shape.height)
-      var band = Int(u32(first_z) / u32(band_layers))
-      while band * band_layers < end_z {
+      var band = Int(u32(first_z) / u32(bands.layers))
+      while band * bands.layers < end_z {
         bins[band].grounds.push(ground)
         band += 1
       }
-    }
+    })
+  }
+}
+
+inline fn each_bit(bits: u64, visit: fn(Int)) {
+  var left = bits
+  while left != 0 {
+    visit(left.trailing_zeros())
+    left &= left - 1
   }
 }
 
 // Makes `count` grounds, and returns a bit for each of them that may reach into the basket.
-simd fn Handful.draw(edit self, mix: Mix, edit dice: Dice, count: Int) -> u64 {
+simd fn draw(mix: Mix, edit dice: Dice, count: Int, edit handful: Handful) -> u64 {
   require 0 <= count <= handful_size
 
   simd512.enable()
@@ -114,8 +130,8 @@ simd fn Handful.draw(edit self, mix: Mix, edit dice: Dice, count: Int) -> u64 {
     for k in 0..lanes {
       radius = mix.radius(kind[k], size[k])
       (centre_x, centre_y) = (centre(x[k], width, radius), centre(y[k], depth, radius))
-      (@x[at + k], @y[at + k]) = (centre_x, centre_y)
-      (@z[at + k], @radius[at + k]) = (centre(z[k], height, radius), radius)
+      (handful.x[at + k], handful.y[at + k]) = (centre_x, centre_y)
+      (handful.z[at + k], handful.radius[at + k]) = (centre(z[k], height, radius), radius)
       (across, along) =
         (outward(centre_x, radius, width) * per_width, outward(centre_y, radius, depth) * per_depth)
       reaches |= if across * across + along * along < 1.0 { u32(1) << k } else { 0 }

@@ -20,6 +20,9 @@ internal fn Layout.new(shape: Shape) -> Layout {
   Layout { shape, layer_words: shape.width.ceil_div(64) * shape.depth + lanes }
 }
 
+// The layers are shared among threads in bands, of which the last may be thinner.
+internal data Bands { layout: Layout, layers: Int where it >= 3 }
+
 // A grid that's only a few voxels across would be mostly padding.
 internal fn Layout.is_wasteful(self) -> Bool {
   64 * @layer_words > 3 * @shape.layer_size() and @layer_words * @shape.height > 1 << 16
