@@ -5,6 +5,7 @@ import hint
 import parallel
 import random
 import cpu/simd512
+import ./balls
 import ./dice { Dice, lanes }
 import ./grounds { Ground, Handful, Mix, centre, draws_per_ground, handful_size, span }
 import ./specks { Speck }
@@ -59,18 +60,13 @@ internal fn Pourer.pour(edit self, edit words: [u64], edit rng: random.Rng, coun
 }
 
 fn fill_band(layout: Layout, edit words: [u64], top: Int, scoops: [List<Bin>], band: Int) -> Int {
-  var filled = 0
-  if scoops.any(bins => not bins[band].specks.is_empty()) {
-    before = empty_count(words)  // This also fetches the band, faster than the specks would.
-    for bins in scoops { specks.add(layout, edit words, bins[band].specks) }
-    filled = before - empty_count(words)
-  }
-
+  before = empty_count(words)  // This also fetches the band, faster than the grounds would.
   for bins in scoops {
-    filled += layout.add_grounds(edit words, top, bins[band].grounds)
+    specks.add(layout, edit words, bins[band].specks)
+    balls.add(layout, edit words, top, bins[band].grounds)
   }
 
-  filled
+  before - empty_count(words)
 }
 
 simd fn empty_count(words: [u64]) -> Int { words.sum(word => word.count_ones()) }

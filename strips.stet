@@ -102,7 +102,7 @@ internal simd fn Layout.add_grounds(self, edit words: [u64], top: Int, balls: [G
   Int(filled.sum())
 }
 
-const lane_numbers = [0.0, 1.0, 2.0, 3.0, 4.0, 5.0, 6.0, 7.0]
+internal const lane_numbers = [0.0, 1.0, 2.0, 3.0, 4.0, 5.0, 6.0, 7.0]
 
 inline fn bits_from(place: F64) -> u64 {
   first = place.to_int_clamped(0, 64)
