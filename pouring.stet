@@ -15,7 +15,7 @@ const band_count = 16
 const scoop_count = 16
 
 // A thread makes this many grounds at a time.
-const scoop_size = 1 << 14
+const scoop_size = 1 << 13
 
 // The grounds that a scoop has for one band.
 type Bin { grounds: List<Ground> = [], specks: List<Speck> = [] }
