@@ -134,31 +134,21 @@ pub fn Labelling.region_at(self, x: Int, y: Int, z: Int) -> Region? {
 pub fn Labelling.wet_regions(self) -> List<Region> { @wet_names.iter().map(name => @region(name)) }
 
 // Goes through all the regions in order of name.
-pub fn Labelling.regions(self) -> Regions { Regions { labelling: self, district: 0, entry: 0 } }
+pub fn Labelling.regions(self) -> Regions {
+  Regions { wet_names: @wet_names, entries: census.Entries(@districts) }
+}
 
 fn Labelling.region(self, name: Int) -> Region {
-  district = @districts[name / district_size]
-  size = district.size(district.entry_of(name % district_size))
+  size = @districts[name / district_size].size_at(name % district_size)
   Region { name, size, carries_water: @wet_names.has(name) }
 }
 
-pub type Regions { labelling: read Labelling, district: Size, entry: Size }
+pub type Regions { wet_names: read BitSet, entries: census.Entries }
 
 pub Regions is Iterator {
   inline fn next(edit self) -> Region? {
-    while @district < @labelling.districts.size {
-      district = @labelling.districts[@district]
-      if @entry < district.count() {
-        name = @district * district_size + district.offset(@entry)
-        size = district.size(@entry)
-        @entry += 1
-        return Region { name, size, carries_water: @labelling.wet_names.has(name) }
-      }
-
-      (@district, @entry) = (@district + 1, 0)
-    }
-
-    none
+    (name, size) = try @entries.next()
+    Region { name, size, carries_water: @wet_names.has(name) }
   }
 }
 

@@ -43,6 +43,13 @@ simd fn join(numbering: Numbering, edit cells: [u32], base: u32, seam: Int) -> L
     above.read(numbering, at - layer_size, count)
     for word in 0..below.word_count { marks[word] = contact_starts(below, above, word) }
     touching.list(below, above, marks)
+
+    // The roots are far apart, and the unions' branches would have them fetched one at a time.
+    touching.each(base, (a, b) => {
+      cells.prefetch(Int(cells[a]) - base)
+      cells.prefetch(Int(cells[b]) - base)
+    })
+
     touching.each(0, (a, b) => {
       (root_a, root_b) = (forest.parent(cells, base, a), forest.parent(cells, base, b))
       if forest.union(edit cells, base, root_a, root_b) is some(run) { adopted.push(u32(run)) }
