@@ -30,6 +30,8 @@ fn solid_words(shape: Shape) -> List<u64> {
 
 // Calls `is_empty(x, y, z)` once for each voxel, in scan order.
 pub simd fn Grid.of<E>(shape: Shape, is_empty: fn(Int, Int, Int) -> Bool fails E) -> Grid fails E {
+  if shape.width < 16 { return Grid.of_narrow(shape, is_empty) }
+
   // The answers wait as bytes before they're packed into bits. That leaves the innermost loop
   // simple enough to be vectorized along with the caller's closure.
   var words = solid_words(shape), packed = 0
@@ -44,7 +46,7 @@ pub simd fn Grid.of<E>(shape: Shape, is_empty: fn(Int, Int, Int) -> Bool fails E
         if waiting >= 256 {
           whole = waiting >> 6
           pack_answers(answers, edit words[packed..packed + whole])
-          answers.copy_items(whole * 64, 0, waiting & 63)
+          if waiting % 64 != 0 { answers.copy_items(whole * 64, 0, waiting % 64) }
           (packed, waiting) = (packed + whole, waiting & 63)
         }
       }
@@ -53,6 +55,22 @@ pub simd fn Grid.of<E>(shape: Shape, is_empty: fn(Int, Int, Int) -> Bool fails E
 
   answers[waiting..waiting + 64].fill(0)
   pack_answers(answers, edit words[packed..packed + waiting.ceil_div(64)])
+  Grid { shape, words }
+}
+
+// Rows this short would be over before a vector loop had begun.
+inline fn Grid.of_narrow<E>(shape: Shape, is_empty: fn(Int, Int, Int) -> Bool fails E) -> Grid
+    fails E {
+  var words = solid_words(shape), index = 0
+  for z in 0..shape.height {
+    for y in 0..shape.depth {
+      for x in 0..shape.width {
+        words[index >> 6] |= u64(Int(is_empty(x, y, z))) << (index & 63)
+        index += 1
+      }
+    }
+  }
+
   Grid { shape, words }
 }
 

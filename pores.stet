@@ -29,6 +29,9 @@ pub type Thickness = Int where it >= 1
 // More slabs keep more threads busy, but each seam costs a little.
 const default_slab_count = 16
 
+// Fewer voxels than this aren't worth a thread.
+const smallest_default_slab = 1 << 13
+
 // Each slab takes a little time and memory of its own, and no machine has threads for more.
 const most_slabs = 4096
 
@@ -65,7 +68,8 @@ pub fn label(take voxels: Grid, slab_thickness: Thickness? = none) -> Labelling 
   }
 
   size = voxels.shape
-  asked = slab_thickness else size.height.ceil_div(default_slab_count)
+  asked = slab_thickness
+    else max(size.height.ceil_div(default_slab_count), smallest_default_slab / size.layer_size())
   slab_size = asked.clamp(size.height.ceil_div(most_slabs), size.height) * size.layer_size()
   numbering = Numbering(voxels)
   bounds = numbering.bounds(slab_size)
