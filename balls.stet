@@ -3,8 +3,6 @@
 // The ends of a row are then slightly off, by no more than a known amount. That changes a voxel
 // only if an end is that close to its centre, and those rows are left to the exact arithmetic.
 
-import hint
-import cpu/simd512
 import ./grounds { Ground }
 import ./strips { Layout, lane_numbers }
 
@@ -49,8 +47,6 @@ type Plans {
 simd fn Plans.make(edit self, layout: Layout, top: u32, bottom: u32, group: [Ground]) {
   require group.size <= group_size
 
-  simd512.enable()
-  hint.no_inline()
   var x = [0.5; group_size], y = copy x, z = copy x, radius = copy x
   for i, ground in group {
     (x[i], y[i], z[i], radius[i]) = (ground.x, ground.y, ground.z, ground.radius)
@@ -96,8 +92,6 @@ inline fn within(place: F64, low: F64, high: F64) -> u32 {
 simd fn add_group(layout: Layout, edit words: [u64], top: u32, group: [Ground], plans: Plans) {
   require group.size <= group_size
 
-  simd512.enable()
-  hint.no_inline()
   (depth, layer_words) = (Int(u32(layout.shape.depth)), Int(u32(layout.layer_words)))
   var slices = [F32(0); 40]
   for i, ground in group {
@@ -143,7 +137,6 @@ simd fn add_group(layout: Layout, edit words: [u64], top: u32, group: [Ground], 
               next_rows[k] &= ~(u64(inside[8 + k]).rotate_left(turn) & in_strip)
             }
           } else {
-            hint.cold_path()
             add_exactly(layout, edit words, top, ground, first_z + layer, 2)
           }
 
@@ -198,7 +191,6 @@ inline fn row_masks(
 
 // Adds a ground's voxels in up to `count` layers, from `z` down.
 fn add_exactly(layout: Layout, edit words: [u64], top: Int, ground: Ground, z: Int, count: Int) {
-  hint.no_inline()
   edit below = words[(z - top) * layout.layer_words..]
   _ = layout.add_grounds(edit below.first_items(count * layout.layer_words), z, [ground])
 }

@@ -1,8 +1,5 @@
 // Links the runs of a slab, which is some whole layers of the grid, without looking at any other.
 
-import hint
-import cpu/simd
-import cpu/simd512
 import ./contacts { Contacts, contact_starts }
 import ./forest { Link }
 import ./grid { Grid, fill_bits }
@@ -13,7 +10,7 @@ import ./tallies { Numbers, Words, tally }
 
 // Makes one tree of each group of runs that are linked inside the voxels `first..end`, whose runs
 // the cells are for.
-internal simd fn link(numbering: Numbering, edit cells: [u32], first: Int, end: Int) {
+internal fn link(numbering: Numbering, edit cells: [u32], first: Int, end: Int) {
   (width, layer_size) = (numbering.grid.shape.width, numbering.grid.shape.layer_size())
   base = u32(numbering.runs_before(first))
   var near = Neighbourhood {}, marks = Marks {}, touching = Contacts(end - first)
@@ -63,8 +60,6 @@ type Marks {
 }
 
 simd fn Marks.find(edit self, grid: Grid, first: Int, count: Int, near: Neighbourhood) {
-  simd512.enable()
-  hint.no_inline()
   (width, layer_size) = (grid.shape.width, grid.shape.layer_size())
   (here, behind, above) = (near.here, near.behind, near.above)
   for word in 0..here.word_count { @beside[word] = here.empty[word] & behind.empty[word] }
@@ -102,8 +97,6 @@ const in_above = 1 << 15
 
 // Lists a parent for each run that starts in the window. That's its first contact, or else itself.
 simd fn list_parents(near: Neighbourhood, marks: Marks, edit parents: Numbers) {
-  simd512.enable()
-  hint.no_inline()
   (here, behind, above) = (near.here, near.behind, near.above)
   tallies.list(marks.firsts, here.before, here.word_count, edit parents, (word, up_to) => {
     mark = up_to ^ (up_to >> 1)
@@ -131,8 +124,6 @@ inline fn plant(edit own: [u32], near: Neighbourhood, parents: [u16]) {
 simd fn plant_rows(edit own: [u32], first_runs: (u32, u32, u32), parents: [u16]) {
   require own.size == parents.size
 
-  simd512.enable()
-  hint.no_inline()
   for at in 0..own.size - (lanes - 1) by lanes {
     var row = rows.widen(parents, at)
     for k in 0..lanes { row[k] = run_of(row[k], first_runs) }
@@ -148,20 +139,12 @@ inline fn run_of(parent: u32, first_runs: (u32, u32, u32)) -> u32 {
 
 // Moves each of `cells[from..to]` two steps closer to its root, which usually reaches it.
 simd fn shorten(edit cells: [u32], base: u32, from: Int, to: Int) {
-  simd.enable_gathers()
-  simd512.enable()
-  hint.no_inline()
-  var at = from
-  while at + lanes <= to {
-    row = rows.gather(cells, base, rows.gather(cells, base, rows.load(cells, at)))
-    rows.store(edit cells, at, row)
-    at += lanes
-  }
-
-  for i in at..to { cells[i] = cells[cells[cells[i] - base] - base] }
+  rows.each_unrolled(cells.size, from, to, at => {
+    cells[at] = cells[Int(cells[Int(cells[at]) - base]) - base]
+  })
 }
 
-inline fn unite(edit cells: [u32], base: u32, touching: Contacts, edit links: [Link]) {
+simd fn unite(edit cells: [u32], base: u32, touching: Contacts, edit links: [Link]) {
   var count = 0
   touching.each(base, (run, other) => {
     links[count] = Link.between(cells[run], cells[other])

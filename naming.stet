@@ -1,9 +1,6 @@
 // Names and reports the regions whose roots are in a slab, once the seams have been joined.
 
-import hint
 import masks
-import cpu/simd
-import cpu/simd512
 import ./census { District, district_size }
 import ./numbering { Numbering, Window, window_size, window_words }
 import ./rows { lanes }
@@ -11,12 +8,7 @@ import ./tallies { Counts, Numbers, Words, batch_words, count_before, tally }
 
 // Replaces each root's size by its name, and returns the slab's part of each district that it's in.
 // The cells are for the runs of the voxels `first..end`.
-internal simd fn name(
-  numbering: Numbering,
-  edit cells: [u32],
-  first: Int,
-  end: Int,
-) -> List<District> {
+internal fn name(numbering: Numbering, edit cells: [u32], first: Int, end: Int) -> List<District> {
   base = u32(numbering.runs_before(first))
   var window = Window(), districts = List<District>()
   var places: Numbers = [0; tallies.room], roots: Numbers = [0; tallies.room]
@@ -62,8 +54,6 @@ internal simd fn name(
 simd fn list_roots(own: [u32], first_run: u32, edit roots: Numbers) -> Int {
   require first_run + own.size <= u32.max_value(), own.size <= window_size
 
-  simd512.enable()
-  hint.no_inline()
   var is_root: Words = [0; window_words], before: Counts = [0; window_words]
   whole = own.size / 64
   for word in 0..whole {
@@ -84,8 +74,6 @@ simd fn list_roots(own: [u32], first_run: u32, edit roots: Numbers) -> Int {
 
 // Lists where each set bit is.
 simd fn list_places(marks: Words, before: Counts, word_count: Int, edit out: Numbers) {
-  simd512.enable()
-  hint.no_inline()
   tallies.list(
     marks,
     before,
@@ -105,9 +93,6 @@ simd fn report(
   edit offsets: [u32],
   edit sizes: [u32],
 ) {
-  simd.enable_gathers()
-  simd512.enable()
-  hint.no_inline()
   for at in 0..roots.size - (lanes - 1) by lanes {
     places = rows.widen(roots, at)
     var offset = rows.gather(voxels, 0, places), size = rows.gather(own, 0, places)
@@ -123,8 +108,6 @@ simd fn report(
 simd fn rename(edit own: [u32], first_run: u32, voxels: [u32]) {
   require voxels.size == own.size, first_run + own.size <= u32.max_value()
 
-  simd512.enable()
-  hint.no_inline()
   for i, edit cell in own {
     cell = if cell >= u32(first_run + i) { voxels[i] } else { cell }
   }

@@ -1,10 +1,8 @@
 // Adds a batch of a recipe's grounds to a puck, on all threads. The order of grounds doesn't matter
 // to the result, so they're sorted into bands of layers, and each band is filled by one thread.
 
-import hint
 import parallel
 import random
-import cpu/simd512
 import ./balls
 import ./dice { Dice, lanes }
 import ./grounds { Ground, Handful, Mix, centre, draws_per_ground, handful_size, span }
@@ -114,8 +112,6 @@ inline fn each_bit(bits: u64, visit: fn(Int)) {
 simd fn draw(mix: Mix, edit dice: Dice, count: Int, edit handful: Handful) -> u64 {
   require 0 <= count <= handful_size
 
-  simd512.enable()
-  hint.no_inline()
   (width, depth, height) = (F64(mix.shape.width), F64(mix.shape.depth), F64(mix.shape.height))
   (per_width, per_depth) = (2.0 / width, 2.0 / depth)
   var thrown = copy dice, may_reach = u64(0)

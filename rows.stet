@@ -1,7 +1,4 @@
 // Works on the forest's cells sixteen at a time. `base` is the number of the run at `cells[0]`.
-//
-// Each hot loop in this package has a function of its own that isn't inlined, since one loop that
-// can't use 64-byte vectors denies them to all the others in its function.
 
 internal const lanes = 16
 internal type Row = [u32; lanes]
@@ -30,4 +27,18 @@ internal inline fn gather(items: [u32], base: u32, numbers: Row) -> Row {
   for k in 0..lanes { row[k] = numbers[k] - base }
   for k in 0..lanes { row[k] = items[Int(row[k])] }
   row
+}
+
+// Calls `visit` with each of `from..to`, which must be below `size`. A loop that follows pointers
+// can't use vectors, but it's so short that its own counting is worth saving.
+internal inline fn each_unrolled(size: Int, from: Int, to: Int, visit: fn(Int)) {
+  require 0 <= from <= to <= size
+
+  var at = from
+  while at + 8 <= to {
+    for k in 0..8 { visit(at + k) }
+    at += 8
+  }
+
+  for last in at..to { visit(last) }
 }

@@ -1,12 +1,9 @@
 // Measures the trees of a slab that has been linked.
 
-import hint
 import masks
-import cpu/simd
-import cpu/simd512
 import ./forest
 import ./numbering { Numbering, Window, window_size, window_words }
-import ./rows { Row, lanes }
+import ./rows { lanes }
 import ./tallies { Counts, Numbers, count_before, tally }
 
 // Points each run straight at its root, and gives each root its tree's size. The cells are for the
@@ -23,20 +20,26 @@ internal fn measure(numbering: Numbering, edit cells: [u32], first: Int, end: In
     }
 
     (from, whole) = (Int(window.first_run - base), window.run_count.round_down(lanes))
-    count = flatten(edit cells, base, from, reached[..whole + 1], edit roots, edit lengths)
+    flatten(edit cells, base, from, from + window.run_count)
+    count = list_lengths(edit cells, base, from, reached[..whole + 1], edit roots, edit lengths)
     add_lengths(edit cells, roots[..count], lengths[..count])
     for i in whole..window.run_count {
-      root = point_at_root(edit cells, base, from + i)
+      root = Int(cells[from + i] - base)
       cells[root] += u32(reached[i + 1] - reached[i] - Int(root == from + i))
     }
   }
 }
 
+// Points each of `cells[from..to]` straight at its root, as the cells before them already do.
+simd fn flatten(edit cells: [u32], base: u32, from: Int, to: Int) {
+  rows.each_unrolled(cells.size, from, to, at => {
+    cells[at] = min(cells[Int(cells[at]) - base], cells[at])
+  })
+}
+
 // Counts the window's empty voxels up to each run's first, and then to one that would come after
 // them all. So run i has `reached[i + 1] - reached[i]` voxels in the window.
 simd fn list_reached(window: Window, edit reached: Numbers) {
-  simd512.enable()
-  hint.no_inline()
   var empty_before: Counts = [0; window_words]
   empty_count = count_before(window.empty, window.word_count, edit empty_before)
   tallies.list(window.starts, window.before, window.word_count, edit reached, (word, up_to) => {
@@ -46,10 +49,9 @@ simd fn list_reached(window: Window, edit reached: Numbers) {
   reached[window.run_count] = u16(empty_count + 1)
 }
 
-// Points whole rows of runs at their roots, from `cells[from]` on. Their lengths are mostly just
-// listed, with their roots' places, since the next row would have to wait for any root that
-// changed. Returns how many it listed.
-simd fn flatten(
+// Lists the lengths of whole rows of runs from `cells[from]` on, with their roots' places in the
+// cells, and returns how many it listed. A row that's all in one earlier tree is added at once.
+simd fn list_lengths(
   edit cells: [u32],
   base: u32,
   from: Int,
@@ -57,25 +59,13 @@ simd fn flatten(
   edit roots: [u32],
   edit lengths: [u32],
 ) -> Int {
-  simd.enable_gathers()
-  simd512.enable()
-  hint.no_inline()
   var listed = 0
   for i in 0..reached.size - lanes by lanes {
     at = from + i
     first = u32(base + at + lanes) - lanes
-    parents = rows.load(cells, at)
-    var own: Row = [0; lanes], row = rows.gather(cells, base, parents)
-    for k in 0..lanes { own[k] = first + u32(k) }
-    for k in 0..lanes { row[k] = min(row[k], parents[k]) }
-    if masks.bitmask_x16(k => (parents[k] >= first) & (parents[k] != own[k])) != 0 {
-      flatten_in_turn(edit cells, base, at)  // A parent in this row isn't at its root yet.
-      row = rows.load(cells, at)
-    }
-
-    rows.store(edit cells, at, row)
+    var row = rows.load(cells, at)
     root = cells[at]
-    if root < first and masks.bitmask_x16(k => row[k] != root) == 0 {  // As in one large pore.
+    if root < first and masks.bitmask_x16(k => row[k] != root) == 0 {
       cells[root - base] += u32(reached[i + lanes] - reached[i])
       continue
     }
@@ -85,7 +75,7 @@ simd fn flatten(
     var length = rows.widen(reached, i + 1)
     for k in 0..lanes { length[k] -= before[k] }
     for k in 0..lanes {
-      length[k] -= if row[k] == own[k] { 1 } else { 0 }
+      length[k] -= if row[k] == first + u32(k) { 1 } else { 0 }
     }
 
     for k in 0..lanes { row[k] -= base }
@@ -97,22 +87,8 @@ simd fn flatten(
   listed
 }
 
-fn flatten_in_turn(edit cells: [u32], base: u32, from: Int) {
-  hint.no_inline()
-  for at in from..from + lanes { _ = point_at_root(edit cells, base, at) }
-}
-
-// Returns the root's place in the cells. The runs before this one already point at theirs.
-inline fn point_at_root(edit cells: [u32], base: u32, at: Int) -> Int {
-  cells[at] = u32(forest.parent(cells, base, cells[at]))
-  cells[at] - base
-}
-
-fn add_lengths(edit cells: [u32], roots: [u32], lengths: [u32]) {
+simd fn add_lengths(edit cells: [u32], roots: [u32], lengths: [u32]) {
   require roots.size == lengths.size
 
-  hint.no_inline()
-  for i in 0..roots.size - (lanes - 1) by lanes {
-    for k in 0..lanes { cells[roots[i + k]] += lengths[i + k] }
-  }
+  rows.each_unrolled(roots.size, 0, roots.size, i => { cells[roots[i]] += lengths[i] })
 }

@@ -1,8 +1,6 @@
 // Grounds that fit in a cube of 3 x 3 x 3 voxels. A fine grind has ten of them for every other
 // ground, so their voxels are worked out for sixteen grounds at once, with no square roots.
 
-import hint
-import cpu/simd512
 import ./grounds { Handful, handful_size }
 import ./strips { Bands, Layout }
 
@@ -36,8 +34,6 @@ type Floats = [F32; lanes]
 
 // Finds the small grounds whose cubes are in one strip, and clear of the grid's faces.
 internal simd fn Found.find(edit self, handful: Handful, bands: Bands) {
-  simd512.enable()
-  hint.no_inline()
   shape = bands.layout.shape
   (width, depth) = (F64(shape.width), F64(shape.depth))
   (thickness, layer_words) = (F64(bands.layers), F64(bands.layout.layer_words))
@@ -134,7 +130,6 @@ internal inline fn split(whole: Speck, bands: Bands) -> (Speck, Speck) {
 
 // Fills the specks' voxels, in the words of their band.
 internal simd fn add(layout: Layout, edit words: [u64], specks: [Speck]) {
-  hint.no_inline()
   layer_words = u32(layout.layer_words)
   for one in specks {
     column = Int((one >> 27) & 63)

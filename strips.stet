@@ -3,8 +3,6 @@
 // Each layer is cut into strips that are 64 voxels wide, and a strip has a word for each row. As in
 // a grid, a set bit is an empty voxel.
 
-import hint
-import cpu/simd512
 import ./grid { Grid, fill_bits }
 import ./grounds { Ground, span }
 import ./shape { Shape }
@@ -55,8 +53,6 @@ internal fn Layout.empty_basket(self) -> (List<u64>, Int) {
 // Fills each voxel whose centre is in one of the grounds, and returns how many of those were empty.
 // The words are those of some whole layers, from `top` down.
 internal simd fn Layout.add_grounds(self, edit words: [u64], top: Int, balls: [Ground]) -> Int {
-  simd512.enable()
-  hint.no_inline()
   bottom = top + words.size / @layer_words
   var filled = [u64(0); lanes]
   for ground in balls {

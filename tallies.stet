@@ -90,6 +90,9 @@ internal type Pair = u32
 internal inline fn first_of(pair: Pair) -> Int { Int(pair & 0xffff) }
 internal inline fn second_of(pair: Pair) -> Int { Int(pair >> 16) }
 
+// How many marks a word gives up in one round of `list_pairs`.
+type Taken = u8 where it <= 4
+
 // Like `list`, with a tally in each of two lists of words. Only the groups are in order.
 internal simd fn list_pairs(
   marks: [u64],
@@ -111,7 +114,7 @@ internal simd fn list_pairs(
     }
 
     while has_any(left) {
-      var taken = [u8(0); lanes], pairs = [[u64(0); lanes]; 2]
+      var taken: [Taken; lanes] = [0; lanes], pairs = [[u64(0); lanes]; 2]
       for k in 0..lanes { taken[k] = u8(min(left[k].count_ones(), 4)) }
       for step in 0..4 {
         for k in 0..lanes {
@@ -129,7 +132,7 @@ internal simd fn list_pairs(
           items[at + step] = u32.wrap(pairs[step / 2][k] >> (32 * (step % 2)))
         }
 
-        at += taken[k] & 7
+        at += taken[k]
       }
 
       listed += at
