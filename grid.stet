@@ -133,6 +133,7 @@ internal inline fn Grid.read_bits(self, first: Int, count: Int, edit out: [u64])
 
   used = count.ceil_div(64)
   words = @words[first >> 6..(first >> 6) + used + 1]
+  for ahead in 0..used by 8 { @words.prefetch((first >> 6) + used + ahead) }  // The next call's.
   shift = first & 63
   for i in 0..used {
     // A single shift can't be by 64.
