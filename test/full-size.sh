@@ -1,6 +1,7 @@
 #!/bin/sh
-# Compares an optimized build with the flood fill, on grids of a hundred million voxels. The other
-# tests run each parallel loop in order, so this is where threads really work at the same time.
+# Compares an optimized build with the plain packer and the flood fill, on grids of up to a hundred
+# million voxels. The other tests run each parallel loop in order and each vector a lane at a time,
+# so this is where threads and vector instructions are really used.
 set -e
 work=$(mktemp -d)
 trap 'rm -r "$work"' EXIT
@@ -25,6 +26,8 @@ compare() {
 }
 
 compare "puck 640 640 250" 1 2 4 3:1 8:7 4:250
+compare "fine_puck 333 301 130" 1 4
+compare "coarse_puck 333 301 130" 1 4
 compare "noise 465 465 465" 4 3:2
 compare "checkerboard 465 465 465" 4
 compare "snake 465 465 465" 4 8:1
