@@ -57,15 +57,16 @@ internal inline fn Link.between(a: u32, b: u32) -> Link {
 // Joins the trees of each link, before any has been measured. It uses the links up.
 //
 // This is Rem's algorithm, with the links taking turns at one step each, so that no branch depends
-// on how long a path is. A step gives the later run the earlier of its parent and its partner, and
-// leaves those two to be joined.
+// on how long a path is. A step gives the later run the earlier of its grandparent and its partner,
+// and leaves those two to be joined. With its parent instead, two paths whose runs alternate would
+// never get shorter, and every link between them would have to walk them to the end.
 internal simd fn union_all(edit cells: [u32], base: u32, edit links: [Link]) {
   var count = links.size
   while count > 0 {
     var kept = 0
     for i in 0..count {
       Link { later, earlier } = links[i]
-      above = cells[Int(later) - base]
+      above = cells[Int(cells[Int(later) - base]) - base]
       cells[Int(later) - base] = min(above, earlier)
       links[kept] = Link.between(above, earlier)
       kept += Int((above != later) & (above != earlier))

@@ -49,3 +49,12 @@ test "finding a root halves the path to it" {
   expect find(edit cells, 0, 4) == 0
   expect cells == [4, 0, 0, 2, 2]
 }
+
+test "a link halves both of its paths, even if their runs alternate" {
+  var cells = List.filled_by(1000, run => u32(if run < 2 { run } else { run - 2 }))
+  var links = [Link.between(998, 999)]
+  union_all(edit cells, 0, edit links)
+  var at = each(998, 999), steps = 0
+  while at != 0 { (at, steps) = (parent(cells, 0, at), steps + 1) }
+  expect steps <= 251
+}

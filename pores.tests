@@ -1,6 +1,7 @@
 import random
 import ./puck
 import ./test/support/flood { flood }
+import ./test/support/patterns { make_grid }
 
 // Each string is a layer, from the top down, with a space between its rows. A dot is empty.
 fn drawn(layers: [Str]) -> Grid {
@@ -112,6 +113,10 @@ test "a path that crosses every seam many times is one region" {
   found = label(snake, each(1..6))
   expect found.regions().list() == [Region { name: 0, size: 29, carries_water: true }]
   expect_flood_fill(snake)
+}
+
+test "combs whose teeth alternate agree with a flood fill" {
+  expect_flood_fill(make_grid(:combs, Shape(200, 4, 5)))
 }
 
 test "tall noise, with many rounds of seams, agrees with a flood fill" (seed: Int) {

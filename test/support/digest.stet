@@ -3,12 +3,8 @@
 // log.
 import cli
 import pores { Grid, Shape, Thickness }
-import random
-import ../../puck { Recipe }
 import ./flood { flood }
-import ./plain_puck { plain_pack }
-
-type Pattern = puck | fine_puck | coarse_puck | noise | checkerboard | snake | open
+import ./patterns { Pattern, make_grid }
 
 // Prints a digest of a grid's labels and reports.
 data Options {
@@ -31,28 +27,6 @@ fn main() -> u8 {
   digest = if options.flood { flood_digest(grid) } else { package_digest(grid, options.slab) }
   Console.print("{digest.regions} regions, {digest.wet} wet, digest {digest.hash.hex(16)}")
   0
-}
-
-fn make_grid(pattern: Pattern, shape: Shape, is_plain: Bool) -> Grid {
-  var rng = random.new(1)
-  match pattern {
-    :puck => pack(shape, Recipe {}, is_plain)
-    :fine_puck => pack(shape, Recipe { grind: 8.0, porosity: 0.1, seed: 1 }, is_plain)
-    :coarse_puck => pack(shape, Recipe { grind: 26.0, porosity: 0.05, seed: 2 }, is_plain)
-    :noise => Grid.of(shape, (_, _, _) => rng.below(100) < 33)  // Regions are most tangled here.
-    :checkerboard => Grid.of(shape, (x, y, z) => (x + y + z) % 2 == 0)  // The most regions.
-    :snake => Grid.of(shape, (x, y, z) => is_on_snake(shape, x, y, z))
-    :open => Grid.of(shape, (_, _, _) => true)
-  }
-}
-
-fn pack(shape: Shape, recipe: Recipe, is_plain: Bool) -> Grid {
-  if is_plain { plain_pack(shape, recipe) } else { puck.pack(shape, recipe) }
-}
-
-// Every other upright slice has one path, which winds from top to bottom and back all along x.
-fn is_on_snake(shape: Shape, x: Int, y: Int, z: Int) -> Bool {
-  y % 2 == 0 and (x % 2 == 0 or z == if x % 4 == 1 { shape.height - 1 } else { 0 })
 }
 
 fn package_digest(grid: Grid, thickness: Thickness?) -> Digest {
