@@ -30,6 +30,9 @@ fn main() -> u8 {
   grid = tasks.isolated(limits: limits, () => make_grid(options.pattern, shape))
   made = Clock.monotonic()
   count = tasks.isolated(limits: limits, () => pores.label(grid).regions().count())
-  Console.print("{count} regions, made in {made - start}, labelled in {Clock.monotonic() - made}")
-  0
+  labelled = Clock.monotonic()
+  Console.print("{count} regions, made in {made - start}, labelled in {labelled - made}")
+
+  // Work that has limits is done on one thread, so it's done again to compare with all of them.
+  if pores.label(make_grid(options.pattern, shape)).regions().count() == count { 0 } else { 1 }
 }
