@@ -13,6 +13,7 @@ import ./grid
 import ./linking
 import ./naming
 import ./numbering { Numbering }
+import ./rules
 import ./seams
 import ./shape
 import ./sizing
@@ -63,9 +64,16 @@ pub Labelling is Equal {
 // threads. That changes only how long it takes.
 pub fn label(take voxels: Grid, slab_thickness: Thickness? = none) -> Labelling {
   // No pore is lost, and no open channel is cut in two, at a seam or anywhere else.
-  tested claim every index in 0..voxels.shape.voxel_count() {
-    keeps_its_neighbours(voxels, result, voxels.shape.position_of(index))
-  }
+  tested claim rules.keeps_neighbours(voxels, result)
+
+  // These two take too long to test on a large grid.
+  spec is_small = (old voxels).shape.voxel_count() <= 400
+
+  // No pores are joined through coffee, and a region's name is its first voxel.
+  tested claim if is_small { rules.is_named_from_within(voxels, result) }
+
+  // Each region is reported once, with its true size, and whether it carries water.
+  tested claim if is_small { rules.is_reported(result) }
 
   size = voxels.shape
   asked = slab_thickness
@@ -154,17 +162,4 @@ pub Regions is Iterator {
     (name, size) = try @entries.next()
     Region { name, size, carries_water: @wet_names.has(name) }
   }
-}
-
-// A voxel has a label exactly if it's empty, and then shares it with the empty neighbours before
-// it.
-spec fn keeps_its_neighbours(voxels: Grid, found: Labelling, at: Position) -> Bool {
-  (x, y, z) = (at.x, at.y, at.z)
-  name = found.label_at(x, y, z)
-  if not voxels.is_empty_at(x, y, z) { return name is none }
-
-  name is not none
-    and (x == 0 or not voxels.is_empty_at(x - 1, y, z) or found.label_at(x - 1, y, z) == name)
-    and (y == 0 or not voxels.is_empty_at(x, y - 1, z) or found.label_at(x, y - 1, z) == name)
-    and (z == 0 or not voxels.is_empty_at(x, y, z - 1) or found.label_at(x, y, z - 1) == name)
 }
