@@ -1,6 +1,7 @@
 // A grid of solid and empty voxels, at one bit for each.
 
 import masks
+import ./bits { bit }
 import ./shape { Shape }
 
 // Bit i of the words is set if voxel i is empty. Rows aren't padded, so a narrow grid costs no more
@@ -10,8 +11,18 @@ pub type Grid { pub readonly shape: Shape, words: List<u64> }
 
 Grid is Equal
 
+// Whether the grid has a voxel with this number, and it's empty.
+internal spec fn Grid.is_pore(self, voxel: Int) -> Bool {
+  voxel < @shape.voxel_count() and bit(@words, voxel)
+}
+
 // Returns a grid that's all solid.
-pub fn Grid.new(shape: Shape) -> Grid { Grid { shape, words: solid_words(shape) } }
+pub fn Grid.new(shape: Shape) -> Grid {
+  claim result.shape == shape
+    and every voxel in 0..shape.voxel_count() { not result.is_pore(voxel) }
+
+  Grid { shape, words: solid_words(shape) }
+}
 
 // Makes a grid on threads. `fill` is given each part of the words, all solid, and where it starts.
 internal inline fn Grid.by_parts(
@@ -85,11 +96,14 @@ inline fn pack_answers(answers: [u8], edit words: [u64]) {
 
 pub fn Grid.is_empty_at(self, x: Int, y: Int, z: Int) -> Bool {
   require @shape.has(x, y, z)
+  claim result == @is_pore(@shape.index_of(x, y, z))
 
   @is_empty(@shape.index_of(x, y, z))
 }
 
 internal inline fn Grid.is_empty(self, voxel: Int) -> Bool {
+  claim if voxel < @shape.voxel_count() { result == @is_pore(voxel) }
+
   ((@word(voxel >> 6) >> (voxel & 63)) & 1) == 1
 }
 
@@ -97,6 +111,11 @@ internal inline fn Grid.word(self, number: Int) -> u64 { @words[number] }
 
 pub fn Grid.set(edit self, x: Int, y: Int, z: Int, is_empty: Bool) {
   require @shape.has(x, y, z)
+  claim @shape == old @shape
+  claim every voxel in 0..@shape.voxel_count() {
+    @is_pore(voxel)
+      == if voxel == @shape.index_of(x, y, z) { is_empty } else { (old self).is_pore(voxel) }
+  }
 
   index = @shape.index_of(x, y, z)
   edit word = @words[index >> 6]
@@ -112,8 +131,17 @@ internal fn Grid.set_range(edit self, first: Int, end: Int, is_empty: Bool) -> I
 
 // Sets or clears the bits in `first..end`, and returns how many of them changed.
 internal inline fn fill_bits(edit words: [u64], first: Int, end: Int, to: Bool) -> Int {
+  claim every i in 0..64 * words.size {
+    bit(words, i) == if first <= i < end { to } else { bit(old words, i) }
+  }
+
   var at = first, changed = 0
   while at < end {
+    invariant first <= at <= max(first, end)
+    invariant every i in 0..64 * words.size {
+      bit(words, i) == if first <= i < at { to } else { bit(old words, i) }
+    }
+
     count = min(end - at, 64 - (at & 63))
     edit word = words[at >> 6]
     flipped = (low_bits(count) << (at & 63)) & (if to { ~word } else { word })
@@ -130,12 +158,17 @@ pub simd fn Grid.empty_count(self) -> Int { @words.sum(word => word.count_ones()
 // Copies the bits of `count` voxels from `first` on, and clears the rest of `out`.
 internal inline fn Grid.read_bits(self, first: Int, count: Int, edit out: [u64]) {
   require first >= 0, 0 < count <= 64 * out.size
+  claim if first + count <= @shape.voxel_count() {
+    every i in 0..64 * out.size { bit(out, i) == (i < count and @is_pore(first + i)) }
+  }
 
   used = count.ceil_div(64)
   words = @words[first >> 6..(first >> 6) + used + 1]
   for ahead in 0..used by 8 { @words.prefetch((first >> 6) + used + ahead) }  // The next call's.
   shift = first & 63
   for i in 0..used {
+    invariant every k in 0..64 * i { bit(out, k) == bit(@words, first + k) }
+
     // A single shift can't be by 64.
     out[i] = (words[i] >> shift) | ((words[i + 1] <<% 1) <<% (63 - shift))
   }

@@ -1,9 +1,33 @@
 // Numbers a grid's runs in scan order. A run is an unbroken line of empty voxels in one row.
 
+part proofs/numbering
+
 import parallel
+import ./bits { bit, lowest, ones }
 import ./grid { Grid }
 import ./runs
-import ./tallies { Counts, Words, batch_words, count_before }
+import ./shape { Side }
+import ./tallies { Counts, Words, are_counted, batch_words, count_before }
+
+// Whether a voxel is the first of a run.
+internal spec fn starts_run(grid: Grid, voxel: Int) -> Bool {
+  grid.is_pore(voxel) and (starts_row(voxel, grid.shape.width) or not grid.is_pore(voxel - 1))
+}
+
+internal spec fn starts_row(voxel: Int, width: Int) -> Bool {
+  opaque
+  width > 0 and voxel % width == 0
+}
+
+// How many runs start before a voxel.
+internal spec fn started(grid: Grid, end: Int) -> Int {
+  claim 0 <= result <= max(end, 0)
+
+  if end <= 0 { 0 } else { started(grid, end - 1) + Int(starts_run(grid, end - 1)) }
+}
+
+// The number of an empty voxel's run.
+internal spec fn run_of(grid: Grid, voxel: Int) -> Int { started(grid, voxel + 1) - 1 }
 
 // Counts are kept for each word, from the start of its block, so that they fit in 16 bits.
 const block_words = 1 << 10
@@ -14,45 +38,132 @@ internal type Numbering {
   before_word: List<u16>,
   row_pattern: u64,  // Where rows start, in a word that starts with one.
 }
+  claim @before_word.size == @grid.shape.voxel_count().ceil_div(64)
+  claim @before_block.size == @before_word.size.ceil_div(block_words) + 1
+  claim every word, count in @before_word {
+    @before_block[word / block_words] + count == started(@grid, 64 * word)
+  }
+  claim @before_block[@before_block.size - 1] == started(@grid, @grid.shape.voxel_count())
+  claim every k in 0..64 { has_bit(@row_pattern, k) == starts_row(k, @grid.shape.width) }
 
 internal fn Numbering.new(take grid: Grid) -> Numbering {
+  claim result.grid == grid
+
   word_count = grid.shape.voxel_count().ceil_div(64)
   var before_word = List.filled(word_count, u16(0))
   var before_block = List.filled(word_count.ceil_div(block_words) + 1, u32(0))
   parallel.each_index(before_block.size - 1, block => {
+    invariant before_word.size == word_count
+    invariant before_block.size == word_count.ceil_div(block_words) + 1
+    invariant every done in 0..block {
+      before_block[done] == started_by_block(grid, done + 1) - started_by_block(grid, done)
+    }
+
+    invariant every word in 0..min(block * block_words, word_count) {
+      before_word[word] == started(grid, 64 * word) - started_by_block(grid, word / block_words)
+    }
+
     before_block[block] = count_block(grid, block, edit before_word.chunk_up_to(block, block_words))
   })
 
   var total = u32(0)
-  for edit count in before_block { total += replace(edit count, total) }
-  var row_pattern = u64(0)
-  for bit in 0..64 by grid.shape.width { row_pattern |= u64(1) << bit }
-  Numbering { grid, before_block, before_word, row_pattern }
+  spec counts = before_block
+  for block, edit count in before_block {
+    invariant before_block.size == counts.size
+    invariant block == counts.size or total == started_by_block(grid, block)
+    invariant every i, it in before_block {
+      it == if i < block { started_by_block(grid, i) } else { counts[i] }
+    }
+
+    total += replace(edit count, total)
+  }
+
+  Numbering { row_pattern: row_pattern(grid.shape.width), grid, before_block, before_word }
+}
+
+// How many runs start before a block.
+spec fn started_by_block(grid: Grid, block: Int) -> Int {
+  started(grid, min(64 * block_words * block, grid.shape.voxel_count()))
+}
+
+fn row_pattern(width: Side) -> u64 {
+  claim every k in 0..64 { has_bit(result, k) == starts_row(k, width) }
+
+  var pattern = u64(0)
+  proof first_row(0, width)
+  for row in 0..64 by width {
+    invariant starts_row(row, width)
+    invariant every k in 0..64 { has_bit(pattern, k) == (k < row and starts_row(k, width)) }
+
+    proof next_row(row, width)
+    pattern |= u64(1) << row
+  }
+
+  pattern
 }
 
 simd fn count_block(grid: Grid, block: Int, edit before_word: [u16]) -> u32 {
+  spec first_word = block * block_words
+
+  proved require 0 <= block and before_word.size > 0
+  proved require before_word.size
+    == min(grid.shape.voxel_count().ceil_div(64) - first_word, block_words)
+  claim result == started_by_block(grid, block + 1) - started_by_block(grid, block)
+  claim every i, count in before_word {
+    count == started(grid, 64 * (first_word + i)) - started_by_block(grid, block)
+  }
+
   var window = Window(), total = 0
   for word in 0..before_word.size by window_words {
+    invariant word % window_words == 0
+    invariant total + started_by_block(grid, block)
+      == started(grid, min(64 * (first_word + word), grid.shape.voxel_count()))
+    invariant every i in 0..min(word, before_word.size) {
+      before_word[i] == started(grid, 64 * (first_word + i)) - started_by_block(grid, block)
+    }
+
     first = 64 * (block * block_words + word)
     window.read_voxels(grid, first, min(window_size, grid.shape.voxel_count() - first))
     edit counts = before_word[word..min(word + window_words, before_word.size)]
+    prove window.run_count
+      == started(grid, min(first + window_size, grid.shape.voxel_count())) - started(grid, first)
     for i, edit count in counts { count = u16(total + window.before[i]) }
     total += window.run_count
+    prove every i in 0..min(word + window_words, before_word.size) {
+      before_word[i] == started(grid, 64 * (first_word + i)) - started_by_block(grid, block)
+    }
+
+    prove if word + window_words >= before_word.size {
+      min(first + window_size, grid.shape.voxel_count())
+        == min(64 * block_words * (block + 1), grid.shape.voxel_count())
+    }
   }
 
   u32(total)
 }
 
-internal fn Numbering.run_count(self) -> Int { @before_block[@before_block.size - 1] }
+internal fn Numbering.run_count(self) -> Int {
+  claim result == started(@grid, @grid.shape.voxel_count())
+
+  @before_block[@before_block.size - 1]
+}
 
 // Returns how many runs start before a voxel, or in all if it's just past the last one.
 internal fn Numbering.runs_before(self, voxel: Int) -> Int {
+  claim result == started(@grid, voxel)
+
   if voxel == 0 { 0 } else { @run_at(voxel - 1) + 1 }
 }
 
 // Cuts the grid into parts of `part_size` voxels, and returns how many runs come before each cut,
 // including those at the two ends.
 internal fn Numbering.bounds(self, part_size: Int) -> List<Int> {
+  require part_size > 0
+  claim result.size == @grid.shape.voxel_count().ceil_div(part_size) + 1
+  claim every part, bound in result {
+    bound == started(@grid, min(part * part_size, @grid.shape.voxel_count()))
+  }
+
   voxel_count = @grid.shape.voxel_count()
   List.filled_by(
     voxel_count.ceil_div(part_size) + 1,
@@ -62,18 +173,34 @@ internal fn Numbering.bounds(self, part_size: Int) -> List<Int> {
 
 // Returns the last run that starts at or before a voxel. For an empty voxel, that's its own.
 internal inline fn Numbering.run_at(self, voxel: Int) -> Int {
+  require 0 <= voxel < @grid.shape.voxel_count()
+  claim result == run_of(@grid, voxel)
+
   word = voxel >> 6
-  bits = @grid.word(word)
-  left = if word == 0 { 0 } else { @grid.word(word - 1) >> 63 }
+  empty = @grid.word(word)
+  left = if word == 0 { 0 } else { @grid.word(word - 1) }
   to_row = voxels_to_row(64 * word, @grid.shape.width)
   rows = if to_row < 64 { @row_pattern <<% to_row } else { 0 }
-  starts = (runs.run_starts(bits) & ~left) | (bits & rows)
+  starts = starts_in(empty, rows, left)
+  prove every k in 0..64 {
+    has_bit(rows, k) == starts_row(64 * word + k, @grid.shape.width)
+  } by {
+    rows_repeat(64 * word + to_row, k - to_row, @grid.shape.width)
+  }
+
+  proof starts_in_word(@grid, 64 * word, starts, (voxel & 63) + 1)
+  proof bits.shift_keeps_lowest(starts, (voxel & 63) + 1)
   in_word = (starts <<% (63 - (voxel & 63))).count_ones()
   Int(@before_block[word / block_words]) + @before_word[word] + in_word - 1
 }
 
 // Returns how far it is to the first voxel of a row, which is 0 if this is one.
 inline fn voxels_to_row(voxel: Int, width: Int) -> Int {
+  require voxel >= 0, width > 0
+  claim 0 <= result < width and starts_row(voxel + result, width)
+  claim every at in voxel..voxel + result { not starts_row(at, width) }
+
+  proof first_row(voxel, width)
   x = Int(u32(voxel) % u32(width))
   if x == 0 { 0 } else { width - x }
 }
@@ -94,10 +221,47 @@ internal type Window {
   internal readonly before: Counts = [0; window_words],  // Starts in earlier words.
 }
 
-internal fn Window.new() -> Window { Window {} }
+internal fn Window.new() -> Window {
+  claim result.is_blank() and every grid: Grid { result.is_on(grid) }
+
+  Window {}
+}
+
+// The window has the grid's `count` voxels from `first` on.
+internal spec fn Window.shows(self, grid: Grid, first: Int, count: Int) -> Bool {
+  0 <= first
+    and 0 < count <= 64 * @word_count
+    and first + count <= grid.shape.voxel_count()
+    and @word_count == count.ceil_div(64).round_up(batch_words)
+    and are_counted(@starts, @before, @word_count)
+    and @run_count == ones(@starts, 64 * @word_count)
+    and (every i in 0..64 * @word_count {
+      bit(@empty, i) == (i < count and grid.is_pore(first + i))
+    })
+    and (every i in 0..64 * @word_count {
+      bit(@starts, i) == (i < count and starts_run(grid, first + i))
+    })
+    and (every i in 0..=64 * @word_count {
+      ones(@starts, i) == started(grid, first + min(i, count)) - started(grid, first)
+    })
+}
+
+// What the window remembers of its last place is true of this grid.
+internal spec fn Window.is_on(self, grid: Grid) -> Bool {
+  @first_run + @run_count == started(grid, @end)
+}
+
+internal spec fn Window.is_blank(self) -> Bool {
+  every word in @empty { word == 0 }
+}
 
 // Moves the window to `count` voxels from `first` on.
 internal inline fn Window.read(edit self, numbering: Numbering, first: Int, count: Int) {
+  claim @shows(numbering.grid, first, count)
+  claim if (old self).is_on(numbering.grid) {
+    @is_on(numbering.grid) and @first_run == started(numbering.grid, first)
+  }
+
   @first_run =
     u32(if first == @end { @first_run + @run_count } else { numbering.runs_before(first) })
   @read_voxels(numbering.grid, first, count)
@@ -105,33 +269,78 @@ internal inline fn Window.read(edit self, numbering: Numbering, first: Int, coun
 }
 
 simd fn Window.read_voxels(edit self, grid: Grid, first: Int, count: Int) {
-  require 0 < count <= window_size
+  require 0 < count <= window_size, 0 <= first <= grid.shape.voxel_count() - count
+  claim @shows(grid, first, count)
 
   word_count = count.ceil_div(64).round_up(batch_words)
   width = grid.shape.width
   @starts = [0; window_words]
   for row in voxels_to_row(first, width)..count by width {
+    invariant starts_row(first + row, width)
+    invariant every i in 0..count {
+      bit(@starts, i) == (i < row and starts_row(first + i, width))
+    }
+
+    proof next_row(first + row, width)
     @starts[row >> 6] |= u64(1) << (row & 63)
   }
 
+  prove every i in 0..count { bit(@starts, i) == starts_row(first + i, width) }
   grid.read_bits(first, count, edit @empty[..word_count])
   var last = [u64(0); 8]
   last[7] = u64(Int(first > 0 and grid.is_empty(first - 1))) << 63
+  spec (rows, outside) = (@starts, last[7])
+  prove has_bit(outside, 63) == grid.is_pore(first - 1)
+  prove every i in 0..64 * word_count { bit(@empty, i) == (i < count and grid.is_pore(first + i)) }
   for group in 0..word_count - 7 by 8 {
-    var bits = [u64(0); 8], left = [u64(0); 8]
-    for k in 0..8 { bits[k] = @empty[group + k] }
+    invariant last[7] == if group == 0 { outside } else { @empty[group - 1] }
+    invariant every word, starts in @starts {
+      starts == if word < group { word_of_starts(@empty, rows, outside, word) } else { rows[word] }
+    }
+
+    var empty = [u64(0); 8], left = [u64(0); 8]
+    for k in 0..8 { empty[k] = @empty[group + k] }
     for k in 0..8 {
-      left[k] = if k == 0 { last[7] } else { bits[(k - 1) & 7] }
+      left[k] = if k == 0 { last[7] } else { empty[(k - 1) & 7] }
     }
 
     for k in 0..8 {
-      @starts[group + k] =
-        (bits[k] & @starts[group + k]) | (runs.run_starts(bits[k]) & ~(left[k] >> 63))
+      invariant every word, starts in @starts {
+        starts
+          == if word < group + k { word_of_starts(@empty, rows, outside, word) } else { rows[word] }
+      }
+
+      @starts[group + k] = starts_in(empty[k], @starts[group + k], left[k])
     }
 
-    last = bits
+    last = empty
   }
+
+  prove every word in 0..word_count { @starts[word] == word_of_starts(@empty, rows, outside, word) }
+  prove every i in 0..64 * word_count {
+    bit(@starts, i) == (i < count and starts_run(grid, first + i))
+  } by {
+    start_is_marked(grid, first, count, @empty, rows, outside, @starts, i)
+  }
+
+  proof starts_in_window(grid, first, count, @starts, 64 * word_count)
 
   @word_count = word_count
   @run_count = count_before(@starts, word_count, edit @before)
+}
+
+// Marks where runs start in a word, given where rows do, and the word before it.
+inline fn starts_in(empty: u64, rows: u64, left: u64) -> u64 {
+  claim every k in 0..64 {
+    follows_pore = if k == 0 { has_bit(left, 63) } else { has_bit(empty, k - 1) }
+    has_bit(result, k) == (has_bit(empty, k) and (has_bit(rows, k) or not follows_pore))
+  }
+
+  (empty & rows) | (runs.run_starts(empty) & ~(left >> 63))
+}
+
+spec fn word_of_starts(empty: [u64], rows: [u64], outside: u64, word: Int) -> u64 {
+  require 0 <= word < min(empty.size, rows.size)
+
+  starts_in(empty[word], rows[word], if word == 0 { outside } else { empty[word - 1] })
 }

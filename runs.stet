@@ -16,5 +16,3 @@ internal inline fn first_stops(bits: u64, starts: u64, stops: u64) -> u64 {
   passed = bits & ~stops & ((bits & ~starts) >> 1)
   (passed +% starts) & ~passed & bits
 }
-
-spec fn has_bit(bits: u64, k: Int) -> Bool { 0 <= k < 64 and ((bits >> k) & 1) == 1 }

@@ -5,6 +5,8 @@
 // words give up their lowest marks side by side, a few to a round. Every word then writes a whole
 // round's worth, and the next word writes over the part that stood for no mark.
 
+import ./bits { ones }
+
 const lanes = 8
 
 // Words are used in whole batches.
@@ -63,25 +65,57 @@ internal inline fn list(
 
 // Says how many bits are set before each word, and returns how many are in all.
 internal inline fn count_before(words: Words, word_count: Int, edit before: Counts) -> Int {
-  require 0 <= word_count <= most_words
+  require 0 <= word_count <= most_words, word_count % batch_words == 0
+  claim are_counted(words, before, word_count) and result == ones(words, 64 * word_count)
 
   var total = u16(0)
   for first in 0..word_count by 32 {
+    invariant are_counted(words, before, first) and total == ones(words, 64 * first)
+
     var own = [u16(0); 32]
-    for k in 0..32 { own[k] = u16(words[first + k].count_ones()) }
+    for k in 0..32 {
+      invariant every j in 0..k { own[j] == ones_between(words, first + j, first + j + 1) }
+
+      proof bits.ones_in_word(words, first + k, 64)
+      own[k] = u16(words[first + k].count_ones())
+    }
+
     var sums = copy own
     for step in 0..5 {
+      invariant every j in 0..32 {
+        sums[j] == ones_between(words, first + max(j + 1 - (1 << step), 0), first + j + 1)
+      }
+
       earlier = copy sums
       for k in 0..32 {
+        invariant every j in 0..32 {
+          sums[j] == earlier[j] + if 1 << step <= j < k { earlier[j - (1 << step)] } else { 0 }
+        }
+
         sums[k] += if k >= 1 << step { earlier[(k - (1 << step)) & 31] } else { 0 }
       }
     }
 
-    for k in 0..32 { before[first + k] = total + sums[k] - own[k] }
+    for k in 0..32 {
+      invariant are_counted(words, before, first + k)
+
+      before[first + k] = total + sums[k] - own[k]
+    }
+
     total += sums[31]
   }
 
   total
+}
+
+// Each of the first words has the number of bits that are set before it.
+internal spec fn are_counted(words: [u64], before: [Count], word_count: Int) -> Bool {
+  word_count <= before.size
+    and every word in 0..word_count { before[word] == ones(words, 64 * word) }
+}
+
+spec fn ones_between(words: [u64], first_word: Int, end_word: Int) -> Int {
+  ones(words, 64 * end_word) - ones(words, 64 * first_word)
 }
 
 // Two 16-bit numbers, which `first_of` and `second_of` take apart.

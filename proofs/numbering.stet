@@ -1,0 +1,73 @@
+part of numbering
+
+// Where the first row starts from a voxel on.
+proof fn first_row(voxel: Int, width: Int) {
+  require voxel >= 0, width > 0
+
+  spec row = if voxel % width == 0 { voxel } else { voxel + width - voxel % width }
+
+  claim starts_row(row, width) and every at in voxel..row { not starts_row(at, width) }
+
+  division_is_unique(voxel - voxel % width, width, voxel / width, 0)
+  next_row(voxel - voxel % width, width)
+}
+
+internal proof fn next_row(row: Int, width: Int) {
+  require row >= 0, starts_row(row, width)
+  claim starts_row(row + width, width)
+  claim every at in row + 1..row + width { not starts_row(at, width) } by {
+    division_is_unique(at, width, row / width, at - row)
+  }
+
+  division_is_unique(row + width, width, row / width + 1, 0)
+}
+
+internal proof fn rows_repeat(row: Int, further: Int, width: Int) {
+  require row >= 0, starts_row(row, width)
+  claim if further >= 0 {
+    starts_row(row + further, width) == starts_row(further, width)
+  } by {
+    division_is_unique(row + further, width, row / width + further / width, further % width)
+  }
+}
+
+proof fn starts_in_word(grid: Grid, first: Int, starts: u64, count: Int) {
+  require first >= 0, 0 <= count <= 64
+  require every k in 0..count { has_bit(starts, k) == starts_run(grid, first + k) }
+  decreases count
+  claim started(grid, first + count) == started(grid, first) + (starts & lowest(count)).count_ones()
+
+  if count > 0 {
+    starts_in_word(grid, first, starts, count - 1)
+    bits.one_more_bit(starts, count - 1)
+  }
+}
+
+proof fn starts_in_window(grid: Grid, first: Int, count: Int, starts: [u64], end: Int) {
+  require first >= 0, count >= 0
+  require every i in 0..end {
+    bit(starts, i) == (i < count and starts_run(grid, first + i))
+  }
+
+  claim every i in 0..=end {
+    ones(starts, i) == started(grid, first + min(i, count)) - started(grid, first)
+  }
+}
+
+proof fn start_is_marked(
+  grid: Grid,
+  first: Int,
+  count: Int,
+  empty: Words,
+  rows: Words,
+  outside: u64,
+  starts: Words,
+  i: Int,
+) {
+  require 0 <= i < window_size, starts[i / 64] == word_of_starts(empty, rows, outside, i / 64)
+  require has_bit(outside, 63) == grid.is_pore(first - 1)
+  require bit(empty, i) == (i < count and grid.is_pore(first + i))
+  require if 0 < i < count { bit(empty, i - 1) == grid.is_pore(first + i - 1) }
+  require if i < count { bit(rows, i) == starts_row(first + i, grid.shape.width) }
+  claim bit(starts, i) == (i < count and starts_run(grid, first + i))
+}
