@@ -13,6 +13,43 @@
 // A thread sees only its own part of the cells, so each function takes `base`, the number of the
 // run at `cells[0]`. Runs keep the numbers that they have in the whole grid.
 
+part proofs/forest
+
+// Any set of runs. The claims describe a forest by the groups that none of its trees reaches out
+// of, since two runs are in one tree exactly when no such group has just one of them.
+internal spec data Group { members: List<Bool> }
+
+internal spec fn Group.has(self, run: Int) -> Bool {
+  opaque
+  0 <= run < @members.size and @members[run]
+}
+
+// The group has all of each tree, or none of it.
+internal spec fn is_whole(cells: [u32], base: Int, group: Group) -> Bool {
+  every i, cell in cells { group.has(base + i) == group.has(min(cell, base + i)) }
+}
+
+// The sizes of the roots that are in the group, added up.
+internal spec fn weight(cells: [u32], base: Int, group: Group) -> Int {
+  if cells.size == 0 { return 0 }
+
+  last = cells.size - 1
+  weight(cells[..last], base, group) + own_weight(cells[last], base + last, group)
+}
+
+internal spec fn own_weight(cell: Int, run: Int, group: Group) -> Int {
+  if cell >= run and group.has(run) { cell - run + 1 } else { 0 }
+}
+
+// Only the paths may differ, and not which runs are in a tree, which are roots, or what those hold.
+internal spec fn are_same_trees(cells: [u32], others: [u32], base: Int) -> Bool {
+  cells.size == others.size
+    and (every i, cell in cells { cell == others[i] or max(cell, others[i]) < base + i })
+    and (every group: Group {
+      is_whole(cells, base, group) == is_whole(others, base, group)
+    })
+}
+
 // A root is its own parent.
 internal inline fn parent(cells: [u32], base: Int, run: Int) -> Int {
   min(Int(cells[run - base]), run)
@@ -24,11 +61,26 @@ internal inline fn tree_size(cells: [u32], base: Int, root: Int) -> Int {
 
 // Returns a run's root, and halves the path to it. Only the run and its ancestors are changed.
 internal inline fn find(edit cells: [u32], base: Int, run: Int) -> Int {
+  claim base <= result <= run < base + cells.size and cells[result - base] >= result
+  claim every group: Group {
+    if is_whole(cells, base, group) { group.has(result) == group.has(run) }
+  }
+
+  claim are_same_trees(cells, old cells, base)
+
   var at = run
   loop {
+    invariant at <= run and (at == run or run < base + cells.size)
+    invariant every group: Group {
+      if is_whole(cells, base, group) { group.has(at) == group.has(run) }
+    }
+
+    invariant are_same_trees(cells, old cells, base)
+
     above = parent(cells, base, at)
     two_above = parent(cells, base, above)
     if two_above == above { return above }
+    proof skipping_keeps_trees(cells, base, at)
     cells[at - base] = u32(two_above)
     at = two_above
   }
@@ -36,22 +88,54 @@ internal inline fn find(edit cells: [u32], base: Int, run: Int) -> Int {
 
 // Joins two trees that have been measured. Returns the run that's no longer a root, if there's one.
 internal inline fn union(edit cells: [u32], base: Int, a: Int, b: Int) -> Int? {
+  // Those two trees become one, and no others do.
+  claim every group: Group {
+    is_whole(cells, base, group)
+      == (is_whole(old cells, base, group) and group.has(a) == group.has(b))
+  }
+
+  // Each tree's size is the sum of those that it was made from.
+  claim every group: Group {
+    if is_whole(cells, base, group) { weight(cells, base, group) == weight(old cells, base, group) }
+  }
+
   root_a = find(edit cells, base, a)
+  proof same_trees_weigh_the_same(cells, old cells, base)
+  spec halfway = cells
   root_b = find(edit cells, base, b)
+  proof same_trees_weigh_the_same(cells, halfway, base)
   if root_a == root_b { return none }
 
   first = min(root_a, root_b)
   later = max(root_a, root_b)
+  spec apart = cells
   cells[first - base] += u32(tree_size(cells, base, later))
+  proof one_cell_changes(apart, cells, base, first - base)
+  spec grown = cells
   cells[later - base] = u32(first)
+  proof one_cell_changes(grown, cells, base, later - base)
+  proof adoption_joins_trees(apart, cells, base, first, later)
   later
 }
 
 // Two runs whose trees have yet to be joined.
-internal data Link { later: u32, earlier: u32 }
+internal type Link { internal readonly later: u32, internal readonly earlier: u32 }
+  claim @earlier <= @later
 
 internal inline fn Link.between(a: u32, b: u32) -> Link {
   Link { later: max(a, b), earlier: min(a, b) }
+}
+
+// The group has both ends of each link, or neither.
+internal spec fn holds_links(group: Group, links: [Link], from: Int, to: Int) -> Bool {
+  require 0 <= from, to <= links.size
+
+  every i in from..to { group.has(links[i].later) == group.has(links[i].earlier) }
+}
+
+// No root has been given a size yet.
+internal spec fn is_unmeasured(cells: [u32], base: Int) -> Bool {
+  every i, cell in cells { cell <= base + i }
 }
 
 // Joins the trees of each link, before any has been measured. It uses the links up.
@@ -61,17 +145,54 @@ internal inline fn Link.between(a: u32, b: u32) -> Link {
 // and leaves those two to be joined. With its parent instead, two paths whose runs alternate would
 // never get shorter, and every link between them would have to walk them to the end.
 internal simd fn union_all(edit cells: [u32], base: u32, edit links: [Link]) {
+  spec start = old cells
+  spec asked = old links
+
+  // The trees of each link become one, and no others do.
+  claim every group: Group {
+    is_whole(cells, base, group)
+      == (is_whole(start, base, group) and holds_links(group, asked, 0, asked.size))
+  }
+
+  claim if is_unmeasured(start, base) { is_unmeasured(cells, base) }
+  claim terminates
+
   var count = links.size
+  spec var limit = 1 << 33
   while count > 0 {
+    invariant 0 <= count <= links.size
+    invariant every group: Group {
+      (is_whole(cells, base, group) and holds_links(group, links, 0, count))
+        == (is_whole(start, base, group) and holds_links(group, asked, 0, asked.size))
+    }
+
+    invariant if is_unmeasured(start, base) { is_unmeasured(cells, base) }
+    invariant every j in 0..count { links[j].later + links[j].earlier < limit }
+    decreases limit
+
+    prove limit > 0 by { prove links[0].later + links[0].earlier < limit }
     var kept = 0
     for i in 0..count {
-      Link { later, earlier } = links[i]
-      above = cells[Int(cells[Int(later) - base]) - base]
+      invariant 0 <= kept <= i
+      invariant every group: Group {
+        is_pending(cells, base, links, kept, i, count, group)
+          == (is_whole(start, base, group) and holds_links(group, asked, 0, asked.size))
+      }
+
+      invariant if is_unmeasured(start, base) { is_unmeasured(cells, base) }
+      invariant every j in 0..kept { links[j].later + links[j].earlier < limit - 1 }
+      invariant every j in i..count { links[j].later + links[j].earlier < limit }
+
+      (later, earlier) = (links[i].later, links[i].earlier)
+      above = u32(parent(cells, base, parent(cells, base, later)))
+      spec (last_cells, last_links) = (cells, links)
       cells[Int(later) - base] = min(above, earlier)
       links[kept] = Link.between(above, earlier)
+      proof step_keeps_links(last_cells, cells, base, last_links, links, kept, i, count, above)
       kept += Int((above != later) & (above != earlier))
     }
 
     count = kept
+    spec limit -= 1
   }
 }

@@ -15,7 +15,7 @@ internal fn link(numbering: Numbering, edit cells: [u32], first: Int, end: Int) 
   base = u32(numbering.runs_before(first))
   var near = Neighbourhood {}, marks = Marks {}, touching = Contacts(end - first)
   var parents: Numbers = [0; tallies.room]
-  var links = List.filled(min(end - first, window_size), Link { later: 0, earlier: 0 })
+  var links = List.filled(min(end - first, window_size), Link.between(0, 0))
   var at = first
   while at < end {
     // The first row has nothing behind it, and the first layer nothing above. So a window stops

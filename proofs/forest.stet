@@ -1,0 +1,116 @@
+part of forest
+
+internal proof fn skipping_keeps_trees(cells: [u32], base: Int, run: Int) {
+  require base <= run < base + cells.size, base <= cells[run - base] < run
+
+  spec above = cells[run - base]
+  spec skipped = cells.with_item_at(run - base, min(cells[above - base], above))
+
+  claim are_same_trees(skipped, cells, base) by {
+    prove every group: Group {
+      is_whole(skipped, base, group) == is_whole(cells, base, group)
+    } by {
+      prove skipped[above - base] == cells[above - base]
+      prove skipped[run - base] == min(cells[above - base], above)
+    }
+  }
+}
+
+internal proof fn same_trees_weigh_the_same(cells: [u32], others: [u32], base: Int) {
+  require are_same_trees(cells, others, base)
+  claim every group: Group { weight(cells, base, group) == weight(others, base, group) } by {
+    same_roots_weigh_the_same(cells, others, base, group)
+  }
+}
+
+proof fn same_roots_weigh_the_same(cells: [u32], others: [u32], base: Int, group: Group) {
+  require cells.size == others.size
+  require every i, cell in cells { cell == others[i] or max(cell, others[i]) < base + i }
+  claim weight(cells, base, group) == weight(others, base, group)
+
+  if cells.size > 0 {
+    same_roots_weigh_the_same(cells[..cells.size - 1], others[..cells.size - 1], base, group)
+  }
+}
+
+internal proof fn one_cell_changes(before: [u32], after: [u32], base: Int, at: Int) {
+  require before.size == after.size, 0 <= at < before.size
+  require every i, cell in before { i == at or cell == after[i] }
+  claim every group: Group {
+    weight(after, base, group) - own_weight(after[at], base + at, group)
+      == weight(before, base, group) - own_weight(before[at], base + at, group)
+  }
+
+  if at < before.size - 1 {
+    one_cell_changes(before[..before.size - 1], after[..before.size - 1], base, at)
+  } else {
+    prove before[..at] == after[..at]
+  }
+}
+
+proof fn adoption_joins_trees(before: [u32], after: [u32], base: Int, first: Int, later: Int) {
+  require before.size == after.size, base <= first < later < base + before.size
+  require before[first - base] >= first, before[later - base] >= later
+  require after[first - base] >= first, after[later - base] == first
+  require every i, cell in before { base + i == first or base + i == later or cell == after[i] }
+  claim every group: Group {
+    is_whole(after, base, group)
+      == (is_whole(before, base, group) and group.has(first) == group.has(later))
+  }
+}
+
+// The group is whole, and holds the links that were kept, and those that have yet to take a step.
+spec fn is_pending(
+  cells: [u32],
+  base: Int,
+  links: [Link],
+  kept: Int,
+  next: Int,
+  count: Int,
+  group: Group,
+) -> Bool {
+  require kept <= links.size, 0 <= next, count <= links.size
+
+  is_whole(cells, base, group)
+    and holds_links(group, links, 0, kept)
+    and holds_links(group, links, next, count)
+}
+
+proof fn step_keeps_links(
+  cells: [u32],
+  new_cells: [u32],
+  base: Int,
+  links: [Link],
+  new_links: [Link],
+  kept: Int,
+  i: Int,
+  count: Int,
+  above: u32,
+) {
+  require 0 <= kept <= i < count <= links.size
+
+  spec later = links[i].later
+  spec earlier = links[i].earlier
+
+  require base <= later < base + cells.size
+
+  spec between = min(cells[later - base], later)
+
+  require base <= between, above == min(cells[between - base], between)
+  require new_cells == cells.with_item_at(later - base, min(above, earlier))
+  require new_links == links.with_item_at(kept, Link.between(above, earlier))
+
+  spec new_kept = kept + Int(above != later and above != earlier)
+
+  claim every group: Group {
+    is_pending(new_cells, base, new_links, new_kept, i + 1, count, group)
+      == is_pending(cells, base, links, kept, i, count, group)
+  } by {
+    prove new_cells[later - base] == min(above, earlier)
+    prove between == later or new_cells[between - base] == cells[between - base]
+    prove (is_whole(new_cells, base, group)
+        and (above == later or group.has(above) == group.has(earlier)))
+      == (is_whole(cells, base, group) and group.has(later) == group.has(earlier))
+    prove new_links[kept] == Link.between(above, earlier)
+  }
+}
