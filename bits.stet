@@ -43,3 +43,47 @@ internal proof fn shift_keeps_lowest(word: u64, count: Int) {
   require 0 < count <= 64
   claim (word <<% (64 - count)).count_ones() == (word & lowest(count)).count_ones()
 }
+
+// A word without its lowest set bits.
+internal spec fn dropped(word: u64, count: Int) -> u64 {
+  claim result.count_ones() == max(word.count_ones() - max(count, 0), 0)
+
+  if count <= 0 { word } else { without_lowest(dropped(word, count - 1)) }
+}
+
+internal spec fn without_lowest(word: u64) -> u64 {
+  claim result.count_ones() == max(word.count_ones() - 1, 0)
+
+  word & (word -% 1)
+}
+
+internal proof fn dropping_reaches(word: u64, k: Int) {
+  require 0 <= k <= 64
+  decreases k
+  claim dropped(word, (word & lowest(k)).count_ones()) == word & ~lowest(k)
+
+  if k > 0 {
+    dropping_reaches(word, k - 1)
+    one_more_bit(word, k - 1)
+    prove word & ~lowest(k)
+      == if has_bit(word, k - 1) {
+        without_lowest(word & ~lowest(k - 1))
+      } else {
+        word & ~lowest(k - 1)
+      } by bits
+  }
+}
+
+// Where the set bit is that has `count` others before it, or else `end`.
+internal spec fn place(words: [u64], count: Int, end: Int) -> Int {
+  require end >= 0
+  claim 0 <= result <= end
+  claim if 0 <= count < ones(words, end) {
+    result < end and bit(words, result) and ones(words, result) == count
+  } else {
+    result == end
+  }
+
+  if not (0 <= count < ones(words, end)) { return end }
+  if count == ones(words, end - 1) { end - 1 } else { place(words, count, end - 1) }
+}

@@ -5,7 +5,9 @@
 // words give up their lowest marks side by side, a few to a round. Every word then writes a whole
 // round's worth, and the next word writes over the part that stood for no mark.
 
-import ./bits { ones }
+part proofs/tallies
+
+import ./bits { bit, dropped, lowest, ones }
 
 const lanes = 8
 
@@ -18,6 +20,9 @@ internal type Counts = [Count; most_words]
 internal const room = 64 * most_words + slack
 internal type Numbers = [u16; room]
 
+// A lane that holds a 16-bit number.
+internal type Number = u64 where it <= 0xffff
+
 // The room that a list needs beyond its items.
 internal const slack = 64
 
@@ -29,37 +34,143 @@ internal inline fn list(
   before: Counts,
   word_count: Int,
   edit out: Numbers,
-  number: fn(Int, u64) -> u64,
+  number: fn(Int, u64) -> Number,
 ) {
-  require 0 <= word_count <= most_words
+  require 0 <= word_count <= most_words, word_count % lanes == 0
+  claim if are_counted(marks, before, word_count) {
+    every mark in 0..64 * word_count {
+      if bit(marks, mark) {
+        out[ones(marks, mark)] == number(mark / 64, lowest(mark % 64 + 1))
+      }
+    }
+  }
 
-  var rounds = [[[u64(0); lanes]; 2]; 8]
+  proof counted_words_are_spaced(marks, before, word_count)
+  var rounds: [Round; 8] = [[[0; lanes]; 2]; 8]
   for group in 0..word_count - (lanes - 1) by lanes {
+    invariant group % lanes == 0
+    invariant if are_spaced(marks, before, word_count) {
+      are_listed(marks, before, group, out, number)
+    }
+
     var left = [u64(0); lanes], round_count = 0
     for k in 0..lanes { left[k] = marks[group + k] }
     while has_any(left) {
-      var numbers = [[u64(0); lanes]; 2]
-      for step in 0..8 {
-        for k in 0..lanes {
-          numbers[step / 4][k] |= number(group + k, up_to_lowest(left[k])) <<% (16 * (step % 4))
-          left[k] &= left[k] -% 1
+      invariant 0 <= round_count <= 8
+      invariant every k in 0..lanes { left[k] == dropped(marks[group + k], 8 * round_count) }
+      invariant every k in 0..lanes {
+        every n in 0..8 * round_count {
+          number_in(rounds[n / 8], k, n % 8) == number(group + k, up_to_mark(marks[group + k], n))
         }
       }
 
-      rounds[round_count] = numbers
+      rounds[round_count] = take_round(edit left, group, number)
+      proof dropping_adds_up(marks, group, 8 * round_count)
       round_count += 1
     }
 
-    // Later rounds go first, as what they write in vain may lie where an earlier round belongs.
-    for round in reverse 0..round_count {
-      numbers = copy rounds[round]
-      for k in 0..lanes {
-        at = 8 * round + before[group + k]
-        for step in 0..8 {
-          out[at + step] = u16.wrap(numbers[step / 4][k] >> (16 * (step % 4)))
-        }
-      }
+    write_rounds(rounds, round_count, marks, before, group, edit out)
+    prove if are_spaced(marks, before, word_count) {
+      are_listed(marks, before, group + lanes, out, number)
     }
+  }
+
+  proof marks_are_numbered(marks, word_count)
+}
+
+// Eight 16-bit numbers for each lane.
+type Round = [[u64; lanes]; 2]
+
+// Takes the eight lowest marks from each of a group's words, and returns their numbers.
+inline fn take_round(edit left: [u64; lanes], group: Int, number: fn(Int, u64) -> Number) -> Round {
+  spec start = old left
+
+  claim every k in 0..lanes { left[k] == dropped(start[k], 8) }
+  claim every k in 0..lanes {
+    every n in 0..8 {
+      number_in(result, k, n) == number(group + k, up_to_mark(start[k], n))
+    }
+  }
+
+  var numbers: Round = [[0; lanes]; 2]
+  for step in 0..8 {
+    invariant is_taken_so_far(start, left, numbers, group, step, 0, number)
+
+    for k in 0..lanes {
+      invariant is_taken_so_far(start, left, numbers, group, step, k, number)
+
+      next = number(group + k, up_to_lowest(left[k]))
+      prove next == number(group + k, up_to_mark(start[k], step))
+      put_number(edit numbers, k, step, next)
+      left[k] &= left[k] -% 1
+    }
+  }
+
+  numbers
+}
+
+inline fn put_number(edit numbers: Round, lane: Int, step: Int, number: Number) {
+  proved require 0 <= lane < lanes, 0 <= step < 8, number_in(numbers, lane, step) == 0
+  claim every k in 0..lanes {
+    every n in 0..8 {
+      number_in(numbers, k, n)
+        == if k == lane and n == step { number } else { number_in(old numbers, k, n) }
+    }
+  }
+
+  proof quarter_is_filled(numbers[step / 4][lane], step % 4, number)
+  numbers[step / 4][lane] |= number <<% (16 * (step % 4))
+}
+
+// Later rounds go first, as what they write in vain may lie where an earlier round belongs.
+inline fn write_rounds(
+  rounds: [Round; 8],
+  round_count: Int,
+  marks: Words,
+  before: Counts,
+  group: Int,
+  edit out: Numbers,
+) {
+  proved require 0 <= round_count <= 8, 0 <= group <= most_words - lanes
+  spec is_spaced = are_spaced(marks, before, group + lanes)
+
+  claim if is_spaced {
+    is_written_so_far(rounds, round_count, marks, before, group, 0, 0, out)
+  }
+
+  claim if is_spaced {
+    every at in 0..before[group] { out[at] == (old out)[at] }
+  }
+
+  for round in reverse 0..round_count {
+    invariant if is_spaced {
+      is_written_so_far(rounds, round_count, marks, before, group, round, 0, out)
+        and every at in 0..before[group] { out[at] == (old out)[at] }
+    }
+
+    numbers = copy rounds[round]
+    for k in 0..lanes {
+      invariant if is_spaced {
+        is_written_so_far(rounds, round_count, marks, before, group, round + 1, k, out)
+          and every at in 0..before[group] { out[at] == (old out)[at] }
+      }
+
+      write_lane(numbers, k, 8 * round + before[group + k], edit out)
+    }
+  }
+}
+
+inline fn write_lane(numbers: Round, k: Int, at: Int, edit out: Numbers) {
+  claim every i, written in out {
+    written == if at <= i < at + 8 { number_in(numbers, k, i - at) } else { (old out)[i] }
+  }
+
+  for step in 0..8 {
+    invariant every i, written in out {
+      written == if at <= i < at + step { number_in(numbers, k, i - at) } else { (old out)[i] }
+    }
+
+    out[at + step] = u16.wrap(numbers[step / 4][k] >> (16 * (step % 4)))
   }
 }
 
@@ -181,6 +292,8 @@ internal inline fn tally(counted: u64, up_to: u64) -> u64 { u64((counted & up_to
 inline fn up_to_lowest(marks: u64) -> u64 { marks ^ (marks -% 1) }
 
 inline fn has_any(row: [u64; lanes]) -> Bool {
+  claim result == any k in 0..lanes { row[k] != 0 }
+
   var any_bits = u64(0)
   for k in 0..lanes { any_bits |= row[k] }
   any_bits != 0
