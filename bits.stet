@@ -47,6 +47,7 @@ internal proof fn shift_keeps_lowest(word: u64, count: Int) {
 // A word without its lowest set bits.
 internal spec fn dropped(word: u64, count: Int) -> u64 {
   claim result.count_ones() == max(word.count_ones() - max(count, 0), 0)
+  claim (result == 0) == (word.count_ones() <= max(count, 0)) by { none_are_set(result) }
 
   if count <= 0 { word } else { without_lowest(dropped(word, count - 1)) }
 }
@@ -87,3 +88,5 @@ internal spec fn place(words: [u64], count: Int, end: Int) -> Int {
   if not (0 <= count < ones(words, end)) { return end }
   if count == ones(words, end - 1) { end - 1 } else { place(words, count, end - 1) }
 }
+
+proof fn none_are_set(word: u64) { claim (word == 0) == (word.count_ones() == 0) by bits }

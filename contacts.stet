@@ -1,7 +1,33 @@
 // Lists the runs that touch, in two windows that lie face to face.
 
-import ./numbering { Window, window_size }
-import ./tallies { Pair, Words, first_of, second_of }
+part proofs/contacts
+
+import ./bits { bit, lowest }
+import ./forest { Group }
+import ./grid { Grid }
+import ./numbering { Window, run_of, started, starts_row, starts_run, window_size }
+import ./tallies { Pair, Tallied, Words, first_of, second_of }
+
+// If both voxels are empty, the group has the runs of both or neither.
+internal spec fn holds(grid: Grid, group: Group, a: Int, b: Int) -> Bool {
+  if grid.is_pore(a) and grid.is_pore(b) {
+    group.has(run_of(grid, a)) == group.has(run_of(grid, b))
+  }
+}
+
+// The group holds each of these voxels together with the one above it.
+internal spec fn holds_above(grid: Grid, group: Group, from: Int, to: Int) -> Bool {
+  every voxel in from..to { holds(grid, group, voxel, voxel - grid.shape.layer_size()) }
+}
+
+// The same, for the runs that two windows have at each mark.
+internal spec fn holds_marks(group: Group, here: Window, other: Window, marks: Words) -> Bool {
+  every mark in 0..64 * here.word_count {
+    if bit(marks, mark) {
+      group.has(here.run_at(mark)) == group.has(other.run_at(mark))
+    }
+  }
+}
 
 // Marks the voxel where each contact begins, in one word of the windows.
 internal inline fn contact_starts(here: Window, other: Window, word: Int) -> u64 {
@@ -10,7 +36,7 @@ internal inline fn contact_starts(here: Window, other: Window, word: Int) -> u64
 
 internal type Contacts {
   pairs: List<Pair>,
-  count: Size = 0,
+  internal readonly count: Size = 0,
   here_first_run: u32 = 0,
   other_first_run: u32 = 0,
 }
@@ -22,6 +48,10 @@ internal fn Contacts.new(voxel_count: Int) -> Contacts {
 
 // Lists the contacts at the marked voxels, in place of those that were listed before.
 internal inline fn Contacts.list(edit self, here: Window, other: Window, marks: Words) {
+  claim every group: Group {
+    @are_held(group, @count) == holds_marks(group, here, other, marks)
+  }
+
   n = here.word_count
   @count = tallies.list_pairs(
     marks[..n],
@@ -32,11 +62,23 @@ internal inline fn Contacts.list(edit self, here: Window, other: Window, marks: 
     edit @pairs,
   )
   (@here_first_run, @other_first_run) = (here.first_run, other.first_run)
+  proof pairs_are_marks(self, here, other, marks)
 }
 
-// Calls `visit` with the numbers of each contact's runs, less `base`.
-internal inline fn Contacts.each(self, base: u32, visit: fn(Int, Int)) {
+internal inline fn Contacts.listed(self) -> [Pair] { @pairs[..@count] }
+
+// Returns the numbers of a contact's runs, less `base`.
+internal inline fn Contacts.runs(self, pair: Pair, base: u32) -> (Int, Int) {
   // A tally of 1 is a window's first run, and 0 is a run that reaches into it.
   (here, other) = (Int(@here_first_run) - base - 1, Int(@other_first_run) - base - 1)
-  for pair in @pairs[..@count] { visit(here + first_of(pair), other + second_of(pair)) }
+  (here + first_of(pair), other + second_of(pair))
+}
+
+// The group has both runs of each of the first few contacts, or neither.
+internal spec fn Contacts.are_held(self, group: Group, count: Int) -> Bool {
+  every i in 0..min(count, @pairs.size) { @is_held(group, @pairs[i]) }
+}
+
+internal spec fn Contacts.is_held(self, group: Group, pair: Int) -> Bool {
+  group.has(@here_first_run - 1 + pair % 65_536) == group.has(@other_first_run - 1 + pair / 65_536)
 }

@@ -146,10 +146,11 @@ simd fn shorten(edit cells: [u32], base: u32, from: Int, to: Int) {
 
 simd fn unite(edit cells: [u32], base: u32, touching: Contacts, edit links: [Link]) {
   var count = 0
-  touching.each(base, (run, other) => {
+  for pair in touching.listed() {
+    (run, other) = touching.runs(pair, base)
     links[count] = Link.between(cells[run], cells[other])
     count += Int(cells[run] != cells[other])
-  })
+  }
 
   forest.union_all(edit cells, base, edit links[..count])
 }

@@ -246,6 +246,14 @@ internal spec fn Window.shows(self, grid: Grid, first: Int, count: Int) -> Bool 
     })
 }
 
+// The run that a place in the window is in, if it's empty.
+internal spec fn Window.run_at(self, at: Int) -> Int {
+  opaque
+  if not (0 <= at < window_size) { return 0 }
+
+  @first_run + @before[at / 64] + (@starts[at / 64] & lowest(at % 64 + 1)).count_ones() - 1
+}
+
 // What the window remembers of its last place is true of this grid.
 internal spec fn Window.is_on(self, grid: Grid) -> Bool {
   @first_run + @run_count == started(grid, @end)

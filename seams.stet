@@ -45,15 +45,17 @@ simd fn join(numbering: Numbering, edit cells: [u32], base: u32, seam: Int) -> L
     touching.list(below, above, marks)
 
     // The roots are far apart, and the unions' branches would have them fetched one at a time.
-    touching.each(base, (a, b) => {
+    for pair in touching.listed() {
+      (a, b) = touching.runs(pair, base)
       cells.prefetch(Int(cells[a]) - base)
       cells.prefetch(Int(cells[b]) - base)
-    })
+    }
 
-    touching.each(0, (a, b) => {
+    for pair in touching.listed() {
+      (a, b) = touching.runs(pair, 0)
       (root_a, root_b) = (forest.parent(cells, base, a), forest.parent(cells, base, b))
       if forest.union(edit cells, base, root_a, root_b) is some(run) { adopted.push(u32(run)) }
-    })
+    }
   }
 
   adopted

@@ -249,42 +249,151 @@ internal simd fn list_pairs(
 ) -> Int {
   require marks.size % lanes == 0, first.size == marks.size, first_bases.size == marks.size
   require second.size == marks.size, second_bases.size == marks.size
+  spec tallied = Tallied { marks, first, first_bases, second, second_bases }
+
+  // Every mark is listed, and nothing else is.
+  claim 0 <= result <= out.size
+  claim every mark in 0..64 * marks.size {
+    if bit(marks, mark) { is_among(tallied.at_mark(mark), out, result) }
+  }
+
+  claim every i in 0..result { tallied.has(out[i]) }
 
   var listed: Size = 0
   for group in 0..marks.size - (lanes - 1) by lanes {
+    invariant group % lanes == 0 and listed <= out.size
+    invariant tallied.are_listed(0, group, 64, out, listed) and tallied.are_all(out, listed)
+
     var left = [u64(0); lanes], bases = [u64(0); lanes]
     for k in 0..lanes {
+      invariant every j in 0..k {
+        left[j] == marks[group + j] and bases[j] == tallied.bases(group + j)
+      }
+
       left[k] = marks[group + k]
       bases[k] = u64(first_bases[group + k]) | (u64(second_bases[group + k]) << 16)
     }
 
+    spec var done = 0
     while has_any(left) {
-      var taken: [Taken; lanes] = [0; lanes], pairs = [[u64(0); lanes]; 2]
+      invariant 0 <= done and listed <= out.size
+      invariant every k in 0..lanes { left[k] == dropped(marks[group + k], done) }
+      invariant tallied.are_listed(0, group, 64, out, listed) and tallied.are_all(out, listed)
+      invariant tallied.are_listed(group, group + lanes, done, out, listed)
+      decreases 64 - done
+
+      var taken: [Taken; lanes] = [0; lanes], pairs: Round = [[0; lanes]; 2]
       for k in 0..lanes { taken[k] = u8(min(left[k].count_ones(), 4)) }
+      prove every k in 0..lanes {
+        taken[k] == (marks[group + k].count_ones() - done).clamp(0, 4)
+      }
+
       for step in 0..4 {
+        invariant tallied.is_taken_so_far(group, done, left, pairs, step, 0)
+
         for k in 0..lanes {
+          invariant tallied.is_taken_so_far(group, done, left, pairs, step, k)
+
           in_first = tally(first[group + k], up_to_lowest(left[k]))
           in_second = tally(second[group + k], up_to_lowest(left[k]))
-          pairs[step / 2][k] |= (bases[k] + in_first + (in_second << 16)) <<% (32 * (step % 2))
+          pair = bases[k] + in_first + (in_second << 16)
+          prove up_to_lowest(left[k]) == up_to_mark(marks[group + k], done + step)
+          prove pair == tallied.pair(group + k, up_to_lowest(left[k]))
+          prove pair == tallied.at_rank(group + k, done + step)
+          put_pair(edit pairs, k, step, pair)
           left[k] &= left[k] -% 1
         }
       }
 
-      edit items = out[listed..listed + slack]
-      var at: Size = 0
-      for k in 0..lanes {
-        for step in 0..4 {
-          items[at + step] = u32.wrap(pairs[step / 2][k] >> (32 * (step % 2)))
-        }
+      spec earlier = out
+      count = write_pairs(pairs, taken, edit out[listed..listed + slack])
+      proof round_is_listed(tallied, group, done, pairs, taken, earlier, out, listed, count)
+      listed += count
+      spec done += 4
+    }
 
-        at += taken[k]
-      }
+    prove every word in group..group + lanes { tallied.count(word) <= done } by {
+      prove left[word - group] == 0
+    }
 
-      listed += at
+    prove tallied.are_listed(0, group + lanes, 64, out, listed)
+  }
+
+  prove tallied.are_listed(0, marks.size, 64, out, listed) and tallied.are_all(out, listed)
+  proof marks_are_listed(tallied, out, listed)
+  listed
+}
+
+inline fn put_pair(edit pairs: Round, lane: Int, step: Int, pair: u64) {
+  proved require 0 <= lane < lanes, 0 <= step < 4, pair_in(pairs, lane, step) == 0, pair < 1 << 32
+  claim every k in 0..lanes {
+    every n in 0..4 {
+      pair_in(pairs, k, n) == if k == lane and n == step { pair } else { pair_in(old pairs, k, n) }
     }
   }
 
-  listed
+  proof half_is_filled(pairs[step / 2][lane], step % 2, pair)
+  pairs[step / 2][lane] |= pair <<% (32 * (step % 2))
+}
+
+// Writes the pairs that were taken, and returns how many there are.
+inline fn write_pairs(pairs: Round, taken: [Taken; lanes], edit out: [Pair]) -> Size {
+  claim result <= 4 * lanes and is_round(pairs, taken, lanes, out, result)
+
+  var at: Size = 0
+  for k in 0..lanes {
+    invariant at <= 4 * k and is_round(pairs, taken, k, out, at)
+
+    spec earlier = out
+    for step in 0..4 {
+      invariant every i in 0..at + step {
+        i < out.size and out[i] == if i < at { earlier[i] } else { pair_in(pairs, k, i - at) }
+      }
+
+      out[at + step] = u32.wrap(pairs[step / 2][k] >> (32 * (step % 2)))
+    }
+
+    prove every n in 0..4 { out[at + n] == pair_in(pairs, k, n) }
+    at += taken[k]
+  }
+
+  at
+}
+
+// The lists of words that `list_pairs` is given.
+internal spec data Tallied {
+  marks: List<u64>,
+  first: List<u64>,
+  first_bases: List<Count>,
+  second: List<u64>,
+  second_bases: List<Count>,
+}
+  where first.size == marks.size
+    and first_bases.size == marks.size
+    and second.size == marks.size
+    and second_bases.size == marks.size
+
+internal spec fn Tallied.at_mark(self, mark: Int) -> Int {
+  require 0 <= mark < 64 * @marks.size
+
+  @pair(mark / 64, lowest(mark % 64 + 1))
+}
+
+internal spec fn Tallied.has(self, pair: Int) -> Bool {
+  opaque
+  any mark in 0..64 * @marks.size { bit(@marks, mark) and pair == @at_mark(mark) }
+}
+
+internal spec fn Tallied.pair(self, word: Int, up_to: u64) -> Int {
+  require 0 <= word < @marks.size
+
+  @first_bases[word]
+    + tally(@first[word], up_to)
+    + 65_536 * (@second_bases[word] + tally(@second[word], up_to))
+}
+
+internal spec fn is_among(pair: Int, out: [Pair], count: Int) -> Bool {
+  any i in 0..min(count, out.size) { out[i] == pair }
 }
 
 internal inline fn tally(counted: u64, up_to: u64) -> u64 { u64((counted & up_to).count_ones()) }

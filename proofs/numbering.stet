@@ -71,3 +71,16 @@ proof fn start_is_marked(
   require if i < count { bit(rows, i) == starts_row(first + i, grid.shape.width) }
   claim bit(starts, i) == (i < count and starts_run(grid, first + i))
 }
+
+internal proof fn window_knows_runs(window: Window, grid: Grid, first: Int, count: Int) {
+  require window.shows(grid, first, count), window.first_run == started(grid, first)
+  claim every at in 0..count { window.run_at(at) == run_of(grid, first + at) } by {
+    bits.ones_in_word(window.starts, at / 64, at % 64 + 1)
+    prove ones(window.starts, at + 1) == started(grid, first + at + 1) - started(grid, first)
+  }
+}
+
+internal proof fn started_grows(grid: Grid, from: Int, to: Int) {
+  require from <= to
+  claim 0 <= started(grid, to) - started(grid, from) <= to - from
+}

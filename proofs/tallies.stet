@@ -139,3 +139,162 @@ proof fn lowest_is_next(marks: u64, k: Int) {
   prove up_to_lowest(marks & ~lowest(k)) == lowest(k + 1) by bits
   prove (marks & ~lowest(k)).count_ones() > 0 by bits
 }
+
+spec fn half(word: u64, number: Int) -> u32 {
+  opaque
+  if 0 <= number < 2 { u32.wrap(word >> (32 * number)) } else { 0 }
+}
+
+spec fn pair_in(round: Round, lane: Int, step: Int) -> u32 {
+  opaque
+  if 0 <= lane < lanes and 0 <= step < 4 { half(round[step / 2][lane], step % 2) } else { 0 }
+}
+
+proof fn half_is_filled(word: u64, number: Int, value: u64) {
+  require 0 <= number < 2, half(word, number) == 0, value < 1 << 32
+  claim every other in 0..2 {
+    half(word | (value <<% (32 * number)), other)
+      == if other == number { value } else { half(word, other) }
+  }
+}
+
+spec fn Tallied.bases(self, word: Int) -> Int {
+  require 0 <= word < @marks.size
+
+  @first_bases[word] + 65_536 * @second_bases[word]
+}
+
+// The pair for the mark that has `rank` others before it in its word.
+spec fn Tallied.at_rank(self, word: Int, rank: Int) -> Int {
+  opaque
+
+  claim 0 <= result < 1 << 32
+
+  if 0 <= word < @marks.size { @pair(word, up_to_mark(@marks[word], rank)) } else { 0 }
+}
+
+spec fn Tallied.count(self, word: Int) -> Int {
+  claim 0 <= result <= 64
+
+  if 0 <= word < @marks.size { @marks[word].count_ones() } else { 0 }
+}
+
+// The lowest `ranks` marks of each of these words have been listed.
+spec fn Tallied.are_listed(self, from: Int, to: Int, ranks: Int, out: [Pair], count: Int) -> Bool {
+  every word in from..to {
+    every rank in 0..min(ranks, @count(word)) { is_among(@at_rank(word, rank), out, count) }
+  }
+}
+
+spec fn Tallied.are_all(self, out: [Pair], count: Int) -> Bool {
+  every i in 0..min(count, out.size) { @has(out[i]) }
+}
+
+spec fn Tallied.is_taken_so_far(
+  self,
+  group: Int,
+  done: Int,
+  left: [u64; lanes],
+  pairs: Round,
+  steps: Int,
+  ahead: Int,
+) -> Bool {
+  require 0 <= group <= @marks.size - lanes
+
+  (every k in 0..lanes {
+    left[k] == dropped(@marks[group + k], done + steps + Int(k < ahead))
+  })
+    and every k in 0..lanes {
+      every n in 0..4 {
+        pair_in(pairs, k, n)
+          == if n < steps + Int(k < ahead) { @at_rank(group + k, done + n) } else { 0 }
+      }
+    }
+}
+
+// The first `count` items are the pairs that were taken in the first few lanes.
+spec fn is_round(pairs: Round, taken: [Taken; lanes], ahead: Int, out: [Pair], count: Int) -> Bool {
+  require ahead <= lanes
+
+  (every k in 0..ahead {
+    every n in 0..taken[k] { is_among(pair_in(pairs, k, n), out, count) }
+  }) and every i in 0..min(count, out.size) { was_taken(pairs, taken, out[i]) }
+}
+
+spec fn was_taken(pairs: Round, taken: [Taken; lanes], pair: Pair) -> Bool {
+  any k in 0..lanes {
+    any n in 0..taken[k] { pair == pair_in(pairs, k, n) }
+  }
+}
+
+proof fn rank_is_a_mark(tallied: Tallied, word: Int, number: Int) {
+  require 0 <= number < tallied.count(word)
+  claim tallied.has(tallied.at_rank(word, number))
+
+  spec marks = tallied.marks
+  spec mark = bits.place(marks, ones(marks, 64 * word) + number, 64 * word + 64)
+  bits.ones_in_word(marks, word, 64)
+  prove mark >= 64 * word by {
+    if mark < 64 * word { bits.ones_grow(marks, mark + 1, 64 * word) }
+  }
+
+  marks_are_numbered(marks, marks.size)
+  prove bit(marks, mark) and rank(marks, mark) == number
+  prove tallied.at_mark(mark) == tallied.at_rank(word, number)
+}
+
+proof fn round_is_listed(
+  tallied: Tallied,
+  group: Int,
+  done: Int,
+  pairs: Round,
+  taken: [Taken; lanes],
+  earlier: [Pair],
+  out: [Pair],
+  listed: Int,
+  count: Int,
+) {
+  require 0 <= done, 0 <= listed <= out.size - slack, earlier.size == out.size, 0 <= count <= slack
+  require every i in 0..listed { out[i] == earlier[i] }
+  require is_round(pairs, taken, lanes, out[listed..listed + slack], count)
+  require every k in 0..lanes { taken[k] == (tallied.count(group + k) - done).clamp(0, 4) }
+  require every k in 0..lanes {
+    every n in 0..4 { pair_in(pairs, k, n) == tallied.at_rank(group + k, done + n) }
+  }
+
+  require tallied.are_listed(0, group, 64, earlier, listed), tallied.are_all(earlier, listed)
+  require tallied.are_listed(group, group + lanes, done, earlier, listed)
+  claim tallied.are_listed(0, group, 64, out, listed + count)
+  claim tallied.are_listed(group, group + lanes, done + 4, out, listed + count) by {
+    prove every word in group..group + lanes {
+      every n in done..min(done + 4, tallied.count(word)) {
+        is_among(tallied.at_rank(word, n), out, listed + count)
+      }
+    } by {
+      prove is_among(pair_in(pairs, word - group, n - done), out[listed..listed + slack], count)
+    }
+  }
+
+  claim tallied.are_all(out, listed + count) by {
+    prove every k in 0..lanes {
+      every n in 0..taken[k] { tallied.has(pair_in(pairs, k, n)) }
+    } by {
+      rank_is_a_mark(tallied, group + k, done + n)
+    }
+
+    prove every i in listed..listed + count { tallied.has(out[i]) } by {
+      prove was_taken(pairs, taken, out[listed..listed + slack][i - listed])
+    }
+  }
+}
+
+proof fn marks_are_listed(tallied: Tallied, out: [Pair], count: Int) {
+  require count <= out.size
+  require tallied.are_listed(0, tallied.marks.size, 64, out, count), tallied.are_all(out, count)
+  claim every mark in 0..64 * tallied.marks.size {
+    if bit(tallied.marks, mark) { is_among(tallied.at_mark(mark), out, count) }
+  } by {
+    marks_are_numbered(tallied.marks, tallied.marks.size)
+    prove tallied.at_mark(mark) == tallied.at_rank(mark / 64, rank(tallied.marks, mark))
+  }
+}

@@ -1,0 +1,140 @@
+part of contacts
+
+spec fn tallied_of(here: Window, other: Window, marks: Words) -> Tallied {
+  n = here.word_count
+  Tallied {
+    marks: marks[..n],
+    first: here.starts[..n],
+    first_bases: here.before[..n],
+    second: other.starts[..n],
+    second_bases: other.before[..n],
+  }
+}
+
+proof fn pairs_are_marks(listed: Contacts, here: Window, other: Window, marks: Words) {
+  spec tallied = tallied_of(here, other, marks)
+  spec end = 64 * here.word_count
+
+  require listed.here_first_run == here.first_run, listed.other_first_run == other.first_run
+  require listed.count <= listed.pairs.size
+  require every mark in 0..end {
+    if bit(tallied.marks, mark) {
+      tallies.is_among(tallied.at_mark(mark), listed.pairs, listed.count)
+    }
+  }
+
+  require every i in 0..listed.count { tallied.has(listed.pairs[i]) }
+
+  claim every group: Group {
+    listed.are_held(group, listed.count) == holds_marks(group, here, other, marks)
+  } by {
+    prove every mark in 0..end {
+      bit(tallied.marks, mark) == bit(marks, mark)
+        and listed.is_held(group, tallied.at_mark(mark))
+          == (group.has(here.run_at(mark)) == group.has(other.run_at(mark)))
+    } by {
+      prove here.first_run - 1 + tallied.at_mark(mark) % 65_536 == here.run_at(mark)
+      prove other.first_run - 1 + tallied.at_mark(mark) / 65_536 == other.run_at(mark)
+    }
+  }
+}
+
+// Whether a contact with the voxel that's `gap` before this one begins here.
+internal spec fn starts_contact(grid: Grid, voxel: Int, gap: Int) -> Bool {
+  grid.is_pore(voxel)
+    and grid.is_pore(voxel - gap)
+    and (starts_run(grid, voxel) or starts_run(grid, voxel - gap))
+}
+
+// Anywhere else, a contact is between the same two runs as at the voxel before.
+internal proof fn contact_goes_on(grid: Grid, group: Group, voxel: Int, gap: Int) {
+  claim if not starts_contact(grid, voxel, gap) {
+    holds(grid, group, voxel, voxel - gap)
+      or not (starts_row(voxel, grid.shape.width) or holds(grid, group, voxel - 1, voxel - 1 - gap))
+  }
+}
+
+internal proof fn contacts_are_marked(
+  grid: Grid,
+  here: Window,
+  other: Window,
+  first: Int,
+  count: Int,
+  gap: Int,
+) {
+  require here.shows(grid, first, count), other.shows(grid, first - gap, count)
+  claim every at in 0..64 * here.word_count {
+    has_bit(contact_starts(here, other, at / 64), at % 64)
+      == (at < count and starts_contact(grid, first + at, gap))
+  } by {
+    prove has_bit(contact_starts(here, other, at / 64), at % 64)
+      == (bit(here.empty, at)
+        and bit(other.empty, at)
+        and (bit(here.starts, at) or bit(other.starts, at)))
+  }
+}
+
+// A group that holds the first voxel of each contact holds the rest.
+internal proof fn starts_are_enough(grid: Grid, group: Group, row: Int, from: Int, to: Int) {
+  spec gap = grid.shape.layer_size()
+
+  require starts_row(row, grid.shape.width), row <= from, holds_above(grid, group, row, from)
+  require every voxel in from..to {
+    if starts_contact(grid, voxel, gap) { holds(grid, group, voxel, voxel - gap) }
+  }
+
+  decreases to - from
+
+  claim holds_above(grid, group, row, to)
+
+  if from < to {
+    starts_are_enough(grid, group, row, from, to - 1)
+    contact_goes_on(grid, group, to - 1, gap)
+  }
+}
+
+// The marks of a window's contacts with the layer above it stand for all of its voxels.
+internal proof fn marks_hold_window(
+  grid: Grid,
+  here: Window,
+  above: Window,
+  marks: Words,
+  row: Int,
+  first: Int,
+  count: Int,
+) {
+  spec gap = grid.shape.layer_size()
+
+  require starts_row(row, grid.shape.width), row <= first
+  require here.shows(grid, first, count), here.first_run == started(grid, first)
+  require above.shows(grid, first - gap, count), above.first_run == started(grid, first - gap)
+  require every word in 0..here.word_count { marks[word] == contact_starts(here, above, word) }
+
+  claim every group: Group {
+    holds_above(grid, group, row, first + count)
+      == (holds_above(grid, group, row, first) and holds_marks(group, here, above, marks))
+  } by {
+    contacts_are_marked(grid, here, above, first, count, gap)
+    numbering.window_knows_runs(here, grid, first, count)
+    numbering.window_knows_runs(above, grid, first - gap, count)
+    prove every at in 0..64 * here.word_count {
+      bit(marks, at) == (at < count and starts_contact(grid, first + at, gap))
+    }
+
+    if holds_above(grid, group, row, first) and holds_marks(group, here, above, marks) {
+      prove every voxel in first..first + count {
+        if starts_contact(grid, voxel, gap) { holds(grid, group, voxel, voxel - gap) }
+      } by {
+        prove bit(marks, voxel - first)
+      }
+
+      starts_are_enough(grid, group, row, first, first + count)
+    } else if holds_above(grid, group, row, first + count) {
+      prove every at in 0..count {
+        if bit(marks, at) { group.has(here.run_at(at)) == group.has(above.run_at(at)) }
+      } by {
+        prove holds(grid, group, first + at, first + at - gap)
+      }
+    }
+  }
+}
