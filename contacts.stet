@@ -6,6 +6,7 @@ import ./bits { bit, lowest }
 import ./forest { Group }
 import ./grid { Grid }
 import ./numbering { Window, run_of, started, starts_row, starts_run, window_size }
+import ./shape { Shape }
 import ./tallies { Pair, Tallied, Words, first_of, second_of }
 
 // If both voxels are empty, the group has the runs of both or neither.
@@ -20,7 +21,26 @@ internal spec fn holds_above(grid: Grid, group: Group, from: Int, to: Int) -> Bo
   every voxel in from..to { holds(grid, group, voxel, voxel - grid.shape.layer_size()) }
 }
 
-// The same, for the runs that two windows have at each mark.
+// The group holds each of these voxels together with the one behind it, in the row before.
+internal spec fn holds_behind(grid: Grid, group: Group, from: Int, to: Int) -> Bool {
+  every voxel in from..to {
+    if has_behind(grid.shape, voxel) { holds(grid, group, voxel, voxel - grid.shape.width) }
+  }
+}
+
+// A voxel has one behind it unless it's in its layer's first row.
+internal spec fn has_behind(shape: Shape, voxel: Int) -> Bool {
+  opaque
+  voxel % shape.layer_size() >= shape.width
+}
+
+// No contact inside the slab `first..end` leads out of the group.
+internal spec fn is_sealed(grid: Grid, group: Group, first: Int, end: Int) -> Bool {
+  holds_above(grid, group, first + grid.shape.layer_size(), end)
+    and holds_behind(grid, group, first, end)
+}
+
+// The group holds together the runs that two windows have at each mark.
 internal spec fn holds_marks(group: Group, here: Window, other: Window, marks: Words) -> Bool {
   every mark in 0..64 * here.word_count {
     if bit(marks, mark) {

@@ -1,43 +1,77 @@
 // Links the runs of a slab, which is some whole layers of the grid, without looking at any other.
 
-import ./contacts { Contacts, contact_starts }
-import ./forest { Link }
+part proofs/linking
+
+import ./bits { bit, lowest, ones }
+import ./contacts {
+  Contacts, contact_starts, has_behind, holds, holds_above, holds_behind, holds_marks, is_sealed,
+}
+import ./forest { Group, Link, holds_links, is_unmeasured, is_whole }
 import ./grid { Grid, fill_bits }
-import ./numbering { Numbering, Window, window_size, window_words }
+import ./numbering { Numbering, Window, run_of, started, starts_row, window_size, window_words }
 import ./rows { lanes }
-import ./runs
+import ./runs { is_search, searched }
 import ./tallies { Numbers, Words, tally }
+
+// The cells are for the runs of the voxels `first..end`, and two of those are in one tree exactly
+// when contacts among those voxels link them.
+internal spec fn is_linked(grid: Grid, cells: [u32], first: Int, end: Int) -> Bool {
+  base = started(grid, first)
+  cells.size == started(grid, end) - base and is_unmeasured(cells, base) and every group: Group {
+    is_whole(cells, base, group) == is_sealed(grid, group, first, end)
+  }
+}
 
 // Makes one tree of each group of runs that are linked inside the voxels `first..end`, whose runs
 // the cells are for.
 internal fn link(numbering: Numbering, edit cells: [u32], first: Int, end: Int) {
+  spec grid = numbering.grid
+
+  proved require 0 <= first <= end - grid.shape.layer_size(),
+    starts_row(first, grid.shape.layer_size())
+  proved require cells.size == started(grid, end) - started(grid, first)
+  claim is_linked(grid, cells, first, end)
+
   (width, layer_size) = (numbering.grid.shape.width, numbering.grid.shape.layer_size())
+  proof contacts.layer_has_rows(grid.shape, first)
   base = u32(numbering.runs_before(first))
   var near = Neighbourhood {}, marks = Marks {}, touching = Contacts(end - first)
   var parents: Numbers = [0; tallies.room]
   var links = List.filled(min(end - first, window_size), Link.between(0, 0))
   var at = first
   while at < end {
+    invariant first <= at <= end and base <= started(grid, at) <= base + cells.size
+    invariant is_linked(grid, cells[..started(grid, at) - base], first, at)
+    invariant near.is_ready(grid, first, at) and marks.is_ready(grid, at)
+
     // The first row has nothing behind it, and the first layer nothing above. So a window stops
     // where those end, and until then their neighbours stay as they began, all solid.
-    (has_behind, has_above) = (at >= first + width, at >= first + layer_size)
-    stop = if has_above { end } else if has_behind { first + layer_size } else { first + width }
+    (sees_behind, sees_above) = (at >= first + width, at >= first + layer_size)
+    stop = if sees_above { end } else if sees_behind { first + layer_size } else { first + width }
     count = min(stop - at, window_size)
     near.here.read(numbering, at, count)
-    if has_behind { near.behind.read(numbering, at - width, count) }
-    if has_above { near.above.read(numbering, at - layer_size, count) }
+    if sees_behind { near.behind.read(numbering, at - width, count) }
+    if sees_above { near.above.read(numbering, at - layer_size, count) }
+    prove near.shows(grid, first, at, count)
     marks.find(numbering.grid, at, count, near)
+    proof marks_are_enough(grid, near, marks, first, at, count)
+    proof firsts_are_counted(grid, near, marks, first, at, count)
 
     // A run's first contact needs no union, since that run has no parent yet.
     (from, run_count) = (Int(near.here.first_run - base), near.here.run_count)
+    prove from + run_count == started(grid, at + count) - base
     list_parents(near, marks, edit parents)
-    plant(edit cells[from..from + run_count], near, parents[..run_count])
-    shorten(edit cells, base, from, from + run_count)
+    edit reached = cells[..from + run_count]
+    spec earlier = reached[..from]
+    plant(edit reached[from..], near, parents[..run_count])
+    proof firsts_are_planted(near, marks, parents, earlier, reached, base)
+    shorten(edit reached, base, from)
 
     touching.list(near.here, near.above, marks.other_above)
-    unite(edit cells, base, touching, edit links)
+    unite(edit reached, base, touching, edit links)
     touching.list(near.here, near.behind, marks.other_behind)
-    unite(edit cells, base, touching, edit links)
+    unite(edit reached, base, touching, edit links)
+    prove is_linked(grid, reached, first, at + count)
     at += count
   }
 }
@@ -60,21 +94,43 @@ type Marks {
 }
 
 simd fn Marks.find(edit self, grid: Grid, first: Int, count: Int, near: Neighbourhood) {
+  proved require near.here.shows(grid, first, count), @is_ready(grid, first)
+  claim @are_found(grid, near, first, count) and @is_ready(grid, first)
+
   (width, layer_size) = (grid.shape.width, grid.shape.layer_size())
   (here, behind, above) = (near.here, near.behind, near.above)
-  for word in 0..here.word_count { @beside[word] = here.empty[word] & behind.empty[word] }
+  for word in 0..here.word_count {
+    invariant every i in 0..64 * word {
+      bit(@beside, i) == (bit(here.empty, i) and bit(behind.empty, i))
+    }
+
+    @beside[word] = here.empty[word] & behind.empty[word]
+  }
+
+  proof contacts.layer_starts_before(grid.shape, first)
 
   // What comes one row before a layer's first row is the far side of the layer above.
   for layer in -(first % layer_size)..count by layer_size {
+    invariant first + layer >= 0 and starts_row(first + layer, layer_size)
+    invariant @are_beside(grid, near, first, layer)
+
+    proof contacts.layer_has_rows(grid.shape, first + layer)
+    proof numbering.next_row(first + layer, layer_size)
     _ = fill_bits(edit @beside, max(layer, 0), min(layer + width, count), false)
+    prove @are_beside(grid, near, first, layer + layer_size)
   }
+
+  prove @are_beside(grid, near, first, count)
 
   // Until there are corners to read, they stay as they began, all solid.
   if first >= layer_size + width {
     grid.read_bits(first - layer_size - width, count, edit @corner[..here.word_count])
   }
 
+  prove @are_corners(grid, near, first)
   for word in 0..here.word_count {
+    invariant every done in 0..word { @is_sorted(near, done) and @is_searched(near, done) }
+
     with_above = contact_starts(here, above, word)
 
     // If two runs both touch a contact in the layer above, that already joins them.
@@ -88,6 +144,11 @@ simd fn Marks.find(edit self, grid: Grid, first: Int, count: Int, near: Neighbou
     @other_above[word] = with_above & ~firsts
     @first_behind[word] = with_behind & firsts & ~with_above
     @other_behind[word] = with_behind & ~(firsts & ~with_above)
+    prove here.starts[word] & ~here.empty[word] == 0 by {
+      starts_are_empty(grid, here, first, count, word)
+    }
+
+    prove @is_sorted(near, word) and @is_searched(near, word)
   }
 }
 
@@ -97,6 +158,14 @@ const in_above = 1 << 15
 
 // Lists a parent for each run that starts in the window. That's its first contact, or else itself.
 simd fn list_parents(near: Neighbourhood, marks: Marks, edit parents: Numbers) {
+  proved require tallies.are_counted(marks.firsts, near.here.before, near.here.word_count)
+  claim every mark in 0..64 * near.here.word_count {
+    if bit(marks.firsts, mark) {
+      near.listed_run(parents[ones(marks.firsts, mark)]) == marks.parent(near, mark)
+    }
+  }
+
+  proof single_bits_are_found()
   (here, behind, above) = (near.here, near.behind, near.above)
   tallies.list(marks.firsts, here.before, here.word_count, edit parents, (word, up_to) => {
     mark = up_to ^ (up_to >> 1)
@@ -116,41 +185,82 @@ inline fn pick(is_first: Bool, first: u64, is_second: Bool, second: u64, otherwi
 
 // Turns the listed parents into the cells of the window's runs.
 inline fn plant(edit own: [u32], near: Neighbourhood, parents: [u16]) {
+  claim every i, cell in own { i < parents.size and cell == near.listed_run(parents[i]) }
+
   first_runs = (near.here.first_run, near.behind.first_run, near.above.first_run)
   plant_rows(edit own, first_runs, parents)
-  for i in own.size.round_down(lanes)..own.size { own[i] = run_of(parents[i], first_runs) }
+  for i in own.size.round_down(lanes)..own.size { own[i] = parent_run(parents[i], first_runs) }
 }
 
 simd fn plant_rows(edit own: [u32], first_runs: (u32, u32, u32), parents: [u16]) {
   require own.size == parents.size
+  claim every i in 0..own.size.round_down(lanes) { own[i] == listed_run(parents[i], first_runs) }
 
   for at in 0..own.size - (lanes - 1) by lanes {
+    invariant at % lanes == 0 and every i in 0..at { own[i] == listed_run(parents[i], first_runs) }
+
     var row = rows.widen(parents, at)
-    for k in 0..lanes { row[k] = run_of(row[k], first_runs) }
+    for k in 0..lanes { row[k] = parent_run(row[k], first_runs) }
     rows.store(edit own, at, row)
   }
 }
 
-inline fn run_of(parent: u32, first_runs: (u32, u32, u32)) -> u32 {
+inline fn parent_run(parent: u32, first_runs: (u32, u32, u32)) -> u32 {
+  claim result == listed_run(parent, first_runs)
+
   (here, behind, above) = first_runs
   first_run = if parent >= in_above { above } else if parent >= in_behind { behind } else { here }
   first_run + (parent & (in_behind - 1)) - 1
 }
 
-// Moves each of `cells[from..to]` two steps closer to its root, which usually reaches it.
-simd fn shorten(edit cells: [u32], base: u32, from: Int, to: Int) {
-  rows.each_unrolled(cells.size, from, to, at => {
+// Moves each of `cells[from..]` two steps closer to its root, which usually reaches it.
+simd fn shorten(edit cells: [u32], base: u32, from: Int) {
+  proved require is_unmeasured(cells, base)
+  claim is_unmeasured(cells, base) and forest.are_same_trees(cells, old cells, base)
+
+  rows.each_unrolled(cells.size, from, cells.size, at => {
+    invariant is_unmeasured(cells, base) and forest.are_same_trees(cells, old cells, base)
+
+    spec longer = cells
     cells[at] = cells[Int(cells[Int(cells[at]) - base]) - base]
+    proof shortening_keeps_trees(longer, cells, base, at)
   })
 }
 
 simd fn unite(edit cells: [u32], base: u32, touching: Contacts, edit links: [Link]) {
+  proved require is_unmeasured(cells, base)
+  claim is_unmeasured(cells, base)
+  claim every group: Group {
+    is_whole(cells, base, group)
+      == (is_whole(old cells, base, group) and touching.are_held(group, touching.count))
+  }
+
   var count = 0
-  for pair in touching.listed() {
+  for i, pair in touching.listed() {
+    invariant 0 <= count <= links.size
+    invariant every group: Group {
+      if is_whole(cells, base, group) {
+        holds_links(group, links, 0, count) == touching.are_held(group, i)
+      }
+    }
+
     (run, other) = touching.runs(pair, base)
+    spec earlier = links
     links[count] = Link.between(cells[run], cells[other])
+    prove every group: Group {
+      if is_whole(cells, base, group) {
+        touching.is_held(group, pair) == (group.has(cells[run]) == group.has(cells[other]))
+      }
+    }
+
+    proof link_is_added(earlier, links, count, cells[run], cells[other])
+    proof contacts.one_more_is_held(touching, i)
     count += Int(cells[run] != cells[other])
   }
 
+  spec listed = links
   forest.union_all(edit cells, base, edit links[..count])
+  prove every group: Group {
+    holds_links(group, listed[..count], 0, count) == holds_links(group, listed, 0, count)
+  }
 }

@@ -254,6 +254,11 @@ internal spec fn Window.run_at(self, at: Int) -> Int {
   @first_run + @before[at / 64] + (@starts[at / 64] & lowest(at % 64 + 1)).count_ones() - 1
 }
 
+// The same, and it knows the numbers of their runs.
+internal spec fn Window.is_at(self, grid: Grid, first: Int, count: Int) -> Bool {
+  @shows(grid, first, count) and @first_run == started(grid, first) and @is_on(grid)
+}
+
 // What the window remembers of its last place is true of this grid.
 internal spec fn Window.is_on(self, grid: Grid) -> Bool {
   @first_run + @run_count == started(grid, @end)

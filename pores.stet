@@ -8,11 +8,12 @@ pub module
 import bitset { BitSet }
 import parallel
 import ./census { District, district_size }
+import ./contacts
 import ./forest
 import ./grid
 import ./linking
 import ./naming
-import ./numbering { Numbering }
+import ./numbering { Numbering, starts_row }
 import ./rules
 import ./seams
 import ./shape
@@ -76,21 +77,19 @@ pub fn label(take voxels: Grid, slab_thickness: Thickness? = none) -> Labelling 
   tested claim if is_small { rules.is_reported(result) }
 
   size = voxels.shape
-  asked = slab_thickness
-    else max(size.height.ceil_div(default_slab_count), smallest_default_slab / size.layer_size())
-  slab_size = asked.clamp(size.height.ceil_div(most_slabs), size.height) * size.layer_size()
+  slab_size = choose_slab_size(size, slab_thickness)
   numbering = Numbering(voxels)
   bounds = numbering.bounds(slab_size)
   var cells = List.filled(numbering.run_count(), u32(0))
   parallel.parts(edit cells, bounds, (number, edit slab) => {
-    (first, end) = (number * slab_size, min((number + 1) * slab_size, size.voxel_count()))
+    (first, end) = slab_ends(size, slab_size, number)
     linking.link(numbering, edit slab, first, end)
     sizing.measure(numbering, edit slab, first, end)
   })
 
   seams.join_all(numbering, edit cells, slab_size)
   parts = parallel.map_parts(edit cells, bounds, (number, edit slab) => {
-    (first, end) = (number * slab_size, min((number + 1) * slab_size, size.voxel_count()))
+    (first, end) = slab_ends(size, slab_size, number)
     naming.name(numbering, edit slab, first, end)
   })
 
@@ -102,6 +101,28 @@ pub fn label(take voxels: Grid, slab_thickness: Thickness? = none) -> Labelling 
   }
 
   Labelling { shape: size, wet_names: wet_names(numbering, cells), numbering, cells, districts }
+}
+
+// Returns how many voxels each slab has, which is some whole layers.
+fn choose_slab_size(size: Shape, thickness: Thickness?) -> Int {
+  claim result > 0 and starts_row(result, size.layer_size())
+
+  asked = thickness
+    else max(size.height.ceil_div(default_slab_count), smallest_default_slab / size.layer_size())
+  layers = asked.clamp(size.height.ceil_div(most_slabs), size.height)
+  proof index_splits(layers, 0, size.layer_size())
+  layers * size.layer_size()
+}
+
+// Returns the number of a slab's first voxel, and of the one after its last.
+inline fn slab_ends(size: Shape, slab_size: Int, number: Int) -> (Int, Int) {
+  proved require slab_size > 0, starts_row(slab_size, size.layer_size())
+  proved require 0 <= number < size.voxel_count().ceil_div(slab_size)
+  claim result == (number * slab_size, min((number + 1) * slab_size, size.voxel_count()))
+  claim 0 <= result.0 <= result.1 - size.layer_size() and starts_row(result.0, size.layer_size())
+
+  proof contacts.slabs_are_layers(size, slab_size, number)
+  (number * slab_size, min((number + 1) * slab_size, size.voxel_count()))
 }
 
 // Returns the names of the regions that touch both the top and the bottom. Scan order starts with

@@ -4,6 +4,8 @@ internal const lanes = 16
 internal type Row = [u32; lanes]
 
 internal inline fn load(items: [u32], at: Int) -> Row {
+  claim 0 <= at <= items.size - lanes and every k in 0..lanes { result[k] == items[at + k] }
+
   var row: Row = [0; lanes]
   part = items[at..at + lanes]
   for k in 0..lanes { row[k] = part[k] }
@@ -11,6 +13,8 @@ internal inline fn load(items: [u32], at: Int) -> Row {
 }
 
 internal inline fn widen(items: [u16], at: Int) -> Row {
+  claim 0 <= at <= items.size - lanes and every k in 0..lanes { result[k] == items[at + k] }
+
   var row: Row = [0; lanes]
   part = items[at..at + lanes]
   for k in 0..lanes { row[k] = part[k] }
@@ -18,11 +22,20 @@ internal inline fn widen(items: [u16], at: Int) -> Row {
 }
 
 internal inline fn store(edit items: [u32], at: Int, row: Row) {
+  claim 0 <= at <= items.size - lanes
+  claim every i, item in items {
+    item == if at <= i < at + lanes { row[i - at] } else { (old items)[i] }
+  }
+
   items[at..at + lanes].copy_from(row)
 }
 
 // Returns `items[number - base]` for each number.
 internal inline fn gather(items: [u32], base: u32, numbers: Row) -> Row {
+  claim every k in 0..lanes {
+    0 <= numbers[k] - base < items.size and result[k] == items[numbers[k] - base]
+  }
+
   var row: Row = [0; lanes]
   for k in 0..lanes { row[k] = numbers[k] - base }
   for k in 0..lanes { row[k] = items[Int(row[k])] }

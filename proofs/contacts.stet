@@ -138,3 +138,79 @@ internal proof fn marks_hold_window(
     }
   }
 }
+
+// A layer is whole rows, and only the first has nothing behind it.
+internal proof fn layer_has_rows(shape: Shape, first: Int) {
+  require first >= 0, starts_row(first, shape.layer_size())
+  claim starts_row(first, shape.width) and starts_row(first + shape.layer_size(), shape.width)
+  claim starts_row(first + shape.width, shape.width) and shape.width <= shape.layer_size()
+  claim every voxel in first..first + shape.layer_size() {
+    has_behind(shape, voxel) == (voxel >= first + shape.width)
+  } by {
+    division_is_unique(voxel, shape.layer_size(), first / shape.layer_size(), voxel - first)
+  }
+
+  spec rows = first / shape.layer_size() * shape.depth
+  division_is_unique(first, shape.width, rows, 0)
+  division_is_unique(first + shape.layer_size(), shape.width, rows + shape.depth, 0)
+  numbering.next_row(first, shape.width)
+}
+
+internal proof fn layer_starts_before(shape: Shape, voxel: Int) {
+  require voxel >= 0
+
+  spec first = voxel - voxel % shape.layer_size()
+
+  claim 0 <= first <= voxel < first + shape.layer_size() and starts_row(first, shape.layer_size())
+
+  division_is_unique(first, shape.layer_size(), voxel / shape.layer_size(), 0)
+}
+
+// What's behind a voxel is as it is for the one before it in its row, and the one above it.
+internal proof fn behind_is_alike(shape: Shape, voxel: Int) {
+  require voxel >= 0
+
+  spec layer_size = shape.layer_size()
+
+  claim if not starts_row(voxel, shape.width) {
+    has_behind(shape, voxel - 1) == has_behind(shape, voxel)
+  }
+
+  claim if voxel >= layer_size {
+    has_behind(shape, voxel - layer_size) == has_behind(shape, voxel)
+  }
+
+  spec first = voxel - voxel % layer_size
+  layer_starts_before(shape, voxel)
+  layer_has_rows(shape, first)
+  if voxel >= layer_size {
+    division_is_unique(voxel - layer_size, layer_size, voxel / layer_size - 1, voxel % layer_size)
+  }
+}
+
+internal proof fn one_more_is_held(listed: Contacts, count: Int) {
+  require 0 <= count < listed.count <= listed.pairs.size
+  claim every group: Group {
+    listed.are_held(group, count + 1)
+      == (listed.are_held(group, count) and listed.is_held(group, listed.pairs[count]))
+  }
+}
+
+// Slabs of whole layers begin at a layer, and each has at least one.
+internal proof fn slabs_are_layers(shape: Shape, slab_size: Int, number: Int) {
+  spec layer_size = shape.layer_size()
+
+  require slab_size > 0, starts_row(slab_size, layer_size), number >= 0
+
+  claim 0 <= number * slab_size and starts_row(number * slab_size, layer_size)
+  claim layer_size <= slab_size
+  claim (number < shape.voxel_count().ceil_div(slab_size))
+    == (number * slab_size < shape.voxel_count())
+  claim if number * slab_size < shape.voxel_count() {
+    number * slab_size + layer_size <= shape.voxel_count()
+  }
+
+  spec layers = number * (slab_size / layer_size)
+  prove number * slab_size == layers * layer_size
+  index_splits(layers, 0, layer_size)
+}
