@@ -40,6 +40,13 @@ internal spec fn is_sealed(grid: Grid, group: Group, first: Int, end: Int) -> Bo
     and holds_behind(grid, group, first, end)
 }
 
+// How many of the voxels before `end` are in the group's runs.
+internal spec fn volume(grid: Grid, group: Group, end: Int) -> Int {
+  if end <= 0 { return 0 }
+
+  volume(grid, group, end - 1) + Int(grid.is_pore(end - 1) and group.has(run_of(grid, end - 1)))
+}
+
 // The group holds together the runs that two windows have at each mark.
 internal spec fn holds_marks(group: Group, here: Window, other: Window, marks: Words) -> Bool {
   every mark in 0..64 * here.word_count {

@@ -24,6 +24,11 @@ internal spec fn Group.has(self, run: Int) -> Bool {
   0 <= run < @members.size and @members[run]
 }
 
+// What some voxels of a run add to the group's size.
+internal spec fn Group.share(self, run: Int, voxels: Int) -> Int {
+  if @has(run) { voxels } else { 0 }
+}
+
 // The group has all of each tree, or none of it.
 internal spec fn is_whole(cells: [u32], base: Int, group: Group) -> Bool {
   every i, cell in cells { group.has(base + i) == group.has(min(cell, base + i)) }
@@ -116,6 +121,20 @@ internal inline fn union(edit cells: [u32], base: Int, a: Int, b: Int) -> Int? {
   proof one_cell_changes(grown, cells, base, later - base)
   proof adoption_joins_trees(apart, cells, base, first, later)
   later
+}
+
+// Adds voxels to the tree whose root is at `cells[at]`.
+internal inline fn grow(edit cells: [u32], base: u32, at: Int, voxels: u32) {
+  claim 0 <= at < cells.size and cells == (old cells).with_item_at(at, cells[at])
+  claim cells[at] == (old cells)[at] + voxels
+  claim if (old cells)[at] >= base + at {
+    every group: Group {
+      weight(cells, base, group) == weight(old cells, base, group) + group.share(base + at, voxels)
+    }
+  }
+
+  cells[at] += voxels
+  proof one_cell_changes(old cells, cells, base, at)
 }
 
 // Two runs whose trees have yet to be joined.

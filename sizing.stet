@@ -1,50 +1,133 @@
 // Measures the trees of a slab that has been linked.
 
+part proofs/sizing
+
 import masks
-import ./forest
-import ./numbering { Numbering, Window, window_size, window_words }
-import ./rows { lanes }
+import ./bits { bit, ones }
+import ./contacts { volume }
+import ./forest { Group, are_same_trees, is_unmeasured, is_whole, weight }
+import ./grid { Grid }
+import ./numbering { Numbering, Window, started, window_size, window_words }
+import ./rows { Row, lanes }
 import ./tallies { Counts, Numbers, count_before, tally }
+
+// The cells have the trees of `linked`, and their roots count each voxel of `first..end` once.
+internal spec fn is_measured(
+  grid: Grid,
+  cells: [u32],
+  linked: [u32],
+  first: Int,
+  end: Int,
+) -> Bool {
+  base = started(grid, first)
+  every group: Group {
+    is_whole(cells, base, group) == is_whole(linked, base, group)
+      and if is_whole(linked, base, group) {
+        weight(cells, base, group) == volume(grid, group, end) - volume(grid, group, first)
+      }
+  }
+}
 
 // Points each run straight at its root, and gives each root its tree's size. The cells are for the
 // runs of the voxels `first..end`.
 internal fn measure(numbering: Numbering, edit cells: [u32], first: Int, end: Int) {
+  spec grid = numbering.grid
+
+  proved require first <= end, cells.size == started(grid, end) - started(grid, first)
+  proved require is_unmeasured(cells, started(grid, first))
+  claim is_measured(grid, cells, old cells, first, end)
+
   base = u32(numbering.runs_before(first))
   var window = Window(), reached: Numbers = [0; tallies.room]
   var roots = List.filled(min(cells.size, window_size), u32(0)), lengths = copy roots
   for at in first..end by window_size {
-    window.read(numbering, at, min(end - at, window_size))
-    list_reached(window, edit reached)
-    if reached[0] > 1 {  // The window begins inside a run.
-      cells[forest.parent(cells, base, window.first_run - 1) - base] += u32(reached[0] - 1)
-    }
+    invariant window.is_on(grid) and is_measured_up_to(grid, cells, old cells, first, at)
 
-    (from, whole) = (Int(window.first_run - base), window.run_count.round_down(lanes))
-    flatten(edit cells, base, from, from + window.run_count)
-    count = list_lengths(edit cells, base, from, reached[..whole + 1], edit roots, edit lengths)
-    add_lengths(edit cells, roots[..count], lengths[..count])
-    for i in whole..window.run_count {
-      root = Int(cells[from + i] - base)
-      cells[root] += u32(reached[i + 1] - reached[i] - Int(root == from + i))
-    }
+    count = min(end - at, window_size)
+    window.read(numbering, at, count)
+    list_reached(window, edit reached)
+    proof reached_is_volume(grid, window, reached, at, count)
+    from = Int(window.first_run - base)
+    spec earlier = cells
+    add_window(edit cells[..from + window.run_count], base, from, reached, edit roots, edit lengths)
+    proof window_is_measured(grid, old cells, earlier, cells, reached, first, at, count)
   }
 }
 
-// Points each of `cells[from..to]` straight at its root, as the cells before them already do.
-simd fn flatten(edit cells: [u32], base: u32, from: Int, to: Int) {
-  rows.each_unrolled(cells.size, from, to, at => {
+// Adds a window's voxels to their trees. Its runs are those from `cells[from]` on.
+inline fn add_window(
+  edit cells: [u32],
+  base: u32,
+  from: Int,
+  reached: Numbers,
+  edit roots: [u32],
+  edit lengths: [u32],
+) {
+  proved require 0 <= from <= cells.size, is_flat(cells, base, from), reached[0] >= 1
+  claim is_window_added(cells, old cells, base, from, reached)
+
+  flatten(edit cells, base, from)
+  spec flat = cells
+  whole = (cells.size - from).round_down(lanes)
+  count = list_lengths(edit cells, base, from, reached[..whole + 1], edit roots, edit lengths)
+  spec listed = cells
+  add_lengths(edit cells, base, roots[..count], lengths[..count])
+  proof rows_are_added(flat, listed, cells, base, from, reached, whole, roots, lengths, count)
+  for i in whole..cells.size - from {
+    invariant is_grown(cells, flat, base, from + i)
+      and is_credited(cells, flat, base, from, reached, i)
+
+    root = Int(cells[from + i] - base)
+    prove cells[from + i] == flat[from + i] and flat[root] >= base + root
+    forest.grow(edit cells, base, root, u32(reached[i + 1] - reached[i] - Int(root == from + i)))
+  }
+
+  spec credited = cells
+  if reached[0] > 1 {  // The window begins inside a run.
+    root = forest.parent(cells, base, base + from - 1) - base
+    prove root == min(flat[from - 1] - base, from - 1) and flat[root] >= base + root
+    forest.grow(edit cells, base, root, u32(reached[0] - 1))
+  }
+
+  proof window_is_added(old cells, flat, credited, cells, base, from, reached)
+}
+
+// Points each of `cells[from..]` straight at its root, as the cells before them already do.
+simd fn flatten(edit cells: [u32], base: u32, from: Int) {
+  proved require is_flat(cells, base, from)
+  claim is_flattened(cells, old cells, base, from, cells.size)
+
+  rows.each_unrolled(cells.size, from, cells.size, at => {
+    invariant is_flattened(cells, old cells, base, from, at)
+
+    spec longer = cells
     cells[at] = min(cells[Int(cells[at]) - base], cells[at])
+    proof flattening_goes_on(old cells, longer, cells, base, from, at)
   })
 }
 
 // Counts the window's empty voxels up to each run's first, and then to one that would come after
 // them all. So run i has `reached[i + 1] - reached[i]` voxels in the window.
 simd fn list_reached(window: Window, edit reached: Numbers) {
+  proved require tallies.are_counted(window.starts, window.before, window.word_count)
+  proved require window.run_count == ones(window.starts, 64 * window.word_count)
+  claim is_reached(window, reached)
+
   var empty_before: Counts = [0; window_words]
   empty_count = count_before(window.empty, window.word_count, edit empty_before)
   tallies.list(window.starts, window.before, window.word_count, edit reached, (word, up_to) => {
     u64(empty_before[word]) + tally(window.empty[word], up_to)
   })
+
+  prove every mark in 0..64 * window.word_count {
+    if bit(window.starts, mark) {
+      ones(window.starts, mark) < window.run_count
+        and reached[ones(window.starts, mark)] == ones(window.empty, mark + 1)
+    }
+  } by {
+    bits.ones_in_word(window.empty, mark / 64, mark % 64 + 1)
+    bits.ones_grow(window.starts, mark + 1, 64 * window.word_count)
+  }
 
   reached[window.run_count] = u16(empty_count + 1)
 }
@@ -59,36 +142,63 @@ simd fn list_lengths(
   edit roots: [u32],
   edit lengths: [u32],
 ) -> Int {
+  spec flat = old cells
+
+  proved require is_flat(cells, base, cells.size), are_unmeasured(cells, base, from)
+  proved require 0 <= from, from + reached.size - 1 <= cells.size, reached.size % lanes == 1
+  claim are_listed(cells, flat, base, from, reached, reached.size - 1, roots, lengths, result)
+
   var listed = 0
   for i in 0..reached.size - lanes by lanes {
+    invariant i % lanes == 0
+      and are_listed(cells, flat, base, from, reached, i, roots, lengths, listed)
+
     at = from + i
     first = u32(base + at + lanes) - lanes
-    var row = rows.load(cells, at)
+    row = rows.load(cells, at)
+    prove every k in 0..lanes { row[k] == flat[at + k] }
     root = cells[at]
     if root < first and masks.bitmask_x16(k => row[k] != root) == 0 {
-      cells[root - base] += u32(reached[i + lanes] - reached[i])
+      prove every k in 0..lanes { flat[at + k] == root }
+      proof row_is_one_tree(flat, base, from, reached, i, lanes, root)
+      forest.grow(edit cells, base, Int(root - base), u32(reached[i + lanes] - reached[i]))
+      prove are_listed(cells, flat, base, from, reached, i + lanes, roots, lengths, listed)
       continue
     }
 
     // A root's cell already stands for one voxel.
     before = rows.widen(reached, i)
-    var length = rows.widen(reached, i + 1)
+    var length = rows.widen(reached, i + 1), places: Row = [0; lanes]
     for k in 0..lanes { length[k] -= before[k] }
     for k in 0..lanes {
       length[k] -= if row[k] == first + u32(k) { 1 } else { 0 }
     }
 
-    for k in 0..lanes { row[k] -= base }
-    rows.store(edit roots, listed, row)
+    for k in 0..lanes { places[k] = row[k] - base }
+    prove every k in 0..lanes {
+      places[k] == flat[at + k] - base and length[k] == added(flat, base, from, reached, i + k)
+    }
+
+    spec (last_roots, last_lengths) = (roots, lengths)
+    rows.store(edit roots, listed, places)
     rows.store(edit lengths, listed, length)
+    proof same_are_pending(last_roots, last_lengths, roots, lengths, base, listed)
+    proof row_is_pending(flat, base, from, reached, i, lanes, roots, lengths, listed)
     listed += lanes
+    prove are_listed(cells, flat, base, from, reached, i + lanes, roots, lengths, listed)
   }
 
   listed
 }
 
-simd fn add_lengths(edit cells: [u32], roots: [u32], lengths: [u32]) {
+simd fn add_lengths(edit cells: [u32], base: u32, roots: [u32], lengths: [u32]) {
   require roots.size == lengths.size
+  proved require every root in roots { root < cells.size and cells[root] >= base + root }
+  claim are_added(cells, old cells, base, roots, lengths, roots.size)
 
-  rows.each_unrolled(roots.size, 0, roots.size, i => { cells[roots[i]] += lengths[i] })
+  rows.each_unrolled(roots.size, 0, roots.size, i => {
+    invariant are_added(cells, old cells, base, roots, lengths, i)
+
+    forest.grow(edit cells, base, roots[i], lengths[i])
+  })
 }

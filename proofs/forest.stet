@@ -114,3 +114,31 @@ proof fn step_keeps_links(
     prove new_links[kept] == Link.between(above, earlier)
   }
 }
+
+// The cells can be cut in two anywhere, and each part looked at alone.
+internal proof fn forest_splits(cells: [u32], base: Int, at: Int) {
+  require 0 <= at <= cells.size
+  claim every group: Group {
+    is_whole(cells, base, group)
+      == (is_whole(cells[..at], base, group) and is_whole(cells[at..], base + at, group))
+  }
+
+  claim every group: Group {
+    weight(cells, base, group)
+      == weight(cells[..at], base, group) + weight(cells[at..], base + at, group)
+  } by {
+    weight_splits(cells, base, at, group)
+  }
+}
+
+proof fn weight_splits(cells: [u32], base: Int, at: Int, group: Group) {
+  require 0 <= at <= cells.size
+  claim weight(cells, base, group)
+    == weight(cells[..at], base, group) + weight(cells[at..], base + at, group)
+
+  if at < cells.size {
+    spec most = cells[..cells.size - 1]
+    weight_splits(most, base, at, group)
+    prove most[..at] == cells[..at] and most[at..] == cells[at..][..cells.size - at - 1]
+  }
+}
