@@ -91,6 +91,15 @@ internal inline fn find(edit cells: [u32], base: Int, run: Int) -> Int {
   }
 }
 
+// Points a run that isn't a root at its grandparent.
+internal inline fn skip_parent(edit cells: [u32], run: Int) {
+  require cells[run] < run
+  claim are_same_trees(cells, old cells, 0)
+
+  proof skipping_keeps_trees(cells, 0, run)
+  cells[run] = u32(parent(cells, 0, cells[run]))
+}
+
 // Joins two trees that have been measured. Returns the run that's no longer a root, if there's one.
 internal inline fn union(edit cells: [u32], base: Int, a: Int, b: Int) -> Int? {
   // Those two trees become one, and no others do.

@@ -29,6 +29,11 @@ internal spec fn started(grid: Grid, end: Int) -> Int {
 // The number of an empty voxel's run.
 internal spec fn run_of(grid: Grid, voxel: Int) -> Int { started(grid, voxel + 1) - 1 }
 
+// Where a part begins, if the grid is cut into parts of this many voxels.
+internal spec fn cut(grid: Grid, part_size: Int, part: Int) -> Int {
+  min(part * part_size, grid.shape.voxel_count())
+}
+
 // Counts are kept for each word, from the start of its block, so that they fit in 16 bits.
 const block_words = 1 << 10
 
@@ -160,8 +165,14 @@ internal fn Numbering.runs_before(self, voxel: Int) -> Int {
 internal fn Numbering.bounds(self, part_size: Int) -> List<Int> {
   require part_size > 0
   claim result.size == @grid.shape.voxel_count().ceil_div(part_size) + 1
-  claim every part, bound in result {
-    bound == started(@grid, min(part * part_size, @grid.shape.voxel_count()))
+  claim every part, bound in result { bound == started(@grid, cut(@grid, part_size, part)) }
+
+  claim every later in 0..result.size {
+    every part in 0..=later {
+      result[part] <= result[later] <= started(@grid, @grid.shape.voxel_count())
+    }
+  } by {
+    cuts_are_in_order(@grid, part_size, part, later)
   }
 
   voxel_count = @grid.shape.voxel_count()

@@ -15,7 +15,7 @@ import ./linking
 import ./naming
 import ./numbering { Numbering, starts_row }
 import ./rules
-import ./seams
+import ./seams { are_slabs }
 import ./shape
 import ./sizing
 
@@ -79,15 +79,9 @@ pub fn label(take voxels: Grid, slab_thickness: Thickness? = none) -> Labelling 
   size = voxels.shape
   slab_size = choose_slab_size(size, slab_thickness)
   numbering = Numbering(voxels)
-  bounds = numbering.bounds(slab_size)
-  var cells = List.filled(numbering.run_count(), u32(0))
-  parallel.parts(edit cells, bounds, (number, edit slab) => {
-    (first, end) = slab_ends(size, slab_size, number)
-    linking.link(numbering, edit slab, first, end)
-    sizing.measure(numbering, edit slab, first, end)
-  })
-
+  var cells = link_slabs(numbering, slab_size)
   seams.join_all(numbering, edit cells, slab_size)
+  bounds = numbering.bounds(slab_size)
   parts = parallel.map_parts(edit cells, bounds, (number, edit slab) => {
     (first, end) = slab_ends(size, slab_size, number)
     naming.name(numbering, edit slab, first, end)
@@ -101,6 +95,27 @@ pub fn label(take voxels: Grid, slab_thickness: Thickness? = none) -> Labelling 
   }
 
   Labelling { shape: size, wet_names: wet_names(numbering, cells), numbering, cells, districts }
+}
+
+// Links and measures each slab by itself, and returns the cells of them all.
+fn link_slabs(numbering: Numbering, slab_size: Int) -> List<u32> {
+  spec voxels = numbering.grid
+
+  proved require slab_size > 0, starts_row(slab_size, voxels.shape.layer_size())
+  claim are_slabs(voxels, result, slab_size, voxels.shape.voxel_count().ceil_div(slab_size))
+
+  bounds = numbering.bounds(slab_size)
+  var cells = List.filled(numbering.run_count(), u32(0))
+  parallel.parts(edit cells, bounds, (number, edit slab) => {
+    invariant 0 <= number < bounds.size and are_slabs(voxels, cells, slab_size, number)
+
+    (first, end) = slab_ends(numbering.grid.shape, slab_size, number)
+    linking.link(numbering, edit slab, first, end)
+    sizing.measure(numbering, edit slab, first, end)
+    prove seams.is_slab(voxels, slab, first, end)
+  })
+
+  cells
 }
 
 // Returns how many voxels each slab has, which is some whole layers.

@@ -84,3 +84,16 @@ internal proof fn started_grows(grid: Grid, from: Int, to: Int) {
   require from <= to
   claim 0 <= started(grid, to) - started(grid, from) <= to - from
 }
+
+internal proof fn cuts_are_in_order(grid: Grid, part_size: Int, part: Int, later: Int) {
+  require part_size > 0, 0 <= part <= later
+
+  spec from = cut(grid, part_size, part)
+  spec to = cut(grid, part_size, later)
+
+  claim 0 <= from <= to
+  claim started(grid, from) <= started(grid, to) <= started(grid, grid.shape.voxel_count())
+
+  started_grows(grid, from, to)
+  started_grows(grid, to, grid.shape.voxel_count())
+}
