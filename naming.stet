@@ -1,50 +1,146 @@
 // Names and reports the regions whose roots are in a slab, once the seams have been joined.
 
+part proofs/naming
+
 import masks
-import ./census { District, district_size }
-import ./numbering { Numbering, Window, window_size, window_words }
+import ./bits { bit, ones }
+import ./census { District, Entry, are_entries, district_size }
+import ./grid { Grid }
+import ./numbering { Numbering, Window, started, starts_run, window_size, window_words }
 import ./rows { lanes }
-import ./tallies { Counts, Numbers, Words, batch_words, count_before, tally }
+import ./tallies { Counts, Numbers, Words, are_counted, batch_words, count_before, tally }
+
+// The first `done` of the cells have been named. A root then holds its first voxel.
+internal spec fn is_named(grid: Grid, cells: [u32], sized: [u32], base: Int, done: Int) -> Bool {
+  cells.size == sized.size and every i, cell in cells {
+    if i < done and sized[i] >= base + i {
+      starts_run(grid, cell) and started(grid, cell) == base + i
+    } else {
+      cell == sized[i]
+    }
+  }
+}
+
+// An entry for each root whose first voxel is in `from..to`.
+internal spec fn roots_in(grid: Grid, sized: [u32], base: Int, from: Int, to: Int) -> [Entry] {
+  decreases to - from
+
+  if to <= from {
+    []
+  } else {
+    roots_in(grid, sized, base, from, to - 1) + root_at(grid, sized, base, to - 1)
+  }
+}
+
+internal spec fn root_at(grid: Grid, sized: [u32], base: Int, voxel: Int) -> [Entry] {
+  run = started(grid, voxel)
+  if starts_run(grid, voxel) and sized.get(run - base) is some(cell) and cell >= run {
+    [Entry { offset: u16(voxel % district_size), size: u32(min(cell - run + 1, u32.max_value())) }]
+  } else {
+    []
+  }
+}
+
+// These are the parts of the districts that the voxels `first..end` are in.
+internal spec fn are_districts(
+  grid: Grid,
+  parts: [District],
+  sized: [u32],
+  base: Int,
+  first: Int,
+  end: Int,
+) -> Bool {
+  origin = first.round_down(district_size)
+  parts.size == (end - origin).ceil_div(district_size) and every i, part in parts {
+    from = origin + i * district_size
+    part.entries == roots_in(grid, sized, base, max(from, first), min(from + district_size, end))
+  }
+}
 
 // Replaces each root's size by its name, and returns the slab's part of each district that it's in.
 // The cells are for the runs of the voxels `first..end`.
 internal fn name(numbering: Numbering, edit cells: [u32], first: Int, end: Int) -> List<District> {
+  spec grid = numbering.grid
+  spec sized = old cells
+
+  proved require 0 <= first < end <= grid.shape.voxel_count()
+  claim is_named(
+    grid,
+    cells,
+    sized,
+    started(grid, first),
+    started(grid, end) - started(grid, first),
+  )
+  claim are_districts(grid, result, sized, started(grid, first), first, end)
+
   base = u32(numbering.runs_before(first))
   var window = Window(), districts = List<District>()
   var places: Numbers = [0; tallies.room], roots: Numbers = [0; tallies.room]
   var voxels = List.filled(min(cells.size, window_size), u32(0))
   var offsets = List.filled(min(cells.size, district_size) + lanes, u32(0)), sizes = copy offsets
   for district in first.round_down(district_size)..end by district_size {
+    invariant district == first.round_down(district_size) + districts.size * district_size
+    invariant window.is_on(grid) and are_districts(grid, districts, sized, base, first, district)
+    invariant is_named(grid, cells, sized, base, started(grid, max(district, first)) - base)
+
     var found = 0
-    stop = min(district + district_size, end)
-    for at in max(district, first)..stop by window_size {
-      window.read(numbering, at, min(stop - at, window_size))
-      (from, count) = (Int(window.first_run - base), window.run_count)
-      edit own = cells[from..from + count]
+    (start, stop) = (max(district, first), min(district + district_size, end))
+    for at in start..stop by window_size {
+      invariant window.is_on(grid) and is_named(grid, cells, sized, base, started(grid, at) - base)
+      invariant are_entries(roots_in(grid, sized, base, start, at), offsets, sizes, found)
+
+      count = min(stop - at, window_size)
+      window.read(numbering, at, count)
+      from = Int(window.first_run - base)
+      spec (earlier, last_offsets, last_sizes) = (cells, offsets, sizes)
+      edit own = cells[from..from + window.run_count]
+      prove own == sized[from..from + window.run_count]
+      spec own_sized = own
       root_count = list_roots(own, window.first_run, edit roots)
-      if root_count == 0 { continue }
+      if root_count > 0 {
+        list_voxels(window, u32(at), edit places, edit voxels)
 
-      list_places(window.starts, window.before, window.word_count, edit places)
-      for i in 0..count { voxels[i] = u32(at) + u32(places[i]) }
+        // The last root is repeated to fill its row.
+        last = roots[root_count - 1]
+        roots[root_count..root_count + lanes].fill(last)
+        listed = roots[..root_count.round_up(lanes)]
+        report(
+          own,
+          window.first_run,
+          listed,
+          voxels,
+          u32(district),
+          edit offsets[found..],
+          edit sizes[found..],
+        )
+        prove are_reported(
+          own,
+          window.first_run,
+          roots,
+          voxels,
+          district,
+          offsets[found..],
+          sizes[found..],
+          root_count,
+        )
+        rename(edit own, window.first_run, voxels[..window.run_count])
+      }
 
-      // The last root is repeated to fill its row.
-      last = roots[root_count - 1]
-      roots[root_count..root_count + lanes].fill(last)
-      listed = roots[..root_count.round_up(lanes)]
-      report(
-        own,
-        window.first_run,
-        listed,
-        voxels,
-        u32(district),
-        edit offsets[found..],
-        edit sizes[found..],
+      spec work = Work { window, sized: own_sized, roots, root_count, voxels }
+      proof window_is_reported(
+        grid, work, sized, base, district, start, at, count, last_offsets, last_sizes, offsets,
+        sizes, found,
       )
-      rename(edit own, window.first_run, voxels[..count])
+      proof window_is_named(grid, work, sized, earlier, cells, base, at, count)
       found += root_count
     }
 
-    districts.push(District.of(offsets[..found], sizes[..found]))
+    prove is_named(grid, cells, sized, base, started(grid, stop) - base)
+    prove are_entries(roots_in(grid, sized, base, start, stop), offsets, sizes, found)
+    part = District.of(offsets[..found], sizes[..found])
+    prove part.entries == roots_in(grid, sized, base, start, stop)
+    districts.push(part)
+    prove are_districts(grid, districts, sized, base, first, stop)
   }
 
   districts
@@ -53,27 +149,59 @@ internal fn name(numbering: Numbering, edit cells: [u32], first: Int, end: Int) 
 // Lists the places of the cells that are roots, and returns how many there are.
 simd fn list_roots(own: [u32], first_run: u32, edit roots: Numbers) -> Int {
   require first_run + own.size <= u32.max_value(), own.size <= window_size
+  claim are_roots(own, first_run, roots, result)
 
   var is_root: Words = [0; window_words], before: Counts = [0; window_words]
   whole = own.size / 64
   for word in 0..whole {
+    invariant are_marked(own, first_run, is_root, 64 * word)
+
     cells = own[64 * word..64 * word + 64]
     first = u32(first_run + 64 * word)
     is_root[word] = masks.bitmask_x64(k => cells[k] >= first + u32(k))
   }
 
   for i in 64 * whole..own.size {
+    invariant are_marked(own, first_run, is_root, i)
+
     is_root[whole] |= u64(Int(own[i] >= first_run + i)) << (i & 63)
   }
 
   word_count = own.size.ceil_div(64).round_up(batch_words)
   count = count_before(is_root, word_count, edit before)
   list_places(is_root, before, word_count, edit roots)
+  proof marks_are_roots(own, first_run, is_root, roots, 64 * word_count)
   count
+}
+
+// Lists the voxel where each of a window's runs starts.
+inline fn list_voxels(window: Window, first: u32, edit places: Numbers, edit voxels: [u32]) {
+  proved require are_counted(window.starts, window.before, window.word_count)
+  proved require window.run_count == ones(window.starts, 64 * window.word_count)
+  claim are_first_voxels(window, first, voxels)
+
+  list_places(window.starts, window.before, window.word_count, edit places)
+  for i in 0..window.run_count {
+    invariant i <= voxels.size and every j in 0..i { voxels[j] == first + places[j] }
+
+    voxels[i] = first + u32(places[i])
+  }
+
+  prove every mark in 0..64 * window.word_count {
+    if bit(window.starts, mark) { ones(window.starts, mark) < window.run_count }
+  } by {
+    bits.ones_grow(window.starts, mark + 1, 64 * window.word_count)
+  }
 }
 
 // Lists where each set bit is.
 simd fn list_places(marks: Words, before: Counts, word_count: Int, edit out: Numbers) {
+  proved require are_counted(marks, before, word_count)
+  claim every mark in 0..64 * word_count {
+    if bit(marks, mark) { out[ones(marks, mark)] == mark }
+  }
+
+  proof places_are_tallied()
   tallies.list(
     marks,
     before,
@@ -93,20 +221,43 @@ simd fn report(
   edit offsets: [u32],
   edit sizes: [u32],
 ) {
+  claim are_reported(
+    own,
+    first_run,
+    roots,
+    voxels,
+    district,
+    offsets,
+    sizes,
+    roots.size.round_down(lanes),
+  )
+
   for at in 0..roots.size - (lanes - 1) by lanes {
+    invariant at % lanes == 0
+      and are_reported(own, first_run, roots, voxels, district, offsets, sizes, at)
+
     places = rows.widen(roots, at)
     var offset = rows.gather(voxels, 0, places), size = rows.gather(own, 0, places)
     for k in 0..lanes {
       (offset[k], size[k]) = (offset[k] - district, size[k] - first_run - places[k] + 1)
     }
 
+    prove every k in 0..lanes {
+      offset[k] == voxels[places[k]] - district
+        and size[k] == own[places[k]] - first_run - places[k] + 1
+    }
+
     rows.store(edit offsets, at, offset)
     rows.store(edit sizes, at, size)
+    prove are_reported(own, first_run, roots, voxels, district, offsets, sizes, at + lanes)
   }
 }
 
 simd fn rename(edit own: [u32], first_run: u32, voxels: [u32]) {
   require voxels.size == own.size, first_run + own.size <= u32.max_value()
+  claim every i, cell in old own {
+    own[i] == if cell >= first_run + i { voxels[i] } else { cell }
+  }
 
   for i, edit cell in own {
     cell = if cell >= u32(first_run + i) { voxels[i] } else { cell }
