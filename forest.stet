@@ -55,6 +55,15 @@ internal spec fn are_same_trees(cells: [u32], others: [u32], base: Int) -> Bool 
     })
 }
 
+// A run's root, in the cells of a whole grid.
+internal spec fn root_of(cells: [u32], run: Int) -> Int {
+  decreases run
+  claim result <= run
+  claim if 0 <= run < cells.size { result >= 0 and cells[result] >= result }
+
+  if 0 <= run < cells.size and cells[run] < run { root_of(cells, cells[run]) } else { run }
+}
+
 // A root is its own parent.
 internal inline fn parent(cells: [u32], base: Int, run: Int) -> Int {
   min(Int(cells[run - base]), run)

@@ -5,17 +5,20 @@
 
 pub module
 
+part proofs/pores
+
 import bitset { BitSet }
 import parallel
-import ./census { District, district_size }
+import ./census { District, Entry, Named, district_size }
 import ./contacts
-import ./forest
+import ./forest { root_of }
 import ./grid
 import ./linking
-import ./naming
-import ./numbering { Numbering, starts_row }
-import ./rules
-import ./seams { are_slabs }
+import ./naming { are_districts, is_named, roots_in }
+import ./numbering { Numbering, cut, run_of, started, starts_row, starts_run }
+import ./paths
+import ./rules { are_linked, is_label, is_name, region_named, regions_from }
+import ./seams { are_slabs, is_slab }
 import ./shape
 import ./sizing
 
@@ -52,6 +55,13 @@ pub type Labelling {
   districts: List<District>,
   wet_names: BitSet,
 }
+  claim @shape == @numbering.grid.shape
+  claim has_names(@numbering.grid, @cells)
+  claim has_entries(@numbering.grid, @districts)
+  claim has_wet_names(@numbering.grid, @wet_names)
+
+// The grid that was labelled.
+pub spec fn Labelling.grid(self) -> Grid { @numbering.grid }
 
 // The forest depends on where the seams were, but every answer depends only on the grid.
 pub Labelling is Equal {
@@ -64,36 +74,18 @@ pub Labelling is Equal {
 // The grid is cut into slabs of `slab_thickness` layers, which are shared among the program's
 // threads. That changes only how long it takes.
 pub fn label(take voxels: Grid, slab_thickness: Thickness? = none) -> Labelling {
-  // No pore is lost, and no open channel is cut in two, at a seam or anywhere else.
-  tested claim rules.keeps_neighbours(voxels, result)
-
-  // These two take too long to test on a large grid.
-  spec is_small = (old voxels).shape.voxel_count() <= 400
-
-  // No pores are joined through coffee, and a region's name is its first voxel.
-  tested claim if is_small { rules.is_named_from_within(voxels, result) }
-
-  // Each region is reported once, with its true size, and whether it carries water.
-  tested claim if is_small { rules.is_reported(result) }
+  // The claims on a Labelling's methods say what it answers for its grid.
+  claim result.grid() == voxels
 
   size = voxels.shape
   slab_size = choose_slab_size(size, slab_thickness)
   numbering = Numbering(voxels)
   var cells = link_slabs(numbering, slab_size)
   seams.join_all(numbering, edit cells, slab_size)
-  bounds = numbering.bounds(slab_size)
-  parts = parallel.map_parts(edit cells, bounds, (number, edit slab) => {
-    (first, end) = slab_ends(size, slab_size, number)
-    naming.name(numbering, edit slab, first, end)
-  })
-
-  var districts = List.filled(size.voxel_count().ceil_div(district_size), District())
-  for number, slab in take parts {
-    for i, part in take slab {
-      districts[number * slab_size / district_size + i].append(part)
-    }
-  }
-
+  spec sized = cells
+  districts = name_slabs(numbering, edit cells, slab_size)
+  proof roots_give_names(numbering.grid, sized, cells)
+  proof roots_give_entries(numbering.grid, sized, districts)
   Labelling { shape: size, wet_names: wet_names(numbering, cells), numbering, cells, districts }
 }
 
@@ -116,6 +108,51 @@ fn link_slabs(numbering: Numbering, slab_size: Int) -> List<u32> {
   })
 
   cells
+}
+
+// Names the roots in each slab, and returns the districts of the whole grid.
+fn name_slabs(numbering: Numbering, edit cells: [u32], slab_size: Int) -> List<District> {
+  spec voxels = numbering.grid
+  spec sized = old cells
+
+  proved require slab_size > 0, starts_row(slab_size, voxels.shape.layer_size())
+  proved require cells.size == started(voxels, voxels.shape.voxel_count())
+  claim is_named(voxels, cells, sized, 0, cells.size)
+  claim are_gathered(voxels, result, sized, voxels.shape.voxel_count())
+
+  size = numbering.grid.shape
+  bounds = numbering.bounds(slab_size)
+  parts = parallel.map_parts(edit cells, bounds, (number, edit slab) => {
+    invariant 0 <= number < bounds.size and is_named(voxels, cells, sized, 0, bounds[number])
+
+    (first, end) = slab_ends(size, slab_size, number)
+    prove slab == sized[bounds[number]..bounds[number + 1]]
+    own = naming.name(numbering, edit slab, first, end)
+    proof slab_has_its_roots(voxels, own, sized, first, end)
+    prove are_parts(voxels, own, sized, slab_size, number)
+    own
+  })
+
+  prove every number, slab in parts { are_parts(voxels, slab, sized, slab_size, number) }
+  var districts = List.filled(size.voxel_count().ceil_div(district_size), District())
+  for number, slab in take parts {
+    invariant are_gathered(voxels, districts, sized, cut(voxels, slab_size, number))
+
+    first = number * slab_size
+    spec end = cut(voxels, slab_size, number + 1)
+    proof contacts.slabs_are_layers(size, slab_size, number)
+    spec own = slab
+    prove are_districts(voxels, own, sized, 0, first, end)
+    for i, part in take slab {
+      invariant are_gathered(voxels, districts, sized, reach(first, end, i))
+
+      spec earlier = districts
+      districts[first / district_size + i].append(part)
+      proof part_is_gathered(voxels, earlier, districts, sized, own, first, end, i)
+    }
+  }
+
+  districts
 }
 
 // Returns how many voxels each slab has, which is some whole layers.
@@ -143,23 +180,37 @@ inline fn slab_ends(size: Shape, slab_size: Int, number: Int) -> (Int, Int) {
 // Returns the names of the regions that touch both the top and the bottom. Scan order starts with
 // the top layer, so a region touches it exactly when its name is in it.
 fn wet_names(numbering: Numbering, cells: [u32]) -> BitSet {
+  proved require has_names(numbering.grid, cells)
+  claim has_wet_names(numbering.grid, result)
+
   size = numbering.grid.shape
+  bottom = numbering.runs_before(size.voxel_count() - size.layer_size())
   var names = BitSet()
-  for run in numbering.runs_before(size.voxel_count() - size.layer_size())..cells.size {
+  for run in bottom..cells.size {
+    invariant every name: Int {
+      names.has(name) == (name < size.layer_size() and names_a_run(cells, name, bottom, run))
+    }
+
     name = name_of_run(cells, run)
     if name < size.layer_size() { names.add(name) }
   }
 
+  proof bottom_runs_are_wet(numbering.grid, cells)
   names
 }
 
 inline fn name_of_run(cells: [u32], run: Int) -> Int {
-  cells[forest.parent(cells, 0, forest.parent(cells, 0, run))]
+  claim cells.get(root_of(cells, run)) is some(name) and result == name
+
+  root = forest.parent(cells, 0, forest.parent(cells, 0, run))
+  if cells[root] < root { panic("a run is more than two steps from its root") }
+  cells[root]
 }
 
 // Returns the name of the region that a voxel is in, or none if the voxel is solid.
 pub fn Labelling.label_at(self, x: Int, y: Int, z: Int) -> Int? {
   require @shape.has(x, y, z)
+  claim is_label(@grid(), @shape.index_of(x, y, z), result)
 
   @label_of(@shape.index_of(x, y, z))
 }
@@ -167,6 +218,7 @@ pub fn Labelling.label_at(self, x: Int, y: Int, z: Int) -> Int? {
 // Like `label_at`, for the voxel that has this number in scan order.
 pub fn Labelling.label_of(self, index: Int) -> Int? {
   require 0 <= index < @shape.voxel_count()
+  claim is_label(@grid(), index, result)
 
   if @numbering.grid.is_empty(index) { name_of_run(@cells, @numbering.run_at(index)) } else { none }
 }
@@ -174,27 +226,61 @@ pub fn Labelling.label_of(self, index: Int) -> Int? {
 // Returns the region that a voxel is in, or none if the voxel is solid.
 pub fn Labelling.region_at(self, x: Int, y: Int, z: Int) -> Region? {
   require @shape.has(x, y, z)
+  claim is_label(@grid(), @shape.index_of(x, y, z), result?.name)
+  claim if result is some(region) { region == region_named(@grid(), region.name) }
 
   @region(try @label_at(x, y, z))
 }
 
 // Returns the regions that touch both the top and the bottom, in order of name.
-pub fn Labelling.wet_regions(self) -> List<Region> { @wet_names.iter().map(name => @region(name)) }
+pub fn Labelling.wet_regions(self) -> List<Region> {
+  claim every region in result {
+    is_name(@grid(), region.name)
+      and region == region_named(@grid(), region.name)
+      and region.carries_water
+  }
+
+  claim every name in 0..@shape.voxel_count() {
+    if is_name(@grid(), name) and rules.carries_water(@grid(), name) {
+      any region in result { region.name == name }
+    }
+  }
+
+  claim every i in 1..result.size { result[i - 1].name < result[i].name }
+
+  @wet_names.list().map(name => @region(name))
+}
 
 // Goes through all the regions in order of name.
 pub fn Labelling.regions(self) -> Regions {
+  claim result.remaining() == regions_from(@grid(), 0)
+
+  proof districts_have_regions(@grid(), @districts, @wet_names, 0)
   Regions { wet_names: @wet_names, entries: census.Entries(@districts) }
 }
 
 fn Labelling.region(self, name: Int) -> Region {
+  claim result.name == name
+  claim if is_name(@grid(), name) { result == region_named(@grid(), name) }
+
+  proof name_has_an_entry(@grid(), @districts, name)
   size = @districts[name / district_size].size_at(name % district_size)
   Region { name, size, carries_water: @wet_names.has(name) }
 }
 
 pub type Regions { wet_names: read BitSet, entries: census.Entries }
 
+// The regions that are still to come.
+pub spec fn Regions.remaining(self) -> [Region] { with_water(@entries.remaining(), @wet_names) }
+
 pub Regions is Iterator {
   inline fn next(edit self) -> Region? {
+    claim if result is some(region) {
+      (old self).remaining() == [region] + @remaining()
+    } else {
+      (old self).remaining().size == 0 and @remaining().size == 0
+    }
+
     (name, size) = try @entries.next()
     Region { name, size, carries_water: @wet_names.has(name) }
   }

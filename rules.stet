@@ -1,70 +1,74 @@
-// What a labelling has to be, for the claims on `label`. These are rules 1 to 3 of NOTES.md, and
-// together they leave a grid only one answer.
+// What a grid's labels and regions have to be, from rules 1 to 3 of NOTES.md. The claims in
+// pores.stet say that the package gives exactly these. Voxels go by their numbers in scan order.
 
-import ./pores { Grid, Labelling, Region }
+import ./pores { Grid, Region, Shape }
 
-// A voxel has a label exactly if it's empty, and then shares it with its empty neighbours.
-internal spec fn keeps_neighbours(voxels: Grid, found: Labelling) -> Bool {
-  every voxel in 0..voxels.shape.voxel_count() {
-    if found.label_of(voxel) is some(name) {
-      voxels.is_empty(voxel)
-        and empty_neighbours(voxels, voxel).all(other => found.label_of(other) == name)
-    } else {
-      not voxels.is_empty(voxel)
-    }
+// Two voxels are neighbours if they share a face.
+pub spec fn are_neighbours(shape: Shape, a: Int, b: Int) -> Bool {
+  opaque
+  if not (0 <= a < shape.voxel_count() and 0 <= b < shape.voxel_count()) { return false }
+
+  (p, q) = (shape.position_of(a), shape.position_of(b))
+  (p.x - q.x).abs() + (p.y - q.y).abs() + (p.z - q.z).abs() == 1
+}
+
+pub spec data Trail { voxels: List<Int> }
+
+// The trail goes from `a` to `b` through empty voxels, each a neighbour of the one before.
+pub spec fn Trail.leads(self, grid: Grid, a: Int, b: Int) -> Bool {
+  @voxels.first() == a
+    and @voxels.last() == b
+    and (every voxel in @voxels { grid.is_pore(voxel) })
+    and every i in 1..@voxels.size { are_neighbours(grid.shape, @voxels[i - 1], @voxels[i]) }
+}
+
+pub spec fn are_linked(grid: Grid, a: Int, b: Int) -> Bool {
+  opaque
+  any trail: Trail { trail.leads(grid, a, b) }
+}
+
+// A region is named after its first voxel.
+pub spec fn is_name(grid: Grid, voxel: Int) -> Bool {
+  grid.is_pore(voxel) and every earlier in 0..voxel { not are_linked(grid, earlier, voxel) }
+}
+
+// A solid voxel has no label, and an empty one has the name that it's linked to.
+pub spec fn is_label(grid: Grid, voxel: Int, label: Int?) -> Bool {
+  if label is some(name) {
+    is_name(grid, name) and are_linked(grid, name, voxel)
+  } else {
+    not grid.is_pore(voxel)
   }
 }
 
-// No voxel comes before its name, and water that's poured into each voxel that's its own name
-// reaches every empty voxel. As neighbours share a label, each is then linked to its own name.
-internal spec fn is_named_from_within(voxels: Grid, found: Labelling) -> Bool {
-  count = voxels.shape.voxel_count()
-  var is_wet = range_list(0, count).map(voxel => found.label_of(voxel) == voxel)
-  var reached = range_list(0, count).filter(voxel => is_wet[voxel])
-  for turn in 0..count {
-    if turn >= reached.size { break }
+// How many voxels are linked to this one.
+pub spec fn size_of(grid: Grid, name: Int) -> Int {
+  range_list(0, grid.shape.voxel_count()).count(voxel => are_linked(grid, name, voxel))
+}
 
-    for other in empty_neighbours(voxels, reached[turn]) {
-      if not is_wet[other] { reached.push(other) }
-      is_wet[other] = true
-    }
-  }
-
-  every voxel in 0..count {
-    if found.label_of(voxel) is some(name) { name <= voxel and is_wet[voxel] }
+pub spec fn touches_layer(grid: Grid, name: Int, z: Int) -> Bool {
+  any voxel in 0..grid.shape.voxel_count() {
+    are_linked(grid, name, voxel) and grid.shape.position_of(voxel).z == z
   }
 }
 
-// Each way of asking for regions gives just what the labels add up to.
-internal spec fn is_reported(found: Labelling) -> Bool {
-  (shape, count) = (found.shape, found.shape.voxel_count())
-  var sizes = List.filled(count, 0)
-  var touches_top = List.filled(count, false), touches_bottom = List.filled(count, false)
-  for voxel in 0..count {
-    name = found.label_of(voxel) else continue
-    sizes[name] += 1
-    if shape.position_of(voxel).z == 0 { touches_top[name] = true }
-    if shape.position_of(voxel).z == shape.height - 1 { touches_bottom[name] = true }
-  }
-
-  regions = range_list(0, count).filter(name => sizes[name] > 0).map(name => Region {
-    name,
-    size: sizes[name],
-    carries_water: touches_top[name] and touches_bottom[name],
-  })
-
-  found.regions().list() == regions
-    and found.wet_regions() == regions.filter(region => region.carries_water)
-    and regions.all(region => {
-      at = shape.position_of(region.name)
-      found.region_at(at.x, at.y, at.z) == region
-    })
+pub spec fn carries_water(grid: Grid, name: Int) -> Bool {
+  opaque
+  touches_layer(grid, name, 0) and touches_layer(grid, name, grid.shape.height - 1)
 }
 
-spec fn empty_neighbours(voxels: Grid, voxel: Int) -> [Int] {
-  (shape, at) = (voxels.shape, voxels.shape.position_of(voxel))
-  [(-1, 0, 0), (1, 0, 0), (0, -1, 0), (0, 1, 0), (0, 0, -1), (0, 0, 1)]
-    .map(((dx, dy, dz)) => (at.x + dx, at.y + dy, at.z + dz))
-    .filter(((x, y, z)) => shape.has(x, y, z) and voxels.is_empty_at(x, y, z))
-    .map(((x, y, z)) => shape.index_of(x, y, z))
+pub spec fn region_named(grid: Grid, name: Int) -> Region {
+  require 0 <= name < grid.shape.voxel_count()
+
+  Region { name, size: size_of(grid, name), carries_water: carries_water(grid, name) }
+}
+
+// Every region whose name is this or more, in order of name.
+pub spec fn regions_from(grid: Grid, name: Int) -> [Region] {
+  decreases grid.shape.voxel_count() - name
+
+  if not (0 <= name < grid.shape.voxel_count()) { return [] }
+
+  later = regions_from(grid, name + 1)
+  if is_name(grid, name) { [region_named(grid, name)] + later } else { later }
 }

@@ -142,3 +142,41 @@ proof fn weight_splits(cells: [u32], base: Int, at: Int, group: Group) {
     prove most[..at] == cells[..at] and most[at..] == cells[at..][..cells.size - at - 1]
   }
 }
+
+internal spec fn tree_of(cells: [u32], root: Int) -> Group {
+  opaque
+  Group { members: range_list(0, cells.size).map(run => root_of(cells, run) == root) }
+}
+
+internal proof fn tree_is_whole(cells: [u32], root: Int) {
+  claim every run in 0..cells.size {
+    tree_of(cells, root).has(run) == (root_of(cells, run) == root)
+  }
+
+  claim is_whole(cells, 0, tree_of(cells, root))
+
+  prove every run in 0..cells.size {
+    tree_of(cells, root).has(run) == (root_of(cells, run) == root)
+  }
+}
+
+internal proof fn root_is_inside(cells: [u32], group: Group, run: Int) {
+  require is_whole(cells, 0, group)
+  decreases run
+  claim group.has(root_of(cells, run)) == group.has(run)
+
+  if 0 <= run < cells.size and cells[run] < run { root_is_inside(cells, group, cells[run]) }
+}
+
+internal proof fn tree_weighs_its_root(cells: [u32], root: Int, end: Int) {
+  require 0 <= root < cells.size, cells[root] >= root, 0 <= end <= cells.size
+  decreases end
+  claim weight(cells[..end], 0, tree_of(cells, root))
+    == if root < end { cells[root] - root + 1 } else { 0 }
+
+  if end > 0 {
+    tree_weighs_its_root(cells, root, end - 1)
+    tree_is_whole(cells, root)
+    prove cells[..end][..end - 1] == cells[..end - 1]
+  }
+}
