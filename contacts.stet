@@ -7,7 +7,7 @@ import ./forest { Group }
 import ./grid { Grid }
 import ./numbering { Window, run_of, started, starts_row, starts_run, window_size }
 import ./shape { Shape }
-import ./tallies { Pair, Tallied, Words, first_of, second_of }
+import ./tallies { Pair, Tallied, Word, Words, first_of, second_of }
 
 // If both voxels are empty, the group has the runs of both or neither.
 internal spec fn holds(grid: Grid, group: Group, a: Int, b: Int) -> Bool {
@@ -57,7 +57,7 @@ internal spec fn holds_marks(group: Group, here: Window, other: Window, marks: W
 }
 
 // Marks the voxel where each contact begins, in one word of the windows.
-internal inline fn contact_starts(here: Window, other: Window, word: Int) -> u64 {
+internal inline fn contact_starts(here: Window, other: Window, word: Word) -> u64 {
   here.empty[word] & other.empty[word] & (here.starts[word] | other.starts[word])
 }
 

@@ -14,6 +14,7 @@ const lanes = 8
 // Words are used in whole batches.
 internal const batch_words = 32
 internal const most_words = 128
+internal type Word = Int where 0 <= it < most_words  // A word's place in a list of them.
 internal type Words = [u64; most_words]
 internal type Count = u16 where it <= 64 * most_words
 internal type Counts = [Count; most_words]
@@ -34,7 +35,7 @@ internal inline fn list(
   before: Counts,
   word_count: Int,
   edit out: Numbers,
-  number: fn(Int, u64) -> Number,
+  number: fn(Word, u64) -> Number,
 ) {
   require 0 <= word_count <= most_words, word_count % lanes == 0
   claim if are_counted(marks, before, word_count) {
@@ -82,9 +83,14 @@ internal inline fn list(
 type Round = [[u64; lanes]; 2]
 
 // Takes the eight lowest marks from each of a group's words, and returns their numbers.
-inline fn take_round(edit left: [u64; lanes], group: Int, number: fn(Int, u64) -> Number) -> Round {
+inline fn take_round(
+  edit left: [u64; lanes],
+  group: Int,
+  number: fn(Word, u64) -> Number,
+) -> Round {
   spec start = old left
 
+  proved require 0 <= group <= most_words - lanes
   claim every k in 0..lanes { left[k] == dropped(start[k], 8) }
   claim every k in 0..lanes {
     every n in 0..8 {

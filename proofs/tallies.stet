@@ -28,7 +28,7 @@ spec fn are_listed(
   before: Counts,
   word_count: Int,
   out: Numbers,
-  number: fn(Int, u64) -> Number,
+  number: fn(Word, u64) -> Number,
 ) -> Bool {
   word_count <= most_words and every word in 0..word_count {
     every n in 0..marks[word].count_ones() {
@@ -45,8 +45,10 @@ spec fn is_taken_so_far(
   group: Int,
   steps: Int,
   ahead: Int,
-  number: fn(Int, u64) -> Number,
+  number: fn(Word, u64) -> Number,
 ) -> Bool {
+  require 0 <= group <= most_words - lanes
+
   (every k in 0..lanes { left[k] == dropped(start[k], steps + Int(k < ahead)) })
     and every k in 0..lanes {
       every n in 0..8 {
