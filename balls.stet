@@ -2,8 +2,12 @@
 //
 // The ends of a row are then slightly off, by no more than a known amount. That changes a voxel
 // only if an end is that close to its centre, and those rows are left to the exact arithmetic.
+// `sure_row_is_exact` proves that the others come out the same.
 
-import ./grounds { Ground }
+part proofs/balls
+
+import ./grounds { Ground, span }
+import ./shape { Side }
 import ./strips { Layout, lane_numbers }
 
 const largest_radius = 15.9
@@ -11,7 +15,7 @@ const largest_radius = 15.9
 // A row's ends are whole numbers of these parts of a voxel.
 const unit_bits = 24
 const unit = F64(1 << unit_bits)
-const most_doubt = 1 << 18
+const most_doubt = 1 << 17
 
 // Fills each voxel whose centre is in one of the grounds. The words are those of some whole layers,
 // from `top` down.
@@ -59,24 +63,33 @@ simd fn Plans.make(edit self, layout: Layout, top: u32, bottom: u32, group: [Gro
       (@first_x[i], @end_x[i]) = span_within(x[i], radius[i], 0.0, width)
       (@first_y[i], @end_y[i]) = span_within(y[i], radius[i], 0.0, depth)
       (@first_z[i], @end_z[i]) = span_within(z[i], radius[i], F64(top), F64(bottom))
-      middle = (x[i] + 0.5).floor()
-      fraction = x[i] + 0.5 - middle
-      @middle[i] = middle.to_int_clamped(-(1 << 33), 1 << 33)
-      @fraction[i] = u32((fraction * unit).to_int_clamped(0, 1 << unit_bits))
-
-      // A row's squared reach is off by under 2^-22 of the squared radius, and where that matters,
-      // the reach is at least the distance to the nearest centre. The 64 allows for the square
-      // root, and for the rounding in the exact arithmetic.
-      nearest = if fraction < 0.5 { fraction } else { 1.0 - fraction }
-      doubt = 4.0 * radius[i] * radius[i] / nearest + 64.0
-      @doubt[i] = u32(
-        (if radius[i] <= largest_radius { doubt } else { F64(most_doubt) }).to_int_clamped(
-          0,
-          most_doubt,
-        )
-      )
+      (@middle[i], @fraction[i]) = middle_of(x[i])
+      @doubt[i] = doubt_of(x[i], radius[i])
     }
   }
+}
+
+inline fn middle_of(x: F64) -> (Int, Fraction) {
+  middle = (x + 0.5).floor().to_int_clamped(-(1 << 33), 1 << 33)
+  (middle, u32((fraction_of(x) * unit).to_int_clamped(0, 1 << unit_bits)))
+}
+
+inline fn fraction_of(x: F64) -> F64 { x + 0.5 - (x + 0.5).floor() }
+
+// A row's squared reach is off by under 2^-22 of the squared radius, and where that matters, the
+// reach is at least the distance to the nearest centre. The 96 allows for the square root, and for
+// the rounding in the exact arithmetic.
+inline fn doubt_of(x: F64, radius: F64) -> u32 {
+  doubt = 4.0 * radius * radius / to_nearest(fraction_of(x)) + 96.0
+  u32(
+    (if radius <= largest_radius { doubt } else { F64(most_doubt) }).to_int_clamped(0, most_doubt)
+  )
+}
+
+// It's a divisor, so it's kept above 0. Long before that, the doubt is too large anyway.
+inline fn to_nearest(fraction: F64) -> F64 {
+  nearest = if fraction < 0.5 { fraction } else { 1.0 - fraction }
+  if nearest > 1e-9 { nearest } else { 1e-9 }
 }
 
 // Like `span`, but in a form that can be vectorized.
@@ -101,9 +114,7 @@ simd fn add_group(layout: Layout, edit words: [u64], top: u32, group: [Ground], 
       continue
     }
 
-    // A row's mask is 32 voxels, with the ground in the middle. These are the distances from its
-    // two ends to the ground's centre, made as large as they might be.
-    (left, right) = ((16 << unit_bits) + fraction + doubt, (17 << unit_bits) - fraction + doubt)
+    (left, right) = mask_ends(fraction, doubt)
     origin = plans.middle[i] - 16
     (first_z, layers) = (Int(plans.first_z[i]), Int(u8(plans.end_z[i] - plans.first_z[i])))
 
@@ -112,7 +123,7 @@ simd fn add_group(layout: Layout, edit words: [u64], top: u32, group: [Ground], 
       (first_layer, end_layer) = (F64(first_z + at), F64(plans.end_z[i]))
       for k in 0..8 {
         dz = first_layer + lane_numbers[k] + 0.5 - ground.z
-        slice = F32((ground.radius * ground.radius - dz * dz) * (unit * unit))
+        slice = in_square_units(ground.radius * ground.radius - dz * dz)
         slices[at + k] = if first_layer + lane_numbers[k] < end_layer { slice } else { 0.0 }
       }
     }
@@ -147,15 +158,22 @@ simd fn add_group(layout: Layout, edit words: [u64], top: u32, group: [Ground], 
   }
 }
 
+// A row's mask is 32 voxels, with the ground in the middle. These are the distances from its two
+// ends to the ground's centre, made as large as they might be.
+inline fn mask_ends(fraction: Fraction, doubt: u32) -> (u32, u32) {
+  ((16 << unit_bits) + fraction + doubt, (17 << unit_bits) - fraction + doubt)
+}
+
+inline fn in_square_units(area: F64) -> F32 { F32(area * (unit * unit)) }
+
 // Returns the squared distances along y to eight rows, twice over.
 inline fn row_distances(ground: Ground, y: Int, end_y: Int) -> [F32; 16] {
   var once = [F32(0); 8], twice = [F32(0); 16]
   (first_row, end_row) = (F64(y), F64(end_y))
   for k in 0..8 {
     dy = first_row + lane_numbers[k] + 0.5 - ground.y
-    once[k] = F32(
-      if first_row + lane_numbers[k] < end_row { dy * dy * (unit * unit) } else { F64.infinity() }
-    )
+    once[k] =
+      in_square_units(if first_row + lane_numbers[k] < end_row { dy * dy } else { F64.infinity() })
   }
 
   for k in 0..16 { twice[k] = once[k & 7] }
@@ -171,22 +189,48 @@ inline fn row_masks(
   right: u32,
   doubt: u32,
 ) -> ([u32; 16], Bool) {
+  claim every k in 0..16 {
+    is_row(
+      result.0[k],
+      result.1,
+      (if k < 8 { upper } else { lower }) - dy_squared[k],
+      left,
+      right,
+      doubt,
+    )
+  }
+
   var inside = [u32(0); 16], unsure = u32(0)
   for k in 0..16 {
-    reach_squared = (if k < 8 { upper } else { lower }) - dy_squared[k]
-    reach = u32(
-      (if reach_squared > 0.0 { reach_squared } else { 0.0 }).sqrt()
-        .to_int_clamped(0, 16 << unit_bits)
-    )
+    invariant every j in 0..k {
+      is_row(
+        inside[j],
+        unsure == 0,
+        (if j < 8 { upper } else { lower }) - dy_squared[j],
+        left,
+        right,
+        doubt,
+      )
+    }
+
+    reach = reach_of((if k < 8 { upper } else { lower }) - dy_squared[k])
     (before, after) = (left - reach, right - reach)
     inside[k] =
       (u32.max_value() <<% (before >> unit_bits)) & (u32.max_value() >> (after >> unit_bits))
-
-    // The shifts by 8 leave just the fractions.
-    unsure |= if min(before <<% 8, after <<% 8) < (2 * doubt) << 8 { u32(1) << k } else { 0 }
+    unsure |= if is_in_doubt(before, after, doubt) { u32(1) << k } else { 0 }
   }
 
   (inside, unsure == 0)
+}
+
+inline fn reach_of(reach_squared: F32) -> u32 {
+  reach = (if reach_squared > 0.0 { reach_squared } else { 0.0 }).sqrt()
+  u32(reach.to_int_clamped(0, 16 << unit_bits))
+}
+
+// The shifts by 8 leave just the fractions.
+inline fn is_in_doubt(before: u32, after: u32, doubt: u32) -> Bool {
+  min(before <<% 8, after <<% 8) < (2 * doubt) << 8
 }
 
 // Adds a ground's voxels in up to `count` layers, from `z` down.

@@ -2,7 +2,7 @@
 // recipe would make another puck.
 
 import random
-import ./shape { Shape }
+import ./shape { Shape, Side }
 
 // A ball. The voxel at (0, 0, 0) has its centre at (0.5, 0.5, 0.5).
 internal data Ground { x: F64, y: F64, z: F64, radius: F64 }
@@ -66,4 +66,21 @@ internal fn basket_row(shape: Shape, y: Int) -> (Int, Int) {
 // Returns the range of voxels along one side whose centres are within `reach` of `middle`.
 internal inline fn span(middle: F64, reach: F64, side: Int) -> (Int, Int) {
   ((middle - reach + 0.5).to_int_clamped(0, side), (middle + reach + 0.5).to_int_clamped(0, side))
+}
+
+// Whether a ground fills a voxel of the grid. This is the exact arithmetic, which defines a puck.
+internal spec fn Ground.fills(self, shape: Shape, x: Int, y: Int, z: Int) -> Bool {
+  require shape.has(x, y, z)
+
+  (dy, dz) = (F64(y) + 0.5 - @y, F64(z) + 0.5 - @z)
+  reach_squared = @radius * @radius - dz * dz - dy * dy
+  is_spanned(@z, @radius, shape.height, z)
+    and is_spanned(@y, @radius, shape.depth, y)
+    and reach_squared >= 0.0
+    and is_spanned(@x, reach_squared.sqrt(), shape.width, x)
+}
+
+internal spec fn is_spanned(middle: F64, reach: F64, side: Side, voxel: Int) -> Bool {
+  (first, end) = span(middle, reach, side)
+  first <= voxel < end
 }

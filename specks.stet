@@ -1,14 +1,17 @@
 // Grounds that fit in a cube of 3 x 3 x 3 voxels. A fine grind has ten of them for every other
 // ground, so their voxels are worked out for sixteen grounds at once, with no square roots.
 
-import ./grounds { Handful, handful_size }
+part proofs/specks
+
+import ./grounds { Ground, Handful, handful_size }
+import ./shape { Shape, Side, max_voxels }
 import ./strips { Bands, Layout }
 
 // The cube is around the voxel that the centre is in, so any other voxel is at least 1.5 away.
 internal const largest_radius = 1.49
 
-// Squared distances here are within 0.00001 of those that define a ground. If any voxel's is within
-// ten times that of the surface, the ground isn't treated as a speck.
+// If any voxel's squared distance is this close to the surface's, the ground isn't treated as a
+// speck. `sure_voxel_is_exact` proves that rounding then changes no voxel.
 const doubt: F32 = 0.0001
 
 // A bit for each voxel of the cube, in scan order, and above them the place of its first voxel
@@ -49,7 +52,7 @@ internal simd fn Found.find(edit self, handful: Handful, bands: Bands) {
     for k in 0..lanes {
       ground = handful.ground(at + k)
       (mid_x, mid_y, mid_z) = (ground.x.floor(), ground.y.floor(), ground.z.floor())
-      (x[k], y[k], z[k]) = (F32(ground.x - mid_x), F32(ground.y - mid_y), F32(ground.z - mid_z))
+      (x[k], y[k], z[k]) = (in_voxel(ground.x), in_voxel(ground.y), in_voxel(ground.z))
       radius[k] = F32(ground.radius)
 
       // Where the cube's first voxel is. These are all whole numbers.
@@ -84,16 +87,33 @@ internal simd fn Found.find(edit self, handful: Handful, bands: Bands) {
   (@whole, @cut) = (are_specks & ~are_cut, are_specks & are_cut)
 }
 
+inline fn in_voxel(place: F64) -> F32 { F32(place - place.floor()) }
+
 // Takes each centre's place within its voxel, from 0 to 1. Returns the voxels of each cube that are
 // in its ground, and a bit for each cube in which none is in doubt.
 inline fn cubes(x: Floats, y: Floats, z: Floats, radius: Floats) -> ([u32; lanes], u32) {
+  claim every k in 0..lanes {
+    is_cube(x[k], y[k], z[k], radius[k], result.0[k], has_bit(result.1, k), 27)
+  }
+
   var inside = [u32(0); lanes], closest: Floats = [1; lanes], are_sure = u32(0)
   for layer in 0..3 {
+    invariant are_cubes(x, y, z, radius, inside, closest, 9 * layer, 0)
+
     for row in 0..3 {
+      invariant are_cubes(x, y, z, radius, inside, closest, 9 * layer + 3 * row, 0)
+
       for column in 0..3 {
+        invariant are_cubes(x, y, z, radius, inside, closest, 9 * layer + 3 * row + column, 0)
+
         for k in 0..lanes {
-          reach = radius[k] * radius[k] - squared(z[k], layer) - squared(y[k], row)
-          depth = reach - squared(x[k], column)
+          invariant are_cubes(x, y, z, radius, inside, closest, 9 * layer + 3 * row + column, k)
+
+          depth = depth_of(x[k], y[k], z[k], radius[k], column, row, layer)
+          prove identical(
+            depth,
+            depth_at(x[k], y[k], z[k], radius[k], 9 * layer + 3 * row + column),
+          )
           inside[k] = if depth > 0.0 {
             inside[k] | (u32(1) << (9 * layer + 3 * row + column))
           } else {
@@ -107,10 +127,19 @@ inline fn cubes(x: Floats, y: Floats, z: Floats, radius: Floats) -> ([u32; lanes
   }
 
   for k in 0..lanes {
+    invariant every j in 0..lanes {
+      if has_bit(are_sure, j) { closest[j] > doubt }
+    }
+
     are_sure |= if closest[k] > doubt { u32(1) << k } else { 0 }
   }
 
   (inside, are_sure)
+}
+
+// How far inside a ground one of its cube's voxels is, as a difference of squares.
+inline fn depth_of(x: F32, y: F32, z: F32, radius: F32, column: Int, row: Int, layer: Int) -> F32 {
+  radius * radius - squared(z, layer) - squared(y, row) - squared(x, column)
 }
 
 // The square of the distance along one side to the cube's first, middle or last voxel.

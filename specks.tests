@@ -53,3 +53,28 @@ test "a small ground is a speck, unless a voxel is on its surface" {
   expect found.whole == 1 and found.cut == 0
   expect (found.specks[0] & cube_bits) == 0b000_010_000_010_111_010_000_010_000
 }
+
+// The far end of a wide grid is where the exact arithmetic rounds the most.
+test "a speck that grows past a voxel is exact until it's in doubt, even far along a row" {
+  shape = Shape(400_000_000, 3, 3)
+  (first_x, place) = (each(5, 399_999_941), each(0.01, 0.3, 0.5, 0.97))
+  centre = Ground { x: F64(first_x) + 1.0 + place, y: 1.21, z: 1.87, radius: 0.0 }
+  touching = distance(centre, first_x + 1, each(0, 1), each(1, 2))
+  var handful = Handful { x: [centre.x; 64], y: [centre.y; 64], z: [centre.z; 64] }, found = Found()
+  for i, edit radius in handful.radius { radius = touching + F64(i - 32).powi(3) / F64(1 << 26) }
+  found.find(handful, Bands { layout: Layout(shape), layers: 3 })
+  expect (found.whole & 1) == 1 and (found.whole >> 63) == 1 and ((found.whole >> 32) & 1) == 0
+  for i, radius in handful.radius {
+    if ((found.whole >> i) & 1) == 0 { continue }
+
+    for voxel in 0..27 {
+      is_inside = distance(centre, first_x + voxel % 3, voxel / 3 % 3, voxel / 9) < radius
+      expect ((found.specks[i] >> voxel) & 1) == Int(is_inside)
+    }
+  }
+}
+
+fn distance(from: Ground, x: Int, y: Int, z: Int) -> F64 {
+  (dx, dy, dz) = (F64(x) + 0.5 - from.x, F64(y) + 0.5 - from.y, F64(z) + 0.5 - from.z)
+  (dx * dx + dy * dy + dz * dz).sqrt()
+}
