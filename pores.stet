@@ -102,9 +102,10 @@ fn link_slabs(numbering: Numbering, slab_size: Int) -> List<u32> {
     invariant 0 <= number < bounds.size and are_slabs(voxels, cells, slab_size, number)
 
     (first, end) = slab_ends(numbering.grid.shape, slab_size, number)
+    spec earlier = cells
     linking.link(numbering, edit slab, first, end)
     sizing.measure(numbering, edit slab, first, end)
-    prove seams.is_slab(voxels, slab, first, end)
+    proof seams.one_more_slab(voxels, earlier, slab, slab_size, number)
   })
 
   cells

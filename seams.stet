@@ -25,6 +25,7 @@ internal spec fn is_slab(grid: Grid, cells: [u32], first: Int, end: Int) -> Bool
 
 // That's true of the first few slabs of this size.
 internal spec fn are_slabs(grid: Grid, cells: [u32], size: Int, count: Int) -> Bool {
+  opaque
   cells.size == started(grid, grid.shape.voxel_count()) and every slab in 0..count {
     is_slab(
       grid,
@@ -98,8 +99,8 @@ fn join_pairs(numbering: Numbering, edit cells: [u32], size: Int) -> List<List<u
 
     seam = (2 * number + 1) * size
     proof contacts.slabs_are_layers(grid.shape, size, 2 * number + 1)
-    spec apart = pair
-    prove apart == cells_of(grid, start, 2 * size, number)
+    spec earlier = cells
+    prove pair == cells_of(grid, start, 2 * size, number)
     adopted = if seam < voxel_count {
       join(numbering, edit pair, u32(bounds[number]), seam)
     } else {
@@ -107,6 +108,7 @@ fn join_pairs(numbering: Numbering, edit cells: [u32], size: Int) -> List<List<u
     }
 
     proof pair_is_joined(grid, start, pair, size, number)
+    proof one_more_slab(grid, earlier, pair, 2 * size, number)
     adopted
   })
 }

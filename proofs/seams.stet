@@ -94,3 +94,27 @@ proof fn one_slab_is_left(grid: Grid, joined: [u32], cells: [u32], size: Int) {
   prove is_slab(grid, joined, 0, voxel_count)
   forest.same_trees_weigh_the_same(cells, joined, 0)
 }
+
+// A pass that finishes its own slab, and changes no cell before it, adds one to those that are
+// done.
+internal proof fn one_more_slab(grid: Grid, cells: [u32], slab: [u32], size: Int, number: Int) {
+  spec from = started(grid, cut(grid, size, number))
+  spec to = started(grid, cut(grid, size, number + 1))
+
+  require size > 0, number >= 0, are_slabs(grid, cells, size, number)
+  require is_slab(grid, slab, cut(grid, size, number), cut(grid, size, number + 1))
+
+  claim from <= to <= cells.size
+    and are_slabs(grid, cells[..from] + slab + cells[to..], size, number + 1)
+
+  unfold are_slabs(grid, cells, size, number)
+  unfold is_slab(grid, slab, cut(grid, size, number), cut(grid, size, number + 1))
+  numbering.cuts_are_in_order(grid, size, number, number + 1)
+  spec after = cells[..from] + slab + cells[to..]
+  prove cells_of(grid, after, size, number) == slab
+  prove every earlier in 0..number {
+    cells_of(grid, after, size, earlier) == cells_of(grid, cells, size, earlier)
+  } by {
+    numbering.cuts_are_in_order(grid, size, earlier + 1, number)
+  }
+}
