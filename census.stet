@@ -98,11 +98,12 @@ internal fn District.append(edit self, take later: District) {
 
 // Returns the size of the region that has this offset. There has to be one.
 internal fn District.size_at(self, offset: Int) -> Int {
-  claim if are_in_order(@entries) {
-    every entry in @entries {
-      if entry.offset == offset { result == entry.size }
-    }
+  proved require are_in_order(@entries), any entry in @entries { entry.offset == offset }
+  claim every entry in @entries {
+    if entry.offset == offset { result == entry.size }
   }
+
+  claim never panics
 
   proof large_are_in_order(@entries)
 
@@ -110,10 +111,7 @@ internal fn District.size_at(self, offset: Int) -> Int {
   at = @large.partition_point(large => large.offset < offset)
   if @large.get(at) is some(large) and large.offset == offset { return large.size }
 
-  prove if are_in_order(@entries) {
-    every large in @large { large.offset != offset }
-  }
-
+  prove every large in @large { large.offset != offset }
   @sizes[@offsets.partition_point(other => other < offset)]
 }
 
@@ -149,7 +147,7 @@ internal type Entries {
   claim @is_in_step()
 
 spec fn Entries.is_in_step(self) -> Bool {
-  if not (0 < @next_district <= @districts.size) { return false }
+  if not (0 < @next_district <= @districts.size <= most_districts) { return false }
 
   current = @districts[@next_district - 1]
   @offsets == current.offsets
@@ -165,6 +163,7 @@ internal spec fn Entries.remaining(self) -> [Named] {
 }
 
 internal inline fn Entries.new(districts: [District]) -> Entries {
+  require 0 < districts.size <= most_districts
   claim result.remaining() == named_from(districts, 0)
 
   first = districts[0]

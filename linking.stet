@@ -31,6 +31,7 @@ internal fn link(numbering: Numbering, edit cells: [u32], first: Int, end: Int) 
     starts_row(first, grid.shape.layer_size())
   proved require cells.size == started(grid, end) - started(grid, first)
   claim is_linked(grid, cells, first, end)
+  claim terminates
 
   (width, layer_size) = (numbering.grid.shape.width, numbering.grid.shape.layer_size())
   proof contacts.layer_has_rows(grid.shape, first)

@@ -72,6 +72,7 @@ internal fn name(numbering: Numbering, edit cells: [u32], first: Int, end: Int) 
     started(grid, end) - started(grid, first),
   )
   claim are_districts(grid, result, sized, started(grid, first), first, end)
+  claim terminates
 
   base = u32(numbering.runs_before(first))
   var window = Window(), districts = List<District>()

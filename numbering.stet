@@ -53,6 +53,8 @@ internal type Numbering {
 
 internal fn Numbering.new(take grid: Grid) -> Numbering {
   claim result.grid == grid
+  claim never panics
+  claim terminates
 
   word_count = grid.shape.voxel_count().ceil_div(64)
   var before_word = List.filled(word_count, u16(0))
@@ -113,6 +115,7 @@ simd fn count_block(grid: Grid, block: Int, edit before_word: [u16]) -> u32 {
   proved require 0 <= block and before_word.size > 0
   proved require before_word.size
     == min(grid.shape.voxel_count().ceil_div(64) - first_word, block_words)
+  claim never panics
   claim result == started_by_block(grid, block + 1) - started_by_block(grid, block)
   claim every i, count in before_word {
     count == started(grid, 64 * (first_word + i)) - started_by_block(grid, block)
@@ -129,6 +132,9 @@ simd fn count_block(grid: Grid, block: Int, edit before_word: [u16]) -> u32 {
 
     first = 64 * (block * block_words + word)
     window.read_voxels(grid, first, min(window_size, grid.shape.voxel_count() - first))
+    proof started_grows(grid, 64 * first_word, first)
+    prove 0 <= total <= 64 * word and window.run_count <= window_size
+    prove every i in 0..min(window_words, before_word.size - word) { window.before[i] <= 64 * i }
     edit counts = before_word[word..min(word + window_words, before_word.size)]
     prove window.run_count
       == started(grid, min(first + window_size, grid.shape.voxel_count())) - started(grid, first)
@@ -295,6 +301,7 @@ internal inline fn Window.read(edit self, numbering: Numbering, first: Int, coun
 simd fn Window.read_voxels(edit self, grid: Grid, first: Int, count: Int) {
   require 0 < count <= window_size, 0 <= first <= grid.shape.voxel_count() - count
   claim @shows(grid, first, count)
+  claim never panics
 
   word_count = count.ceil_div(64).round_up(batch_words)
   width = grid.shape.width

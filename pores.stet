@@ -220,6 +220,7 @@ pub fn Labelling.label_at(self, x: Int, y: Int, z: Int) -> Int? {
 pub fn Labelling.label_of(self, index: Int) -> Int? {
   require 0 <= index < @shape.voxel_count()
   claim is_label(@grid(), index, result)
+  claim never panics except [name_of_run]
 
   if @numbering.grid.is_empty(index) { name_of_run(@cells, @numbering.run_at(index)) } else { none }
 }
@@ -229,6 +230,7 @@ pub fn Labelling.region_at(self, x: Int, y: Int, z: Int) -> Region? {
   require @shape.has(x, y, z)
   claim is_label(@grid(), @shape.index_of(x, y, z), result?.name)
   claim if result is some(region) { region == region_named(@grid(), region.name) }
+  claim never panics except [name_of_run]
 
   @region(try @label_at(x, y, z))
 }
@@ -248,6 +250,7 @@ pub fn Labelling.wet_regions(self) -> List<Region> {
   }
 
   claim every i in 1..result.size { result[i - 1].name < result[i].name }
+  claim never panics
 
   @wet_names.list().map(name => @region(name))
 }
@@ -255,14 +258,16 @@ pub fn Labelling.wet_regions(self) -> List<Region> {
 // Goes through all the regions in order of name.
 pub fn Labelling.regions(self) -> Regions {
   claim result.remaining() == regions_from(@grid(), 0)
+  claim never panics
 
   proof districts_have_regions(@grid(), @districts, @wet_names, 0)
   Regions { wet_names: @wet_names, entries: census.Entries(@districts) }
 }
 
 fn Labelling.region(self, name: Int) -> Region {
-  claim result.name == name
-  claim if is_name(@grid(), name) { result == region_named(@grid(), name) }
+  proved require is_name(@grid(), name)
+  claim result == region_named(@grid(), name)
+  claim never panics
 
   proof name_has_an_entry(@grid(), @districts, name)
   size = @districts[name / district_size].size_at(name % district_size)
@@ -281,6 +286,8 @@ pub Regions is Iterator {
     } else {
       (old self).remaining().size == 0 and @remaining().size == 0
     }
+
+    claim never panics
 
     (name, size) = try @entries.next()
     Region { name, size, carries_water: @wet_names.has(name) }

@@ -119,6 +119,7 @@ simd fn join(numbering: Numbering, edit cells: [u32], base: u32, seam: Int) -> L
 
   proved require seam >= 0, starts_row(seam, grid.shape.layer_size())
   claim is_joined(grid, cells, old cells, base, seam, seam + grid.shape.layer_size())
+  claim terminates
 
   layer_size = numbering.grid.shape.layer_size()
   proof contacts.layer_has_rows(grid.shape, seam)

@@ -36,6 +36,7 @@ internal fn measure(numbering: Numbering, edit cells: [u32], first: Int, end: In
   proved require first <= end, cells.size == started(grid, end) - started(grid, first)
   proved require is_unmeasured(cells, started(grid, first))
   claim is_measured(grid, cells, old cells, first, end)
+  claim terminates
 
   base = u32(numbering.runs_before(first))
   var window = Window(), reached: Numbers = [0; tallies.room]

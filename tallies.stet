@@ -184,6 +184,7 @@ inline fn write_lane(numbers: Round, k: Int, at: Int, edit out: Numbers) {
 internal inline fn count_before(words: Words, word_count: Int, edit before: Counts) -> Int {
   require 0 <= word_count <= most_words, word_count % batch_words == 0
   claim are_counted(words, before, word_count) and result == ones(words, 64 * word_count)
+  claim never panics
 
   var total = u16(0)
   for first in 0..word_count by 32 {
@@ -258,6 +259,7 @@ internal simd fn list_pairs(
   spec tallied = Tallied { marks, first, first_bases, second, second_bases }
 
   // Every mark is listed, and nothing else is.
+  claim terminates
   claim 0 <= result <= out.size
   claim every mark in 0..64 * marks.size {
     if bit(marks, mark) { is_among(tallied.at_mark(mark), out, result) }
