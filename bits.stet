@@ -90,3 +90,13 @@ internal spec fn place(words: [u64], count: Int, end: Int) -> Int {
 }
 
 proof fn none_are_set(word: u64) { claim (word == 0) == (word.count_ones() == 0) by bits }
+
+internal proof fn prefix_has_same_ones(words: [u64], size: Int, end: Int) {
+  require 0 <= size <= words.size, end <= 64 * size
+  claim ones(words[..size], end) == ones(words, end)
+}
+
+internal proof fn ones_stop(words: [u64], from: Int, to: Int) {
+  require 0 <= from <= to, every at in from..to { not bit(words, at) }
+  claim ones(words, to) == ones(words, from)
+}

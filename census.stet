@@ -49,6 +49,8 @@ internal fn District.new() -> District {
 // Takes each region's name, less the number of the district's first voxel, and its size.
 internal simd fn District.of(offsets: [u32], sizes: [u32]) -> District {
   require offsets.size == sizes.size
+  proved require every offset in offsets { offset < district_size }
+  claim never panics
   claim are_entries(result.entries, offsets, sizes, offsets.size)
 
   spec entries =

@@ -2,7 +2,7 @@
 
 part proofs/contacts
 
-import ./bits { bit, lowest }
+import ./bits { bit, lowest, ones }
 import ./forest { Group }
 import ./grid { Grid }
 import ./numbering { Window, run_of, started, starts_row, starts_run, window_size }
@@ -56,6 +56,21 @@ internal spec fn holds_marks(group: Group, here: Window, other: Window, marks: W
   }
 }
 
+// At each mark, the runs of both windows are in `low..high`.
+internal spec fn are_within(
+  here: Window,
+  other: Window,
+  marks: Words,
+  low: Int,
+  high: Int,
+) -> Bool {
+  every mark in 0..64 * here.word_count {
+    if bit(marks, mark) {
+      low <= here.run_at(mark) < high and low <= other.run_at(mark) < high
+    }
+  }
+}
+
 // Marks the voxel where each contact begins, in one word of the windows.
 internal inline fn contact_starts(here: Window, other: Window, word: Word) -> u64 {
   here.empty[word] & other.empty[word] & (here.starts[word] | other.starts[word])
@@ -70,16 +85,28 @@ internal type Contacts {
 
 // Makes room for the windows of this many voxels.
 internal fn Contacts.new(voxel_count: Int) -> Contacts {
+  claim result.room() == min(voxel_count, window_size)
+
   Contacts { pairs: List.filled(min(voxel_count, window_size) + tallies.slack, u32(0)) }
 }
 
 // Lists the contacts at the marked voxels, in place of those that were listed before.
 internal inline fn Contacts.list(edit self, here: Window, other: Window, marks: Words) {
+  proved require here.word_count % 8 == 0, ones(marks, 64 * here.word_count) <= @room()
+  claim never panics
+  claim @room() == (old self).room() and @count <= ones(marks, 64 * here.word_count)
+  claim every low: u32 {
+    every high: u32 {
+      if are_within(here, other, marks, low, high) { @are_within(low, high) }
+    }
+  }
+
   claim every group: Group {
     @are_held(group, @count) == holds_marks(group, here, other, marks)
   }
 
   n = here.word_count
+  proof bits.prefix_has_same_ones(marks, n, 64 * n)
   @count = tallies.list_pairs(
     marks[..n],
     here.starts[..n],
@@ -108,4 +135,16 @@ internal spec fn Contacts.are_held(self, group: Group, count: Int) -> Bool {
 
 internal spec fn Contacts.is_held(self, group: Group, pair: Int) -> Bool {
   group.has(@here_first_run - 1 + pair % 65_536) == group.has(@other_first_run - 1 + pair / 65_536)
+}
+
+// How many contacts can be listed.
+internal spec fn Contacts.room(self) -> Int { @pairs.size - tallies.slack }
+
+internal spec fn Contacts.are_within(self, low: Int, high: Int) -> Bool {
+  @count <= @pairs.size and every i in 0..@count { @is_within(@pairs[i], low, high) }
+}
+
+internal spec fn Contacts.is_within(self, pair: Int, low: Int, high: Int) -> Bool {
+  low <= @here_first_run - 1 + pair % 65_536 < high
+    and low <= @other_first_run - 1 + pair / 65_536 < high
 }

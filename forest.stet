@@ -170,9 +170,13 @@ internal spec fn holds_links(group: Group, links: [Link], from: Int, to: Int) ->
   every i in from..to { group.has(links[i].later) == group.has(links[i].earlier) }
 }
 
-// No root has been given a size yet.
+internal spec fn are_links_within(links: [Link], count: Int, low: Int, high: Int) -> Bool {
+  every i in 0..min(count, links.size) { low <= links[i].earlier and links[i].later < high }
+}
+
+// No tree reaches outside the cells, and no root has been given a size yet.
 internal spec fn is_unmeasured(cells: [u32], base: Int) -> Bool {
-  every i, cell in cells { cell <= base + i }
+  every i, cell in cells { base <= cell <= base + i }
 }
 
 // Joins the trees of each link, before any has been measured. It uses the links up.
@@ -185,14 +189,18 @@ internal simd fn union_all(edit cells: [u32], base: u32, edit links: [Link]) {
   spec start = old cells
   spec asked = old links
 
+  proved require is_unmeasured(cells, base),
+    are_links_within(links, links.size, base, base + cells.size)
+
   // The trees of each link become one, and no others do.
   claim every group: Group {
     is_whole(cells, base, group)
       == (is_whole(start, base, group) and holds_links(group, asked, 0, asked.size))
   }
 
-  claim if is_unmeasured(start, base) { is_unmeasured(cells, base) }
+  claim is_unmeasured(cells, base)
   claim terminates
+  claim never panics
 
   var count = links.size
   spec var limit = 1 << 33
@@ -203,7 +211,7 @@ internal simd fn union_all(edit cells: [u32], base: u32, edit links: [Link]) {
         == (is_whole(start, base, group) and holds_links(group, asked, 0, asked.size))
     }
 
-    invariant if is_unmeasured(start, base) { is_unmeasured(cells, base) }
+    invariant is_unmeasured(cells, base) and are_links_within(links, count, base, base + cells.size)
     invariant every j in 0..count { links[j].later + links[j].earlier < limit }
     decreases limit
 
@@ -216,7 +224,8 @@ internal simd fn union_all(edit cells: [u32], base: u32, edit links: [Link]) {
           == (is_whole(start, base, group) and holds_links(group, asked, 0, asked.size))
       }
 
-      invariant if is_unmeasured(start, base) { is_unmeasured(cells, base) }
+      invariant is_unmeasured(cells, base)
+        and are_links_within(links, count, base, base + cells.size)
       invariant every j in 0..kept { links[j].later + links[j].earlier < limit - 1 }
       invariant every j in i..count { links[j].later + links[j].earlier < limit }
 

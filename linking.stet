@@ -8,7 +8,9 @@ import ./contacts {
 }
 import ./forest { Group, Link, holds_links, is_unmeasured, is_whole }
 import ./grid { Grid, fill_bits }
-import ./numbering { Numbering, Window, run_of, started, starts_row, window_size, window_words }
+import ./numbering {
+  Numbering, Window, run_of, started, started_grows, starts_row, window_size, window_words,
+}
 import ./rows { lanes }
 import ./runs { is_search, searched }
 import ./tallies { Numbers, Words, tally }
@@ -29,9 +31,11 @@ internal fn link(numbering: Numbering, edit cells: [u32], first: Int, end: Int) 
 
   proved require 0 <= first <= end - grid.shape.layer_size(),
     starts_row(first, grid.shape.layer_size())
-  proved require cells.size == started(grid, end) - started(grid, first)
+  proved require end <= grid.shape.voxel_count(),
+    cells.size == started(grid, end) - started(grid, first)
   claim is_linked(grid, cells, first, end)
   claim terminates
+  claim never panics
 
   (width, layer_size) = (numbering.grid.shape.width, numbering.grid.shape.layer_size())
   proof contacts.layer_has_rows(grid.shape, first)
@@ -44,12 +48,14 @@ internal fn link(numbering: Numbering, edit cells: [u32], first: Int, end: Int) 
     invariant first <= at <= end and base <= started(grid, at) <= base + cells.size
     invariant is_linked(grid, cells[..started(grid, at) - base], first, at)
     invariant near.is_ready(grid, first, at) and marks.is_ready(grid, at)
+    invariant touching.room() == links.size and links.size == min(end - first, window_size)
 
     // The first row has nothing behind it, and the first layer nothing above. So a window stops
     // where those end, and until then their neighbours stay as they began, all solid.
     (sees_behind, sees_above) = (at >= first + width, at >= first + layer_size)
     stop = if sees_above { end } else if sees_behind { first + layer_size } else { first + width }
     count = min(stop - at, window_size)
+    proof started_grows(grid, at + count, end)
     near.here.read(numbering, at, count)
     if sees_behind { near.behind.read(numbering, at - width, count) }
     if sees_above { near.above.read(numbering, at - layer_size, count) }
@@ -57,6 +63,7 @@ internal fn link(numbering: Numbering, edit cells: [u32], first: Int, end: Int) 
     marks.find(numbering.grid, at, count, near)
     proof marks_are_enough(grid, near, marks, first, at, count)
     proof firsts_are_counted(grid, near, marks, first, at, count)
+    proof marks_are_within(grid, near, marks, first, at, count)
 
     // A run's first contact needs no union, since that run has no parent yet.
     (from, run_count) = (Int(near.here.first_run - base), near.here.run_count)
@@ -64,10 +71,14 @@ internal fn link(numbering: Numbering, edit cells: [u32], first: Int, end: Int) 
     list_parents(near, marks, edit parents)
     edit reached = cells[..from + run_count]
     spec earlier = reached[..from]
+    proof parents_are_within(near, marks, parents, base)
     plant(edit reached[from..], near, parents[..run_count])
     proof firsts_are_planted(near, marks, parents, earlier, reached, base)
     shorten(edit reached, base, from)
 
+    spec high = u32(started(grid, at + count))
+    prove contacts.are_within(near.here, near.above, marks.other_above, base, high)
+    prove contacts.are_within(near.here, near.behind, marks.other_behind, base, high)
     touching.list(near.here, near.above, marks.other_above)
     unite(edit reached, base, touching, edit links)
     touching.list(near.here, near.behind, marks.other_behind)
@@ -97,6 +108,7 @@ type Marks {
 simd fn Marks.find(edit self, grid: Grid, first: Int, count: Int, near: Neighbourhood) {
   proved require near.here.shows(grid, first, count), @is_ready(grid, first)
   claim @are_found(grid, near, first, count) and @is_ready(grid, first)
+  claim never panics
 
   (width, layer_size) = (grid.shape.width, grid.shape.layer_size())
   (here, behind, above) = (near.here, near.behind, near.above)
@@ -160,6 +172,8 @@ const in_above = 1 << 15
 // Lists a parent for each run that starts in the window. That's its first contact, or else itself.
 simd fn list_parents(near: Neighbourhood, marks: Marks, edit parents: Numbers) {
   proved require tallies.are_counted(marks.firsts, near.here.before, near.here.word_count)
+  proved require near.here.word_count % 8 == 0
+  claim never panics
   claim every mark in 0..64 * near.here.word_count {
     if bit(marks.firsts, mark) {
       near.listed_run(parents[ones(marks.firsts, mark)]) == marks.parent(near, mark)
@@ -186,6 +200,9 @@ inline fn pick(is_first: Bool, first: u64, is_second: Bool, second: u64, otherwi
 
 // Turns the listed parents into the cells of the window's runs.
 inline fn plant(edit own: [u32], near: Neighbourhood, parents: [u16]) {
+  proved require own.size == parents.size,
+    every parent in parents { 0 <= near.listed_run(parent) < u32.max_value() }
+  claim never panics
   claim every i, cell in own { i < parents.size and cell == near.listed_run(parents[i]) }
 
   first_runs = (near.here.first_run, near.behind.first_run, near.above.first_run)
@@ -195,13 +212,22 @@ inline fn plant(edit own: [u32], near: Neighbourhood, parents: [u16]) {
 
 simd fn plant_rows(edit own: [u32], first_runs: (u32, u32, u32), parents: [u16]) {
   require own.size == parents.size
+  proved require every parent in parents { 0 <= listed_run(parent, first_runs) < u32.max_value() }
+  claim never panics
   claim every i in 0..own.size.round_down(lanes) { own[i] == listed_run(parents[i], first_runs) }
 
   for at in 0..own.size - (lanes - 1) by lanes {
     invariant at % lanes == 0 and every i in 0..at { own[i] == listed_run(parents[i], first_runs) }
 
     var row = rows.widen(parents, at)
-    for k in 0..lanes { row[k] = parent_run(row[k], first_runs) }
+    for k in 0..lanes {
+      invariant every j in 0..lanes {
+        row[j] == if j < k { listed_run(parents[at + j], first_runs) } else { parents[at + j] }
+      }
+
+      row[k] = parent_run(row[k], first_runs)
+    }
+
     rows.store(edit own, at, row)
   }
 }
@@ -216,7 +242,8 @@ inline fn parent_run(parent: u32, first_runs: (u32, u32, u32)) -> u32 {
 
 // Moves each of `cells[from..]` two steps closer to its root, which usually reaches it.
 simd fn shorten(edit cells: [u32], base: u32, from: Int) {
-  proved require is_unmeasured(cells, base)
+  proved require is_unmeasured(cells, base), 0 <= from <= cells.size
+  claim never panics
   claim is_unmeasured(cells, base) and forest.are_same_trees(cells, old cells, base)
 
   rows.each_unrolled(cells.size, from, cells.size, at => {
@@ -229,7 +256,9 @@ simd fn shorten(edit cells: [u32], base: u32, from: Int) {
 }
 
 simd fn unite(edit cells: [u32], base: u32, touching: Contacts, edit links: [Link]) {
-  proved require is_unmeasured(cells, base)
+  proved require is_unmeasured(cells, base), touching.count <= links.size
+  proved require touching.are_within(base, base + cells.size)
+  claim never panics
   claim is_unmeasured(cells, base)
   claim every group: Group {
     is_whole(cells, base, group)
@@ -238,7 +267,7 @@ simd fn unite(edit cells: [u32], base: u32, touching: Contacts, edit links: [Lin
 
   var count = 0
   for i, pair in touching.listed() {
-    invariant 0 <= count <= links.size
+    invariant 0 <= count <= i and forest.are_links_within(links, count, base, base + cells.size)
     invariant every group: Group {
       if is_whole(cells, base, group) {
         holds_links(group, links, 0, count) == touching.are_held(group, i)

@@ -64,6 +64,8 @@ internal fn name(numbering: Numbering, edit cells: [u32], first: Int, end: Int) 
   spec sized = old cells
 
   proved require 0 <= first < end <= grid.shape.voxel_count()
+  proved require cells.size == started(grid, end) - started(grid, first)
+  proved require every i, cell in cells { cell - (started(grid, first) + i) < u32.max_value() }
   claim is_named(
     grid,
     cells,
@@ -73,6 +75,7 @@ internal fn name(numbering: Numbering, edit cells: [u32], first: Int, end: Int) 
   )
   claim are_districts(grid, result, sized, started(grid, first), first, end)
   claim terminates
+  claim never panics
 
   base = u32(numbering.runs_before(first))
   var window = Window(), districts = List<District>()
@@ -89,8 +92,11 @@ internal fn name(numbering: Numbering, edit cells: [u32], first: Int, end: Int) 
     for at in start..stop by window_size {
       invariant window.is_on(grid) and is_named(grid, cells, sized, base, started(grid, at) - base)
       invariant are_entries(roots_in(grid, sized, base, start, at), offsets, sizes, found)
+      invariant found <= started(grid, at) - started(grid, start)
+      invariant every i in 0..found { offsets[i] < district_size }
 
       count = min(stop - at, window_size)
+      proof window_has_room(grid, first, start, at, count, end)
       window.read(numbering, at, count)
       from = Int(window.first_run - base)
       spec (earlier, last_offsets, last_sizes) = (cells, offsets, sizes)
@@ -105,6 +111,8 @@ internal fn name(numbering: Numbering, edit cells: [u32], first: Int, end: Int) 
         last = roots[root_count - 1]
         roots[root_count..root_count + lanes].fill(last)
         listed = roots[..root_count.round_up(lanes)]
+        proof roots_are_reportable(grid, window, own, roots, root_count, voxels, at, count)
+        prove are_reportable(own, window.first_run, listed, voxels, district)
         report(
           own,
           window.first_run,
@@ -134,10 +142,12 @@ internal fn name(numbering: Numbering, edit cells: [u32], first: Int, end: Int) 
       )
       proof window_is_named(grid, work, sized, earlier, cells, base, at, count)
       found += root_count
+      prove every i in 0..found { offsets[i] < district_size }
     }
 
     prove is_named(grid, cells, sized, base, started(grid, stop) - base)
     prove are_entries(roots_in(grid, sized, base, start, stop), offsets, sizes, found)
+    prove every i in 0..found { offsets[i] < district_size }
     part = District.of(offsets[..found], sizes[..found])
     prove part.entries == roots_in(grid, sized, base, start, stop)
     districts.push(part)
@@ -151,6 +161,7 @@ internal fn name(numbering: Numbering, edit cells: [u32], first: Int, end: Int) 
 simd fn list_roots(own: [u32], first_run: u32, edit roots: Numbers) -> Int {
   require first_run + own.size <= u32.max_value(), own.size <= window_size
   claim are_roots(own, first_run, roots, result)
+  claim never panics
 
   var is_root: Words = [0; window_words], before: Counts = [0; window_words]
   whole = own.size / 64
@@ -179,12 +190,19 @@ simd fn list_roots(own: [u32], first_run: u32, edit roots: Numbers) -> Int {
 inline fn list_voxels(window: Window, first: u32, edit places: Numbers, edit voxels: [u32]) {
   proved require are_counted(window.starts, window.before, window.word_count)
   proved require window.run_count == ones(window.starts, 64 * window.word_count)
+  proved require window.word_count % 8 == 0, window.run_count <= voxels.size
+  proved require every mark in 0..64 * window.word_count {
+    if bit(window.starts, mark) { first + mark <= u32.max_value() }
+  }
+
   claim are_first_voxels(window, first, voxels)
+  claim never panics
 
   list_places(window.starts, window.before, window.word_count, edit places)
   for i in 0..window.run_count {
     invariant i <= voxels.size and every j in 0..i { voxels[j] == first + places[j] }
 
+    prove places[i] == bits.place(window.starts, i, 64 * window.word_count)
     voxels[i] = first + u32(places[i])
   }
 
@@ -197,7 +215,8 @@ inline fn list_voxels(window: Window, first: u32, edit places: Numbers, edit vox
 
 // Lists where each set bit is.
 simd fn list_places(marks: Words, before: Counts, word_count: Int, edit out: Numbers) {
-  proved require are_counted(marks, before, word_count)
+  proved require are_counted(marks, before, word_count), word_count >= 0, word_count % 8 == 0
+  claim never panics
   claim every mark in 0..64 * word_count {
     if bit(marks, mark) { out[ones(marks, mark)] == mark }
   }
@@ -222,6 +241,9 @@ simd fn report(
   edit offsets: [u32],
   edit sizes: [u32],
 ) {
+  proved require are_reportable(own, first_run, roots, voxels, district),
+    roots.size <= min(offsets.size, sizes.size)
+  claim never panics
   claim are_reported(
     own,
     first_run,
@@ -240,6 +262,11 @@ simd fn report(
     places = rows.widen(roots, at)
     var offset = rows.gather(voxels, 0, places), size = rows.gather(own, 0, places)
     for k in 0..lanes {
+      invariant every j in 0..lanes {
+        offset[j] == voxels[places[j]] - (if j < k { district } else { 0 })
+          and size[j] == own[places[j]] - if j < k { first_run + places[j] - 1 } else { 0 }
+      }
+
       (offset[k], size[k]) = (offset[k] - district, size[k] - first_run - places[k] + 1)
     }
 

@@ -161,7 +161,9 @@ internal fn Numbering.run_count(self) -> Int {
 
 // Returns how many runs start before a voxel, or in all if it's just past the last one.
 internal fn Numbering.runs_before(self, voxel: Int) -> Int {
+  proved require 0 <= voxel <= @grid.shape.voxel_count()
   claim result == started(@grid, voxel)
+  claim never panics
 
   if voxel == 0 { 0 } else { @run_at(voxel - 1) + 1 }
 }
@@ -287,15 +289,17 @@ internal spec fn Window.is_blank(self) -> Bool {
 
 // Moves the window to `count` voxels from `first` on.
 internal inline fn Window.read(edit self, numbering: Numbering, first: Int, count: Int) {
-  claim @shows(numbering.grid, first, count)
-  claim if (old self).is_on(numbering.grid) {
-    @is_on(numbering.grid) and @first_run == started(numbering.grid, first)
-  }
+  proved require @is_on(numbering.grid), 0 < count <= window_size
+  proved require 0 <= first <= numbering.grid.shape.voxel_count() - count
+  claim never panics
+  claim @is_at(numbering.grid, first, count) and 0 <= @run_count <= count
+  claim @run_count == started(numbering.grid, first + count) - started(numbering.grid, first)
 
   @first_run =
     u32(if first == @end { @first_run + @run_count } else { numbering.runs_before(first) })
   @read_voxels(numbering.grid, first, count)
   @end = first + count
+  proof started_grows(numbering.grid, first, first + count)
 }
 
 simd fn Window.read_voxels(edit self, grid: Grid, first: Int, count: Int) {

@@ -83,6 +83,7 @@ pub fn label(take voxels: Grid, slab_thickness: Thickness? = none) -> Labelling 
   var cells = link_slabs(numbering, slab_size)
   seams.join_all(numbering, edit cells, slab_size)
   spec sized = cells
+  proof sizes_fit(numbering.grid, sized)
   districts = name_slabs(numbering, edit cells, slab_size)
   proof roots_give_names(numbering.grid, sized, cells)
   proof roots_give_entries(numbering.grid, sized, districts)
@@ -118,6 +119,7 @@ fn name_slabs(numbering: Numbering, edit cells: [u32], slab_size: Int) -> List<D
 
   proved require slab_size > 0, starts_row(slab_size, voxels.shape.layer_size())
   proved require cells.size == started(voxels, voxels.shape.voxel_count())
+  proved require every run, cell in cells { cell - run < u32.max_value() }
   claim is_named(voxels, cells, sized, 0, cells.size)
   claim are_gathered(voxels, result, sized, voxels.shape.voxel_count())
 

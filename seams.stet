@@ -116,17 +116,21 @@ fn join_pairs(numbering: Numbering, edit cells: [u32], size: Int) -> List<List<u
 // Returns the runs that stopped being roots, in the order that they did.
 simd fn join(numbering: Numbering, edit cells: [u32], base: u32, seam: Int) -> List<u32> {
   spec grid = numbering.grid
+  spec layer = grid.shape.layer_size()
 
-  proved require seam >= 0, starts_row(seam, grid.shape.layer_size())
+  proved require layer <= seam <= grid.shape.voxel_count() - layer, starts_row(seam, layer)
   claim is_joined(grid, cells, old cells, base, seam, seam + grid.shape.layer_size())
   claim terminates
 
   layer_size = numbering.grid.shape.layer_size()
   proof contacts.layer_has_rows(grid.shape, seam)
+  proof contacts.layer_is_above(grid.shape, seam)
   var below = Window(), above = Window(), marks: Words = [0; window_words], adopted = List<u32>()
   var touching = Contacts(layer_size)
   for at in seam..seam + layer_size by window_size {
-    invariant below.is_on(grid) and above.is_on(grid)
+    invariant below.is_on(grid)
+      and above.is_on(grid)
+      and touching.room() == min(layer_size, window_size)
     invariant is_joined(grid, cells, old cells, base, seam, at)
 
     count = min(seam + layer_size - at, window_size)
@@ -134,6 +138,16 @@ simd fn join(numbering: Numbering, edit cells: [u32], base: u32, seam: Int) -> L
     above.read(numbering, at - layer_size, count)
     for word in 0..below.word_count { marks[word] = contact_starts(below, above, word) }
     proof contacts.marks_hold_window(grid, below, above, marks, seam, at, count)
+    proof contacts.marks_are_few(
+      grid,
+      below,
+      above,
+      marks,
+      seam - layer_size,
+      at,
+      count,
+      seam + layer_size,
+    )
     touching.list(below, above, marks)
     unite(edit cells, base, touching, edit adopted)
     prove is_joined(grid, cells, old cells, base, seam, at + count)

@@ -33,7 +33,8 @@ internal spec fn is_measured(
 internal fn measure(numbering: Numbering, edit cells: [u32], first: Int, end: Int) {
   spec grid = numbering.grid
 
-  proved require first <= end, cells.size == started(grid, end) - started(grid, first)
+  proved require 0 <= first <= end <= grid.shape.voxel_count(),
+    cells.size == started(grid, end) - started(grid, first)
   proved require is_unmeasured(cells, started(grid, first))
   claim is_measured(grid, cells, old cells, first, end)
   claim terminates

@@ -65,6 +65,7 @@ internal inline fn list(
         }
       }
 
+      prove round_count < 8
       rounds[round_count] = take_round(edit left, group, number)
       proof dropping_adds_up(marks, group, 8 * round_count)
       round_count += 1
@@ -258,9 +259,12 @@ internal simd fn list_pairs(
   require second.size == marks.size, second_bases.size == marks.size
   spec tallied = Tallied { marks, first, first_bases, second, second_bases }
 
-  // Every mark is listed, and nothing else is.
+  proved require ones(marks, 64 * marks.size) + slack <= out.size
   claim terminates
-  claim 0 <= result <= out.size
+  claim never panics
+
+  // Every mark is listed, and nothing else is.
+  claim 0 <= result <= min(out.size, ones(marks, 64 * marks.size))
   claim every mark in 0..64 * marks.size {
     if bit(marks, mark) { is_among(tallied.at_mark(mark), out, result) }
   }
@@ -269,7 +273,7 @@ internal simd fn list_pairs(
 
   var listed: Size = 0
   for group in 0..marks.size - (lanes - 1) by lanes {
-    invariant group % lanes == 0 and listed <= out.size
+    invariant group % lanes == 0 and listed <= out.size and listed == ones(marks, 64 * group)
     invariant tallied.are_listed(0, group, 64, out, listed) and tallied.are_all(out, listed)
 
     var left = [u64(0); lanes], bases = [u64(0); lanes]
@@ -283,8 +287,10 @@ internal simd fn list_pairs(
     }
 
     spec var done = 0
+    proof group_is_counted(tallied, group, lanes, 0)
     while has_any(left) {
       invariant 0 <= done and listed <= out.size
+      invariant listed == ones(marks, 64 * group) + tallied.taken(group, lanes, done)
       invariant every k in 0..lanes { left[k] == dropped(marks[group + k], done) }
       invariant tallied.are_listed(0, group, 64, out, listed) and tallied.are_all(out, listed)
       invariant tallied.are_listed(group, group + lanes, done, out, listed)
@@ -314,6 +320,9 @@ internal simd fn list_pairs(
       }
 
       spec earlier = out
+      proof group_is_counted(tallied, group, lanes, done)
+      proof bits.ones_grow(marks, 64 * (group + lanes), 64 * marks.size)
+      proof round_is_counted(tallied, group, lanes, done, taken)
       count = write_pairs(pairs, taken, edit out[listed..listed + slack])
       proof round_is_listed(tallied, group, done, pairs, taken, earlier, out, listed, count)
       listed += count
@@ -324,6 +333,8 @@ internal simd fn list_pairs(
       prove left[word - group] == 0
     }
 
+    proof group_is_counted(tallied, group, lanes, done)
+    prove listed == ones(marks, 64 * (group + lanes))
     prove tallied.are_listed(0, group + lanes, 64, out, listed)
   }
 
@@ -346,11 +357,14 @@ inline fn put_pair(edit pairs: Round, lane: Int, step: Int, pair: u64) {
 
 // Writes the pairs that were taken, and returns how many there are.
 inline fn write_pairs(pairs: Round, taken: [Taken; lanes], edit out: [Pair]) -> Size {
+  proved require out.size >= slack
   claim result <= 4 * lanes and is_round(pairs, taken, lanes, out, result)
+  claim result == taken_in(taken, lanes)
+  claim never panics
 
   var at: Size = 0
   for k in 0..lanes {
-    invariant at <= 4 * k and is_round(pairs, taken, k, out, at)
+    invariant at <= 4 * k and at == taken_in(taken, k) and is_round(pairs, taken, k, out, at)
 
     spec earlier = out
     for step in 0..4 {

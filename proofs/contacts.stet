@@ -27,15 +27,18 @@ proof fn pairs_are_marks(listed: Contacts, here: Window, other: Window, marks: W
 
   claim every group: Group {
     listed.are_held(group, listed.count) == holds_marks(group, here, other, marks)
-  } by {
-    prove every mark in 0..end {
-      bit(tallied.marks, mark) == bit(marks, mark)
-        and listed.is_held(group, tallied.at_mark(mark))
-          == (group.has(here.run_at(mark)) == group.has(other.run_at(mark)))
-    } by {
-      prove here.first_run - 1 + tallied.at_mark(mark) % 65_536 == here.run_at(mark)
-      prove other.first_run - 1 + tallied.at_mark(mark) / 65_536 == other.run_at(mark)
+  }
+
+  claim every low: u32 {
+    every high: u32 {
+      if are_within(here, other, marks, low, high) { listed.are_within(low, high) }
     }
+  }
+
+  prove every mark in 0..end {
+    bit(tallied.marks, mark) == bit(marks, mark)
+      and here.first_run - 1 + tallied.at_mark(mark) % 65_536 == here.run_at(mark)
+      and other.first_run - 1 + tallied.at_mark(mark) / 65_536 == other.run_at(mark)
   }
 }
 
@@ -213,4 +216,48 @@ internal proof fn slabs_are_layers(shape: Shape, slab_size: Int, number: Int) {
   spec layers = number * (slab_size / layer_size)
   prove number * slab_size == layers * layer_size
   index_splits(layers, 0, layer_size)
+}
+
+// A window has at most a contact for each voxel, between runs of the rows from `row` to `end`.
+internal proof fn marks_are_few(
+  grid: Grid,
+  here: Window,
+  above: Window,
+  marks: Words,
+  row: Int,
+  first: Int,
+  count: Int,
+  end: Int,
+) {
+  spec gap = grid.shape.layer_size()
+
+  require starts_row(row, grid.shape.width), row <= first - gap, first + count <= end
+  require here.is_at(grid, first, count), above.is_at(grid, first - gap, count)
+  require every word in 0..here.word_count { marks[word] == contact_starts(here, above, word) }
+
+  claim ones(marks, 64 * here.word_count) <= count
+  claim are_within(here, above, marks, started(grid, row), started(grid, end))
+
+  contacts_are_marked(grid, here, above, first, count, gap)
+  numbering.window_knows_runs(here, grid, first, count)
+  numbering.window_knows_runs(above, grid, first - gap, count)
+  numbering.runs_are_between(grid, row, end)
+  prove every at in 0..64 * here.word_count {
+    bit(marks, at) == (at < count and starts_contact(grid, first + at, gap))
+  }
+
+  bits.ones_stop(marks, count, 64 * here.word_count)
+}
+
+internal proof fn layer_is_above(shape: Shape, first: Int) {
+  require first >= shape.layer_size(), starts_row(first, shape.layer_size())
+  claim starts_row(first - shape.layer_size(), shape.width)
+
+  division_is_unique(
+    first - shape.layer_size(),
+    shape.layer_size(),
+    first / shape.layer_size() - 1,
+    0,
+  )
+  layer_has_rows(shape, first - shape.layer_size())
 }

@@ -152,6 +152,12 @@ spec fn Marks.are_numbered(self, near: Neighbourhood) -> Bool {
   }
 }
 
+spec fn Marks.are_above(self, near: Neighbourhood, base: Int) -> Bool {
+  every mark in 0..64 * near.here.word_count {
+    if bit(@firsts, mark) { base <= @parent(near, mark) }
+  }
+}
+
 proof fn starts_are_empty(grid: Grid, window: Window, first: Int, count: Int, word: Int) {
   require window.shows(grid, first, count), 0 <= word < window.word_count
   claim window.starts[word] & ~window.empty[word] == 0
@@ -546,7 +552,7 @@ proof fn firsts_are_planted(
   spec end = 64 * near.here.word_count
   spec from = earlier.size
 
-  require marks.are_numbered(near), is_unmeasured(earlier, base)
+  require marks.are_numbered(near), marks.are_above(near, base), is_unmeasured(earlier, base)
   require near.here.first_run == base + from, cells.size == from + near.here.run_count
   require cells[..from] == earlier
   require every mark in 0..end {
@@ -609,5 +615,67 @@ proof fn link_is_added(earlier: [Link], links: [Link], count: Int, a: u32, b: u3
       == (holds_links(group, earlier, 0, count) and group.has(a) == group.has(b))
   } by {
     prove links[count] == Link.between(a, b)
+  }
+}
+
+// Every mark is between runs that the slab has reached, and there's room to list them all.
+proof fn marks_are_within(
+  grid: Grid,
+  near: Neighbourhood,
+  marks: Marks,
+  first: Int,
+  at: Int,
+  count: Int,
+) {
+  spec low = started(grid, first)
+  spec high = started(grid, at + count)
+  spec end = 64 * near.here.word_count
+
+  require near.shows(grid, first, at, count),
+    marks.are_found(grid, near, at, count),
+    marks.are_numbered(near)
+
+  claim contacts.are_within(near.here, near.above, marks.other_above, low, high)
+  claim contacts.are_within(near.here, near.behind, marks.other_behind, low, high)
+  claim marks.are_above(near, low)
+  claim ones(marks.other_above, end) <= count and ones(marks.other_behind, end) <= count
+
+  contacts.layer_has_rows(grid.shape, first)
+  numbering.runs_are_between(grid, first, at + count)
+  numbering.started_grows(grid, first, at)
+  prove every i in 0..end {
+    if marks.is_above(i) {
+      i < count and low <= near.here.run_at(i) < high and low <= near.above.run_at(i) < high
+    }
+  } by {
+    mark_is_a_contact(grid, near, marks, first, at, count, i)
+  }
+
+  prove every i in 0..end {
+    if marks.is_behind(i) {
+      i < count and low <= near.here.run_at(i) < high and low <= near.behind.run_at(i) < high
+    }
+  } by {
+    mark_is_a_contact(grid, near, marks, first, at, count, i)
+  }
+
+  bits.ones_stop(marks.other_above, count, end)
+  bits.ones_stop(marks.other_behind, count, end)
+}
+
+proof fn parents_are_within(near: Neighbourhood, marks: Marks, parents: Numbers, base: Int) {
+  spec end = 64 * near.here.word_count
+
+  require marks.are_numbered(near), marks.are_above(near, base)
+  require every mark in 0..end {
+    if bit(marks.firsts, mark) {
+      near.listed_run(parents[ones(marks.firsts, mark)]) == marks.parent(near, mark)
+    }
+  }
+
+  claim every i in 0..near.here.run_count {
+    base <= near.listed_run(parents[i]) <= near.here.first_run + i
+  } by {
+    prove near.listed_run(parents[i]) == marks.parent(near, bits.place(marks.firsts, i, end))
   }
 }

@@ -240,3 +240,71 @@ proof fn window_is_named(
     prove cells[i] == at + mark and mark < count
   }
 }
+
+spec fn are_reportable(
+  own: [u32],
+  first_run: Int,
+  roots: [u16],
+  voxels: [u32],
+  district: Int,
+) -> Bool {
+  every root in roots {
+    is_root(own, first_run, root)
+      and own[root] - first_run - root < u32.max_value()
+      and root < voxels.size
+      and district <= voxels[root] < district + district_size
+  }
+}
+
+proof fn window_has_room(grid: Grid, first: Int, start: Int, at: Int, count: Int, end: Int) {
+  require first <= start <= at <= at + count <= end
+  claim started(grid, first)
+    <= started(grid, start)
+    <= started(grid, at)
+    <= started(grid, at + count)
+    <= started(grid, end)
+  claim started(grid, at + count) - started(grid, start) <= at + count - start
+
+  numbering.started_grows(grid, first, start)
+  numbering.started_grows(grid, start, at)
+  numbering.started_grows(grid, at, at + count)
+  numbering.started_grows(grid, at + count, end)
+}
+
+// Where the root is that has `count` others before it.
+spec fn nth_root(own: [u32], first_run: Int, count: Int, end: Int) -> Int {
+  claim if 0 <= count < root_rank(own, first_run, end) {
+    is_root(own, first_run, result) and root_rank(own, first_run, result) == count
+  }
+
+  if end <= 0 or root_rank(own, first_run, end - 1) <= count {
+    end - 1
+  } else {
+    nth_root(own, first_run, count, end - 1)
+  }
+}
+
+proof fn roots_are_reportable(
+  grid: Grid,
+  window: Window,
+  own: [u32],
+  roots: Numbers,
+  root_count: Int,
+  voxels: [u32],
+  at: Int,
+  count: Int,
+) {
+  require window.is_at(grid, at, count),
+    own.size == window.run_count,
+    are_first_voxels(window, at, voxels)
+  require are_roots(own, window.first_run, roots, root_count)
+  claim every i in 0..root_count {
+    is_root(own, window.first_run, roots[i])
+      and roots[i] < voxels.size
+      and at <= voxels[roots[i]] < at + count
+  } by {
+    spec root = nth_root(own, window.first_run, i, own.size)
+    prove roots[i] == root
+    prove voxels[root] == at + bits.place(window.starts, root, 64 * window.word_count)
+  }
+}

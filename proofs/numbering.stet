@@ -97,3 +97,25 @@ internal proof fn cuts_are_in_order(grid: Grid, part_size: Int, part: Int, later
   started_grows(grid, from, to)
   started_grows(grid, to, grid.shape.voxel_count())
 }
+
+// A run doesn't reach back into the row before.
+internal proof fn row_starts_its_runs(grid: Grid, row: Int, voxel: Int) {
+  require starts_row(row, grid.shape.width), row <= voxel, grid.is_pore(voxel)
+  decreases voxel - row
+  claim run_of(grid, voxel) >= started(grid, row)
+
+  started_grows(grid, row, voxel)
+  if not starts_run(grid, voxel) { row_starts_its_runs(grid, row, voxel - 1) }
+}
+
+internal proof fn runs_are_between(grid: Grid, row: Int, end: Int) {
+  require starts_row(row, grid.shape.width)
+  claim every voxel in row..end {
+    if grid.is_pore(voxel) {
+      started(grid, row) <= run_of(grid, voxel) < started(grid, end)
+    }
+  } by {
+    row_starts_its_runs(grid, row, voxel)
+    started_grows(grid, voxel + 1, end)
+  }
+}

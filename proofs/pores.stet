@@ -284,18 +284,9 @@ proof fn bottom_runs_touch(voxels: Grid, cells: [u32], name: Int) {
     paths.links_go_both_ways(voxels, name, voxel)
     paths.pore_has_a_run(voxels, name, voxel)
     paths.label_is_unique(voxels, voxel, name, cells[root_of(cells, run_of(voxels, voxel))])
-    row_starts_its_runs(voxels, bottom, voxel)
+    numbering.row_starts_its_runs(voxels, bottom, voxel)
     prove cells.get(root_of(cells, run_of(voxels, voxel))) is some(found) and found == name
   }
-}
-
-proof fn row_starts_its_runs(voxels: Grid, row: Int, voxel: Int) {
-  require starts_row(row, voxels.shape.width), row <= voxel, voxels.is_pore(voxel)
-  decreases voxel - row
-  claim run_of(voxels, voxel) >= started(voxels, row)
-
-  numbering.started_grows(voxels, row, voxel)
-  if not starts_run(voxels, voxel) { row_starts_its_runs(voxels, row, voxel - 1) }
 }
 
 proof fn bottom_runs_are_wet(voxels: Grid, cells: [u32]) {
@@ -392,5 +383,18 @@ proof fn districts_have_regions(
     districts_have_regions(voxels, districts, wet_names, number + 1)
     district_has_regions(voxels, wet_names, u32(number * district_size), end)
     prove regions_from(voxels, end) == regions_from(voxels, (number + 1) * district_size)
+  }
+}
+
+proof fn sizes_fit(voxels: Grid, sized: [u32]) {
+  spec count = voxels.shape.voxel_count()
+
+  require is_slab(voxels, sized, 0, count)
+
+  claim every run, cell in sized { cell - run < u32.max_value() } by {
+    spec name = paths.first_voxel(voxels, run, count)
+    unfold is_slab(voxels, sized, 0, count)
+    paths.roots_are_names(voxels, sized, name)
+    if cell >= run { paths.roots_have_sizes(voxels, sized, name) }
   }
 }

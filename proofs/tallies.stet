@@ -300,3 +300,49 @@ proof fn marks_are_listed(tallied: Tallied, out: [Pair], count: Int) {
     prove tallied.at_mark(mark) == tallied.at_rank(mark / 64, rank(tallied.marks, mark))
   }
 }
+
+// How many marks the first few words of a group have, counting at most `done` in each.
+spec fn Tallied.taken(self, group: Int, count: Int, done: Int) -> Int {
+  if count <= 0 {
+    0
+  } else {
+    @taken(group, count - 1, done) + min(@count(group + count - 1), done)
+  }
+}
+
+spec fn taken_in(taken: [Taken; lanes], count: Int) -> Int {
+  if 0 < count <= lanes { taken_in(taken, count - 1) + taken[count - 1] } else { 0 }
+}
+
+proof fn group_is_counted(tallied: Tallied, group: Int, count: Int, done: Int) {
+  spec all = ones(tallied.marks, 64 * (group + count)) - ones(tallied.marks, 64 * group)
+
+  require 0 <= group, 0 <= count, group + count <= tallied.marks.size, done >= 0
+  decreases count
+
+  claim tallied.taken(group, count, done) <= all and tallied.taken(group, count, 0) == 0
+  claim if every word in group..group + count { tallied.count(word) <= done } {
+    tallied.taken(group, count, done) == all
+  }
+
+  if count > 0 {
+    group_is_counted(tallied, group, count - 1, done)
+    bits.ones_in_word(tallied.marks, group + count - 1, 64)
+  }
+}
+
+proof fn round_is_counted(
+  tallied: Tallied,
+  group: Int,
+  count: Int,
+  done: Int,
+  taken: [Taken; lanes],
+) {
+  require 0 <= count <= lanes,
+    every k in 0..lanes { taken[k] == (tallied.count(group + k) - done).clamp(0, 4) }
+  decreases count
+  claim tallied.taken(group, count, done + 4)
+    == tallied.taken(group, count, done) + taken_in(taken, count)
+
+  if count > 0 { round_is_counted(tallied, group, count - 1, done, taken) }
+}
