@@ -42,6 +42,8 @@ internal spec fn is_sealed(grid: Grid, group: Group, first: Int, end: Int) -> Bo
 
 // How many of the voxels before `end` are in the group's runs.
 internal spec fn volume(grid: Grid, group: Group, end: Int) -> Int {
+  claim result >= 0
+
   if end <= 0 { return 0 }
 
   volume(grid, group, end - 1) + Int(grid.is_pore(end - 1) and group.has(run_of(grid, end - 1)))

@@ -55,6 +55,29 @@ internal spec fn are_same_trees(cells: [u32], others: [u32], base: Int) -> Bool 
     })
 }
 
+// No run points outside the cells.
+internal spec fn is_inside(cells: [u32], base: Int) -> Bool {
+  every cell in cells { cell >= base }
+}
+
+// This many voxels can be added to the number of the group's first run.
+internal spec fn Group.has_room(self, voxels: Int) -> Bool {
+  every first: u32 {
+    if @is_from(first) { first + voxels <= u32.max_value() }
+  }
+}
+
+internal spec fn Group.is_from(self, first: Int) -> Bool {
+  every run in 0..first { not @has(run) }
+}
+
+// However the trees are joined, their sizes will fit in the roots' cells.
+internal spec fn is_light(cells: [u32], base: Int) -> Bool {
+  every group: Group {
+    if is_whole(cells, base, group) { group.has_room(weight(cells, base, group)) }
+  }
+}
+
 // A run's root, in the cells of a whole grid.
 internal spec fn root_of(cells: [u32], run: Int) -> Int {
   decreases run
@@ -75,6 +98,11 @@ internal inline fn tree_size(cells: [u32], base: Int, root: Int) -> Int {
 
 // Returns a run's root, and halves the path to it. Only the run and its ancestors are changed.
 internal inline fn find(edit cells: [u32], base: Int, run: Int) -> Int {
+  proved require is_inside(cells, base),
+    0 <= base <= run < base + cells.size,
+    base <= u32.max_value()
+  claim never panics
+  claim is_inside(cells, base)
   claim base <= result <= run < base + cells.size and cells[result - base] >= result
   claim every group: Group {
     if is_whole(cells, base, group) { group.has(result) == group.has(run) }
@@ -84,7 +112,7 @@ internal inline fn find(edit cells: [u32], base: Int, run: Int) -> Int {
 
   var at = run
   loop {
-    invariant at <= run and (at == run or run < base + cells.size)
+    invariant base <= at <= run and is_inside(cells, base)
     invariant every group: Group {
       if is_whole(cells, base, group) { group.has(at) == group.has(run) }
     }
@@ -102,15 +130,20 @@ internal inline fn find(edit cells: [u32], base: Int, run: Int) -> Int {
 
 // Points a run that isn't a root at its grandparent.
 internal inline fn skip_parent(edit cells: [u32], run: Int) {
-  require cells[run] < run
   claim are_same_trees(cells, old cells, 0)
 
+  if cells[run] >= run { panic("a run that was adopted is still a root") }
   proof skipping_keeps_trees(cells, 0, run)
   cells[run] = u32(parent(cells, 0, cells[run]))
 }
 
 // Joins two trees that have been measured. Returns the run that's no longer a root, if there's one.
 internal inline fn union(edit cells: [u32], base: Int, a: Int, b: Int) -> Int? {
+  proved require is_inside(cells, base), is_light(cells, base), 0 <= base <= u32.max_value()
+  proved require base <= min(a, b), max(a, b) < base + cells.size
+  claim never panics
+  claim is_inside(cells, base) and if result is some(run) { base <= run <= max(a, b) }
+
   // Those two trees become one, and no others do.
   claim every group: Group {
     is_whole(cells, base, group)
@@ -132,6 +165,7 @@ internal inline fn union(edit cells: [u32], base: Int, a: Int, b: Int) -> Int? {
   first = min(root_a, root_b)
   later = max(root_a, root_b)
   spec apart = cells
+  proof sizes_have_room(cells, base, first, later)
   cells[first - base] += u32(tree_size(cells, base, later))
   proof one_cell_changes(apart, cells, base, first - base)
   spec grown = cells
@@ -143,14 +177,21 @@ internal inline fn union(edit cells: [u32], base: Int, a: Int, b: Int) -> Int? {
 
 // Adds voxels to the tree whose root is at `cells[at]`.
 internal inline fn grow(edit cells: [u32], base: u32, at: Int, voxels: u32) {
-  claim 0 <= at < cells.size and cells == (old cells).with_item_at(at, cells[at])
-  claim cells[at] == (old cells)[at] + voxels
-  claim if (old cells)[at] >= base + at {
-    every group: Group {
-      weight(cells, base, group) == weight(old cells, base, group) + group.share(base + at, voxels)
+  proved require 0 <= at < cells.size, cells[at] >= base + at
+  proved require every group: Group {
+    if is_whole(cells, base, group) {
+      group.has_room(weight(cells, base, group) + group.share(base + at, voxels))
     }
   }
 
+  claim never panics
+  claim cells == (old cells).with_item_at(at, cells[at])
+  claim cells[at] == (old cells)[at] + voxels
+  claim every group: Group {
+    weight(cells, base, group) == weight(old cells, base, group) + group.share(base + at, voxels)
+  }
+
+  proof root_has_room(cells, base, at, voxels)
   cells[at] += voxels
   proof one_cell_changes(old cells, cells, base, at)
 }

@@ -171,7 +171,8 @@ internal fn Numbering.runs_before(self, voxel: Int) -> Int {
 // Cuts the grid into parts of `part_size` voxels, and returns how many runs come before each cut,
 // including those at the two ends.
 internal fn Numbering.bounds(self, part_size: Int) -> List<Int> {
-  require part_size > 0
+  require 0 < part_size <= 2 * @grid.shape.voxel_count()
+  claim never panics
   claim result.size == @grid.shape.voxel_count().ceil_div(part_size) + 1
   claim every part, bound in result { bound == started(@grid, cut(@grid, part_size, part)) }
 

@@ -76,6 +76,8 @@ pub Labelling is Equal {
 pub fn label(take voxels: Grid, slab_thickness: Thickness? = none) -> Labelling {
   // The claims on a Labelling's methods say what it answers for its grid.
   claim result.grid() == voxels
+  claim never panics except [forest.skip_parent, name_of_run]
+  claim terminates
 
   size = voxels.shape
   slab_size = choose_slab_size(size, slab_thickness)
@@ -94,7 +96,10 @@ pub fn label(take voxels: Grid, slab_thickness: Thickness? = none) -> Labelling 
 fn link_slabs(numbering: Numbering, slab_size: Int) -> List<u32> {
   spec voxels = numbering.grid
 
-  proved require slab_size > 0, starts_row(slab_size, voxels.shape.layer_size())
+  proved require 0 < slab_size <= voxels.shape.voxel_count(),
+    starts_row(slab_size, voxels.shape.layer_size())
+  claim never panics
+  claim terminates
   claim are_slabs(voxels, result, slab_size, voxels.shape.voxel_count().ceil_div(slab_size))
 
   bounds = numbering.bounds(slab_size)
@@ -104,6 +109,7 @@ fn link_slabs(numbering: Numbering, slab_size: Int) -> List<u32> {
 
     (first, end) = slab_ends(numbering.grid.shape, slab_size, number)
     spec earlier = cells
+    proof contacts.layer_has_rows(voxels.shape, first)
     linking.link(numbering, edit slab, first, end)
     sizing.measure(numbering, edit slab, first, end)
     proof seams.one_more_slab(voxels, earlier, slab, slab_size, number)
@@ -117,9 +123,12 @@ fn name_slabs(numbering: Numbering, edit cells: [u32], slab_size: Int) -> List<D
   spec voxels = numbering.grid
   spec sized = old cells
 
-  proved require slab_size > 0, starts_row(slab_size, voxels.shape.layer_size())
+  proved require 0 < slab_size <= voxels.shape.voxel_count(),
+    starts_row(slab_size, voxels.shape.layer_size())
   proved require cells.size == started(voxels, voxels.shape.voxel_count())
   proved require every run, cell in cells { cell - run < u32.max_value() }
+  claim never panics
+  claim terminates
   claim is_named(voxels, cells, sized, 0, cells.size)
   claim are_gathered(voxels, result, sized, voxels.shape.voxel_count())
 
@@ -160,7 +169,8 @@ fn name_slabs(numbering: Numbering, edit cells: [u32], slab_size: Int) -> List<D
 
 // Returns how many voxels each slab has, which is some whole layers.
 fn choose_slab_size(size: Shape, thickness: Thickness?) -> Int {
-  claim result > 0 and starts_row(result, size.layer_size())
+  claim 0 < result <= size.voxel_count() and starts_row(result, size.layer_size())
+  claim never panics
 
   asked = thickness
     else max(size.height.ceil_div(default_slab_count), smallest_default_slab / size.layer_size())

@@ -5,7 +5,7 @@ part proofs/seams
 
 import parallel
 import ./contacts { Contacts, contact_starts, holds_above, is_sealed, volume }
-import ./forest { Group, are_same_trees, is_whole, weight }
+import ./forest { Group, are_same_trees, is_inside, is_light, is_whole, weight }
 import ./grid { Grid }
 import ./numbering { Numbering, Window, cut, started, starts_row, window_size, window_words }
 import ./tallies { Words }
@@ -15,7 +15,7 @@ import ./tallies { Words }
 internal spec fn is_slab(grid: Grid, cells: [u32], first: Int, end: Int) -> Bool {
   opaque
   base = started(grid, first)
-  cells.size == started(grid, end) - base and every group: Group {
+  cells.size == started(grid, end) - base and is_inside(cells, base) and every group: Group {
     is_whole(cells, base, group) == is_sealed(grid, group, first, end)
       and if is_whole(cells, base, group) {
         weight(cells, base, group) == volume(grid, group, end) - volume(grid, group, first)
@@ -53,6 +53,8 @@ internal fn join_all(numbering: Numbering, edit cells: [u32], slab_size: Int) {
   proved require starts_row(slab_size, grid.shape.layer_size())
   proved require are_slabs(grid, cells, slab_size, grid.shape.voxel_count().ceil_div(slab_size))
   claim is_slab(grid, cells, 0, grid.shape.voxel_count())
+  claim never panics except [forest.skip_parent]
+  claim terminates
 
   voxel_count = numbering.grid.shape.voxel_count()
   var joined_size = slab_size, adopted = List<List<u32>>()
@@ -86,8 +88,10 @@ internal fn join_all(numbering: Numbering, edit cells: [u32], slab_size: Int) {
 fn join_pairs(numbering: Numbering, edit cells: [u32], size: Int) -> List<List<u32>> {
   spec grid = numbering.grid
 
-  proved require size > 0, starts_row(size, grid.shape.layer_size())
+  proved require 0 < size < grid.shape.voxel_count(), starts_row(size, grid.shape.layer_size())
   proved require are_slabs(grid, cells, size, grid.shape.voxel_count().ceil_div(size))
+  claim never panics
+  claim terminates
   claim are_slabs(grid, cells, 2 * size, grid.shape.voxel_count().ceil_div(2 * size))
 
   voxel_count = numbering.grid.shape.voxel_count()
@@ -101,6 +105,7 @@ fn join_pairs(numbering: Numbering, edit cells: [u32], size: Int) -> List<List<u
     proof contacts.slabs_are_layers(grid.shape, size, 2 * number + 1)
     spec earlier = cells
     prove pair == cells_of(grid, start, 2 * size, number)
+    proof pair_can_be_joined(grid, start, size, number)
     adopted = if seam < voxel_count {
       join(numbering, edit pair, u32(bounds[number]), seam)
     } else {
@@ -119,6 +124,8 @@ simd fn join(numbering: Numbering, edit cells: [u32], base: u32, seam: Int) -> L
   spec layer = grid.shape.layer_size()
 
   proved require layer <= seam <= grid.shape.voxel_count() - layer, starts_row(seam, layer)
+  proved require can_join(grid, cells, base, seam)
+  claim never panics
   claim is_joined(grid, cells, old cells, base, seam, seam + grid.shape.layer_size())
   claim terminates
 
@@ -148,6 +155,7 @@ simd fn join(numbering: Numbering, edit cells: [u32], base: u32, seam: Int) -> L
       count,
       seam + layer_size,
     )
+    prove contacts.are_within(below, above, marks, base, u32(base + cells.size))
     touching.list(below, above, marks)
     unite(edit cells, base, touching, edit adopted)
     prove is_joined(grid, cells, old cells, base, seam, at + count)
@@ -157,6 +165,10 @@ simd fn join(numbering: Numbering, edit cells: [u32], base: u32, seam: Int) -> L
 }
 
 inline fn unite(edit cells: [u32], base: u32, touching: Contacts, edit adopted: List<u32>) {
+  proved require is_inside(cells, base), is_light(cells, base), base + cells.size <= u32.max_value()
+  proved require touching.are_within(base, base + cells.size)
+  claim never panics
+  claim is_inside(cells, base)
   claim every group: Group {
     is_united(cells, old cells, base, group, touching.are_held(group, touching.count))
   }
@@ -169,6 +181,7 @@ inline fn unite(edit cells: [u32], base: u32, touching: Contacts, edit adopted: 
   }
 
   for i, pair in touching.listed() {
+    invariant is_inside(cells, base)
     invariant every group: Group {
       is_united(cells, old cells, base, group, touching.are_held(group, i))
     }

@@ -7,7 +7,7 @@ import ./bits { bit, ones }
 import ./contacts { volume }
 import ./forest { Group, are_same_trees, is_unmeasured, is_whole, weight }
 import ./grid { Grid }
-import ./numbering { Numbering, Window, started, window_size, window_words }
+import ./numbering { Numbering, Window, started, starts_row, window_size, window_words }
 import ./rows { Row, lanes }
 import ./tallies { Counts, Numbers, count_before, tally }
 
@@ -20,7 +20,7 @@ internal spec fn is_measured(
   end: Int,
 ) -> Bool {
   base = started(grid, first)
-  every group: Group {
+  forest.is_inside(cells, base) and every group: Group {
     is_whole(cells, base, group) == is_whole(linked, base, group)
       and if is_whole(linked, base, group) {
         weight(cells, base, group) == volume(grid, group, end) - volume(grid, group, first)
@@ -35,9 +35,10 @@ internal fn measure(numbering: Numbering, edit cells: [u32], first: Int, end: In
 
   proved require 0 <= first <= end <= grid.shape.voxel_count(),
     cells.size == started(grid, end) - started(grid, first)
-  proved require is_unmeasured(cells, started(grid, first))
+  proved require is_unmeasured(cells, started(grid, first)), starts_row(first, grid.shape.width)
   claim is_measured(grid, cells, old cells, first, end)
   claim terminates
+  claim never panics
 
   base = u32(numbering.runs_before(first))
   var window = Window(), reached: Numbers = [0; tallies.room]
@@ -49,6 +50,7 @@ internal fn measure(numbering: Numbering, edit cells: [u32], first: Int, end: In
     window.read(numbering, at, count)
     list_reached(window, edit reached)
     proof reached_is_volume(grid, window, reached, at, count)
+    proof window_has_room(grid, window, old cells, cells, reached, first, at, count, end)
     from = Int(window.first_run - base)
     spec earlier = cells
     add_window(edit cells[..from + window.run_count], base, from, reached, edit roots, edit lengths)
@@ -65,14 +67,23 @@ inline fn add_window(
   edit roots: [u32],
   edit lengths: [u32],
 ) {
-  proved require 0 <= from <= cells.size, is_flat(cells, base, from), reached[0] >= 1
+  proved require 0 <= from <= cells.size,
+    is_flat(cells, base, from),
+    base + cells.size <= u32.max_value()
+  proved require cells.size - from <= min(window_size, min(roots.size, lengths.size))
+  proved require is_rising(reached, cells.size - from), reached[0] == 1 or from > 0
+  proved require has_room(cells, base, from, reached)
+  claim never panics
   claim is_window_added(cells, old cells, base, from, reached)
 
   flatten(edit cells, base, from)
   spec flat = cells
   whole = (cells.size - from).round_down(lanes)
+  proof credit_has_room(old cells, flat, base, from, reached)
+  proof rows_have_room(flat, base, from, reached, whole)
   count = list_lengths(edit cells, base, from, reached[..whole + 1], edit roots, edit lengths)
   spec listed = cells
+  proof pending_has_room(flat, listed, base, from, reached[..whole + 1], roots, lengths, count)
   add_lengths(edit cells, base, roots[..count], lengths[..count])
   proof rows_are_added(flat, listed, cells, base, from, reached, whole, roots, lengths, count)
   for i in whole..cells.size - from {
@@ -81,6 +92,12 @@ inline fn add_window(
 
     root = Int(cells[from + i] - base)
     prove cells[from + i] == flat[from + i] and flat[root] >= base + root
+    proof growth_keeps_trees(cells, flat, base, from + i)
+    prove are_credits_light(flat, base, from, reached, cells.size - from)
+    prove every group: Group {
+      if is_whole(flat, base, group) { is_credit_light(flat, base, from, reached, group, i + 1) }
+    }
+
     forest.grow(edit cells, base, root, u32(reached[i + 1] - reached[i] - Int(root == from + i)))
   }
 
@@ -88,6 +105,7 @@ inline fn add_window(
   if reached[0] > 1 {  // The window begins inside a run.
     root = forest.parent(cells, base, base + from - 1) - base
     prove root == min(flat[from - 1] - base, from - 1) and flat[root] >= base + root
+    proof growth_keeps_trees(cells, flat, base, cells.size)
     forest.grow(edit cells, base, root, u32(reached[0] - 1))
   }
 
@@ -96,7 +114,8 @@ inline fn add_window(
 
 // Points each of `cells[from..]` straight at its root, as the cells before them already do.
 simd fn flatten(edit cells: [u32], base: u32, from: Int) {
-  proved require is_flat(cells, base, from)
+  proved require is_flat(cells, base, from), 0 <= from <= cells.size
+  claim never panics
   claim is_flattened(cells, old cells, base, from, cells.size)
 
   rows.each_unrolled(cells.size, from, cells.size, at => {
@@ -113,7 +132,9 @@ simd fn flatten(edit cells: [u32], base: u32, from: Int) {
 simd fn list_reached(window: Window, edit reached: Numbers) {
   proved require tallies.are_counted(window.starts, window.before, window.word_count)
   proved require window.run_count == ones(window.starts, 64 * window.word_count)
+  proved require window.word_count % tallies.batch_words == 0
   claim is_reached(window, reached)
+  claim never panics
 
   var empty_before: Counts = [0; window_words]
   empty_count = count_before(window.empty, window.word_count, edit empty_before)
@@ -148,11 +169,17 @@ simd fn list_lengths(
 
   proved require is_flat(cells, base, cells.size), are_unmeasured(cells, base, from)
   proved require 0 <= from, from + reached.size - 1 <= cells.size, reached.size % lanes == 1
+  proved require base + cells.size <= u32.max_value(),
+    reached.size - 1 <= min(roots.size, lengths.size)
+  proved require is_rising(reached, reached.size - 1),
+    are_credits_light(cells, base, from, reached, reached.size - 1)
+  claim never panics
   claim are_listed(cells, flat, base, from, reached, reached.size - 1, roots, lengths, result)
 
   var listed = 0
   for i in 0..reached.size - lanes by lanes {
     invariant i % lanes == 0
+      and listed <= i
       and are_listed(cells, flat, base, from, reached, i, roots, lengths, listed)
 
     at = from + i
@@ -163,6 +190,14 @@ simd fn list_lengths(
     if root < first and masks.bitmask_x16(k => row[k] != root) == 0 {
       prove every k in 0..lanes { flat[at + k] == root }
       proof row_is_one_tree(flat, base, from, reached, i, lanes, root)
+      proof growth_keeps_trees(cells, flat, base, at)
+      prove every group: Group {
+        if is_whole(flat, base, group) {
+          is_credit_light(flat, base, from, reached, group, i + lanes)
+        }
+      }
+
+      prove reached[i] < reached[i + lanes] and flat[root - base] >= root
       forest.grow(edit cells, base, Int(root - base), u32(reached[i + lanes] - reached[i]))
       prove are_listed(cells, flat, base, from, reached, i + lanes, roots, lengths, listed)
       continue
@@ -171,7 +206,9 @@ simd fn list_lengths(
     // A root's cell already stands for one voxel.
     before = rows.widen(reached, i)
     var length = rows.widen(reached, i + 1), places: Row = [0; lanes]
+    prove every k in 0..lanes { before[k] < length[k] }
     for k in 0..lanes { length[k] -= before[k] }
+    prove every k in 0..lanes { length[k] > 0 }
     for k in 0..lanes {
       length[k] -= if row[k] == first + u32(k) { 1 } else { 0 }
     }
@@ -196,11 +233,14 @@ simd fn list_lengths(
 simd fn add_lengths(edit cells: [u32], base: u32, roots: [u32], lengths: [u32]) {
   require roots.size == lengths.size
   proved require every root in roots { root < cells.size and cells[root] >= base + root }
+  proved require is_pending_light(cells, base, roots, lengths)
+  claim never panics
   claim are_added(cells, old cells, base, roots, lengths, roots.size)
 
   rows.each_unrolled(roots.size, 0, roots.size, i => {
     invariant are_added(cells, old cells, base, roots, lengths, i)
 
+    proof next_length_has_room(cells, old cells, base, roots, lengths, i)
     forest.grow(edit cells, base, roots[i], lengths[i])
   })
 }

@@ -261,3 +261,31 @@ internal proof fn layer_is_above(shape: Shape, first: Int) {
   )
   layer_has_rows(shape, first - shape.layer_size())
 }
+
+// A run's number is at most that of its first voxel, so a group's voxels come after its first run.
+internal proof fn volume_has_room(grid: Grid, from: Int, to: Int) {
+  require to <= grid.shape.voxel_count()
+  claim every group: Group {
+    group.has_room(volume(grid, group, to) - volume(grid, group, from))
+  } by {
+    prove every first: u32 {
+      if group.is_from(first) {
+        first + volume(grid, group, to) - volume(grid, group, from) <= u32.max_value()
+      }
+    } by {
+      volume_comes_after(grid, group, first, to)
+    }
+  }
+}
+
+proof fn volume_comes_after(grid: Grid, group: Group, first: Int, end: Int) {
+  require group.is_from(first)
+  decreases end
+  claim volume(grid, group, end) <= max(end - first, 0)
+
+  if end > 0 {
+    volume_comes_after(grid, group, first, end - 1)
+    prove run_of(grid, end - 1) < end
+    prove if group.has(run_of(grid, end - 1)) { run_of(grid, end - 1) >= max(first, 0) }
+  }
+}

@@ -180,3 +180,75 @@ internal proof fn tree_weighs_its_root(cells: [u32], root: Int, end: Int) {
     prove cells[..end][..end - 1] == cells[..end - 1]
   }
 }
+
+// Whether a run's root is `first` or a later run.
+spec fn is_rooted_from(cells: [u32], base: Int, first: Int, run: Int) -> Bool {
+  decreases run - base
+  claim if result { run >= first }
+
+  if base <= run < base + cells.size and base <= cells[run - base] < run {
+    is_rooted_from(cells, base, first, cells[run - base])
+  } else if base <= run < base + cells.size {
+    min(cells[run - base], run) >= first
+  } else {
+    run >= first
+  }
+}
+
+spec fn trees_from(cells: [u32], base: Int, first: Int) -> Group {
+  opaque
+  Group {
+    members: range_list(0, base + cells.size).map(run => is_rooted_from(cells, base, first, run)),
+  }
+}
+
+proof fn later_trees_are_whole(cells: [u32], base: Int, first: Int) {
+  spec group = trees_from(cells, base, first)
+
+  require 0 <= base <= first <= base + cells.size
+
+  claim is_whole(cells, base, group) and group.is_from(first)
+  claim every i, cell in cells {
+    if cell >= base + i >= first { group.has(base + i) }
+  }
+
+  prove every run in 0..base + cells.size {
+    group.has(run) == is_rooted_from(cells, base, first, run)
+  }
+}
+
+proof fn weight_has_both(cells: [u32], base: Int, group: Group, a: Int, b: Int) {
+  require a != b
+  claim weight(cells, base, group)
+    >= (if 0 <= a < cells.size { own_weight(cells[a], base + a, group) } else { 0 })
+      + (if 0 <= b < cells.size { own_weight(cells[b], base + b, group) } else { 0 })
+
+  if cells.size > 0 { weight_has_both(cells[..cells.size - 1], base, group, a, b) }
+}
+
+proof fn sizes_have_room(cells: [u32], base: Int, first: Int, later: Int) {
+  require is_light(cells, base), 0 <= base <= first < later < base + cells.size
+  require cells[first - base] >= first, cells[later - base] >= later
+  claim cells[first - base] + (cells[later - base] - later + 1) < u32.max_value()
+
+  spec group = trees_from(cells, base, first)
+  later_trees_are_whole(cells, base, first)
+  weight_has_both(cells, base, group, first - base, later - base)
+  prove group.is_from(u32(first)) and group.has_room(weight(cells, base, group))
+}
+
+proof fn root_has_room(cells: [u32], base: u32, at: Int, voxels: u32) {
+  require 0 <= at < cells.size, cells[at] >= base + at
+  require every group: Group {
+    if is_whole(cells, base, group) {
+      group.has_room(weight(cells, base, group) + group.share(base + at, voxels))
+    }
+  }
+
+  claim cells[at] + voxels < u32.max_value()
+
+  spec later = trees_from(cells, base, base + at)
+  later_trees_are_whole(cells, base, base + at)
+  weight_has_both(cells, base, later, at, -1)
+  prove later.is_from(u32(base + at)) and later.has_room(weight(cells, base, later) + voxels)
+}

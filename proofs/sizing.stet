@@ -8,7 +8,7 @@ spec fn is_flat(cells: [u32], base: Int, done: Int) -> Bool {
 }
 
 spec fn are_unmeasured(cells: [u32], base: Int, from: Int) -> Bool {
-  every i in max(from, 0)..cells.size { cells[i] <= base + i }
+  every i in max(from, 0)..cells.size { base <= cells[i] <= base + i }
 }
 
 spec fn is_flattened(cells: [u32], start: [u32], base: Int, from: Int, done: Int) -> Bool {
@@ -80,6 +80,8 @@ spec fn is_credited(
 
 // What the first few of the listed lengths will add to the group's roots.
 spec fn pending(roots: [u32], lengths: [u32], base: Int, group: Group, count: Int) -> Int {
+  claim result >= 0
+
   if count <= 0 or count > min(roots.size, lengths.size) { return 0 }
 
   pending(roots, lengths, base, group, count - 1)
@@ -150,7 +152,7 @@ spec fn is_measured_up_to(grid: Grid, cells: [u32], linked: [u32], first: Int, a
     and is_flat(cells, base, done)
     and every group: Group {
       is_whole(cells, base, group) == is_whole(linked, base, group)
-        and if is_whole(linked, base, group) {
+        and if is_whole(cells[..done], base, group) {
           weight(cells[..done], base, group) == volume(grid, group, at) - volume(grid, group, first)
         }
     }
@@ -439,5 +441,278 @@ proof fn window_is_measured(
   prove earlier[..to][..from] == earlier[..from]
   forest.forest_splits(cells, base, to)
   forest.forest_splits(earlier, base, to)
+  forest.forest_splits(earlier[..to], base, from)
   prove is_flat(cells, base, to)
+}
+
+// Each run has at least one voxel.
+spec fn is_rising(reached: [u16], count: Int) -> Bool {
+  0 <= count < reached.size and reached[0] >= 1 and every later in 0..=count {
+    every i in 0..later { reached[i] < reached[later] }
+  }
+}
+
+// The sizes will still fit once the window's voxels have been added.
+spec fn has_room(cells: [u32], base: Int, from: Int, reached: [u16]) -> Bool {
+  require 0 <= from <= cells.size
+
+  every group: Group {
+    if is_whole(cells, base, group) {
+      group.has_room(
+        weight(cells[..from], base, group) + covered(reached, base + from, group, cells.size - from)
+      )
+    }
+  }
+}
+
+spec fn is_credit_light(
+  flat: [u32],
+  base: Int,
+  from: Int,
+  reached: [u16],
+  group: Group,
+  count: Int,
+) -> Bool {
+  group.has_room(weight(flat, base, group) + credit(flat, base, from, reached, group, count))
+}
+
+spec fn are_credits_light(flat: [u32], base: Int, from: Int, reached: [u16], count: Int) -> Bool {
+  every group: Group {
+    if is_whole(flat, base, group) {
+      every i in 0..=count { is_credit_light(flat, base, from, reached, group, i) }
+    }
+  }
+}
+
+spec fn is_pending_light(cells: [u32], base: Int, roots: [u32], lengths: [u32]) -> Bool {
+  every group: Group {
+    if is_whole(cells, base, group) {
+      group.has_room(weight(cells, base, group) + pending(roots, lengths, base, group, roots.size))
+    }
+  }
+}
+
+proof fn growth_keeps_trees(cells: [u32], flat: [u32], base: Int, done: Int) {
+  require is_grown(cells, flat, base, done)
+  claim every group: Group { is_whole(cells, base, group) == is_whole(flat, base, group) }
+}
+
+proof fn credit_grows(
+  flat: [u32],
+  base: Int,
+  from: Int,
+  reached: [u16],
+  group: Group,
+  i: Int,
+  count: Int,
+) {
+  require 0 <= i <= count < reached.size, every k in 0..count { reached[k] < reached[k + 1] }
+  decreases count
+  claim credit(flat, base, from, reached, group, i)
+    <= credit(flat, base, from, reached, group, count)
+
+  if i < count { credit_grows(flat, base, from, reached, group, i, count - 1) }
+}
+
+proof fn credit_has_room(start: [u32], flat: [u32], base: Int, from: Int, reached: Numbers) {
+  spec count = flat.size - from
+
+  require 0 <= from <= start.size, is_flattened(flat, start, base, from, flat.size)
+  require is_rising(reached, count), has_room(start, base, from, reached)
+
+  claim are_credits_light(flat, base, from, reached, count)
+  claim every group: Group {
+    if is_whole(flat, base, group) {
+      group.has_room(
+        weight(flat, base, group)
+          + credit(flat, base, from, reached, group, count)
+          + group.share(base + from - 1, reached[0] - 1)
+      )
+    }
+  }
+
+  prove flat[..from] == start[..from] and flat[..flat.size] == flat
+  prove every group: Group {
+    if is_whole(flat, base, group) {
+      group.has_room(
+        weight(flat, base, group)
+          + credit(flat, base, from, reached, group, count)
+          + group.share(base + from - 1, reached[0] - 1)
+      )
+    }
+  } by {
+    credit_covers(flat, base, from, reached, group, count)
+  }
+
+  prove every group: Group {
+    every i in 0..=count {
+      if is_whole(flat, base, group) { is_credit_light(flat, base, from, reached, group, i) }
+    }
+  } by {
+    credit_grows(flat, base, from, reached, group, i, count)
+  }
+}
+
+proof fn rows_have_room(flat: [u32], base: Int, from: Int, reached: Numbers, whole: Int) {
+  require 0 <= whole <= flat.size - from < reached.size,
+    are_credits_light(flat, base, from, reached, flat.size - from)
+  claim are_credits_light(flat, base, from, reached[..whole + 1], whole)
+
+  prove every group: Group {
+    every i in 0..=whole {
+      if is_whole(flat, base, group) {
+        is_credit_light(flat, base, from, reached[..whole + 1], group, i)
+      }
+    }
+  } by {
+    credit_reads_no_further(flat, base, from, reached, whole + 1, i)
+    prove is_credit_light(flat, base, from, reached, group, i)
+  }
+}
+
+proof fn pending_has_room(
+  flat: [u32],
+  cells: [u32],
+  base: Int,
+  from: Int,
+  reached: [u16],
+  roots: [u32],
+  lengths: [u32],
+  count: Int,
+) {
+  require reached.size > 0, are_credits_light(flat, base, from, reached, reached.size - 1)
+  require are_listed(cells, flat, base, from, reached, reached.size - 1, roots, lengths, count)
+  claim is_pending_light(cells, base, roots[..count], lengths[..count])
+
+  growth_keeps_trees(cells, flat, base, from + reached.size - 1)
+  same_are_pending(roots, lengths, roots[..count], lengths[..count], base, count)
+  prove every group: Group {
+    if is_whole(flat, base, group) {
+      is_credit_light(flat, base, from, reached, group, reached.size - 1)
+    }
+  }
+}
+
+proof fn pending_grows(roots: [u32], lengths: [u32], base: Int, group: Group, i: Int, count: Int) {
+  require 0 <= i <= count <= min(roots.size, lengths.size)
+  decreases count
+  claim pending(roots, lengths, base, group, i) <= pending(roots, lengths, base, group, count)
+
+  if i < count { pending_grows(roots, lengths, base, group, i, count - 1) }
+}
+
+proof fn next_length_has_room(
+  cells: [u32],
+  start: [u32],
+  base: Int,
+  roots: [u32],
+  lengths: [u32],
+  i: Int,
+) {
+  require roots.size == lengths.size,
+    0 <= i < roots.size,
+    is_pending_light(start, base, roots, lengths)
+  require every root in roots { root < start.size and start[root] >= base + root }
+  require are_added(cells, start, base, roots, lengths, i)
+  claim every group: Group {
+    if is_whole(cells, base, group) {
+      group.has_room(weight(cells, base, group) + group.share(base + roots[i], lengths[i]))
+    }
+  } by {
+    growth_keeps_trees(cells, start, base, cells.size)
+    pending_grows(roots, lengths, base, group, i + 1, roots.size)
+  }
+}
+
+proof fn reached_rises(
+  grid: Grid,
+  window: Window,
+  reached: Numbers,
+  at: Int,
+  count: Int,
+  i: Int,
+  later: Int,
+) {
+  spec end = 64 * window.word_count
+
+  require window.is_at(grid, at, count),
+    is_reached(window, reached),
+    0 <= i < later <= window.run_count
+
+  claim reached[i] < reached[later]
+
+  spec (from, to) = (bits.place(window.starts, i, end), bits.place(window.starts, later, end))
+  prove from < to by {
+    if to <= from { bits.ones_grow(window.starts, to, from) }
+  }
+
+  bits.ones_grow(window.empty, from + 1, to)
+  prove reached[i] == ones(window.empty, from + 1)
+  prove if later < window.run_count {
+    bit(window.empty, to) and reached[later] == ones(window.empty, to + 1)
+  }
+}
+
+// A slab's first window doesn't begin inside a run.
+proof fn run_is_inside(
+  grid: Grid,
+  window: Window,
+  reached: Numbers,
+  first: Int,
+  at: Int,
+  count: Int,
+) {
+  require window.is_at(grid, at, count), is_reached(window, reached), first <= at
+  require starts_row(first, grid.shape.width), reached[0] > 1
+  claim window.first_run > started(grid, first)
+
+  spec start = bits.place(window.starts, 0, 64 * window.word_count)
+  prove ones(window.starts, start) == 0 and ones(window.empty, start) > 0 by {
+    if window.run_count > 0 {
+      prove bit(window.empty, start) and reached[0] == ones(window.empty, start + 1)
+    }
+  }
+
+  spec pore = bits.place(window.empty, 0, start)
+  bits.ones_grow(window.starts, pore + 1, start)
+  prove pore < count and grid.is_pore(at + pore) and ones(window.starts, pore + 1) == 0
+  numbering.row_starts_its_runs(grid, first, at + pore)
+}
+
+proof fn window_has_room(
+  grid: Grid,
+  window: Window,
+  linked: [u32],
+  cells: [u32],
+  reached: Numbers,
+  first: Int,
+  at: Int,
+  count: Int,
+  end: Int,
+) {
+  spec base = started(grid, first)
+  spec from = started(grid, at) - base
+  spec to = started(grid, at + count) - base
+
+  require window.is_at(grid, at, count),
+    is_reached(window, reached),
+    starts_row(first, grid.shape.width)
+  require first <= at, at + count <= end, cells.size == started(grid, end) - base
+  require is_measured_up_to(grid, cells, linked, first, at)
+
+  claim from <= to <= cells.size and has_room(cells[..to], base, from, reached)
+  claim is_rising(reached, to - from) and (reached[0] == 1 or from > 0)
+
+  reached_is_volume(grid, window, reached, at, count)
+  numbering.started_grows(grid, at + count, end)
+  contacts.volume_has_room(grid, first, at + count)
+  forest.forest_splits(cells[..to], base, from)
+  prove cells[..to][..from] == cells[..from]
+  prove every later in 0..=window.run_count {
+    every i in 0..later { reached[i] < reached[later] }
+  } by {
+    reached_rises(grid, window, reached, at, count, i, later)
+  }
+
+  if reached[0] > 1 { run_is_inside(grid, window, reached, first, at, count) }
 }
