@@ -13,7 +13,7 @@
    touches both the top and the bottom.
 4. Labels and reports are the same for any number of threads and any thickness of slab.
 5. A hundred million voxels take seconds, and little memory beyond one label each, however many
-   regions they hold.
+   regions they hold and however those wind.
 6. The same recipe always makes the same puck, on any number of threads.
 
 ## Other rules
