@@ -60,18 +60,9 @@ internal simd fn District.of(offsets: [u32], sizes: [u32]) -> District {
   while small[from..].find(large_mark) is some(skipped) {
     invariant 0 <= from <= entries.size and large == only_large(entries[..from])
 
-    prove every i in from..from + skipped { small[i] != large_mark } by {
-      prove small[from..][i - from] != large_mark
-    }
-
     proof small_are_skipped(entries, from, from + skipped)
-    proof one_more_entry(entries, from + skipped)
     large.push(Entry { offset: u16(offsets[from + skipped]), size: sizes[from + skipped] })
     from += skipped + 1
-  }
-
-  prove every i in from..entries.size { small[i] != large_mark } by {
-    prove small[from..][i - from] != large_mark
   }
 
   proof small_are_skipped(entries, from, entries.size)
@@ -107,13 +98,10 @@ internal fn District.size_at(self, offset: Int) -> Int {
 
   claim never panics
 
-  proof large_are_in_order(@entries)
-
   // Most voxels are in large regions, and there are few of those to search.
   at = @large.partition_point(large => large.offset < offset)
   if @large.get(at) is some(large) and large.offset == offset { return large.size }
 
-  prove every large in @large { large.offset != offset }
   @sizes[@offsets.partition_point(other => other < offset)]
 }
 

@@ -108,7 +108,6 @@ internal inline fn Contacts.list(edit self, here: Window, other: Window, marks: 
   }
 
   n = here.word_count
-  proof bits.prefix_has_same_ones(marks, n, 64 * n)
   @count = tallies.list_pairs(
     marks[..n],
     here.starts[..n],

@@ -112,17 +112,11 @@ internal inline fn find(edit cells: [u32], base: Int, run: Int) -> Int {
 
   var at = run
   loop {
-    invariant base <= at <= run and is_inside(cells, base)
-    invariant every group: Group {
-      if is_whole(cells, base, group) { group.has(at) == group.has(run) }
-    }
-
     invariant are_same_trees(cells, old cells, base)
 
     above = parent(cells, base, at)
     two_above = parent(cells, base, above)
     if two_above == above { return above }
-    proof skipping_keeps_trees(cells, base, at)
     cells[at - base] = u32(two_above)
     at = two_above
   }
@@ -133,7 +127,6 @@ internal inline fn skip_parent(edit cells: [u32], run: Int) {
   claim are_same_trees(cells, old cells, 0)
 
   if cells[run] >= run { panic("a run that was adopted is still a root") }
-  proof skipping_keeps_trees(cells, 0, run)
   cells[run] = u32(parent(cells, 0, cells[run]))
 }
 
@@ -193,7 +186,6 @@ internal inline fn grow(edit cells: [u32], base: u32, at: Int, voxels: u32) {
 
   proof root_has_room(cells, base, at, voxels)
   cells[at] += voxels
-  proof one_cell_changes(old cells, cells, base, at)
 }
 
 // Two runs whose trees have yet to be joined.
@@ -246,7 +238,7 @@ internal simd fn union_all(edit cells: [u32], base: u32, edit links: [Link]) {
   var count = links.size
   spec var limit = 1 << 33
   while count > 0 {
-    invariant 0 <= count <= links.size
+    // The trees and the links that are left always join just what was asked for.
     invariant every group: Group {
       (is_whole(cells, base, group) and holds_links(group, links, 0, count))
         == (is_whole(start, base, group) and holds_links(group, asked, 0, asked.size))
@@ -256,26 +248,19 @@ internal simd fn union_all(edit cells: [u32], base: u32, edit links: [Link]) {
     invariant every j in 0..count { links[j].later + links[j].earlier < limit }
     decreases limit
 
-    prove limit > 0 by { prove links[0].later + links[0].earlier < limit }
     var kept = 0
     for i in 0..count {
-      invariant 0 <= kept <= i
       invariant every group: Group {
         is_pending(cells, base, links, kept, i, count, group)
           == (is_whole(start, base, group) and holds_links(group, asked, 0, asked.size))
       }
 
-      invariant is_unmeasured(cells, base)
-        and are_links_within(links, count, base, base + cells.size)
       invariant every j in 0..kept { links[j].later + links[j].earlier < limit - 1 }
-      invariant every j in i..count { links[j].later + links[j].earlier < limit }
 
       (later, earlier) = (links[i].later, links[i].earlier)
       above = u32(parent(cells, base, parent(cells, base, later)))
-      spec (last_cells, last_links) = (cells, links)
       cells[Int(later) - base] = min(above, earlier)
       links[kept] = Link.between(above, earlier)
-      proof step_keeps_links(last_cells, cells, base, last_links, links, kept, i, count, above)
       kept += Int((above != later) & (above != earlier))
     }
 

@@ -38,17 +38,14 @@ internal fn link(numbering: Numbering, edit cells: [u32], first: Int, end: Int) 
   claim never panics
 
   (width, layer_size) = (numbering.grid.shape.width, numbering.grid.shape.layer_size())
-  proof contacts.layer_has_rows(grid.shape, first)
   base = u32(numbering.runs_before(first))
   var near = Neighbourhood {}, marks = Marks {}, touching = Contacts(end - first)
   var parents: Numbers = [0; tallies.room]
   var links = List.filled(min(end - first, window_size), Link.between(0, 0))
   var at = first
   while at < end {
-    invariant first <= at <= end and base <= started(grid, at) <= base + cells.size
     invariant is_linked(grid, cells[..started(grid, at) - base], first, at)
     invariant near.is_ready(grid, first, at) and marks.is_ready(grid, at)
-    invariant touching.room() == links.size and links.size == min(end - first, window_size)
 
     // The first row has nothing behind it, and the first layer nothing above. So a window stops
     // where those end, and until then their neighbours stay as they began, all solid.
@@ -59,7 +56,6 @@ internal fn link(numbering: Numbering, edit cells: [u32], first: Int, end: Int) 
     near.here.read(numbering, at, count)
     if sees_behind { near.behind.read(numbering, at - width, count) }
     if sees_above { near.above.read(numbering, at - layer_size, count) }
-    prove near.shows(grid, first, at, count)
     marks.find(numbering.grid, at, count, near)
     proof marks_are_enough(grid, near, marks, first, at, count)
     proof firsts_are_counted(grid, near, marks, first, at, count)
@@ -76,9 +72,6 @@ internal fn link(numbering: Numbering, edit cells: [u32], first: Int, end: Int) 
     proof firsts_are_planted(near, marks, parents, earlier, reached, base)
     shorten(edit reached, base, from)
 
-    spec high = u32(started(grid, at + count))
-    prove contacts.are_within(near.here, near.above, marks.other_above, base, high)
-    prove contacts.are_within(near.here, near.behind, marks.other_behind, base, high)
     touching.list(near.here, near.above, marks.other_above)
     unite(edit reached, base, touching, edit links)
     touching.list(near.here, near.behind, marks.other_behind)
@@ -220,13 +213,7 @@ simd fn plant_rows(edit own: [u32], first_runs: (u32, u32, u32), parents: [u16])
     invariant at % lanes == 0 and every i in 0..at { own[i] == listed_run(parents[i], first_runs) }
 
     var row = rows.widen(parents, at)
-    for k in 0..lanes {
-      invariant every j in 0..lanes {
-        row[j] == if j < k { listed_run(parents[at + j], first_runs) } else { parents[at + j] }
-      }
-
-      row[k] = parent_run(row[k], first_runs)
-    }
+    for k in 0..lanes { row[k] = parent_run(row[k], first_runs) }
 
     rows.store(edit own, at, row)
   }
@@ -249,9 +236,7 @@ simd fn shorten(edit cells: [u32], base: u32, from: Int) {
   rows.each_unrolled(cells.size, from, cells.size, at => {
     invariant is_unmeasured(cells, base) and forest.are_same_trees(cells, old cells, base)
 
-    spec longer = cells
     cells[at] = cells[Int(cells[Int(cells[at]) - base]) - base]
-    proof shortening_keeps_trees(longer, cells, base, at)
   })
 }
 
@@ -267,7 +252,6 @@ simd fn unite(edit cells: [u32], base: u32, touching: Contacts, edit links: [Lin
 
   var count = 0
   for i, pair in touching.listed() {
-    invariant 0 <= count <= i and forest.are_links_within(links, count, base, base + cells.size)
     invariant every group: Group {
       if is_whole(cells, base, group) {
         holds_links(group, links, 0, count) == touching.are_held(group, i)
@@ -275,22 +259,10 @@ simd fn unite(edit cells: [u32], base: u32, touching: Contacts, edit links: [Lin
     }
 
     (run, other) = touching.runs(pair, base)
-    spec earlier = links
     links[count] = Link.between(cells[run], cells[other])
-    prove every group: Group {
-      if is_whole(cells, base, group) {
-        touching.is_held(group, pair) == (group.has(cells[run]) == group.has(cells[other]))
-      }
-    }
 
-    proof link_is_added(earlier, links, count, cells[run], cells[other])
-    proof contacts.one_more_is_held(touching, i)
     count += Int(cells[run] != cells[other])
   }
 
-  spec listed = links
   forest.union_all(edit cells, base, edit links[..count])
-  prove every group: Group {
-    holds_links(group, listed[..count], 0, count) == holds_links(group, listed, 0, count)
-  }
 }

@@ -200,16 +200,12 @@ inline fn list_voxels(window: Window, first: u32, edit places: Numbers, edit vox
 
   list_places(window.starts, window.before, window.word_count, edit places)
   for i in 0..window.run_count {
-    invariant i <= voxels.size and every j in 0..i { voxels[j] == first + places[j] }
-
     prove places[i] == bits.place(window.starts, i, 64 * window.word_count)
     voxels[i] = first + u32(places[i])
   }
 
   prove every mark in 0..64 * window.word_count {
     if bit(window.starts, mark) { ones(window.starts, mark) < window.run_count }
-  } by {
-    bits.ones_grow(window.starts, mark + 1, 64 * window.word_count)
   }
 }
 

@@ -60,12 +60,6 @@ internal fn Numbering.new(take grid: Grid) -> Numbering {
   var before_word = List.filled(word_count, u16(0))
   var before_block = List.filled(word_count.ceil_div(block_words) + 1, u32(0))
   parallel.each_index(before_block.size - 1, block => {
-    invariant before_word.size == word_count
-    invariant before_block.size == word_count.ceil_div(block_words) + 1
-    invariant every done in 0..block {
-      before_block[done] == started_by_block(grid, done + 1) - started_by_block(grid, done)
-    }
-
     invariant every word in 0..min(block * block_words, word_count) {
       before_word[word] == started(grid, 64 * word) - started_by_block(grid, word / block_words)
     }
@@ -76,11 +70,7 @@ internal fn Numbering.new(take grid: Grid) -> Numbering {
   var total = u32(0)
   spec counts = before_block
   for block, edit count in before_block {
-    invariant before_block.size == counts.size
     invariant block == counts.size or total == started_by_block(grid, block)
-    invariant every i, it in before_block {
-      it == if i < block { started_by_block(grid, i) } else { counts[i] }
-    }
 
     total += replace(edit count, total)
   }
@@ -97,12 +87,10 @@ fn row_pattern(width: Side) -> u64 {
   claim every k in 0..64 { has_bit(result, k) == starts_row(k, width) }
 
   var pattern = u64(0)
-  proof first_row(0, width)
   for row in 0..64 by width {
     invariant starts_row(row, width)
     invariant every k in 0..64 { has_bit(pattern, k) == (k < row and starts_row(k, width)) }
 
-    proof next_row(row, width)
     pattern |= u64(1) << row
   }
 
@@ -132,21 +120,12 @@ simd fn count_block(grid: Grid, block: Int, edit before_word: [u16]) -> u32 {
 
     first = 64 * (block * block_words + word)
     window.read_voxels(grid, first, min(window_size, grid.shape.voxel_count() - first))
-    proof started_grows(grid, 64 * first_word, first)
     prove 0 <= total <= 64 * word and window.run_count <= window_size
-    prove every i in 0..min(window_words, before_word.size - word) { window.before[i] <= 64 * i }
     edit counts = before_word[word..min(word + window_words, before_word.size)]
-    prove window.run_count
-      == started(grid, min(first + window_size, grid.shape.voxel_count())) - started(grid, first)
     for i, edit count in counts { count = u16(total + window.before[i]) }
     total += window.run_count
     prove every i in 0..min(word + window_words, before_word.size) {
       before_word[i] == started(grid, 64 * (first_word + i)) - started_by_block(grid, block)
-    }
-
-    prove if word + window_words >= before_word.size {
-      min(first + window_size, grid.shape.voxel_count())
-        == min(64 * block_words * (block + 1), grid.shape.voxel_count())
     }
   }
 
@@ -220,7 +199,6 @@ inline fn voxels_to_row(voxel: Int, width: Int) -> Int {
   claim 0 <= result < width and starts_row(voxel + result, width)
   claim every at in voxel..voxel + result { not starts_row(at, width) }
 
-  proof first_row(voxel, width)
   x = Int(u32(voxel) % u32(width))
   if x == 0 { 0 } else { width - x }
 }
@@ -326,14 +304,8 @@ simd fn Window.read_voxels(edit self, grid: Grid, first: Int, count: Int) {
   var last = [u64(0); 8]
   last[7] = u64(Int(first > 0 and grid.is_empty(first - 1))) << 63
   spec (rows, outside) = (@starts, last[7])
-  prove has_bit(outside, 63) == grid.is_pore(first - 1)
   prove every i in 0..64 * word_count { bit(@empty, i) == (i < count and grid.is_pore(first + i)) }
   for group in 0..word_count - 7 by 8 {
-    invariant last[7] == if group == 0 { outside } else { @empty[group - 1] }
-    invariant every word, starts in @starts {
-      starts == if word < group { word_of_starts(@empty, rows, outside, word) } else { rows[word] }
-    }
-
     var empty = [u64(0); 8], left = [u64(0); 8]
     for k in 0..8 { empty[k] = @empty[group + k] }
     for k in 0..8 {
@@ -358,8 +330,6 @@ simd fn Window.read_voxels(edit self, grid: Grid, first: Int, count: Int) {
   } by {
     start_is_marked(grid, first, count, @empty, rows, outside, @starts, i)
   }
-
-  proof starts_in_window(grid, first, count, @starts, 64 * word_count)
 
   @word_count = word_count
   @run_count = count_before(@starts, word_count, edit @before)

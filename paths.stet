@@ -21,7 +21,6 @@ internal proof fn place_is_known(shape: Shape, voxel: Int) {
 
   spec in_layer = at.y * shape.width + at.x
   prove 0 <= in_layer < shape.layer_size() and voxel == at.z * shape.layer_size() + in_layer
-  division_is_unique(voxel, shape.layer_size(), at.z, in_layer)
 }
 
 proof fn place_is_unique(shape: Shape, x: Int, y: Int, z: Int) {
@@ -32,7 +31,6 @@ proof fn place_is_unique(shape: Shape, x: Int, y: Int, z: Int) {
   claim at.x == x and at.y == y and at.z == z
 
   index_splits(z * shape.depth + y, x, shape.width)
-  index_splits(z, y, shape.depth)
 }
 
 // `b` is the voxel before `a` in its row, or the one behind it, or the one above it.
@@ -48,7 +46,6 @@ proof fn neighbours_are_next(shape: Shape, a: Int, b: Int) {
 
   next_is_one_step(shape, a, b)
   next_is_one_step(shape, b, a)
-  unfold are_neighbours(shape, a, b)
 }
 
 proof fn next_is_one_step(shape: Shape, a: Int, b: Int) {
@@ -96,10 +93,8 @@ proof fn next_is_linked_alike(grid: Grid, from: Int, a: Int, b: Int) {
   require grid.is_pore(a), grid.is_pore(b), comes_next_to(grid.shape, a, b)
   claim are_linked(grid, from, a) == are_linked(grid, from, b)
 
-  neighbours_are_next(grid.shape, a, b)
   neighbours_are_next(grid.shape, b, a)
   if are_linked(grid, from, a) { link_goes_on(grid, from, a, b) }
-  if are_linked(grid, from, b) { link_goes_on(grid, from, b, a) }
 }
 
 // Where a run starts, if that's before `end`.
@@ -120,7 +115,6 @@ internal proof fn pore_has_a_run(grid: Grid, from: Int, voxel: Int) {
   claim 0 <= run_of(grid, voxel) < started(grid, grid.shape.voxel_count())
   claim are_linked(grid, from, voxel) == are_linked(grid, from, start_of(grid, run_of(grid, voxel)))
 
-  numbering.started_grows(grid, voxel + 1, grid.shape.voxel_count())
   if starts_run(grid, voxel) {
     spec start = start_of(grid, run_of(grid, voxel))
     numbering.started_grows(
@@ -128,7 +122,6 @@ internal proof fn pore_has_a_run(grid: Grid, from: Int, voxel: Int) {
       min(start, voxel) + 1,
       max(max(start, voxel), min(start, voxel) + 1),
     )
-    prove start == voxel
   } else {
     pore_has_a_run(grid, from, voxel - 1)
     next_is_linked_alike(grid, from, voxel, voxel - 1)
@@ -167,16 +160,6 @@ proof fn linked_runs_are_sealed(grid: Grid, from: Int) {
   } by {
     next_is_linked_alike(grid, from, a, b)
   }
-
-  prove every a in 0..shape.voxel_count() { holds(grid, group, a, a - shape.layer_size()) } by {
-    prove comes_next_to(shape, a, a - shape.layer_size())
-  }
-
-  prove every a in 0..shape.voxel_count() {
-    if has_behind(shape, a) { holds(grid, group, a, a - shape.width) }
-  } by {
-    prove comes_next_to(shape, a, a - shape.width)
-  }
 }
 
 // No trail leads out of a sealed group.
@@ -205,7 +188,6 @@ proof fn trail_stays_inside(grid: Grid, group: Group, trail: Trail, a: Int, b: I
     spec (last, next) = (trail.voxels[steps - 1], trail.voxels[steps])
     trail_stays_inside(grid, group, trail, a, b, steps - 1)
     neighbours_are_next(grid.shape, last, next)
-    prove holds(grid, group, max(last, next), min(last, next))
   }
 }
 
@@ -232,7 +214,6 @@ internal proof fn label_is_unique(grid: Grid, voxel: Int, label: Int?, other: In
   claim label == other
 
   if label is some(name) { links_go_both_ways(grid, name, voxel) }
-  if other is some(name) { links_go_both_ways(grid, name, voxel) }
   if label is some(a) and other is some(b) {
     links_join(grid, a, voxel, b)
     links_join(grid, b, voxel, a)
@@ -250,6 +231,7 @@ internal proof fn labels_are_shared(grid: Grid, a: Int, b: Int, label: Int?, oth
       links_join(grid, name, a, b)
       label_is_unique(grid, b, label, other)
     } else if other == name {
+      // Then they'd be linked after all, by way of the voxel that they're named after.
       links_join(grid, a, name, b)
     }
   }
@@ -267,18 +249,15 @@ internal proof fn trees_are_regions(grid: Grid, cells: [u32], a: Int, b: Int) {
       and grid.is_pore(b)
       and root_under(grid, cells, a) == root_under(grid, cells, b))
 
-  unfold is_slab(grid, cells, 0, grid.shape.voxel_count())
   if are_linked(grid, a, b) {
     spec tree = forest.tree_of(cells, root_under(grid, cells, a))
     forest.tree_is_whole(cells, root_under(grid, cells, a))
     links_stay_inside(grid, tree, a, b)
     pore_has_a_run(grid, a, a)
-    pore_has_a_run(grid, a, b)
   } else if grid.is_pore(a) and grid.is_pore(b) {
     linked_runs_are_sealed(grid, a)
     pore_links_itself(grid, a)
     forest.root_is_inside(cells, linked_runs(grid, a), run_of(grid, a))
-    forest.root_is_inside(cells, linked_runs(grid, a), run_of(grid, b))
   }
 }
 
@@ -290,13 +269,11 @@ internal proof fn roots_are_names(grid: Grid, cells: [u32], voxel: Int) {
 
   claim is_name(grid, voxel) == (starts_run(grid, voxel) and run < cells.size and cells[run] >= run)
 
-  unfold is_slab(grid, cells, 0, grid.shape.voxel_count())
   if grid.is_pore(voxel) {
     pore_has_a_run(grid, voxel, voxel)
     if starts_run(grid, voxel) and cells[run] >= run {
       prove every earlier in 0..voxel { not are_linked(grid, earlier, voxel) } by {
         trees_are_regions(grid, cells, earlier, voxel)
-        numbering.started_grows(grid, earlier + 1, voxel)
       }
     } else {
       spec first = start_of(grid, root_under(grid, cells, voxel))
@@ -337,9 +314,7 @@ internal proof fn roots_have_sizes(grid: Grid, cells: [u32], name: Int) {
 
   unfold is_slab(grid, cells, 0, grid.shape.voxel_count())
   roots_are_names(grid, cells, name)
-  prove root_under(grid, cells, name) == root
   forest.tree_is_whole(cells, root)
   forest.tree_weighs_its_root(cells, root, cells.size)
   volume_is_count(grid, cells, name, grid.shape.voxel_count())
-  prove cells[..cells.size] == cells
 }

@@ -105,11 +105,11 @@ fn link_slabs(numbering: Numbering, slab_size: Int) -> List<u32> {
   bounds = numbering.bounds(slab_size)
   var cells = List.filled(numbering.run_count(), u32(0))
   parallel.parts(edit cells, bounds, (number, edit slab) => {
+    // The proof takes the slabs in order, and each leaves the earlier ones as they were.
     invariant 0 <= number < bounds.size and are_slabs(voxels, cells, slab_size, number)
 
     (first, end) = slab_ends(numbering.grid.shape, slab_size, number)
     spec earlier = cells
-    proof contacts.layer_has_rows(voxels.shape, first)
     linking.link(numbering, edit slab, first, end)
     sizing.measure(numbering, edit slab, first, end)
     proof seams.one_more_slab(voxels, earlier, slab, slab_size, number)
@@ -175,7 +175,6 @@ fn choose_slab_size(size: Shape, thickness: Thickness?) -> Int {
   asked = thickness
     else max(size.height.ceil_div(default_slab_count), smallest_default_slab / size.layer_size())
   layers = asked.clamp(size.height.ceil_div(most_slabs), size.height)
-  proof index_splits(layers, 0, size.layer_size())
   layers * size.layer_size()
 }
 

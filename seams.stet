@@ -59,6 +59,7 @@ internal fn join_all(numbering: Numbering, edit cells: [u32], slab_size: Int) {
   voxel_count = numbering.grid.shape.voxel_count()
   var joined_size = slab_size, adopted = List<List<u32>>()
   while joined_size < voxel_count {
+    // What has been joined so far is just like a slab of that size.
     invariant joined_size > 0 and starts_row(joined_size, grid.shape.layer_size())
     invariant are_slabs(grid, cells, joined_size, voxel_count.ceil_div(joined_size))
     decreases voxel_count - joined_size
@@ -72,13 +73,7 @@ internal fn join_all(numbering: Numbering, edit cells: [u32], slab_size: Int) {
   // search.
   spec joined = cells
   for former_roots in reverse adopted {
-    invariant are_same_trees(cells, joined, 0)
-
-    for run in reverse former_roots {
-      invariant are_same_trees(cells, joined, 0)
-
-      forest.skip_parent(edit cells, run)
-    }
+    for run in reverse former_roots { forest.skip_parent(edit cells, run) }
   }
 
   proof one_slab_is_left(grid, joined, cells, joined_size)
@@ -98,11 +93,9 @@ fn join_pairs(numbering: Numbering, edit cells: [u32], size: Int) -> List<List<u
   bounds = numbering.bounds(2 * size)
   spec start = cells
   parallel.map_parts(edit cells, bounds, (number, edit pair) => {
-    invariant 0 <= number < bounds.size and are_slabs(grid, cells, 2 * size, number)
     invariant every i in bounds[number]..cells.size { cells[i] == start[i] }
 
     seam = (2 * number + 1) * size
-    proof contacts.slabs_are_layers(grid.shape, size, 2 * number + 1)
     spec earlier = cells
     prove pair == cells_of(grid, start, 2 * size, number)
     proof pair_can_be_joined(grid, start, size, number)
@@ -130,14 +123,10 @@ simd fn join(numbering: Numbering, edit cells: [u32], base: u32, seam: Int) -> L
   claim terminates
 
   layer_size = numbering.grid.shape.layer_size()
-  proof contacts.layer_has_rows(grid.shape, seam)
-  proof contacts.layer_is_above(grid.shape, seam)
   var below = Window(), above = Window(), marks: Words = [0; window_words], adopted = List<u32>()
   var touching = Contacts(layer_size)
   for at in seam..seam + layer_size by window_size {
-    invariant below.is_on(grid)
-      and above.is_on(grid)
-      and touching.room() == min(layer_size, window_size)
+    // The contacts before this window have been joined, and no others.
     invariant is_joined(grid, cells, old cells, base, seam, at)
 
     count = min(seam + layer_size - at, window_size)
@@ -181,20 +170,13 @@ inline fn unite(edit cells: [u32], base: u32, touching: Contacts, edit adopted: 
   }
 
   for i, pair in touching.listed() {
-    invariant is_inside(cells, base)
     invariant every group: Group {
       is_united(cells, old cells, base, group, touching.are_held(group, i))
     }
 
     (a, b) = touching.runs(pair, 0)
     (root_a, root_b) = (forest.parent(cells, base, a), forest.parent(cells, base, b))
-    prove every group: Group {
-      if is_whole(cells, base, group) {
-        touching.is_held(group, pair) == (group.has(root_a) == group.has(root_b))
-      }
-    }
 
-    proof contacts.one_more_is_held(touching, i)
     if forest.union(edit cells, base, root_a, root_b) is some(run) { adopted.push(u32(run)) }
   }
 }

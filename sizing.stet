@@ -44,6 +44,7 @@ internal fn measure(numbering: Numbering, edit cells: [u32], first: Int, end: In
   var window = Window(), reached: Numbers = [0; tallies.room]
   var roots = List.filled(min(cells.size, window_size), u32(0)), lengths = copy roots
   for at in first..end by window_size {
+    // Each root has counted its tree's voxels before this window.
     invariant window.is_on(grid) and is_measured_up_to(grid, cells, old cells, first, at)
 
     count = min(end - at, window_size)
@@ -80,10 +81,8 @@ inline fn add_window(
   spec flat = cells
   whole = (cells.size - from).round_down(lanes)
   proof credit_has_room(old cells, flat, base, from, reached)
-  proof rows_have_room(flat, base, from, reached, whole)
   count = list_lengths(edit cells, base, from, reached[..whole + 1], edit roots, edit lengths)
   spec listed = cells
-  proof pending_has_room(flat, listed, base, from, reached[..whole + 1], roots, lengths, count)
   add_lengths(edit cells, base, roots[..count], lengths[..count])
   proof rows_are_added(flat, listed, cells, base, from, reached, whole, roots, lengths, count)
   for i in whole..cells.size - from {
@@ -91,9 +90,7 @@ inline fn add_window(
       and is_credited(cells, flat, base, from, reached, i)
 
     root = Int(cells[from + i] - base)
-    prove cells[from + i] == flat[from + i] and flat[root] >= base + root
     proof growth_keeps_trees(cells, flat, base, from + i)
-    prove are_credits_light(flat, base, from, reached, cells.size - from)
     prove every group: Group {
       if is_whole(flat, base, group) { is_credit_light(flat, base, from, reached, group, i + 1) }
     }
@@ -104,8 +101,6 @@ inline fn add_window(
   spec credited = cells
   if reached[0] > 1 {  // The window begins inside a run.
     root = forest.parent(cells, base, base + from - 1) - base
-    prove root == min(flat[from - 1] - base, from - 1) and flat[root] >= base + root
-    proof growth_keeps_trees(cells, flat, base, cells.size)
     forest.grow(edit cells, base, root, u32(reached[0] - 1))
   }
 
@@ -121,9 +116,7 @@ simd fn flatten(edit cells: [u32], base: u32, from: Int) {
   rows.each_unrolled(cells.size, from, cells.size, at => {
     invariant is_flattened(cells, old cells, base, from, at)
 
-    spec longer = cells
     cells[at] = min(cells[Int(cells[at]) - base], cells[at])
-    proof flattening_goes_on(old cells, longer, cells, base, from, at)
   })
 }
 

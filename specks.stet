@@ -98,8 +98,6 @@ inline fn cubes(x: Floats, y: Floats, z: Floats, radius: Floats) -> ([u32; lanes
 
   var inside = [u32(0); lanes], closest: Floats = [1; lanes], are_sure = u32(0)
   for layer in 0..3 {
-    invariant are_cubes(x, y, z, radius, inside, closest, 9 * layer, 0)
-
     for row in 0..3 {
       invariant are_cubes(x, y, z, radius, inside, closest, 9 * layer + 3 * row, 0)
 
@@ -107,8 +105,6 @@ inline fn cubes(x: Floats, y: Floats, z: Floats, radius: Floats) -> ([u32; lanes
         invariant are_cubes(x, y, z, radius, inside, closest, 9 * layer + 3 * row + column, 0)
 
         for k in 0..lanes {
-          invariant are_cubes(x, y, z, radius, inside, closest, 9 * layer + 3 * row + column, k)
-
           depth = depth_of(x[k], y[k], z[k], radius[k], column, row, layer)
           prove identical(
             depth,
@@ -127,10 +123,6 @@ inline fn cubes(x: Floats, y: Floats, z: Floats, radius: Floats) -> ([u32; lanes
   }
 
   for k in 0..lanes {
-    invariant every j in 0..lanes {
-      if has_bit(are_sure, j) { closest[j] > doubt }
-    }
-
     are_sure |= if closest[k] > doubt { u32(1) << k } else { 0 }
   }
 

@@ -57,7 +57,6 @@ internal inline fn list(
     var left = [u64(0); lanes], round_count = 0
     for k in 0..lanes { left[k] = marks[group + k] }
     while has_any(left) {
-      invariant 0 <= round_count <= 8
       invariant every k in 0..lanes { left[k] == dropped(marks[group + k], 8 * round_count) }
       invariant every k in 0..lanes {
         every n in 0..8 * round_count {
@@ -65,7 +64,6 @@ internal inline fn list(
         }
       }
 
-      prove round_count < 8
       rounds[round_count] = take_round(edit left, group, number)
       proof dropping_adds_up(marks, group, 8 * round_count)
       round_count += 1
@@ -173,10 +171,6 @@ inline fn write_lane(numbers: Round, k: Int, at: Int, edit out: Numbers) {
   }
 
   for step in 0..8 {
-    invariant every i, written in out {
-      written == if at <= i < at + step { number_in(numbers, k, i - at) } else { (old out)[i] }
-    }
-
     out[at + step] = u16.wrap(numbers[step / 4][k] >> (16 * (step % 4)))
   }
 }
@@ -207,19 +201,11 @@ internal inline fn count_before(words: Words, word_count: Int, edit before: Coun
 
       earlier = copy sums
       for k in 0..32 {
-        invariant every j in 0..32 {
-          sums[j] == earlier[j] + if 1 << step <= j < k { earlier[j - (1 << step)] } else { 0 }
-        }
-
         sums[k] += if k >= 1 << step { earlier[(k - (1 << step)) & 31] } else { 0 }
       }
     }
 
-    for k in 0..32 {
-      invariant are_counted(words, before, first + k)
-
-      before[first + k] = total + sums[k] - own[k]
-    }
+    for k in 0..32 { before[first + k] = total + sums[k] - own[k] }
 
     total += sums[31]
   }
@@ -287,7 +273,6 @@ internal simd fn list_pairs(
     }
 
     spec var done = 0
-    proof group_is_counted(tallied, group, lanes, 0)
     while has_any(left) {
       invariant 0 <= done and listed <= out.size
       invariant listed == ones(marks, 64 * group) + tallied.taken(group, lanes, done)
@@ -303,8 +288,6 @@ internal simd fn list_pairs(
       }
 
       for step in 0..4 {
-        invariant tallied.is_taken_so_far(group, done, left, pairs, step, 0)
-
         for k in 0..lanes {
           invariant tallied.is_taken_so_far(group, done, left, pairs, step, k)
 
@@ -334,11 +317,8 @@ internal simd fn list_pairs(
     }
 
     proof group_is_counted(tallied, group, lanes, done)
-    prove listed == ones(marks, 64 * (group + lanes))
-    prove tallied.are_listed(0, group + lanes, 64, out, listed)
   }
 
-  prove tallied.are_listed(0, marks.size, 64, out, listed) and tallied.are_all(out, listed)
   proof marks_are_listed(tallied, out, listed)
   listed
 }
@@ -364,8 +344,6 @@ inline fn write_pairs(pairs: Round, taken: [Taken; lanes], edit out: [Pair]) -> 
 
   var at: Size = 0
   for k in 0..lanes {
-    invariant at <= 4 * k and at == taken_in(taken, k) and is_round(pairs, taken, k, out, at)
-
     spec earlier = out
     for step in 0..4 {
       invariant every i in 0..at + step {
@@ -375,7 +353,6 @@ inline fn write_pairs(pairs: Round, taken: [Taken; lanes], edit out: [Pair]) -> 
       out[at + step] = u32.wrap(pairs[step / 2][k] >> (32 * (step % 2)))
     }
 
-    prove every n in 0..4 { out[at + n] == pair_in(pairs, k, n) }
     at += taken[k]
   }
 

@@ -124,7 +124,6 @@ proof fn first_is_exact(x: F64, reach: F64, middle: Int, passed: Int, width: Sid
   ends_are_close(x, reach, middle, passed + 1)
   keeps_sign(x - reach + 0.5, middle - passed, fraction + F64(passed), reach)
   keeps_sign(x - reach + 0.5, middle - (passed + 1), fraction + F64(passed + 1), reach)
-  truncates(x - reach + 0.5, middle - 1 - passed, width)
 }
 
 proof fn last_is_exact(x: F64, reach: F64, middle: Int, passed: Int, width: Side) {
@@ -139,7 +138,6 @@ proof fn last_is_exact(x: F64, reach: F64, middle: Int, passed: Int, width: Side
   ends_are_close(x, reach, middle, passed + 1)
   keeps_sign(x + reach + 0.5, middle + 1 + passed, reach, 1.0 - fraction + F64(passed))
   keeps_sign(x + reach + 0.5, middle + 1 + (passed + 1), reach, 1.0 - fraction + F64(passed + 1))
-  truncates(x + reach + 0.5, middle + 1 + passed, width)
 }
 
 proof fn keeps_sign(place: F64, whole: Int, a: F64, b: F64) {
@@ -152,15 +150,6 @@ proof fn keeps_sign(place: F64, whole: Int, a: F64, b: F64) {
   claim if a + 58.0 / unit <= b or a <= b - 58.0 / unit { place < F64(whole) }
 
   prove if b + 58.0 / unit <= a or b <= a - 58.0 / unit { place - F64(whole) >= 1.0 / unit }
-  prove if a + 58.0 / unit <= b or a <= b - 58.0 / unit { place - F64(whole) <= -1.0 / unit }
-
-  difference_orders(place, F64(whole))
-}
-
-proof fn difference_orders(a: F64, b: F64) {
-  require -200.0 <= a <= 4.5e9, -200.0 <= b <= 4.5e9
-  claim if a - b >= 1.0 / unit { a >= b }
-  claim if a - b <= -1.0 / unit { a < b }
 }
 
 // The exact arithmetic rounds too, most of all at the far end of the widest grid.
@@ -179,11 +168,6 @@ proof fn ends_are_close(x: F64, reach: F64, middle: Int, steps: Int) {
 proof fn reach_is_truncated(reach: F32) {
   require 0.0 <= reach <= 268_435_456.0
   claim (F64(reach.to_int_clamped(0, 16 << unit_bits)) - F64(reach)).abs() <= 1.0001
-}
-
-proof fn truncates(place: F64, whole: Int, width: Side) {
-  require -100 <= whole <= 1 << 34, F64(whole) <= place < F64(whole + 1)
-  claim place.to_int_clamped(0, width) == whole.clamp(0, width)
 }
 
 // The reach ends clear of two centres, which are one apart.
@@ -210,7 +194,6 @@ proof fn doubt_is_enough(x: F64, radius: F64) {
   claim F64(middle_of(x).0) == (x + 0.5).floor() and -21 <= middle_of(x).0 <= 4_300_000_001
 
   splits_at_floor(x + 0.5)
-  prove 1e-9 <= nearest <= 0.5
   doubt_is_rounded(radius, nearest)
   fraction_is_rounded(fraction)
 }
@@ -249,9 +232,6 @@ proof fn squares_are_close(radius: F64, dy: F64, dz: F64) {
     radius * radius - dz * dz - dy * dy,
     radius,
   )
-
-  prove 0.0 <= dy * dy <= 1.001 * (radius * radius)
-  prove 0.0 <= dz * dz <= 1.001 * (radius * radius)
 
   difference_is_close(radius * radius, radius * radius - dz * dz, dy * dy)
 }
@@ -352,21 +332,13 @@ proof fn stays_short(near: F64, exact: F64, centre: F64, nearest: F64, radius: F
   spec limit = centre - 60.0 / unit
   prove gap * centre >= radius * radius * (3.99 / unit)
   prove centre * centre >= 0.48 / unit
-  prove centre >= 0.00016
-  prove gap * limit >= radius * radius * (3.8 / unit)
-  prove 0.0 <= gap <= 18.0 and near.sqrt() <= limit - gap
   square_is_under(near, limit - gap, limit)
-  prove exact <= limit * limit
   prove exact.sqrt() <= limit + 0.5 / unit
 }
 
 proof fn square_is_under(square: F64, low: F64, high: F64) {
   require 0.0 <= square <= 256.0, square.sqrt() <= low <= high <= 18.0
   claim square <= low * high + 1e-11
-
-  prove square <= square.sqrt() * square.sqrt() + 1e-12
-  prove square.sqrt() * square.sqrt() <= low * square.sqrt() + 1e-12
-  prove low * square.sqrt() <= low * high + 1e-12
 }
 
 // The mask has the voxels between a row's ends, and isn't called sure if those are in doubt.

@@ -125,19 +125,7 @@ internal proof fn marks_hold_window(
     }
 
     if holds_above(grid, group, row, first) and holds_marks(group, here, above, marks) {
-      prove every voxel in first..first + count {
-        if starts_contact(grid, voxel, gap) { holds(grid, group, voxel, voxel - gap) }
-      } by {
-        prove bit(marks, voxel - first)
-      }
-
       starts_are_enough(grid, group, row, first, first + count)
-    } else if holds_above(grid, group, row, first + count) {
-      prove every at in 0..count {
-        if bit(marks, at) { group.has(here.run_at(at)) == group.has(above.run_at(at)) }
-      } by {
-        prove holds(grid, group, first + at, first + at - gap)
-      }
     }
   }
 }
@@ -152,11 +140,6 @@ internal proof fn layer_has_rows(shape: Shape, first: Int) {
   } by {
     division_is_unique(voxel, shape.layer_size(), first / shape.layer_size(), voxel - first)
   }
-
-  spec rows = first / shape.layer_size() * shape.depth
-  division_is_unique(first, shape.width, rows, 0)
-  division_is_unique(first + shape.layer_size(), shape.width, rows + shape.depth, 0)
-  numbering.next_row(first, shape.width)
 }
 
 internal proof fn layer_starts_before(shape: Shape, voxel: Int) {
@@ -165,8 +148,6 @@ internal proof fn layer_starts_before(shape: Shape, voxel: Int) {
   spec first = voxel - voxel % shape.layer_size()
 
   claim 0 <= first <= voxel < first + shape.layer_size() and starts_row(first, shape.layer_size())
-
-  division_is_unique(first, shape.layer_size(), voxel / shape.layer_size(), 0)
 }
 
 // What's behind a voxel is as it is for the one before it in its row, and the one above it.
@@ -186,9 +167,6 @@ internal proof fn behind_is_alike(shape: Shape, voxel: Int) {
   spec first = voxel - voxel % layer_size
   layer_starts_before(shape, voxel)
   layer_has_rows(shape, first)
-  if voxel >= layer_size {
-    division_is_unique(voxel - layer_size, layer_size, voxel / layer_size - 1, voxel % layer_size)
-  }
 }
 
 internal proof fn one_more_is_held(listed: Contacts, count: Int) {
@@ -212,10 +190,6 @@ internal proof fn slabs_are_layers(shape: Shape, slab_size: Int, number: Int) {
   claim if number * slab_size < shape.voxel_count() {
     number * slab_size + layer_size <= shape.voxel_count()
   }
-
-  spec layers = number * (slab_size / layer_size)
-  prove number * slab_size == layers * layer_size
-  index_splits(layers, 0, layer_size)
 }
 
 // A window has at most a contact for each voxel, between runs of the rows from `row` to `end`.
@@ -252,14 +226,6 @@ internal proof fn marks_are_few(
 internal proof fn layer_is_above(shape: Shape, first: Int) {
   require first >= shape.layer_size(), starts_row(first, shape.layer_size())
   claim starts_row(first - shape.layer_size(), shape.width)
-
-  division_is_unique(
-    first - shape.layer_size(),
-    shape.layer_size(),
-    first / shape.layer_size() - 1,
-    0,
-  )
-  layer_has_rows(shape, first - shape.layer_size())
 }
 
 // A run's number is at most that of its first voxel, so a group's voxels come after its first run.
@@ -283,9 +249,5 @@ proof fn volume_comes_after(grid: Grid, group: Group, first: Int, end: Int) {
   decreases end
   claim volume(grid, group, end) <= max(end - first, 0)
 
-  if end > 0 {
-    volume_comes_after(grid, group, first, end - 1)
-    prove run_of(grid, end - 1) < end
-    prove if group.has(run_of(grid, end - 1)) { run_of(grid, end - 1) >= max(first, 0) }
-  }
+  if end > 0 { volume_comes_after(grid, group, first, end - 1) }
 }

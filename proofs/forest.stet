@@ -6,31 +6,12 @@ internal proof fn skipping_keeps_trees(cells: [u32], base: Int, run: Int) {
   spec above = cells[run - base]
   spec skipped = cells.with_item_at(run - base, min(cells[above - base], above))
 
-  claim are_same_trees(skipped, cells, base) by {
-    prove every group: Group {
-      is_whole(skipped, base, group) == is_whole(cells, base, group)
-    } by {
-      prove skipped[above - base] == cells[above - base]
-      prove skipped[run - base] == min(cells[above - base], above)
-    }
-  }
+  claim are_same_trees(skipped, cells, base)
 }
 
 internal proof fn same_trees_weigh_the_same(cells: [u32], others: [u32], base: Int) {
   require are_same_trees(cells, others, base)
-  claim every group: Group { weight(cells, base, group) == weight(others, base, group) } by {
-    same_roots_weigh_the_same(cells, others, base, group)
-  }
-}
-
-proof fn same_roots_weigh_the_same(cells: [u32], others: [u32], base: Int, group: Group) {
-  require cells.size == others.size
-  require every i, cell in cells { cell == others[i] or max(cell, others[i]) < base + i }
-  claim weight(cells, base, group) == weight(others, base, group)
-
-  if cells.size > 0 {
-    same_roots_weigh_the_same(cells[..cells.size - 1], others[..cells.size - 1], base, group)
-  }
+  claim every group: Group { weight(cells, base, group) == weight(others, base, group) }
 }
 
 internal proof fn one_cell_changes(before: [u32], after: [u32], base: Int, at: Int) {
@@ -43,8 +24,6 @@ internal proof fn one_cell_changes(before: [u32], after: [u32], base: Int, at: I
 
   if at < before.size - 1 {
     one_cell_changes(before[..before.size - 1], after[..before.size - 1], base, at)
-  } else {
-    prove before[..at] == after[..at]
   }
 }
 
@@ -76,45 +55,6 @@ spec fn is_pending(
     and holds_links(group, links, next, count)
 }
 
-proof fn step_keeps_links(
-  cells: [u32],
-  new_cells: [u32],
-  base: Int,
-  links: [Link],
-  new_links: [Link],
-  kept: Int,
-  i: Int,
-  count: Int,
-  above: u32,
-) {
-  require 0 <= kept <= i < count <= links.size
-
-  spec later = links[i].later
-  spec earlier = links[i].earlier
-
-  require base <= later < base + cells.size
-
-  spec between = min(cells[later - base], later)
-
-  require base <= between, above == min(cells[between - base], between)
-  require new_cells == cells.with_item_at(later - base, min(above, earlier))
-  require new_links == links.with_item_at(kept, Link.between(above, earlier))
-
-  spec new_kept = kept + Int(above != later and above != earlier)
-
-  claim every group: Group {
-    is_pending(new_cells, base, new_links, new_kept, i + 1, count, group)
-      == is_pending(cells, base, links, kept, i, count, group)
-  } by {
-    prove new_cells[later - base] == min(above, earlier)
-    prove between == later or new_cells[between - base] == cells[between - base]
-    prove (is_whole(new_cells, base, group)
-        and (above == later or group.has(above) == group.has(earlier)))
-      == (is_whole(cells, base, group) and group.has(later) == group.has(earlier))
-    prove new_links[kept] == Link.between(above, earlier)
-  }
-}
-
 // The cells can be cut in two anywhere, and each part looked at alone.
 internal proof fn forest_splits(cells: [u32], base: Int, at: Int) {
   require 0 <= at <= cells.size
@@ -126,20 +66,6 @@ internal proof fn forest_splits(cells: [u32], base: Int, at: Int) {
   claim every group: Group {
     weight(cells, base, group)
       == weight(cells[..at], base, group) + weight(cells[at..], base + at, group)
-  } by {
-    weight_splits(cells, base, at, group)
-  }
-}
-
-proof fn weight_splits(cells: [u32], base: Int, at: Int, group: Group) {
-  require 0 <= at <= cells.size
-  claim weight(cells, base, group)
-    == weight(cells[..at], base, group) + weight(cells[at..], base + at, group)
-
-  if at < cells.size {
-    spec most = cells[..cells.size - 1]
-    weight_splits(most, base, at, group)
-    prove most[..at] == cells[..at] and most[at..] == cells[at..][..cells.size - at - 1]
   }
 }
 
@@ -154,10 +80,6 @@ internal proof fn tree_is_whole(cells: [u32], root: Int) {
   }
 
   claim is_whole(cells, 0, tree_of(cells, root))
-
-  prove every run in 0..cells.size {
-    tree_of(cells, root).has(run) == (root_of(cells, run) == root)
-  }
 }
 
 internal proof fn root_is_inside(cells: [u32], group: Group, run: Int) {
@@ -174,11 +96,7 @@ internal proof fn tree_weighs_its_root(cells: [u32], root: Int, end: Int) {
   claim weight(cells[..end], 0, tree_of(cells, root))
     == if root < end { cells[root] - root + 1 } else { 0 }
 
-  if end > 0 {
-    tree_weighs_its_root(cells, root, end - 1)
-    tree_is_whole(cells, root)
-    prove cells[..end][..end - 1] == cells[..end - 1]
-  }
+  if end > 0 { tree_weighs_its_root(cells, root, end - 1) }
 }
 
 // Whether a run's root is `first` or a later run.
@@ -211,10 +129,6 @@ proof fn later_trees_are_whole(cells: [u32], base: Int, first: Int) {
   claim every i, cell in cells {
     if cell >= base + i >= first { group.has(base + i) }
   }
-
-  prove every run in 0..base + cells.size {
-    group.has(run) == is_rooted_from(cells, base, first, run)
-  }
 }
 
 proof fn weight_has_both(cells: [u32], base: Int, group: Group, a: Int, b: Int) {
@@ -234,7 +148,6 @@ proof fn sizes_have_room(cells: [u32], base: Int, first: Int, later: Int) {
   spec group = trees_from(cells, base, first)
   later_trees_are_whole(cells, base, first)
   weight_has_both(cells, base, group, first - base, later - base)
-  prove group.is_from(u32(first)) and group.has_room(weight(cells, base, group))
 }
 
 proof fn root_has_room(cells: [u32], base: u32, at: Int, voxels: u32) {
@@ -247,8 +160,5 @@ proof fn root_has_room(cells: [u32], base: u32, at: Int, voxels: u32) {
 
   claim cells[at] + voxels < u32.max_value()
 
-  spec later = trees_from(cells, base, base + at)
   later_trees_are_whole(cells, base, base + at)
-  weight_has_both(cells, base, later, at, -1)
-  prove later.is_from(u32(base + at)) and later.has_room(weight(cells, base, later) + voxels)
 }

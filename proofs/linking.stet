@@ -161,12 +161,6 @@ spec fn Marks.are_above(self, near: Neighbourhood, base: Int) -> Bool {
 proof fn starts_are_empty(grid: Grid, window: Window, first: Int, count: Int, word: Int) {
   require window.shows(grid, first, count), 0 <= word < window.word_count
   claim window.starts[word] & ~window.empty[word] == 0
-
-  prove every k in 0..64 {
-    if has_bit(window.starts[word], k) { has_bit(window.empty[word], k) }
-  } by {
-    prove bit(window.starts, 64 * word + k) and not bit(window.empty, 64 * word + k)
-  }
 }
 
 proof fn single_bits_are_found() {
@@ -283,10 +277,6 @@ proof fn bridge_is_held(grid: Grid, group: Group, first: Int, voxel: Int) {
 
   contacts.behind_is_alike(grid.shape, voxel)
   contacts.layer_has_rows(grid.shape, first)
-  prove voxel - layer_size >= first + width
-  prove holds(grid, group, voxel - layer_size, voxel - layer_size - width)
-  prove holds(grid, group, voxel - width, voxel - width - layer_size)
-  prove holds(grid, group, voxel, voxel - layer_size)
 }
 
 // Any voxel that the search for a bridge looks at is held, once the rows before it are.
@@ -314,8 +304,8 @@ proof fn seen_is_held(
 
   search_behind(near, marks, i)
   mark_is_a_contact(grid, near, marks, first, at, count, i)
-  contacts.layer_has_rows(grid.shape, first)
   if marks.is_behind(i) {
+    // The contact is marked right here. Otherwise it's held by way of a neighbour.
     prove group.has(near.here.run_at(i)) == group.has(near.behind.run_at(i))
   } else if bit(near.above.empty, i) and bit(marks.corner, i) {
     prove at >= first + grid.shape.layer_size()
@@ -324,12 +314,8 @@ proof fn seen_is_held(
     search_behind(near, marks, i + 1)
     mark_is_a_contact(grid, near, marks, first, at, count, i + 1)
     start_behind_is_marked(grid, near, marks, first, at, count, i + 1)
-    prove not numbering.starts_run(grid, at + i + 1)
-    prove not numbering.starts_run(grid, at + i + 1 - width)
-    numbering.next_row(row, width)
     seen_is_held(grid, near, marks, group, first, at, count, row, i + 1)
     prove run_of(grid, at + i + 1) == run_of(grid, at + i)
-    prove run_of(grid, at + i + 1 - width) == run_of(grid, at + i - width)
   }
 }
 
@@ -362,12 +348,10 @@ proof fn marks_hold_behind(
       if contacts.starts_contact(grid, voxel, width) {
         start_behind_is_marked(grid, near, marks, first, at, count, i)
         search_behind(near, marks, i)
-        division_is_unique(voxel - voxel % width, width, voxel / width, 0)
         seen_is_held(grid, near, marks, group, first, at, count, voxel - voxel % width, i)
       } else {
         contacts.behind_is_alike(grid.shape, voxel)
         prove holds(grid, group, voxel - 1, voxel - 1 - width)
-        contacts.contact_goes_on(grid, group, voxel, width)
       }
     }
   }
@@ -396,10 +380,8 @@ proof fn marks_hold_above(
       }
     } by {
       mark_is_a_contact(grid, near, marks, first, at, count, voxel - at)
-      prove group.has(near.here.run_at(voxel - at)) == group.has(near.above.run_at(voxel - at))
     }
 
-    contacts.layer_has_rows(grid.shape, first)
     contacts.starts_are_enough(grid, group, first + layer_size, at, at + count)
   }
 }
@@ -423,7 +405,6 @@ proof fn sealed_holds_marks(
     }
   } by {
     mark_is_a_contact(grid, near, marks, first, at, count, i)
-    prove holds(grid, group, at + i, at + i - grid.shape.layer_size())
   }
 
   prove every i in 0..64 * near.here.word_count {
@@ -432,7 +413,6 @@ proof fn sealed_holds_marks(
     }
   } by {
     mark_is_a_contact(grid, near, marks, first, at, count, i)
-    prove holds(grid, group, at + i, at + i - grid.shape.width)
   }
 }
 
@@ -516,7 +496,6 @@ proof fn firsts_are_counted(
 
   spec end = 64 * near.here.word_count
   firsts_match_starts(near, marks, near.here.word_count)
-  prove tallies.are_counted(marks.firsts, near.here.before, near.here.word_count)
   prove every mark in 0..end {
     if bit(marks.first_above, mark) or bit(marks.first_behind, mark) {
       bit(marks.firsts, mark) and bit(marks.first_above, mark) != bit(marks.first_behind, mark)
@@ -577,44 +556,13 @@ proof fn firsts_are_planted(
         }
       } by {
         bits.ones_grow(marks.firsts, mark + 1, end)
-        prove cells[from + ones(marks.firsts, mark)] == marks.parent(near, mark)
       }
-
-      prove is_whole(earlier, base, group)
     }
   }
 
   prove every i in from..cells.size {
     cells[i] == marks.parent(near, bits.place(marks.firsts, i - from, end))
       and base + i == near.here.run_at(bits.place(marks.firsts, i - from, end))
-  }
-}
-
-proof fn shortening_keeps_trees(cells: [u32], shorter: [u32], base: Int, at: Int) {
-  require is_unmeasured(cells, base), 0 <= at < cells.size, base <= cells[at]
-
-  spec above = cells[at] - base
-
-  require base <= cells[above], shorter == cells.with_item_at(at, cells[cells[above] - base])
-
-  claim is_unmeasured(shorter, base) and forest.are_same_trees(shorter, cells, base)
-
-  prove every group: Group {
-    is_whole(shorter, base, group) == is_whole(cells, base, group)
-  } by {
-    prove shorter[at] == cells[cells[above] - base]
-    prove above == at or shorter[above] == cells[above]
-    prove above == at or shorter[cells[above] - base] == cells[cells[above] - base]
-  }
-}
-
-proof fn link_is_added(earlier: [Link], links: [Link], count: Int, a: u32, b: u32) {
-  require 0 <= count < earlier.size, links == earlier.with_item_at(count, Link.between(a, b))
-  claim every group: Group {
-    holds_links(group, links, 0, count + Int(a != b))
-      == (holds_links(group, earlier, 0, count) and group.has(a) == group.has(b))
-  } by {
-    prove links[count] == Link.between(a, b)
   }
 }
 
@@ -640,7 +588,6 @@ proof fn marks_are_within(
   claim marks.are_above(near, low)
   claim ones(marks.other_above, end) <= count and ones(marks.other_behind, end) <= count
 
-  contacts.layer_has_rows(grid.shape, first)
   numbering.runs_are_between(grid, first, at + count)
   numbering.started_grows(grid, first, at)
   prove every i in 0..end {
@@ -660,7 +607,6 @@ proof fn marks_are_within(
   }
 
   bits.ones_stop(marks.other_above, count, end)
-  bits.ones_stop(marks.other_behind, count, end)
 }
 
 proof fn parents_are_within(near: Neighbourhood, marks: Marks, parents: Numbers, base: Int) {

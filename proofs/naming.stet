@@ -92,9 +92,6 @@ proof fn marks_are_roots(own: [u32], first_run: Int, marks: Words, roots: Number
     if is_root(own, first_run, i) {
       root_rank(own, first_run, i) < ones(marks, end) and roots[root_rank(own, first_run, i)] == i
     }
-  } by {
-    bits.ones_grow(marks, i + 1, end)
-    prove bit(marks, i) and ones(marks, i) == root_rank(own, first_run, i)
   }
 }
 
@@ -141,22 +138,11 @@ proof fn reported_so_far(
   if done > 0 {
     spec mark = done - 1
     spec i = ones(work.window.starts, mark)
-    spec rank = root_rank(work.sized, first_run, i)
     reported_so_far(
       grid, work, sized, base, district, start, at, count, offsets, sizes, found, mark,
     )
     bits.ones_grow(work.window.starts, done, 64 * work.window.word_count)
     prove started(grid, at + mark) == first_run + i
-    prove bit(work.window.starts, mark) == starts_run(grid, at + mark)
-    if starts_run(grid, at + mark) and is_root(work.sized, first_run, i) {
-      prove rank < work.root_count and work.roots[rank] == i and work.voxels[i] == at + mark
-      prove offsets[found..][rank] == (at + mark) % district_size
-      prove sizes[found..][rank] == work.sized[i] - first_run - i + 1
-      prove root_at(grid, sized, base, at + mark)
-        == [Entry { offset: u16(offsets[found + rank]), size: sizes[found + rank] }]
-    } else {
-      prove root_at(grid, sized, base, at + mark).size == 0
-    }
   }
 }
 
@@ -200,7 +186,6 @@ proof fn window_is_reported(
   )
 
   reported_so_far(grid, work, sized, base, district, start, at, count, offsets, sizes, found, count)
-  prove ones(work.window.starts, count) == work.window.run_count
 }
 
 proof fn window_is_named(
@@ -229,14 +214,12 @@ proof fn window_is_named(
 
   claim is_named(grid, cells, sized, base, started(grid, at + count) - base)
 
-  prove to == started(grid, at + count) - base
   prove every i in from..to {
     if sized[i] >= base + i {
       starts_run(grid, cells[i]) and started(grid, cells[i]) == base + i
     }
   } by {
     spec mark = bits.place(work.window.starts, i - from, 64 * work.window.word_count)
-    prove is_root(work.sized, work.window.first_run, i - from) and work.root_count > 0
     prove cells[i] == at + mark and mark < count
   }
 }
@@ -265,10 +248,7 @@ proof fn window_has_room(grid: Grid, first: Int, start: Int, at: Int, count: Int
     <= started(grid, end)
   claim started(grid, at + count) - started(grid, start) <= at + count - start
 
-  numbering.started_grows(grid, first, start)
-  numbering.started_grows(grid, start, at)
   numbering.started_grows(grid, at, at + count)
-  numbering.started_grows(grid, at + count, end)
 }
 
 // Where the root is that has `count` others before it.

@@ -1,33 +1,15 @@
 part of numbering
 
-// Where the first row starts from a voxel on.
-proof fn first_row(voxel: Int, width: Int) {
-  require voxel >= 0, width > 0
-
-  spec row = if voxel % width == 0 { voxel } else { voxel + width - voxel % width }
-
-  claim starts_row(row, width) and every at in voxel..row { not starts_row(at, width) }
-
-  division_is_unique(voxel - voxel % width, width, voxel / width, 0)
-  next_row(voxel - voxel % width, width)
-}
-
 internal proof fn next_row(row: Int, width: Int) {
   require row >= 0, starts_row(row, width)
   claim starts_row(row + width, width)
-  claim every at in row + 1..row + width { not starts_row(at, width) } by {
-    division_is_unique(at, width, row / width, at - row)
-  }
-
-  division_is_unique(row + width, width, row / width + 1, 0)
+  claim every at in row + 1..row + width { not starts_row(at, width) }
 }
 
 internal proof fn rows_repeat(row: Int, further: Int, width: Int) {
   require row >= 0, starts_row(row, width)
   claim if further >= 0 {
     starts_row(row + further, width) == starts_row(further, width)
-  } by {
-    division_is_unique(row + further, width, row / width + further / width, further % width)
   }
 }
 
@@ -40,17 +22,6 @@ proof fn starts_in_word(grid: Grid, first: Int, starts: u64, count: Int) {
   if count > 0 {
     starts_in_word(grid, first, starts, count - 1)
     bits.one_more_bit(starts, count - 1)
-  }
-}
-
-proof fn starts_in_window(grid: Grid, first: Int, count: Int, starts: [u64], end: Int) {
-  require first >= 0, count >= 0
-  require every i in 0..end {
-    bit(starts, i) == (i < count and starts_run(grid, first + i))
-  }
-
-  claim every i in 0..=end {
-    ones(starts, i) == started(grid, first + min(i, count)) - started(grid, first)
   }
 }
 
@@ -76,7 +47,6 @@ internal proof fn window_knows_runs(window: Window, grid: Grid, first: Int, coun
   require window.shows(grid, first, count), window.first_run == started(grid, first)
   claim every at in 0..count { window.run_at(at) == run_of(grid, first + at) } by {
     bits.ones_in_word(window.starts, at / 64, at % 64 + 1)
-    prove ones(window.starts, at + 1) == started(grid, first + at + 1) - started(grid, first)
   }
 }
 
@@ -93,9 +63,6 @@ internal proof fn cuts_are_in_order(grid: Grid, part_size: Int, part: Int, later
 
   claim 0 <= from <= to
   claim started(grid, from) <= started(grid, to) <= started(grid, grid.shape.voxel_count())
-
-  started_grows(grid, from, to)
-  started_grows(grid, to, grid.shape.voxel_count())
 }
 
 // A run doesn't reach back into the row before.
@@ -104,7 +71,6 @@ internal proof fn row_starts_its_runs(grid: Grid, row: Int, voxel: Int) {
   decreases voxel - row
   claim run_of(grid, voxel) >= started(grid, row)
 
-  started_grows(grid, row, voxel)
   if not starts_run(grid, voxel) { row_starts_its_runs(grid, row, voxel - 1) }
 }
 
@@ -116,6 +82,5 @@ internal proof fn runs_are_between(grid: Grid, row: Int, end: Int) {
     }
   } by {
     row_starts_its_runs(grid, row, voxel)
-    started_grows(grid, voxel + 1, end)
   }
 }

@@ -119,8 +119,6 @@ proof fn part_is_gathered(
 
   claim are_gathered(voxels, districts, sized, reach(first, end, i + 1))
 
-  prove parts[i].entries
-    == roots_in(voxels, sized, 0, reach(first, end, i), reach(first, end, i + 1))
   roots_join(voxels, sized, at * district_size, reach(first, end, i), reach(first, end, i + 1))
 }
 
@@ -190,7 +188,6 @@ proof fn root_gives_name(voxels: Grid, sized: [u32], cells: [u32], voxel: Int) {
 
   paths.pore_has_a_run(voxels, voxel, voxel)
   naming_keeps_roots(voxels, sized, cells, run_of(voxels, voxel))
-  prove starts_run(voxels, cells[root]) and started(voxels, cells[root]) == root
   paths.roots_are_names(voxels, sized, cells[root])
   paths.trees_are_regions(voxels, sized, cells[root], voxel)
 }
@@ -202,7 +199,6 @@ proof fn roots_give_names(voxels: Grid, sized: [u32], cells: [u32]) {
 
   claim has_names(voxels, cells)
 
-  unfold is_slab(voxels, sized, 0, count)
   prove every voxel in 0..count {
     if voxels.is_pore(voxel) {
       cells.get(paths.root_under(voxels, cells, voxel)) is some(name)
@@ -256,8 +252,6 @@ proof fn bottom_runs_touch(voxels: Grid, cells: [u32], name: Int) {
   claim names_a_run(cells, name, first_run, cells.size)
     == (is_name(voxels, name) and rules.touches_layer(voxels, name, voxels.shape.height - 1))
 
-  index_splits(voxels.shape.height - 1, 0, voxels.shape.layer_size())
-  contacts.layer_has_rows(voxels.shape, bottom)
   prove every run in first_run..cells.size {
     if cells.get(root_of(cells, run)) is some(found) and found == name {
       is_name(voxels, name) and rules.touches_layer(voxels, name, voxels.shape.height - 1)
@@ -269,8 +263,6 @@ proof fn bottom_runs_touch(voxels: Grid, cells: [u32], name: Int) {
     }
 
     paths.place_is_known(voxels.shape, voxel)
-    prove paths.root_under(voxels, cells, voxel) == root_of(cells, run)
-      and is_label(voxels, voxel, name)
   }
 
   prove every voxel in 0..count {
@@ -281,11 +273,8 @@ proof fn bottom_runs_touch(voxels: Grid, cells: [u32], name: Int) {
     }
   } by {
     paths.place_is_known(voxels.shape, voxel)
-    paths.links_go_both_ways(voxels, name, voxel)
-    paths.pore_has_a_run(voxels, name, voxel)
     paths.label_is_unique(voxels, voxel, name, cells[root_of(cells, run_of(voxels, voxel))])
     numbering.row_starts_its_runs(voxels, bottom, voxel)
-    prove cells.get(root_of(cells, run_of(voxels, voxel))) is some(found) and found == name
   }
 }
 
@@ -301,10 +290,8 @@ proof fn bottom_runs_are_wet(voxels: Grid, cells: [u32]) {
       == (is_name(voxels, name) and rules.carries_water(voxels, name))
   } by {
     bottom_runs_touch(voxels, cells, name)
-    unfold rules.carries_water(voxels, name)
     if is_name(voxels, name) and rules.touches_layer(voxels, name, voxels.shape.height - 1) {
       paths.place_is_known(voxels.shape, name)
-      paths.pore_links_itself(voxels, name)
       prove every voxel in 0..count {
         if are_linked(voxels, name, voxel) and voxels.shape.position_of(voxel).z == 0 {
           name < layer_size
@@ -356,13 +343,7 @@ proof fn district_has_regions(voxels: Grid, wet_names: BitSet, from: u32, to: In
     == with_water(census.named(entries_in(voxels, from, to), from), wet_names)
       + regions_from(voxels, to)
 
-  if from < to {
-    district_has_regions(voxels, wet_names, from, to - 1)
-    prove if is_name(voxels, to - 1) {
-      with_water(census.named([entry_of(voxels, to - 1)], from), wet_names)
-        == [region_named(voxels, to - 1)]
-    }
-  }
+  if from < to { district_has_regions(voxels, wet_names, from, to - 1) }
 }
 
 proof fn districts_have_regions(
@@ -393,7 +374,6 @@ proof fn sizes_fit(voxels: Grid, sized: [u32]) {
 
   claim every run, cell in sized { cell - run < u32.max_value() } by {
     spec name = paths.first_voxel(voxels, run, count)
-    unfold is_slab(voxels, sized, 0, count)
     paths.roots_are_names(voxels, sized, name)
     if cell >= run { paths.roots_have_sizes(voxels, sized, name) }
   }

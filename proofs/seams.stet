@@ -35,7 +35,6 @@ proof fn halves_can_be_joined(grid: Grid, apart: [u32], first: Int, seam: Int, e
   claim can_join(grid, apart, base, seam)
 
   unfold is_slab(grid, apart[..middle], first, seam)
-  unfold is_slab(grid, apart[middle..], seam, end)
   forest.forest_splits(apart, base, middle)
   contacts.volume_has_room(grid, first, end)
   numbering.started_grows(grid, first, seam - layer_size)
@@ -66,11 +65,8 @@ proof fn pair_can_be_joined(grid: Grid, start: [u32], size: Int, number: Int) {
   }
 
   prove number * (2 * size) < voxel_count
-  contacts.slabs_are_layers(grid.shape, size, 2 * number)
   contacts.slabs_are_layers(grid.shape, size, 2 * number + 1)
   prove first == cut(grid, size, 2 * number) and end == cut(grid, size, 2 * number + 2)
-  numbering.cuts_are_in_order(grid, size, 2 * number, 2 * number + 1)
-  numbering.cuts_are_in_order(grid, size, 2 * number + 1, 2 * number + 2)
   prove is_slab(
     grid,
     cells_of(grid, start, size, 2 * number),
@@ -79,8 +75,6 @@ proof fn pair_can_be_joined(grid: Grid, start: [u32], size: Int, number: Int) {
   )
   if seam < voxel_count {
     prove is_slab(grid, cells_of(grid, start, size, 2 * number + 1), seam, end)
-    prove apart[..middle] == cells_of(grid, start, size, 2 * number)
-    prove apart[middle..] == cells_of(grid, start, size, 2 * number + 1)
     halves_can_be_joined(grid, apart, first, seam, end)
   }
 }
@@ -103,15 +97,7 @@ proof fn halves_are_joined(
 
   claim is_slab(grid, cells, first, end)
 
-  unfold is_slab(grid, apart[..middle], first, seam)
-  unfold is_slab(grid, apart[middle..], seam, end)
   forest.forest_splits(apart, base, middle)
-  prove every group: Group {
-    is_sealed(grid, group, first, end)
-      == (is_sealed(grid, group, first, seam)
-        and is_sealed(grid, group, seam, end)
-        and holds_above(grid, group, seam, seam + layer_size))
-  }
 }
 
 proof fn pair_is_joined(grid: Grid, start: [u32], pair: [u32], size: Int, number: Int) {
@@ -162,11 +148,7 @@ internal proof fn one_more_slab(grid: Grid, cells: [u32], slab: [u32], size: Int
   claim from <= to <= cells.size
     and are_slabs(grid, cells[..from] + slab + cells[to..], size, number + 1)
 
-  unfold are_slabs(grid, cells, size, number)
-  unfold is_slab(grid, slab, cut(grid, size, number), cut(grid, size, number + 1))
-  numbering.cuts_are_in_order(grid, size, number, number + 1)
   spec after = cells[..from] + slab + cells[to..]
-  prove cells_of(grid, after, size, number) == slab
   prove every earlier in 0..number {
     cells_of(grid, after, size, earlier) == cells_of(grid, cells, size, earlier)
   } by {

@@ -158,27 +158,6 @@ spec fn is_measured_up_to(grid: Grid, cells: [u32], linked: [u32], first: Int, a
     }
 }
 
-proof fn flattening_goes_on(
-  start: [u32],
-  longer: [u32],
-  cells: [u32],
-  base: Int,
-  from: Int,
-  at: Int,
-) {
-  require is_flattened(longer, start, base, from, at),
-    0 <= from <= at < longer.size,
-    base <= longer[at]
-  require cells == longer.with_item_at(at, min(longer[longer[at] - base], longer[at]))
-  claim is_flattened(cells, start, base, from, at + 1)
-
-  if longer[at] < base + at {
-    forest.skipping_keeps_trees(longer, base, base + at)
-  } else {
-    prove cells == longer
-  }
-}
-
 proof fn row_is_one_tree(
   flat: [u32],
   base: Int,
@@ -201,7 +180,6 @@ proof fn row_is_one_tree(
 
   if count > 0 {
     row_is_one_tree(flat, base, from, reached, i, count - 1, root)
-    prove flat[from + i + count - 1] == root
   }
 }
 
@@ -260,28 +238,6 @@ proof fn row_is_pending(
 
   if count > 0 {
     row_is_pending(flat, base, from, reached, i, count - 1, roots, lengths, listed)
-    prove roots[listed + count - 1] == flat[from + i + count - 1] - base
-    prove lengths[listed + count - 1] == added(flat, base, from, reached, i + count - 1)
-  }
-}
-
-proof fn credit_reads_no_further(
-  flat: [u32],
-  base: Int,
-  from: Int,
-  reached: [u16],
-  size: Int,
-  count: Int,
-) {
-  require 0 <= count < size <= reached.size
-  decreases count
-  claim every group: Group {
-    credit(flat, base, from, reached[..size], group, count)
-      == credit(flat, base, from, reached, group, count)
-  }
-
-  if count > 0 {
-    credit_reads_no_further(flat, base, from, reached, size, count - 1)
   }
 }
 
@@ -303,7 +259,6 @@ proof fn rows_are_added(
   claim is_grown(cells, flat, base, from + whole)
   claim is_credited(cells, flat, base, from, reached, whole)
 
-  credit_reads_no_further(flat, base, from, reached, whole + 1, whole)
   same_are_pending(roots, lengths, roots[..count], lengths[..count], base, count)
 }
 
@@ -323,10 +278,7 @@ proof fn credit_covers(
       + covered(reached, base + from, group, count)
       - covered(reached, base + from, group, 0)
 
-  if count > 0 {
-    credit_covers(flat, base, from, reached, group, count - 1)
-    prove flat[..from + count][..from + count - 1] == flat[..from + count - 1]
-  }
+  if count > 0 { credit_covers(flat, base, from, reached, group, count - 1) }
 }
 
 proof fn window_is_added(
@@ -350,8 +302,6 @@ proof fn window_is_added(
 
   claim is_window_added(cells, start, base, from, reached)
 
-  prove flat[..from] == start[..from] and flat[..flat.size] == flat
-  prove every group: Group { is_whole(cells, base, group) == is_whole(flat, base, group) }
   prove every group: Group {
     if is_whole(flat, base, group) {
       weight(cells, base, group)
@@ -386,13 +336,6 @@ proof fn volume_so_far(
   if done > 0 {
     volume_so_far(grid, window, reached, group, at, count, done - 1)
     prove bit(window.empty, done - 1) == (done <= count and grid.is_pore(at + done - 1))
-    prove if bit(window.starts, done - 1) {
-      bit(window.empty, done - 1) and reached[runs - 1] == ones(window.empty, done)
-    }
-
-    prove if done <= count {
-      numbering.run_of(grid, at + done - 1) == window.first_run + runs - 1
-    }
   }
 }
 
@@ -438,11 +381,8 @@ proof fn window_is_measured(
 
   claim is_measured_up_to(grid, cells, linked, first, at + count)
 
-  prove earlier[..to][..from] == earlier[..from]
   forest.forest_splits(cells, base, to)
   forest.forest_splits(earlier, base, to)
-  forest.forest_splits(earlier[..to], base, from)
-  prove is_flat(cells, base, to)
 }
 
 // Each run has at least one voxel.
@@ -497,23 +437,6 @@ proof fn growth_keeps_trees(cells: [u32], flat: [u32], base: Int, done: Int) {
   claim every group: Group { is_whole(cells, base, group) == is_whole(flat, base, group) }
 }
 
-proof fn credit_grows(
-  flat: [u32],
-  base: Int,
-  from: Int,
-  reached: [u16],
-  group: Group,
-  i: Int,
-  count: Int,
-) {
-  require 0 <= i <= count < reached.size, every k in 0..count { reached[k] < reached[k + 1] }
-  decreases count
-  claim credit(flat, base, from, reached, group, i)
-    <= credit(flat, base, from, reached, group, count)
-
-  if i < count { credit_grows(flat, base, from, reached, group, i, count - 1) }
-}
-
 proof fn credit_has_room(start: [u32], flat: [u32], base: Int, from: Int, reached: Numbers) {
   spec count = flat.size - from
 
@@ -531,7 +454,6 @@ proof fn credit_has_room(start: [u32], flat: [u32], base: Int, from: Int, reache
     }
   }
 
-  prove flat[..from] == start[..from] and flat[..flat.size] == flat
   prove every group: Group {
     if is_whole(flat, base, group) {
       group.has_room(
@@ -543,62 +465,6 @@ proof fn credit_has_room(start: [u32], flat: [u32], base: Int, from: Int, reache
   } by {
     credit_covers(flat, base, from, reached, group, count)
   }
-
-  prove every group: Group {
-    every i in 0..=count {
-      if is_whole(flat, base, group) { is_credit_light(flat, base, from, reached, group, i) }
-    }
-  } by {
-    credit_grows(flat, base, from, reached, group, i, count)
-  }
-}
-
-proof fn rows_have_room(flat: [u32], base: Int, from: Int, reached: Numbers, whole: Int) {
-  require 0 <= whole <= flat.size - from < reached.size,
-    are_credits_light(flat, base, from, reached, flat.size - from)
-  claim are_credits_light(flat, base, from, reached[..whole + 1], whole)
-
-  prove every group: Group {
-    every i in 0..=whole {
-      if is_whole(flat, base, group) {
-        is_credit_light(flat, base, from, reached[..whole + 1], group, i)
-      }
-    }
-  } by {
-    credit_reads_no_further(flat, base, from, reached, whole + 1, i)
-    prove is_credit_light(flat, base, from, reached, group, i)
-  }
-}
-
-proof fn pending_has_room(
-  flat: [u32],
-  cells: [u32],
-  base: Int,
-  from: Int,
-  reached: [u16],
-  roots: [u32],
-  lengths: [u32],
-  count: Int,
-) {
-  require reached.size > 0, are_credits_light(flat, base, from, reached, reached.size - 1)
-  require are_listed(cells, flat, base, from, reached, reached.size - 1, roots, lengths, count)
-  claim is_pending_light(cells, base, roots[..count], lengths[..count])
-
-  growth_keeps_trees(cells, flat, base, from + reached.size - 1)
-  same_are_pending(roots, lengths, roots[..count], lengths[..count], base, count)
-  prove every group: Group {
-    if is_whole(flat, base, group) {
-      is_credit_light(flat, base, from, reached, group, reached.size - 1)
-    }
-  }
-}
-
-proof fn pending_grows(roots: [u32], lengths: [u32], base: Int, group: Group, i: Int, count: Int) {
-  require 0 <= i <= count <= min(roots.size, lengths.size)
-  decreases count
-  claim pending(roots, lengths, base, group, i) <= pending(roots, lengths, base, group, count)
-
-  if i < count { pending_grows(roots, lengths, base, group, i, count - 1) }
 }
 
 proof fn next_length_has_room(
@@ -618,9 +484,6 @@ proof fn next_length_has_room(
     if is_whole(cells, base, group) {
       group.has_room(weight(cells, base, group) + group.share(base + roots[i], lengths[i]))
     }
-  } by {
-    growth_keeps_trees(cells, start, base, cells.size)
-    pending_grows(roots, lengths, base, group, i + 1, roots.size)
   }
 }
 
@@ -642,15 +505,9 @@ proof fn reached_rises(
   claim reached[i] < reached[later]
 
   spec (from, to) = (bits.place(window.starts, i, end), bits.place(window.starts, later, end))
-  prove from < to by {
-    if to <= from { bits.ones_grow(window.starts, to, from) }
-  }
+  prove from < to
 
   bits.ones_grow(window.empty, from + 1, to)
-  prove reached[i] == ones(window.empty, from + 1)
-  prove if later < window.run_count {
-    bit(window.empty, to) and reached[later] == ones(window.empty, to + 1)
-  }
 }
 
 // A slab's first window doesn't begin inside a run.
@@ -667,15 +524,9 @@ proof fn run_is_inside(
   claim window.first_run > started(grid, first)
 
   spec start = bits.place(window.starts, 0, 64 * window.word_count)
-  prove ones(window.starts, start) == 0 and ones(window.empty, start) > 0 by {
-    if window.run_count > 0 {
-      prove bit(window.empty, start) and reached[0] == ones(window.empty, start + 1)
-    }
-  }
 
   spec pore = bits.place(window.empty, 0, start)
   bits.ones_grow(window.starts, pore + 1, start)
-  prove pore < count and grid.is_pore(at + pore) and ones(window.starts, pore + 1) == 0
   numbering.row_starts_its_runs(grid, first, at + pore)
 }
 
@@ -704,10 +555,7 @@ proof fn window_has_room(
   claim is_rising(reached, to - from) and (reached[0] == 1 or from > 0)
 
   reached_is_volume(grid, window, reached, at, count)
-  numbering.started_grows(grid, at + count, end)
   contacts.volume_has_room(grid, first, at + count)
-  forest.forest_splits(cells[..to], base, from)
-  prove cells[..to][..from] == cells[..from]
   prove every later in 0..=window.run_count {
     every i in 0..later { reached[i] < reached[later] }
   } by {

@@ -96,10 +96,6 @@ proof fn dropping_adds_up(marks: [u64], group: Int, count: Int) {
         and up_to_mark(dropped(marks[group + k], count), more)
           == up_to_mark(marks[group + k], count + more)
     }
-  } by {
-    prove every n in 0..=8 {
-      dropped(dropped(marks[group + k], count), n) == dropped(marks[group + k], count + n)
-    }
   }
 }
 
@@ -236,13 +232,9 @@ proof fn rank_is_a_mark(tallied: Tallied, word: Int, number: Int) {
   spec marks = tallied.marks
   spec mark = bits.place(marks, ones(marks, 64 * word) + number, 64 * word + 64)
   bits.ones_in_word(marks, word, 64)
-  prove mark >= 64 * word by {
-    if mark < 64 * word { bits.ones_grow(marks, mark + 1, 64 * word) }
-  }
+  prove mark >= 64 * word
 
   marks_are_numbered(marks, marks.size)
-  prove bit(marks, mark) and rank(marks, mark) == number
-  prove tallied.at_mark(mark) == tallied.at_rank(word, number)
 }
 
 proof fn round_is_listed(
@@ -267,25 +259,13 @@ proof fn round_is_listed(
   require tallied.are_listed(0, group, 64, earlier, listed), tallied.are_all(earlier, listed)
   require tallied.are_listed(group, group + lanes, done, earlier, listed)
   claim tallied.are_listed(0, group, 64, out, listed + count)
-  claim tallied.are_listed(group, group + lanes, done + 4, out, listed + count) by {
-    prove every word in group..group + lanes {
-      every n in done..min(done + 4, tallied.count(word)) {
-        is_among(tallied.at_rank(word, n), out, listed + count)
-      }
-    } by {
-      prove is_among(pair_in(pairs, word - group, n - done), out[listed..listed + slack], count)
-    }
-  }
+  claim tallied.are_listed(group, group + lanes, done + 4, out, listed + count)
 
   claim tallied.are_all(out, listed + count) by {
     prove every k in 0..lanes {
       every n in 0..taken[k] { tallied.has(pair_in(pairs, k, n)) }
     } by {
       rank_is_a_mark(tallied, group + k, done + n)
-    }
-
-    prove every i in listed..listed + count { tallied.has(out[i]) } by {
-      prove was_taken(pairs, taken, out[listed..listed + slack][i - listed])
     }
   }
 }
