@@ -15,6 +15,9 @@ const scoop_count = 16
 // A thread makes this many grounds at a time.
 const scoop_size = 1 << 13
 
+// A ground in a bin takes four words, so a large puck's bins take less memory than it does.
+const words_per_ground = 12
+
 // The grounds that a scoop has for one band.
 type Bin { grounds: List<Ground> = [], specks: List<Speck> = [] }
 
@@ -25,10 +28,12 @@ internal fn Pourer.new(mix: Mix, layout: Layout) -> Pourer {
   Pourer { mix, bands: Bands { layout, layers: max(mix.shape.height.ceil_div(band_count), 3) } }
 }
 
-// A batch has to fetch the whole puck into cache, so it's as large as a few megabytes of bins
-// allow.
+// A batch has to go through the whole puck, so it's as large as a few megabytes of bins allow. In a
+// larger puck it grows in step, which keeps that pass a fixed share of the batch's time.
 internal fn Pourer.largest_batch(self) -> Int {
-  (if has_specks(@mix) and @mix.fine_chance > 0.8 { 3 } else { 1 }) * scoop_count * scoop_size
+  word_count = @bands.layout.layer_words * @mix.shape.height
+  count = max(scoop_count * scoop_size, word_count / words_per_ground)
+  (if has_specks(@mix) and @mix.fine_chance > 0.8 { 3 } else { 1 }) * count
 }
 
 fn has_specks(mix: Mix) -> Bool { mix.radius(0.0, 0.5) < specks.largest_radius }
