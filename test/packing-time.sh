@@ -7,3 +7,6 @@ stet build test/support/packing.stet -o "$work/packing"
 
 # This is nearly the largest grid, and takes about 5 seconds.
 "$work/packing" 2560 2560 640 2 0.15 0.97 --seconds 30
+
+# A sweep of porosities may well end at 0.
+"$work/packing" 640 640 250 1 0.15 0 --seconds 2
