@@ -28,6 +28,9 @@ pub data Recipe {
 // The porosity only says when to stop. So lowering it closes some of the same puck's pores, and
 // never opens any.
 pub fn pack(shape: Shape, recipe: Recipe = Recipe {}) -> Grid {
+  // Any grounds would end in a solid grid, but random ones take very long to hit its last pores.
+  if F64(shape.voxel_count()) * recipe.porosity < 1.0 { return Grid(shape) }
+
   mix = Mix(shape, recipe.grind, recipe.fines)
   layout = Layout(shape)
   if layout.is_wasteful() { return pack_rows(mix, recipe) }

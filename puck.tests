@@ -38,7 +38,18 @@ test "a puck has the porosity that was asked for" {
 test "packing ends for a puck with no pores, whatever the grind" {
   shape = each(Shape(1, 1, 1), Shape(1, 1, 50), Shape(7, 6, 5))
   grind = each(1.0, 16.0, F64(max_voxels))
-  expect pack(shape, Recipe { grind, porosity: 0.0 }).empty_count() == 0
+  recipe = Recipe { grind, porosity: 0.0 }
+  mix = Mix(shape, grind, recipe.fines)
+  expect pack(shape, recipe).empty_count() == 0
+  expect pack_rows(mix, recipe).empty_count() == 0
+  expect tamping.tamp(mix, Layout(shape), 0.0, recipe.seed).empty_count() == 0
+}
+
+test "a porosity of about one voxel makes the plain packer's puck" {
+  shape = each(Shape(1, 1, 1), Shape(1, 1, 64), Shape(7, 6, 5))
+  porosity = min(each(0.5, 0.999, 1.0, 1.001, 1.5) / F64(shape.voxel_count()), 1.0)
+  recipe = Recipe { grind: each(1.0, 3.0), porosity }
+  expect pack(shape, recipe) == plain_pack(shape, recipe)
 }
 
 test "a recipe always makes the same puck, and another seed makes another" {
