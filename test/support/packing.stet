@@ -3,6 +3,7 @@ import cli
 import pores { Shape }
 import tasks
 import ../../puck { Diameter, Recipe, Share }
+import ./plain_puck { plain_pack }
 
 // Packs a puck, within a limit on time.
 data Options {
@@ -13,6 +14,7 @@ data Options {
   fines: Share,
   porosity: Share,
   seconds: Int,  // of the processor's time
+  plain: Bool,   // compare it with the plain packer's too
 }
 
 Options is cli.Cli {
@@ -30,5 +32,11 @@ fn main() -> u8 {
   Console.print("{empty} empty voxels, packed in {Clock.monotonic() - start}")
 
   // Work that has limits is done on one thread, so it's done again to compare with all of them.
-  if puck.pack(shape, recipe).empty_count() == empty { 0 } else { 1 }
+  grid = puck.pack(shape, recipe)
+  if grid.empty_count() != empty or (options.plain and grid != plain_pack(shape, recipe)) {
+    Log.line("the pucks differ")
+    return 1
+  }
+
+  0
 }
