@@ -55,6 +55,16 @@ internal spec fn are_same_trees(cells: [u32], others: [u32], base: Int) -> Bool 
     })
 }
 
+// Each of the runs is in the cells, and isn't a root.
+internal spec fn have_parents(cells: [u32], base: Int, runs: [u32]) -> Bool {
+  every run in runs { base <= run < base + cells.size and cells[run - base] < run }
+}
+
+// No run that had a parent has become a root.
+internal spec fn keeps_parents(cells: [u32], before: [u32], base: Int) -> Bool {
+  cells.size == before.size and every i, cell in before { cell >= base + i or cells[i] < base + i }
+}
+
 // No run points outside the cells.
 internal spec fn is_inside(cells: [u32], base: Int) -> Bool {
   every cell in cells { cell >= base }
@@ -124,9 +134,9 @@ internal inline fn find(edit cells: [u32], base: Int, run: Int) -> Int {
 
 // Points a run that isn't a root at its grandparent.
 internal inline fn skip_parent(edit cells: [u32], run: Int) {
+  proved require 0 <= run < cells.size, cells[run] < run
   claim are_same_trees(cells, old cells, 0)
 
-  if cells[run] >= run { panic("a run that was adopted is still a root") }
   cells[run] = u32(parent(cells, 0, cells[run]))
 }
 
@@ -135,7 +145,8 @@ internal inline fn union(edit cells: [u32], base: Int, a: Int, b: Int) -> Int? {
   proved require is_inside(cells, base), is_light(cells, base), 0 <= base <= u32.max_value()
   proved require base <= min(a, b), max(a, b) < base + cells.size
   claim never panics
-  claim is_inside(cells, base) and if result is some(run) { base <= run <= max(a, b) }
+  claim is_inside(cells, base) and keeps_parents(cells, old cells, base)
+  claim if result is some(run) { base <= run <= max(a, b) and cells[run - base] < run }
 
   // Those two trees become one, and no others do.
   claim every group: Group {

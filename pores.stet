@@ -76,7 +76,7 @@ pub Labelling is Equal {
 pub fn label(take voxels: Grid, slab_thickness: Thickness? = none) -> Labelling {
   // The claims on a Labelling's methods say what it answers for its grid.
   claim result.grid() == voxels
-  claim never panics except [forest.skip_parent, name_of_run]
+  claim never panics except [root_is_too_far]
   claim terminates
 
   size = voxels.shape
@@ -215,9 +215,13 @@ inline fn name_of_run(cells: [u32], run: Int) -> Int {
   claim cells.get(root_of(cells, run)) is some(name) and result == name
 
   root = forest.parent(cells, 0, forest.parent(cells, 0, run))
-  if cells[root] < root { panic("a run is more than two steps from its root") }
+  if cells[root] < root { root_is_too_far() }
   cells[root]
 }
+
+// This is the one panic that the claims allow, since it isn't proved that `seams.join_all` leaves
+// the paths so short.
+fn root_is_too_far() -> never { panic("a run is more than two steps from its root") }
 
 // Returns the name of the region that a voxel is in, or none if the voxel is solid.
 pub fn Labelling.label_at(self, x: Int, y: Int, z: Int) -> Int? {
@@ -231,7 +235,7 @@ pub fn Labelling.label_at(self, x: Int, y: Int, z: Int) -> Int? {
 pub fn Labelling.label_of(self, index: Int) -> Int? {
   require 0 <= index < @shape.voxel_count()
   claim is_label(@grid(), index, result)
-  claim never panics except [name_of_run]
+  claim never panics except [root_is_too_far]
 
   if @numbering.grid.is_empty(index) { name_of_run(@cells, @numbering.run_at(index)) } else { none }
 }
@@ -241,7 +245,7 @@ pub fn Labelling.region_at(self, x: Int, y: Int, z: Int) -> Region? {
   require @shape.has(x, y, z)
   claim is_label(@grid(), @shape.index_of(x, y, z), result?.name)
   claim if result is some(region) { region == region_named(@grid(), region.name) }
-  claim never panics except [name_of_run]
+  claim never panics except [root_is_too_far]
 
   @region(try @label_at(x, y, z))
 }

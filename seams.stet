@@ -5,7 +5,9 @@ part proofs/seams
 
 import parallel
 import ./contacts { Contacts, contact_starts, holds_above, is_sealed, volume }
-import ./forest { Group, are_same_trees, is_inside, is_light, is_whole, weight }
+import ./forest {
+  Group, are_same_trees, have_parents, is_inside, is_light, is_whole, keeps_parents, weight,
+}
 import ./grid { Grid }
 import ./numbering { Numbering, Window, cut, started, starts_row, window_size, window_words }
 import ./tallies { Words }
@@ -53,7 +55,7 @@ internal fn join_all(numbering: Numbering, edit cells: [u32], slab_size: Int) {
   proved require starts_row(slab_size, grid.shape.layer_size())
   proved require are_slabs(grid, cells, slab_size, grid.shape.voxel_count().ceil_div(slab_size))
   claim is_slab(grid, cells, 0, grid.shape.voxel_count())
-  claim never panics except [forest.skip_parent]
+  claim never panics
   claim terminates
 
   voxel_count = numbering.grid.shape.voxel_count()
@@ -62,6 +64,7 @@ internal fn join_all(numbering: Numbering, edit cells: [u32], slab_size: Int) {
     // What has been joined so far is just like a slab of that size.
     invariant joined_size > 0 and starts_row(joined_size, grid.shape.layer_size())
     invariant are_slabs(grid, cells, joined_size, voxel_count.ceil_div(joined_size))
+    invariant every runs in adopted { have_parents(cells, 0, runs) }
     decreases voxel_count - joined_size
 
     adopted.append(join_pairs(numbering, edit cells, joined_size))
@@ -88,12 +91,15 @@ fn join_pairs(numbering: Numbering, edit cells: [u32], size: Int) -> List<List<u
   claim never panics
   claim terminates
   claim are_slabs(grid, cells, 2 * size, grid.shape.voxel_count().ceil_div(2 * size))
+  claim keeps_parents(cells, old cells, 0)
+  claim every runs in result { have_parents(cells, 0, runs) }
 
   voxel_count = numbering.grid.shape.voxel_count()
   bounds = numbering.bounds(2 * size)
   spec start = cells
   parallel.map_parts(edit cells, bounds, (number, edit pair) => {
     invariant every i in bounds[number]..cells.size { cells[i] == start[i] }
+    invariant keeps_parents(cells, start, 0)
 
     seam = (2 * number + 1) * size
     spec earlier = cells
@@ -120,6 +126,7 @@ simd fn join(numbering: Numbering, edit cells: [u32], base: u32, seam: Int) -> L
   proved require can_join(grid, cells, base, seam)
   claim never panics
   claim is_joined(grid, cells, old cells, base, seam, seam + grid.shape.layer_size())
+  claim keeps_parents(cells, old cells, base) and have_parents(cells, base, result)
   claim terminates
 
   layer_size = numbering.grid.shape.layer_size()
@@ -128,6 +135,7 @@ simd fn join(numbering: Numbering, edit cells: [u32], base: u32, seam: Int) -> L
   for at in seam..seam + layer_size by window_size {
     // The contacts before this window have been joined, and no others.
     invariant is_joined(grid, cells, old cells, base, seam, at)
+    invariant keeps_parents(cells, old cells, base) and have_parents(cells, base, adopted)
 
     count = min(seam + layer_size - at, window_size)
     below.read(numbering, at, count)
@@ -156,8 +164,10 @@ simd fn join(numbering: Numbering, edit cells: [u32], base: u32, seam: Int) -> L
 inline fn unite(edit cells: [u32], base: u32, touching: Contacts, edit adopted: List<u32>) {
   proved require is_inside(cells, base), is_light(cells, base), base + cells.size <= u32.max_value()
   proved require touching.are_within(base, base + cells.size)
+  proved require have_parents(cells, base, adopted)
   claim never panics
   claim is_inside(cells, base)
+  claim keeps_parents(cells, old cells, base) and have_parents(cells, base, adopted)
   claim every group: Group {
     is_united(cells, old cells, base, group, touching.are_held(group, touching.count))
   }
@@ -173,6 +183,8 @@ inline fn unite(edit cells: [u32], base: u32, touching: Contacts, edit adopted: 
     invariant every group: Group {
       is_united(cells, old cells, base, group, touching.are_held(group, i))
     }
+
+    invariant keeps_parents(cells, old cells, base) and have_parents(cells, base, adopted)
 
     (a, b) = touching.runs(pair, 0)
     (root_a, root_b) = (forest.parent(cells, base, a), forest.parent(cells, base, b))
