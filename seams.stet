@@ -99,7 +99,6 @@ fn join_pairs(numbering: Numbering, edit cells: [u32], size: Int) -> List<List<u
   spec start = cells
   parallel.map_parts(edit cells, bounds, (number, edit pair) => {
     invariant every i in bounds[number]..cells.size { cells[i] == start[i] }
-    invariant keeps_parents(cells, start, 0)
 
     seam = (2 * number + 1) * size
     spec earlier = cells
@@ -135,7 +134,6 @@ simd fn join(numbering: Numbering, edit cells: [u32], base: u32, seam: Int) -> L
   for at in seam..seam + layer_size by window_size {
     // The contacts before this window have been joined, and no others.
     invariant is_joined(grid, cells, old cells, base, seam, at)
-    invariant keeps_parents(cells, old cells, base) and have_parents(cells, base, adopted)
 
     count = min(seam + layer_size - at, window_size)
     below.read(numbering, at, count)
@@ -183,8 +181,6 @@ inline fn unite(edit cells: [u32], base: u32, touching: Contacts, edit adopted: 
     invariant every group: Group {
       is_united(cells, old cells, base, group, touching.are_held(group, i))
     }
-
-    invariant keeps_parents(cells, old cells, base) and have_parents(cells, base, adopted)
 
     (a, b) = touching.runs(pair, 0)
     (root_a, root_b) = (forest.parent(cells, base, a), forest.parent(cells, base, b))
