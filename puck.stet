@@ -16,6 +16,7 @@ import ./tamping
 pub type Diameter = F64 where 1.0 <= it <= F64(max_voxels)
 pub type Share = F64 where 0.0 <= it <= 1.0
 
+// A puck that's only a few grounds thick or wide gets more dust than `fines` says.
 pub data Recipe {
   grind: Diameter = 16.0,  // The diameter of a typical ground, in voxels.
   fines: Share = 0.15,     // The share of the coffee that's dust, a quarter of that size.
