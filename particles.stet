@@ -1,0 +1,27 @@
+// Finds how wide a grid's pores are, and which particles get through them.
+
+pub module
+
+import ./clearance
+import ./pores { Grid, Shape }
+
+// The width of every voxel in a grid.
+pub type Widths { pub readonly shape: Shape, clearances: List<u32> }
+  where clearances.size == shape.voxel_count()
+
+// Measures a grid once, for any number of questions. Everything beyond its four sides counts as
+// solid, and the space above the top and below the bottom doesn't.
+pub fn measure(grid: Grid) -> Widths {
+  Widths { shape: grid.shape, clearances: clearance.of_grid(grid) }
+}
+
+// Returns twice the distance from a voxel's centre to the nearest solid voxel's, less one, or none
+// if the voxel is solid.
+pub fn Widths.width_at(self, x: Int, y: Int, z: Int) -> F64? {
+  require @shape.has(x, y, z)
+
+  room = @clearances[@shape.index_of(x, y, z)]
+  if room == 0 { none } else { width_of(room) }
+}
+
+fn width_of(room: u32) -> F64 { 2.0 * F64(room).sqrt() - 1.0 }

@@ -1,0 +1,34 @@
+// Plain answers about widths and particles, for the tests to compare the package with. They're
+// written from rules 7 to 9 of NOTES.md, and must share no code with the package but its grids.
+
+import ../../pores { Grid }
+
+// Looks through larger and larger cubes around a voxel, until no solid one outside can be nearer.
+pub fn plain_width(grid: Grid, x: Int, y: Int, z: Int) -> F64? {
+  if is_solid(grid, x, y, z) { return none }
+
+  var nearest = Int.max_value(), radius = 1
+  while radius * radius < nearest {
+    for dz in -radius..=radius {
+      for dy in -radius..=radius {
+        // The cube's inside has been seen already.
+        step = if max(dy.abs(), dz.abs()) == radius { 1 } else { 2 * radius }
+        for dx in -radius..=radius by step {
+          if is_solid(grid, x + dx, y + dy, z + dz) {
+            nearest = min(nearest, dx * dx + dy * dy + dz * dz)
+          }
+        }
+      }
+    }
+
+    radius += 1
+  }
+
+  2.0 * F64(nearest).sqrt() - 1.0
+}
+
+fn is_solid(grid: Grid, x: Int, y: Int, z: Int) -> Bool {
+  if not (0 <= x < grid.shape.width and 0 <= y < grid.shape.depth) { return true }
+
+  0 <= z < grid.shape.height and not grid.is_empty_at(x, y, z)
+}
