@@ -35,6 +35,22 @@ internal inline fn Grid.by_parts(
   Grid { shape, words }
 }
 
+// Makes a grid on threads, from a number for each voxel.
+internal inline fn Grid.of_cells(
+  shape: Shape,
+  cells: [u32],
+  is_empty: pure fn(u32) -> Bool,
+) -> Grid {
+  require cells.size == shape.voxel_count()
+
+  Grid.by_parts(shape, 1 << 10, (first, edit part) => {
+    for i, edit word in part {
+      start = 64 * (first + i)
+      word = masks.bitmask_x64(k => start + k < cells.size and is_empty(cells[start + k]))
+    }
+  })
+}
+
 fn solid_words(shape: Shape) -> List<u64> {
   List.filled(shape.voxel_count().ceil_div(64) + 1, u64(0))
 }

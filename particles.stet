@@ -3,7 +3,10 @@
 pub module
 
 import ./clearance
-import ./pores { Grid, Shape }
+import ./pores { Grid, Labelling, Shape, Thickness }
+
+// A particle's, in voxels. It needn't be whole.
+pub type Diameter = F64 where 0.0 < it <= F64.max_value()
 
 // The width of every voxel in a grid.
 pub type Widths { pub readonly shape: Shape, clearances: List<u32> }
@@ -23,5 +26,15 @@ pub fn Widths.width_at(self, x: Int, y: Int, z: Int) -> F64? {
   room = @clearances[@shape.index_of(x, y, z)]
   if room == 0 { none } else { width_of(room) }
 }
+
+// Labels the grid in which only the voxels where a particle fits are empty. So a region "carries
+// water" if the particle gets through it.
+pub fn Widths.label(self, diameter: Diameter, slab_thickness: Thickness? = none) -> Labelling {
+  pores.label(Grid.of_cells(@shape, @clearances, room => fits(diameter, room)), slab_thickness)
+}
+
+// This compares with the very number that's reported. Squaring the diameter would round another
+// way, and then a particle might not fit at a voxel whose width it was given.
+fn fits(diameter: Diameter, room: u32) -> Bool { diameter <= width_of(room) }
 
 fn width_of(room: u32) -> F64 { 2.0 * F64(room).sqrt() - 1.0 }

@@ -1,6 +1,8 @@
 import random
+import sim
+import tasks
 import ./puck
-import ./test/support/plain_particles { plain_width }
+import ./test/support/plain_particles { distinct, plain_fitting, plain_widths }
 
 // The width at a squared distance.
 fn root(squared: Int) -> F64 { 2.0 * F64(squared).sqrt() - 1.0 }
@@ -16,18 +18,39 @@ fn cavity_behind_neck() -> Grid {
   Grid.of(Shape(7, 7, 9), (x, y, z) => z > 1 or (x == 3 and y == 3))
 }
 
+fn pit_and_shaft() -> Grid {
+  Grid.of(Shape(9, 3, 4), (x, y, z) => (x < 3 and z < 3) or (x == 6 and y == 1))
+}
+
+fn one_solid_voxel() -> Grid { Grid.of(Shape(5, 5, 1), (x, y, _) => (x, y) != (1, 1)) }
+
 fn noise(size: Shape, percent_empty: Int, seed: Int) -> Grid {
   var rng = random.new(seed)
   Grid.of(size, (_, _, _) => rng.below(100) < percent_empty)
 }
 
+// Each region's name and size, and whether the particle gets through it.
+fn regions(grid: Grid, diameter: Diameter) -> List<(Int, Int, Bool)> {
+  measure(grid).label(diameter).regions().map(it => (it.name, it.size, it.carries_water))
+}
+
+// Tries each width that the grid has as a diameter, and the next number above it.
 fn expect_plain_answers(grid: Grid) {
-  widths = measure(grid)
-  for index in 0..grid.shape.voxel_count() {
-    at = grid.shape.position_of(index)
-    expect widths.width_at(at.x, at.y, at.z) == plain_width(grid, at.x, at.y, at.z)
+  size = grid.shape
+  (widths, expected) = (measure(grid), plain_widths(grid))
+  for index, width in expected {
+    at = size.position_of(index)
+    expect widths.width_at(at.x, at.y, at.z) == width
+  }
+
+  for width in distinct(expected) {
+    for diameter in [width, just_over(width)] {
+      expect widths.label(diameter) == pores.label(plain_fitting(size, expected, diameter))
+    }
   }
 }
+
+fn just_over(width: F64) -> F64 { width.nextafter(F64.infinity()) }
 
 test "the sides count as solid, and the top and the bottom don't" {
   widths = measure(open(Shape(5, 5, 3)))
@@ -59,6 +82,44 @@ test "changing a grid doesn't change what was measured in it" {
   widths = measure(grid)
   grid.set(0, 1, 0, false)
   expect widths.width_at(1, 1, 0) == 3.0 and measure(grid).width_at(1, 1, 0) == 1.0
+}
+
+test "a particle's regions are of the voxels where it fits" {
+  grid = open(Shape(5, 5, 3))
+  expect regions(grid, each(0.5, 1.0)) == [(0, 75, true)]
+  expect regions(grid, 3.0) == [(6, 27, true)]
+  expect regions(grid, 5.0) == [(12, 3, true)]
+  expect regions(grid, 5.01) == []
+  expect regions(one_solid_voxel(), 1.8) == [(8, 6, true)]
+  expect regions(one_solid_voxel(), 3.0) == [(8, 5, true)]
+}
+
+test "a neck parts the regions of a particle that's too wide for it" {
+  expect regions(plate(true), 1.5) == [(6, 19, false), (112, 19, false)]
+  expect regions(plate(true), 3.0) == [(6, 18, false), (131, 18, false)]
+  expect regions(plate(true), 4.0) == [(12, 1, false), (162, 1, false)]
+  expect regions(cavity_behind_neck(), 3.0) == [(155, 150, false)]
+  expect regions(pit_and_shaft(), 1.0) == [(0, 27, false), (15, 4, true)]
+  expect regions(pit_and_shaft(), 3.0) == [(10, 2, false)]
+}
+
+test "a diameter of 1 or less gives water's answers, with any thickness of slab" {
+  grid = noise(Shape(each(7, 64, 65), 4, 6), 40, 1)
+  found = measure(grid).label(each(F64.from_bits(1), 0.5, 1.0), each(1, 4, 7))
+  expect found == pores.label(grid)
+  expect found.regions().list() == pores.label(grid).regions().list()
+}
+
+test "the largest diameter fits nowhere" {
+  expect regions(open(Shape(5, 5, 3)), F64.max_value()) == []
+}
+
+test "a diameter that isn't a finite number above 0 is the caller's mistake" {
+  sim.allow_panics(1)
+  diameter = each(0.0, -1.0, F64.infinity(), F64.nan())
+  widths = measure(open(Shape(5, 5, 3)))
+  expect Diameter.of(diameter) is none
+  expect tasks.isolated(() => widths.label(diameter).shape) fails tasks.StopReport { .. }
 }
 
 type SmallSide = Int where 1 <= it <= 11

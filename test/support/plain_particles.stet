@@ -1,7 +1,30 @@
 // Plain answers about widths and particles, for the tests to compare the package with. They're
 // written from rules 7 to 9 of NOTES.md, and must share no code with the package but its grids.
 
-import ../../pores { Grid }
+import ../../pores { Grid, Shape }
+
+// Every voxel's width, in scan order.
+pub fn plain_widths(grid: Grid) -> List<F64?> {
+  List.filled_by(grid.shape.voxel_count(), index => {
+    at = grid.shape.position_of(index)
+    plain_width(grid, at.x, at.y, at.z)
+  })
+}
+
+// Each width once, from the narrowest.
+pub fn distinct(widths: [F64?]) -> List<F64> {
+  var found = List<F64>()
+  for width in widths {
+    if width is some(it) { found.push_unique(it) }
+  }
+
+  found.sorted_by(it => it)
+}
+
+// The grid in which only the voxels where a particle fits are empty.
+pub fn plain_fitting(shape: Shape, widths: [F64?], diameter: F64) -> Grid {
+  Grid.of(shape, (x, y, z) => widths[shape.index_of(x, y, z)] is some(width) and width >= diameter)
+}
 
 // Looks through larger and larger cubes around a voxel, until no solid one outside can be nearer.
 pub fn plain_width(grid: Grid, x: Int, y: Int, z: Int) -> F64? {
