@@ -138,6 +138,11 @@ pub fn Grid.set(edit self, x: Int, y: Int, z: Int, is_empty: Bool) {
   word = (word & ~(u64(1) << (index & 63))) | (u64(Int(is_empty)) << (index & 63))
 }
 
+// Makes a voxel solid.
+internal inline fn Grid.fill(edit self, voxel: Int) {
+  @words[voxel >> 6] &= ~(u64(1) << (voxel & 63))
+}
+
 // Sets the voxels in `first..end`, and returns how many of them changed.
 internal fn Grid.set_range(edit self, first: Int, end: Int, is_empty: Bool) -> Int {
   require 0 <= first <= end <= @shape.voxel_count()

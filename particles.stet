@@ -3,7 +3,8 @@
 pub module
 
 import ./clearance
-import ./pores { Grid, Labelling, Shape, Thickness }
+import ./descent { Step }
+import ./pores { Grid, Labelling, Shape, Side, Thickness }
 
 // A particle's, in voxels. It needn't be whole.
 pub type Diameter = F64 where 0.0 < it <= F64.max_value()
@@ -31,6 +32,45 @@ pub fn Widths.width_at(self, x: Int, y: Int, z: Int) -> F64? {
 // water" if the particle gets through it.
 pub fn Widths.label(self, diameter: Diameter, slab_thickness: Thickness? = none) -> Labelling {
   pores.label(Grid.of_cells(@shape, @clearances, room => fits(diameter, room)), slab_thickness)
+}
+
+// The largest diameter that can reach each layer from the top.
+pub type Profile { pub readonly height: Side, steps: List<Step> }
+
+// Works out the profile, which then answers for any layer or diameter at once.
+pub fn Widths.profile(self) -> Profile {
+  Profile { height: @shape.height, steps: descent.steps(@shape, @clearances) }
+}
+
+// Returns the largest diameter that can reach a layer, or none if even water can't.
+pub fn Profile.at(self, z: Int) -> F64? {
+  require 0 <= z < @height
+
+  step = try @steps.get(@steps.partition_point(it => it.layers <= z))
+  width_of(step.room)
+}
+
+// Returns the largest diameter that gets through, or none if even water doesn't.
+pub fn Profile.throat(self) -> F64? { @at(@height - 1) }
+
+// Returns the deepest layer that a particle can reach, or none if it can't enter.
+pub fn Profile.depth_reached(self, diameter: Diameter) -> Int? {
+  step = try @steps.last_where(it => fits(diameter, it.room))
+  step.layers - 1
+}
+
+// Goes through each layer's figure, top first.
+pub fn Profile.layers(self) -> Layers { Layers { profile: self, z: 0 } }
+
+pub type Layers { profile: read Profile, z: Size }
+
+pub Layers is Iterator {
+  fn next(edit self) -> F64?? {
+    if @z >= @profile.height { return none }
+
+    @z += 1
+    some(@profile.at(@z - 1))
+  }
 }
 
 // This compares with the very number that's reported. Squaring the diameter would round another

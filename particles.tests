@@ -2,7 +2,9 @@ import random
 import sim
 import tasks
 import ./puck
-import ./test/support/plain_particles { distinct, plain_fitting, plain_widths }
+import ./test/support/plain_particles {
+  distinct, plain_depth, plain_fitting, plain_profile, plain_widths,
+}
 
 // The width at a squared distance.
 fn root(squared: Int) -> F64 { 2.0 * F64(squared).sqrt() - 1.0 }
@@ -34,6 +36,12 @@ fn regions(grid: Grid, diameter: Diameter) -> List<(Int, Int, Bool)> {
   measure(grid).label(diameter).regions().map(it => (it.name, it.size, it.carries_water))
 }
 
+fn figures(grid: Grid) -> List<F64?> { measure(grid).profile().layers().list() }
+
+fn depth_of(grid: Grid, diameter: Diameter) -> Int? {
+  measure(grid).profile().depth_reached(diameter)
+}
+
 // Tries each width that the grid has as a diameter, and the next number above it.
 fn expect_plain_answers(grid: Grid) {
   size = grid.shape
@@ -43,9 +51,14 @@ fn expect_plain_answers(grid: Grid) {
     expect widths.width_at(at.x, at.y, at.z) == width
   }
 
+  profile = widths.profile()
+  expect profile.layers().list() == plain_profile(size, expected)
   for width in distinct(expected) {
     for diameter in [width, just_over(width)] {
-      expect widths.label(diameter) == pores.label(plain_fitting(size, expected, diameter))
+      (found, fitting) = (widths.label(diameter), plain_fitting(size, expected, diameter))
+      expect found == pores.label(fitting)
+      expect profile.depth_reached(diameter) == plain_depth(fitting)
+      expect found.wet_regions().is_empty() == not (profile.throat() is some(it) and diameter <= it)
     }
   }
 }
@@ -115,11 +128,69 @@ test "the largest diameter fits nowhere" {
 }
 
 test "a diameter that isn't a finite number above 0 is the caller's mistake" {
-  sim.allow_panics(1)
+  sim.allow_panics(2)
   diameter = each(0.0, -1.0, F64.infinity(), F64.nan())
   widths = measure(open(Shape(5, 5, 3)))
   expect Diameter.of(diameter) is none
   expect tasks.isolated(() => widths.label(diameter).shape) fails tasks.StopReport { .. }
+  expect tasks.isolated(() => widths.profile().depth_reached(diameter)) fails tasks.StopReport {
+    ..,
+  }
+}
+
+test "a particle that enters an open grid gets through it" {
+  grid = open(Shape(5, 5, 3))
+  expect figures(grid) == [5.0, 5.0, 5.0]
+  expect depth_of(grid, each(0.5, 1.0, 3.0, 5.0)) == 2
+  expect depth_of(grid, 5.01) is none
+}
+
+test "the throat is the narrowest place on the widest way through" {
+  expect figures(plate(true)) == [5.0, root(5), root(2), 1.0, 1.0, 1.0, 1.0]
+  expect measure(plate(true)).profile().throat() == 1.0
+  expect depth_of(plate(true), 1.5) == 2
+  expect depth_of(plate(true), 3.0) == 1
+  expect depth_of(plate(true), 4.0) == 0
+}
+
+test "a layer that water can't reach has no figure" {
+  expect figures(plate(false)) == [5.0, 3.0, 1.0, none, none, none, none]
+  expect measure(plate(false)).profile().throat() is none
+  expect depth_of(plate(false), 1.0) == 2
+  expect figures(Grid(Shape(3, 3, 2))) == [none, none]
+  expect depth_of(Grid(Shape(3, 3, 2)), 0.5) is none
+}
+
+test "a wide cavity behind a narrow neck counts only as the neck" {
+  expect figures(cavity_behind_neck()) == List<F64?>.filled(9, 1.0)
+  expect depth_of(cavity_behind_neck(), 3.0) is none
+}
+
+test "each layer has its own widest way down" {
+  expect figures(pit_and_shaft()) == [3.0, 3.0, 1.0, 1.0]
+  expect depth_of(pit_and_shaft(), 1.0) == 3
+  expect depth_of(pit_and_shaft(), 3.0) == 1
+}
+
+test "a single layer's throat is its widest voxel" {
+  expect measure(one_solid_voxel()).profile().throat() == 3.0
+  expect depth_of(one_solid_voxel(), each(1.8, 3.0)) == 0
+}
+
+test "a particle may go up to get further down" {
+  // A way that's three voxels wide, and a crack beside it.
+  way = [".#####.", ".#...#.", ".#.#.#.", "...#.#.", "####.#."]
+  grid = Grid.of(Shape(19, 3, 15), (x, _, z) => way[z / 3][x / 3] == '.')
+  expect measure(grid).profile().throat() == 3.0
+  expect_plain_answers(grid)
+}
+
+test "every small grid has the plain answers" {
+  set_time_limit(120s)
+  size = each(Shape(3, 1, 3), Shape(1, 3, 3), Shape(2, 2, 2))
+  for bits in 0..1 << size.voxel_count() {
+    expect_plain_answers(Grid.of(size, (x, y, z) => ((bits >> size.index_of(x, y, z)) & 1) == 1))
+  }
 }
 
 type SmallSide = Int where 1 <= it <= 11

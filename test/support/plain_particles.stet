@@ -2,6 +2,7 @@
 // written from rules 7 to 9 of NOTES.md, and must share no code with the package but its grids.
 
 import ../../pores { Grid, Shape }
+import ./flood { flood }
 
 // Every voxel's width, in scan order.
 pub fn plain_widths(grid: Grid) -> List<F64?> {
@@ -24,6 +25,25 @@ pub fn distinct(widths: [F64?]) -> List<F64> {
 // The grid in which only the voxels where a particle fits are empty.
 pub fn plain_fitting(shape: Shape, widths: [F64?], diameter: F64) -> Grid {
   Grid.of(shape, (x, y, z) => widths[shape.index_of(x, y, z)] is some(width) and width >= diameter)
+}
+
+// The deepest layer of any region that touches the top, in the grid where a particle fits.
+pub fn plain_depth(fitting: Grid) -> Int? {
+  size = fitting.shape
+  found = flood(size.width, size.depth, size.height, (x, y, z) => fitting.is_empty_at(x, y, z))
+  last = found.labels.find_last_where(label => label is some(name) and name < size.layer_size())
+  last.map(index => index / size.layer_size())
+}
+
+// Tries a particle of every width.
+pub fn plain_profile(shape: Shape, widths: [F64?]) -> List<F64?> {
+  var figures = List<F64?>.filled(shape.height, none)
+  for diameter in distinct(widths) {
+    depth = plain_depth(plain_fitting(shape, widths, diameter)) else continue
+    figures[..depth + 1].fill(diameter)
+  }
+
+  figures
 }
 
 // Looks through larger and larger cubes around a voxel, until no solid one outside can be nearer.
