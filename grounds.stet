@@ -25,9 +25,11 @@ internal inline fn Handful.ground(self, i: Int) -> Ground {
 internal data Mix { shape: Shape, grind: F64, fine_diameter: F64, fine_chance: F64 }
 
 internal fn Mix.new(shape: Shape, grind: F64, fines: F64) -> Mix {
-  fine_diameter = max(grind / 4.0, 1.0)
+  fine_diameter = typical_fine(grind)
   Mix { shape, grind, fine_diameter, fine_chance: share_by_count(fines, grind / fine_diameter) }
 }
+
+internal fn typical_fine(grind: F64) -> F64 { max(grind / 4.0, 1.0) }
 
 // Turns the fines' share of the volume into their share of the grounds.
 fn share_by_count(fines: F64, size_ratio: F64) -> F64 {

@@ -24,6 +24,9 @@ pub data Recipe {
   seed: Int = 0,
 }
 
+// Returns the diameter of a typical fine, which is at least one voxel.
+pub fn Recipe.fine_diameter(self) -> Diameter { grounds.typical_fine(@grind) }
+
 // Returns a grid whose basket just fits inside its sides. All that's outside the basket is solid.
 //
 // The porosity only says when to stop. So lowering it closes some of the same puck's pores, and

@@ -29,6 +29,11 @@ test "a ground fills the voxels whose centres are in it" (seed: Int) {
   })
 }
 
+test "a typical fine is a quarter of the grind, and at least one voxel" {
+  expect Recipe { grind: 10.0 }.fine_diameter() == 2.5
+  expect Recipe { grind: each(1.0, 3.0, 4.0) }.fine_diameter() == 1.0
+}
+
 test "a puck has the porosity that was asked for" {
   porosity = each(0.05, 0.3, 0.9)
   recipe = Recipe { grind: each(1.0, 5.0), fines: each(0.0, 0.2, 1.0), porosity }

@@ -2,6 +2,7 @@
 // through.
 import cli
 import pores { Labelling, Shape }
+import ../particles { Profile }
 import ../puck { Diameter, Recipe }
 
 // Tamps a made-up espresso puck, and shows which pores carry water.
@@ -21,11 +22,13 @@ fn main() -> u8 {
   options = cli.read<Options>("demo") catch e { return cli.report(e) }
   shape = Shape(options.width, options.width, options.height)
   var picture = ""
-  print_row(["porosity", "regions", "largest", "wet regions", "wet pores"])
+  print_row(["porosity", "regions", "largest", "wet regions", "wet pores", "throat", "fine depth"])
   for percent in percents_empty {
     recipe = Recipe { grind: options.grind, porosity: F64(percent) / 100.0, seed: options.seed }
-    found = pores.label(puck.pack(shape, recipe))
-    print_summary(percent, found)
+    grid = puck.pack(shape, recipe)
+    profile = particles.measure(grid).profile()
+    found = pores.label(grid)
+    print_summary(percent, found, profile, recipe.fine_diameter())
     if percent == pictured_percent { picture = cross_section(found) }
   }
 
@@ -34,7 +37,7 @@ fn main() -> u8 {
   0
 }
 
-fn print_summary(percent: Int, found: Labelling) {
+fn print_summary(percent: Int, found: Labelling, profile: Profile, fine: Diameter) {
   var count = 0, largest = 0, empty = 0
   for region in found.regions() {
     count += 1
@@ -50,6 +53,8 @@ fn print_summary(percent: Int, found: Labelling) {
     largest.with_commas(),
     wet.size.with_commas(),
     "{wet_percent.to_fixed(1)}%",
+    profile.throat().map(throat => throat.to_fixed(2)) else "-",
+    profile.depth_reached(fine).map(depth => depth.with_commas()) else "-",
   ])
 }
 
