@@ -5,7 +5,17 @@ import ../../pores { Grid, Shape }
 import ../../puck { Recipe }
 import ./plain_puck { plain_pack }
 
-pub type Pattern = puck | fine_puck | coarse_puck | noise | checkerboard | snake | combs | open
+pub type Pattern =
+  | puck
+  | fine_puck
+  | coarse_puck
+  | noise
+  | checkerboard
+  | snake
+  | combs
+  | open
+  | cavern
+  | maze
 
 // With `is_plain`, a puck is made by the plain packer.
 pub fn make_grid(pattern: Pattern, shape: Shape, is_plain: Bool = false) -> Grid {
@@ -19,6 +29,11 @@ pub fn make_grid(pattern: Pattern, shape: Shape, is_plain: Bool = false) -> Grid
     :snake => Grid.of(shape, (x, y, z) => is_on_snake(shape, x, y, z))
     :combs => Grid.of(shape, is_on_comb)
     :open => Grid.of(shape, (_, _, _) => true)
+
+    // These two have a solid floor, so a flood from the top can't stop early. A cavern has the most
+    // widths to go through, and a maze is one path.
+    :cavern => Grid.of(shape, (_, _, z) => z < shape.height - 1 and rng.below(10_000) > 0)
+    :maze => Grid.of(shape, (x, y, z) => is_in_maze(shape, x, y, z))
   }
 }
 
@@ -29,6 +44,14 @@ fn pack(shape: Shape, recipe: Recipe, is_plain: Bool) -> Grid {
 // Every other upright slice has one path, which winds from top to bottom and back all along x.
 fn is_on_snake(shape: Shape, x: Int, y: Int, z: Int) -> Bool {
   y % 2 == 0 and (x % 2 == 0 or z == if x % 4 == 1 { shape.height - 1 } else { 0 })
+}
+
+// The snake, under a lid that has one hole, and over a floor.
+fn is_in_maze(shape: Shape, x: Int, y: Int, z: Int) -> Bool {
+  if z == 0 { return x == 0 }
+
+  turn = if x % 4 == 1 { shape.height - 2 } else { 1 }
+  y % 2 == 0 and z < shape.height - 1 and (x % 2 == 0 or z == turn)
 }
 
 // Two combs whose teeth alternate along x. Each tooth is first joined only to the next of its own
