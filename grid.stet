@@ -42,13 +42,26 @@ internal inline fn Grid.of_cells(
   is_empty: pure fn(u32) -> Bool,
 ) -> Grid {
   require cells.size == shape.voxel_count()
+  claim result.shape == shape
+  claim every voxel, cell in cells { result.is_pore(voxel) == is_empty(cell) }
 
-  Grid.by_parts(shape, 1 << 10, (first, edit part) => {
-    for i, edit word in part {
+  var words = solid_words(shape)
+  words.parallel_chunks(1 << 10, (first, edit part) => {
+    invariant every voxel in 0..min(64 * first, cells.size) {
+      bit(words, voxel) == is_empty(cells[voxel])
+    }
+
+    for i in 0..part.size {
+      invariant every voxel in 64 * first..min(64 * (first + i), cells.size) {
+        bit(part, voxel - 64 * first) == is_empty(cells[voxel])
+      }
+
       start = 64 * (first + i)
-      word = masks.bitmask_x64(k => start + k < cells.size and is_empty(cells[start + k]))
+      part[i] = masks.bitmask_x64(k => start + k < cells.size and is_empty(cells[start + k]))
     }
   })
+
+  Grid { shape, words }
 }
 
 fn solid_words(shape: Shape) -> List<u64> {

@@ -31,6 +31,14 @@ pub fn Widths.width_at(self, x: Int, y: Int, z: Int) -> F64? {
 // Labels the grid in which only the voxels where a particle fits are empty. So a region "carries
 // water" if the particle gets through it.
 pub fn Widths.label(self, diameter: Diameter, slab_thickness: Thickness? = none) -> Labelling {
+  // The claims on a Labelling's methods say what it answers for its grid.
+  claim result.grid().shape == @shape
+  claim every voxel in 0..@shape.voxel_count() {
+    at = @shape.position_of(voxel)
+    result.grid().is_pore(voxel)
+      == (@width_at(at.x, at.y, at.z) is some(width) and width >= diameter)
+  }
+
   pores.label(Grid.of_cells(@shape, @clearances, room => fits(diameter, room)), slab_thickness)
 }
 
@@ -77,4 +85,8 @@ pub Layers is Iterator {
 // way, and then a particle might not fit at a voxel whose width it was given.
 fn fits(diameter: Diameter, room: u32) -> Bool { diameter <= width_of(room) }
 
-fn width_of(room: u32) -> F64 { 2.0 * F64(room).sqrt() - 1.0 }
+fn width_of(room: u32) -> F64 {
+  claim if room == 0 { result < 0.0 }  // So nothing fits at a solid voxel.
+
+  2.0 * F64(room).sqrt() - 1.0
+}
