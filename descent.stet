@@ -10,12 +10,21 @@ import ./shape { Shape }
 // reaches fewer.
 internal data Step { room: u32, layers: Int }
 
+// Each step is narrower and deeper than those before it, and all are within the grid.
+internal spec fn are_in_order(found: [Step], height: Int) -> Bool {
+  (every step in found { 1 <= step.layers <= height }) and every i, step in found {
+    every k in 0..i { found[k].room > step.room and found[k].layers < step.layers }
+  }
+}
+
 // The flood moves on from this many voxels together, so that their waits for memory overlap.
 const batch_size = 64
 
 // Returns the steps from the top down. No two have the same clearance or the same layers, so
 // they're few even in a very tall grid.
 internal fn steps(size: Shape, clearances: [u32]) -> List<Step> {
+  claim are_in_order(result, size.height)
+
   top = clearances[..size.layer_size()]
   widest = top.max() else panic("a layer has a voxel")
   var flood = Flood(size, clearances, widest)
@@ -25,6 +34,9 @@ internal fn steps(size: Shape, clearances: [u32]) -> List<Step> {
 
   var found = List<Step>(), layers = 0
   for room in reverse u32(1)..=widest {
+    invariant flood.size == size and layers >= 0 and are_in_order(found, size.height)
+    invariant every step in found { step.room > room and step.layers <= layers }
+
     reached = flood.spread(clearances, room)
     if reached > layers {
       found.push(Step { room, layers: reached })
@@ -88,6 +100,8 @@ inline fn Flood.hold(edit self, voxel: Int, room: u32) {
 // Goes everywhere new that a particle which needs this clearance can, once all larger ones have.
 // Returns how many layers there are down to the deepest of those voxels, or 0 if there are none.
 inline fn Flood.spread(edit self, clearances: [u32], room: u32) -> Int {
+  claim @size == old @size and result <= @size.height
+
   size = @size
   (stack, width, layer_size) = (Int(room), Int(size.width), size.layer_size())
   var layers = 0

@@ -3,7 +3,7 @@
 pub module
 
 import ./clearance
-import ./descent { Step }
+import ./descent { Step, are_in_order }
 import ./pores { Grid, Labelling, Shape, Side, Thickness }
 
 // A particle's, in voxels. It needn't be whole.
@@ -44,6 +44,7 @@ pub fn Widths.label(self, diameter: Diameter, slab_thickness: Thickness? = none)
 
 // The largest diameter that can reach each layer from the top.
 pub type Profile { pub readonly height: Side, steps: List<Step> }
+  claim are_in_order(@steps, @height)
 
 // Works out the profile, which then answers for any layer or diameter at once.
 pub fn Widths.profile(self) -> Profile {
@@ -63,6 +64,19 @@ pub fn Profile.throat(self) -> F64? { @at(@height - 1) }
 
 // Returns the deepest layer that a particle can reach, or none if it can't enter.
 pub fn Profile.depth_reached(self, diameter: Diameter) -> Int? {
+  claim if result is some(depth) { 0 <= depth < @height }
+  claim every z in 0..@height {
+    (result is some(depth) and z <= depth) == (@at(z) is some(figure) and diameter <= figure)
+  } by {
+    prove every a in @steps {
+      every b in @steps {
+        if a.room < b.room { width_of(a.room) < width_of(b.room) }
+      }
+    } by {
+      widths_grow(a.room, b.room)
+    }
+  }
+
   step = try @steps.last_where(it => fits(diameter, it.room))
   step.layers - 1
 }
@@ -89,4 +103,9 @@ fn width_of(room: u32) -> F64 {
   claim if room == 0 { result < 0.0 }  // So nothing fits at a solid voxel.
 
   2.0 * F64(room).sqrt() - 1.0
+}
+
+// Rounding never puts two widths out of order.
+proof fn widths_grow(room: u32, more: u32) {
+  claim if room < more { width_of(room) < width_of(more) }
 }
