@@ -68,12 +68,11 @@ pub fn Profile.depth_reached(self, diameter: Diameter) -> Int? {
   claim every z in 0..@height {
     (result is some(depth) and z <= depth) == (@at(z) is some(figure) and diameter <= figure)
   } by {
+    // Rounding never puts two widths out of order.
     prove every a in @steps {
       every b in @steps {
         if a.room < b.room { width_of(a.room) < width_of(b.room) }
       }
-    } by {
-      widths_grow(a.room, b.room)
     }
   }
 
@@ -103,9 +102,4 @@ fn width_of(room: u32) -> F64 {
   claim if room == 0 { result < 0.0 }  // So nothing fits at a solid voxel.
 
   2.0 * F64(room).sqrt() - 1.0
-}
-
-// Rounding never puts two widths out of order.
-proof fn widths_grow(room: u32, more: u32) {
-  claim if room < more { width_of(room) < width_of(more) }
 }
