@@ -1,7 +1,12 @@
 # Notes
 
 ## Open questions
-None.
+- **Is it right that rules 8 and 9 win over dividing a diameter by the voxel size?** A diameter in
+  micrometres was asked to get the answers of its quotient in voxels. But the division rounds: with a
+  size of 0.1, a throat of 3 voxels is reported as 0.30000000000000004, whose quotient is just over
+  3, so it wouldn't get through. So a diameter is compared with the reported width instead. The two
+  ways differ only for a diameter within a rounding error of a width. It cuts both ways: with a size
+  of 0.3, that throat is 0.8999999999999999, and 0.9 doesn't get through, though 0.9 / 0.3 is 3.
 
 ## Rules that must always hold
 1. Two empty voxels share a label exactly when a path of empty voxels links them, as a plain flood
@@ -15,8 +20,8 @@ None.
    what it holds. Packing as many takes seconds too, but for a very narrow grid or a porosity near 0.
 6. The same recipe always makes the same puck, on any number of threads.
 7. An empty voxel's width is twice the straight-line distance from its centre to the nearest solid
-   voxel's centre, less one. All that's beyond the four sides is solid, and what's above the top or
-   below the bottom isn't. A solid voxel has no width.
+   voxel's centre, less one, in voxels, and then times the voxel size. All that's beyond the four
+   sides is solid, and what's above the top or below the bottom isn't. A solid voxel has no width.
 8. A particle fits at an empty voxel whose width is at least its diameter. Its labelling is the
    ordinary one of the grid in which only those voxels are empty.
 9. A particle enters anywhere in the top layer that it fits, and moves across faces in any
@@ -27,6 +32,9 @@ None.
     of threads and any thickness of slab.
 11. On a hundred million voxels each of those takes seconds, however wide or winding the pores, and
     little memory beyond two labels a voxel.
+12. A voxel size is from 0.001 to 1,000,000 micrometres, and is 1 if none is given. It's the unit of
+    widths, the profile's figures and particles' diameters, and of nothing else. A size of 1 changes
+    no answer, and no size takes noticeable time or memory.
 
 ## Other rules
 - In a grid with one layer, that layer is both the top and the bottom, so every region carries water.
@@ -37,6 +45,8 @@ None.
   Packing stops at the first ground that reaches it, so grounds that are large for the grid overshoot.
 - Each ground is 0.7 to 1.3 times its typical size. Fines are typically a quarter of the grind, and
   at least one voxel.
-- A width is what `2.0 * F64(n).sqrt() - 1.0` gives for the whole squared distance n, so only the
-  square root is rounded. A diameter is compared with that very number, with no tolerance.
+- A width is what `(2.0 * F64(n).sqrt() - 1.0) * voxel_size` gives for the whole squared distance n,
+  so only the square root and the last product are rounded. A diameter is compared with that very
+  number, with no tolerance.
 - Changing a grid doesn't change the widths that were measured in it.
+- The demo heads its column `throat (um)` whenever `--voxel-size` is given, even as 1.
