@@ -32,20 +32,23 @@ fn noise(size: Shape, percent_empty: Int, seed: Int) -> Grid {
 }
 
 // Each region's name and size, and whether the particle gets through it.
-fn regions(grid: Grid, diameter: Diameter) -> List<(Int, Int, Bool)> {
-  measure(grid).label(diameter).regions().map(it => (it.name, it.size, it.carries_water))
+fn regions(grid: Grid, diameter: Diameter, voxel_size: VoxelSize = 1.0) -> List<(Int, Int, Bool)> {
+  found = measure(grid, voxel_size).label(diameter)
+  found.regions().map(it => (it.name, it.size, it.carries_water))
 }
 
-fn figures(grid: Grid) -> List<F64?> { measure(grid).profile().layers().list() }
+fn figures(grid: Grid, voxel_size: VoxelSize = 1.0) -> List<F64?> {
+  measure(grid, voxel_size).profile().layers().list()
+}
 
-fn depth_of(grid: Grid, diameter: Diameter) -> Int? {
-  measure(grid).profile().depth_reached(diameter)
+fn depth_of(grid: Grid, diameter: Diameter, voxel_size: VoxelSize = 1.0) -> Int? {
+  measure(grid, voxel_size).profile().depth_reached(diameter)
 }
 
 // Tries each width that the grid has as a diameter, and the next number above it.
-fn expect_plain_answers(grid: Grid) {
+fn expect_plain_answers(grid: Grid, voxel_size: VoxelSize = 1.0) {
   size = grid.shape
-  (widths, expected) = (measure(grid), plain_widths(grid))
+  (widths, expected) = (measure(grid, voxel_size), plain_widths(grid, voxel_size))
   for index, width in expected {
     at = size.position_of(index)
     expect widths.width_at(at.x, at.y, at.z) == width
@@ -218,4 +221,98 @@ test "a puck has the plain answers" {
   set_time_limit(120s)
   recipe = puck.Recipe { grind: 6.0, porosity: each(0.3, 0.8) }
   expect_plain_answers(puck.pack(Shape(24, 20, 12), recipe))
+}
+
+test "with a voxel size, widths, figures and diameters are in micrometres" {
+  grid = open(Shape(5, 5, 3))
+  widths = measure(grid, voxel_size: 10.0)
+  expect widths.voxel_size == 10.0 and widths.profile().voxel_size == 10.0
+  expect widths.width_at(0, 0, 0) == 10.0
+  expect widths.width_at(1, 2, 1) == 30.0
+  expect widths.width_at(2, 2, 0) == 50.0
+  expect figures(grid, 10.0) == [50.0, 50.0, 50.0]
+  expect regions(grid, 3.0, 10.0) == [(0, 75, true)]
+  expect regions(grid, 25.0, 10.0) == [(6, 27, true)]
+  expect regions(grid, 45.0, 10.0) == [(12, 3, true)]
+  expect depth_of(grid, each(3.0, 25.0, 45.0), 10.0) == 2
+  expect regions(grid, 60.0, 10.0) == [] and depth_of(grid, 60.0, 10.0) is none
+}
+
+test "a neck in micrometres stops the particles that are too wide for it" {
+  grid = plate(true)
+  expect figures(grid, 20.0) == [100.0, root(5) * 20.0, root(2) * 20.0, 20.0, 20.0, 20.0, 20.0]
+  expect figures(grid, 20.0)[1..3].map(it => it?.to_fixed(2)) == ["69.44", "36.57"]
+  expect measure(grid, 20.0).profile().throat() == 20.0
+  expect regions(grid, 15.0, 20.0) == [(0, 151, true)]
+  expect regions(grid, 30.0, 20.0) == [(6, 19, false), (112, 19, false)]
+  expect regions(grid, 80.0, 20.0) == [(12, 1, false), (162, 1, false)]
+  expect [15.0, 30.0, 80.0].map(diameter => depth_of(grid, diameter, 20.0)) == [6, 2, 0]
+}
+
+test "what has no width or figure in voxels has none in micrometres" {
+  grid = plate(false)
+  expect measure(grid, 0.5).width_at(2, 2, 3) is none
+  expect figures(grid, 0.5) == [2.5, 1.5, 0.5, none, none, none, none]
+  expect measure(grid, 0.5).profile().throat() is none
+  expect regions(grid, 0.4, 0.5) == [(0, 75, false), (100, 75, false)]
+  expect regions(grid, 1.0, 0.5) == [(6, 18, false), (131, 18, false)]
+  expect depth_of(grid, 0.4, 0.5) == 2 and depth_of(grid, 1.0, 0.5) == 1
+}
+
+test "a voxel size may be at either end of its range, and is 1 if none is given" {
+  grid = open(Shape(1, 1, 1))
+  expect measure(grid, 0.001).width_at(0, 0, 0) == 0.001
+  expect measure(grid, 1_000_000.0).width_at(0, 0, 0) == 1_000_000.0
+  expect measure(grid).width_at(0, 0, 0) == 1.0
+  expect measure(grid).voxel_size == 1.0 and measure(grid).profile().voxel_size == 1.0
+}
+
+test "a voxel size outside its range is the caller's mistake" {
+  sim.allow_panics(1)
+  voxel_size = each(0.0, -1.0, 0.0009, 1_000_001.0, F64.infinity(), F64.nan())
+  grid = open(Shape(1, 1, 1))
+  expect VoxelSize.of(voxel_size) is none
+  expect tasks.isolated(() => measure(grid, voxel_size).shape) fails tasks.StopReport { .. }
+}
+
+test "a diameter is allowed even if it's too small or too large to give in voxels" {
+  (grid, voxel_size) = (plate(false), each(0.001, 1_000_000.0))
+  expect regions(grid, F64.from_bits(1), voxel_size) == [(0, 75, false), (100, 75, false)]
+  expect depth_of(grid, F64.from_bits(1), voxel_size) == 2
+  expect regions(grid, F64.max_value(), voxel_size) == []
+  expect depth_of(grid, F64.max_value(), voxel_size) is none
+}
+
+test "a reported throat gets through, though dividing it by the voxel size makes it too large" {
+  grid = open(Shape(3, 3, 2))
+  throat = measure(grid, 0.1).profile().throat() else panic("the grid is open")
+  expect throat / 0.1 > 3.0
+  expect regions(grid, throat, 0.1) == [(4, 2, true)] and depth_of(grid, throat, 0.1) == 1
+}
+
+test "nothing over the reported throat gets through, though dividing it gives the width in voxels" {
+  grid = open(Shape(3, 3, 2))
+  expect measure(grid, 0.3).profile().throat() is some(throat) and throat < 0.9
+  expect 0.9 / 0.3 == 3.0
+  expect regions(grid, 0.9, 0.3) == [] and depth_of(grid, 0.9, 0.3) is none
+}
+
+test "a puck has the plain answers with voxel sizes whose products round" {
+  set_time_limit(120s)
+  grid = puck.pack(Shape(20, 18, 8), puck.Recipe { grind: 6.0, porosity: 0.8 })
+  expect_plain_answers(grid, each(0.001, 0.1, 0.3, 0.7, 10.0, 1_000_000.0))
+}
+
+test "but for rounding, a diameter gets the answers of its quotient by the voxel size" (
+  voxel_size: VoxelSize,
+  seed: Int,
+) {
+  set_time_limit(120s)
+  grid = noise(Shape(7, 7, 5), 95, seed)
+  for width in distinct(plain_widths(grid, voxel_size)) {
+    for diameter in [width * (1.0 - 1e-15), width * (1.0 + 1e-15)] {
+      expect regions(grid, diameter, voxel_size) == regions(grid, diameter / voxel_size)
+      expect depth_of(grid, diameter, voxel_size) == depth_of(grid, diameter / voxel_size)
+    }
+  }
 }

@@ -4,11 +4,11 @@
 import ../../pores { Grid, Shape }
 import ./flood { flood }
 
-// Every voxel's width, in scan order.
-pub fn plain_widths(grid: Grid) -> List<F64?> {
+// Every voxel's width times the voxel size, in scan order.
+pub fn plain_widths(grid: Grid, voxel_size: F64) -> List<F64?> {
   List.filled_by(grid.shape.voxel_count(), index => {
     at = grid.shape.position_of(index)
-    plain_width(grid, at.x, at.y, at.z)
+    plain_width(grid, at.x, at.y, at.z).map(width => width * voxel_size)
   })
 }
 
