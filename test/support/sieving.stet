@@ -3,7 +3,7 @@
 import cli
 import pores { Grid, Labelling, Shape }
 import random
-import ../../particles { Profile, Widths }
+import ../../particles { Profile, VoxelSize, Widths }
 import ./patterns { Pattern, make_grid }
 import ./plain_particles { plain_width }
 
@@ -14,6 +14,7 @@ data Options {
   depth: Int,
   height: Int,
   samples: Int,  // how many voxels to compare with the plain search
+  voxel_size: VoxelSize = 1.0,
 }
 
 Options is cli.Cli {
@@ -23,7 +24,7 @@ Options is cli.Cli {
 fn main() -> u8 {
   options = cli.read<Options>("sieving") catch e { return cli.report(e) }
   grid = make_grid(options.pattern, Shape(options.width, options.depth, options.height))
-  widths = particles.measure(grid)
+  widths = particles.measure(grid, options.voxel_size)
   profile = widths.profile()
   if (width_mistake(grid, widths, options.samples) else profile_mistake(widths, profile))
       is some(what) {
@@ -39,12 +40,11 @@ fn width_mistake(grid: Grid, widths: Widths, samples: Int) -> Text? {
   var rng = random.new(2)
   for _ in 0..samples {
     at = grid.shape.position_of(rng.below(grid.shape.voxel_count()))
-    if widths.width_at(at.x, at.y, at.z) != plain_width(grid, at.x, at.y, at.z) {
-      return "width at ({at.x}, {at.y}, {at.z})"
-    }
+    expected = plain_width(grid, at.x, at.y, at.z).map(width => width * widths.voxel_size)
+    if widths.width_at(at.x, at.y, at.z) != expected { return "width at ({at.x}, {at.y}, {at.z})" }
   }
 
-  if widths.label(1.0) != pores.label(copy grid) { return "labelling for water" }
+  if widths.label(widths.voxel_size) != pores.label(copy grid) { return "labelling for water" }
   none
 }
 
