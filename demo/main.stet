@@ -2,7 +2,7 @@
 // through.
 import cli
 import pores { Labelling, Shape }
-import ../particles { Profile }
+import ../particles { Profile, VoxelSize }
 import ../puck { Diameter, Recipe }
 
 // Tamps a made-up espresso puck, and shows which pores carry water.
@@ -11,6 +11,7 @@ data Options {
   height: Int = 60,        // voxels from top to bottom
   grind: Diameter = 12.0,  // voxels across a typical ground
   seed: Int = 0,           // picks the puck
+  voxel_size: VoxelSize?,  // micrometres along a voxel's edge, to give the throat in those
 }
 
 Options is cli.Cli
@@ -22,13 +23,14 @@ fn main() -> u8 {
   options = cli.read<Options>("demo") catch e { return cli.report(e) }
   shape = Shape(options.width, options.width, options.height)
   var picture = ""
-  print_row(["porosity", "regions", "largest", "wet regions", "wet pores", "throat", "fine depth"])
+  throat = if options.voxel_size is none { "throat" } else { "throat (um)" }
+  print_row(["porosity", "regions", "largest", "wet regions", "wet pores", throat, "fine depth"])
   for percent in percents_empty {
     recipe = Recipe { grind: options.grind, porosity: F64(percent) / 100.0, seed: options.seed }
     grid = puck.pack(shape, recipe)
     profile = particles.measure(grid).profile()
     found = pores.label(grid)
-    print_summary(percent, found, profile, recipe.fine_diameter())
+    print_summary(percent, found, profile, recipe.fine_diameter(), options.voxel_size else 1.0)
     if percent == pictured_percent { picture = cross_section(found) }
   }
 
@@ -37,7 +39,15 @@ fn main() -> u8 {
   0
 }
 
-fn print_summary(percent: Int, found: Labelling, profile: Profile, fine: Diameter) {
+// The profile is in voxels, as the fine is, and only the throat is converted. Converting the fine
+// would round it, which could change its depth.
+fn print_summary(
+  percent: Int,
+  found: Labelling,
+  profile: Profile,
+  fine: Diameter,
+  voxel_size: VoxelSize,
+) {
   var count = 0, largest = 0, empty = 0
   for region in found.regions() {
     count += 1
@@ -53,7 +63,7 @@ fn print_summary(percent: Int, found: Labelling, profile: Profile, fine: Diamete
     largest.with_commas(),
     wet.size.with_commas(),
     "{wet_percent.to_fixed(1)}%",
-    profile.throat().map(throat => throat.to_fixed(2)) else "-",
+    profile.throat().map(throat => (throat * voxel_size).to_fixed(2)) else "-",
     profile.depth_reached(fine).map(depth => depth.with_commas()) else "-",
   ])
 }

@@ -11,6 +11,12 @@ fn run(arguments: List<Text>) -> (u8, Text) {
   (code, stdout.out.utf8_lossy())
 }
 
+// The output's lines, with the table's sixth column cut out.
+fn without_throats(output: Str) -> List<Text> {
+  lines = output.lines()
+  lines[..7].map(line => "{line[..65]}{line[78..]}") + lines[7..].map(line => "{line}")
+}
+
 test "tamping harder chokes a small puck" {
   (code, output) = run(["--width", "40", "--height", "16", "--grind", "4"])
   rows = output.lines().map(line => line.words().list())
@@ -26,6 +32,26 @@ test "the table ends with the throat and a typical fine's depth, or a dash for n
   expect rows[1][5..] == ["3.00", "2"]
   expect rows[2][5..] == ["1.83", "-"]
   expect rows[6][5..] == ["-", "-"]
+}
+
+test "a voxel size changes just the throat's column" {
+  // The second grind's fine is just over 3 voxels, but times 0.1 it rounds to the same as 3 does.
+  grind = each("12", "12.000000000000002")
+  puck: List<Text> = ["--width", "40", "--height", "16", "--grind", grind]
+  (voxel_size, throat) = each(("25", "45.71"), ("1", "1.83"), ("0.1", "0.18"))
+  (_, plain) = run(puck)
+  (code, output) = run(puck + ["--voxel-size", voxel_size])
+  expect code == 0
+  expect output.lines()[0][65..78].trim() == "throat (um)"
+  expect output.lines()[1][65..78].trim() == throat
+  expect output.lines()[6][65..78].trim() == "-"
+  expect without_throats(output) == without_throats(plain)
+}
+
+test "a voxel size outside its range is refused, as a grind below 1 is" {
+  voxel_size = each("0", "-1", "0.0009", "1000001", "inf", "nan")
+  expect run(["--voxel-size", voxel_size]) == (2, "")
+  expect run(["--grind", "0.5"]) == (2, "")
 }
 
 test "the picture tells wet pores from dry ones" {
