@@ -41,6 +41,10 @@ fn figures(grid: Grid, voxel_size: VoxelSize = 1.0) -> List<F64?> {
   measure(grid, voxel_size).profile().layers().list()
 }
 
+fn throat_of(grid: Grid, voxel_size: VoxelSize) -> F64? {
+  measure(grid, voxel_size).profile().throat()
+}
+
 fn depth_of(grid: Grid, diameter: Diameter, voxel_size: VoxelSize = 1.0) -> Int? {
   measure(grid, voxel_size).profile().depth_reached(diameter)
 }
@@ -315,4 +319,32 @@ test "but for rounding, a diameter gets the answers of its quotient by the voxel
       expect depth_of(grid, diameter, voxel_size) == depth_of(grid, diameter / voxel_size)
     }
   }
+}
+
+test "a particle that exactly fits the demo's first puck gets through it" {
+  set_time_limit(120s)
+  widths = measure(puck.pack(Shape(200, 200, 60), puck.Recipe { grind: 12.0, porosity: 0.3 }), 1.2)
+  profile = widths.profile()
+  expect profile.throat() == 3.6
+  expect profile.depth_reached(3.6) == 59 and profile.depth_reached(3.61) == 30
+  expect widths.label(3.6).wet_regions().map(it => (it.name, it.size)) == [(36_309, 8219)]
+  expect widths.label(3.61).wet_regions().is_empty()
+}
+
+test "a particle that exactly fits a channel gets through it, and a wider one can't enter" {
+  (across, voxel_size, exact, throat, wider) = each(
+    (3, 0.3, 0.9, 0.9, 0.9000001),
+    (3, 0.1, 0.3, 0.30000000000000004, 0.3000001),
+    (3, 25.0, 75.0, 75.0, 75.00000000000001),
+    (7, 0.7, 4.9, 4.9, 4.9000001),
+  )
+
+  grid = open(Shape(across, across, 2))
+  expect throat_of(grid, voxel_size) == throat
+  for diameter in [exact, throat] {
+    expect regions(grid, diameter, voxel_size) == [(if across == 3 { 4 } else { 24 }, 2, true)]
+    expect depth_of(grid, diameter, voxel_size) == 1
+  }
+
+  expect regions(grid, wider, voxel_size) == [] and depth_of(grid, wider, voxel_size) is none
 }
