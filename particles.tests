@@ -348,3 +348,48 @@ test "a particle that exactly fits a channel gets through it, and a wider one ca
 
   expect regions(grid, wider, voxel_size) == [] and depth_of(grid, wider, voxel_size) is none
 }
+
+// Reads a number as a person would type it.
+fn typed(digits: Int, exponent: Int) -> F64 {
+  "{digits}e{exponent}".to_float() else panic("it's a number")
+}
+
+// A single voxel that's given a whole width, since a real grid has to be huge for a wide one.
+fn channel(across: Int, voxel_size: VoxelSize) -> (Widths, Profile) {
+  widths = measure(open(Shape(1, 1, 1)), voxel_size)
+  room = u32(across.ceil_div(2).pow(2))
+  profile = Profile { ..widths.profile(), steps: [Step { room, layers: 1 }] }
+  (Widths { ..widths, clearances: [room] }, profile)
+}
+
+// A caller may type the diameter or multiply it out, and the width is no more than those need.
+fn expect_exact_fit(across: Int, digits: Int, exponent: Int) {
+  voxel_size = typed(digits, exponent)
+  (written, multiplied) = (typed(across * digits, exponent), F64(across) * voxel_size)
+  (widths, profile) = channel(across, voxel_size)
+  for diameter in [written, multiplied] {
+    expect profile.depth_reached(diameter) == 0 and widths.label(diameter).wet_regions().size == 1
+  }
+
+  width = max(written, multiplied)
+  expect widths.width_at(0, 0, 0) == width and profile.throat() == width
+  expect profile.depth_reached(just_over(width)) is none
+  expect widths.label(just_over(width)).regions().count() == 0
+}
+
+test "a round diameter fits the whole width that it equals" {
+  set_time_limit(120s)
+  for tenths in 1..=500 {
+    for across in [1, 3, 5, 7, 9, 65_535] { expect_exact_fit(across, tenths, -1) }
+  }
+}
+
+test "any whole width fits its decimal, for a voxel size of up to nine digits" (seed: Int) {
+  set_time_limit(120s)
+  var rng = random.new(seed)
+  for length in 1..=9 {
+    digits = rng.between(10.pow(length - 1), 10.pow(length) - 1)
+    across = 2 * rng.below(1 << rng.between(0, 15)) + 1
+    for leading_place in -3..6 { expect_exact_fit(across, digits, leading_place + 1 - length) }
+  }
+}
