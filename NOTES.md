@@ -1,13 +1,5 @@
 # Notes
 
-## Open questions
-- **Is it right that rules 8 and 9 win over dividing a diameter by the voxel size?** A diameter in
-  micrometres was asked to get the answers of its quotient in voxels. But the division rounds: with a
-  size of 0.1, a throat of 3 voxels is reported as 0.30000000000000004, whose quotient is just over
-  3, so it wouldn't get through. So a diameter is compared with the reported width instead. The two
-  ways differ only for a diameter within a rounding error of a width. It cuts both ways: with a size
-  of 0.3, that throat is 0.8999999999999999, and 0.9 doesn't get through, though 0.9 / 0.3 is 3.
-
 ## Rules that must always hold
 1. Two empty voxels share a label exactly when a path of empty voxels links them, as a plain flood
    fill would find. A solid voxel has no label.
@@ -35,6 +27,9 @@
 12. A voxel size is from 0.001 to 1,000,000 micrometres, and is 1 if none is given. It's the unit of
     widths, the profile's figures and particles' diameters, and of nothing else. A size of 1 changes
     no answer, and no size takes noticeable time or memory.
+13. With a voxel size of at most nine significant digits, a particle fits at a width of a whole
+    number of voxels if its diameter is that number times the size, written as a decimal. With any
+    size, it fits at a width if the caller gets its diameter by multiplying that by the size.
 
 ## Other rules
 - In a grid with one layer, that layer is both the top and the bottom, so every region carries water.
@@ -46,7 +41,7 @@
 - Each ground is 0.7 to 1.3 times its typical size. Fines are typically a quarter of the grind, and
   at least one voxel.
 - A width is what `(2.0 * F64(n).sqrt() - 1.0) * voxel_size` gives for the whole squared distance n,
-  so only the square root and the last product are rounded. A diameter is compared with that very
-  number, with no tolerance.
+  so only the square root and the last product are rounded. Where that falls short of rule 13's
+  decimal, the width is the decimal. A diameter is compared with that very number, with no tolerance.
 - Changing a grid doesn't change the widths that were measured in it.
 - The demo heads its column `throat (um)` whenever `--voxel-size` is given, even as 1.

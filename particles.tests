@@ -296,9 +296,10 @@ test "a reported throat gets through, though dividing it by the voxel size makes
 
 test "nothing over the reported throat gets through, though dividing it gives the width in voxels" {
   grid = open(Shape(3, 3, 2))
-  expect measure(grid, 0.3).profile().throat() is some(throat) and throat < 0.9
-  expect 0.9 / 0.3 == 3.0
-  expect regions(grid, 0.9, 0.3) == [] and depth_of(grid, 0.9, 0.3) is none
+  diameter = just_over(0.96)
+  expect throat_of(grid, 0.32) == 0.96
+  expect diameter / 0.32 == 3.0
+  expect regions(grid, diameter, 0.32) == [] and depth_of(grid, diameter, 0.32) is none
 }
 
 test "a puck has the plain answers with voxel sizes whose products round" {
@@ -392,4 +393,10 @@ test "any whole width fits its decimal, for a voxel size of up to nine digits" (
     across = 2 * rng.below(1 << rng.between(0, 15)) + 1
     for leading_place in -3..6 { expect_exact_fit(across, digits, leading_place + 1 - length) }
   }
+}
+
+test "a voxel size of over nine digits gives just the product" {
+  grid = open(Shape(3, 3, 2))
+  expect 3.0 * 1.00000009 < 3.00000027 and throat_of(grid, 1.00000009) == 3.00000027
+  expect 3.0 * 1.000000002 < 3.000000006 and throat_of(grid, 1.000000002) == 3.0 * 1.000000002
 }

@@ -1,5 +1,6 @@
 // Plain answers about widths and particles, for the tests to compare the package with. They're
-// written from rules 7 to 9 of NOTES.md, and must share no code with the package but its grids.
+// written from rules 7 to 9 and 13 of NOTES.md, and must share no code with the package but its
+// grids.
 
 import ../../pores { Grid, Shape }
 import ./flood { flood }
@@ -8,8 +9,22 @@ import ./flood { flood }
 pub fn plain_widths(grid: Grid, voxel_size: F64) -> List<F64?> {
   List.filled_by(grid.shape.voxel_count(), index => {
     at = grid.shape.position_of(index)
-    plain_width(grid, at.x, at.y, at.z).map(width => width * voxel_size)
+    plain_width(grid, at.x, at.y, at.z).map(width => plain_scaled(width, voxel_size))
   })
+}
+
+// A whole width is at least the decimal that long multiplication gives, for a size of up to nine
+// significant digits.
+pub fn plain_scaled(width: F64, voxel_size: F64) -> F64 {
+  product = width * voxel_size
+  written = voxel_size.without_exponent()
+  (units, after_point) = written.cut('.')
+  places = after_point else ""
+  digits = "{units}{places}".to_int() else panic("a voxel size has at most 17 digits")
+  if width != width.round() or "{digits}".size > 9 { return product }
+
+  decimal = "{width.to_int_clamped() * digits}e-{places.size}"
+  max(product, decimal.to_float() else panic("it's a number"))
 }
 
 // Each width once, from the narrowest.

@@ -5,7 +5,7 @@ import pores { Grid, Labelling, Shape }
 import random
 import ../../particles { Profile, VoxelSize, Widths }
 import ./patterns { Pattern, make_grid }
-import ./plain_particles { plain_width }
+import ./plain_particles { plain_scaled, plain_width }
 
 // Fails if a grid's widths or its profile are wrong.
 data Options {
@@ -40,7 +40,7 @@ fn width_mistake(grid: Grid, widths: Widths, samples: Int) -> Text? {
   var rng = random.new(2)
   for _ in 0..samples {
     at = grid.shape.position_of(rng.below(grid.shape.voxel_count()))
-    expected = plain_width(grid, at.x, at.y, at.z).map(width => width * widths.voxel_size)
+    expected = plain_width(grid, at.x, at.y, at.z).map(it => plain_scaled(it, widths.voxel_size))
     if widths.width_at(at.x, at.y, at.z) != expected { return "width at ({at.x}, {at.y}, {at.z})" }
   }
 
