@@ -9,7 +9,8 @@
 4. Labels and reports are the same for any number of threads and any thickness of slab.
 5. Labelling a hundred million voxels for water takes seconds, and little memory beyond one label
    each, however many regions they hold and however those wind. The list of wet regions may cost
-   what it holds. Packing as many takes seconds too, but for a very narrow grid or a porosity near 0.
+   what it holds. Packing as many takes seconds too, however flat the puck, but for a very narrow
+   grid or a porosity near 0.
 6. The same recipe always makes the same puck, on any number of threads.
 7. An empty voxel's width is twice the straight-line distance from its centre to the nearest solid
    voxel's centre, less one, in voxels, and then times the voxel size. All that's beyond the four

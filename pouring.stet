@@ -1,6 +1,10 @@
 // Adds a batch of a recipe's grounds to a puck, on all threads. The order of grounds doesn't matter
 // to the result, so they're sorted into bands of layers, and each band is filled by one thread.
+//
+// A flat puck has too few bands for that. So in a large batch, each thread fills a copy of the
+// whole puck with its share of the grounds, and a voxel stays empty if it does in every copy.
 
+import masks
 import parallel
 import random
 import ./balls
@@ -11,6 +15,10 @@ import ./strips { Bands, Layout }
 
 const band_count = 16
 const scoop_count = 16
+
+// A puck with fewer layers than this is flat.
+const flat_height = 16
+const copy_count = 4
 
 // A thread makes this many grounds at a time.
 const scoop_size = 1 << 13
@@ -28,9 +36,19 @@ internal fn Pourer.new(mix: Mix, layout: Layout) -> Pourer {
   Pourer { mix, bands: Bands { layout, layers: max(mix.shape.height.ceil_div(band_count), 3) } }
 }
 
+// Returns the size of the next batch, when at most `wanted` grounds may be added.
+internal fn Pourer.batch_size(self, wanted: Int) -> Int {
+  (if @uses_copies(wanted) { wanted } else { min(wanted, @largest_batch()) }).round_down(lanes)
+}
+
+// Copies need few bins, so their batch may be of any size. A small one wouldn't repay making them.
+fn Pourer.uses_copies(self, count: Int) -> Bool {
+  @mix.shape.height < flat_height and count.round_down(lanes) > 2 * @largest_batch()
+}
+
 // A batch has to go through the whole puck, so it's as large as a few megabytes of bins allow. In a
 // larger puck it grows in step, which keeps that pass a fixed share of the batch's time.
-internal fn Pourer.largest_batch(self) -> Int {
+fn Pourer.largest_batch(self) -> Int {
   word_count = @bands.layout.layer_words * @mix.shape.height
   count = max(scoop_count * scoop_size, word_count / words_per_ground)
   (if has_specks(@mix) and @mix.fine_chance > 0.8 { 3 } else { 1 }) * count
@@ -42,17 +60,24 @@ fn has_specks(mix: Mix) -> Bool { mix.radius(0.0, 0.5) < specks.largest_radius }
 internal fn Pourer.pour(edit self, edit words: [u64], edit rng: random.Rng, count: Int) -> Int {
   require count % lanes == 0, count > 0
 
-  (mix, bands, start) = (@mix, @bands, copy rng)
+  start = copy rng
+  rng = Dice(start, count * draws_per_ground, 0).first()
+  if @uses_copies(count) {
+    fill_copies(@mix, @bands.layout, edit words, start, count)
+  } else {
+    @fill_bands(edit words, start, count)
+  }
+}
+
+fn Pourer.fill_bands(edit self, edit words: [u64], start: random.Rng, count: Int) -> Int {
+  (mix, bands) = (@mix, @bands)
   var filled = List.filled(mix.shape.height.ceil_div(bands.layers), 0)
   used = count.ceil_div(scoop_size)
   @scoops.grow_to(used, List.filled(filled.size, Bin {}))
   @scoops[..used].parallel_each((number, edit bins) => {
-    turns = min(scoop_size, count - number * scoop_size) / lanes
-    dice = Dice(start, number * scoop_size * draws_per_ground, turns * draws_per_ground)
-    scoop(mix, bands, dice, turns, edit bins)
+    take_scoop(mix, bands, start, count, number, edit bins)
   })
 
-  rng = Dice(start, count * draws_per_ground, 0).first()
   scoops = @scoops[..used]
   parallel.each_index(filled.size, band => {
     edit part = words.chunk_up_to(band, bands.layers * bands.layout.layer_words)
@@ -72,7 +97,47 @@ fn fill_band(layout: Layout, edit words: [u64], top: Int, scoops: [List<Bin>], b
   before - empty_count(words)
 }
 
+fn fill_copies(mix: Mix, layout: Layout, edit words: [u64], start: random.Rng, count: Int) -> Int {
+  one_band = Bands { layout, layers: max(mix.shape.height, 3) }
+  copies = parallel.filled_by(copy_count, first => {
+    var own = copy words, bins = [Bin {}]
+    for number in first..count.ceil_div(scoop_size) by copy_count {
+      take_scoop(mix, one_band, start, count, number, edit bins)
+      specks.add(layout, edit own, bins[0].specks)
+
+      // A copy is too large for the nearer caches, so these grounds wait for memory together.
+      for group in bins[0].grounds.chunks(32) {
+        for ground in group { layout.prefetch(own, ground) }
+        balls.add(layout, edit own, 0, group)
+      }
+    }
+
+    own
+  })
+
+  before = empty_count(words)
+  for own in copies {
+    for i, edit word in words { word &= own[i] }
+  }
+
+  before - empty_count(words)
+}
+
 simd fn empty_count(words: [u64]) -> Int { words.sum(word => word.count_ones()) }
+
+// Takes one of the scoops of the `count` grounds from `start` on.
+fn take_scoop(
+  mix: Mix,
+  bands: Bands,
+  start: random.Rng,
+  count: Int,
+  number: Int,
+  edit bins: [Bin],
+) {
+  turns = min(scoop_size, count - number * scoop_size) / lanes
+  dice = Dice(start, number * scoop_size * draws_per_ground, turns * draws_per_ground)
+  scoop(mix, bands, dice, turns, edit bins)
+}
 
 // Sorts the grounds of `turns` throws of the dice into the bins, in place of what they held.
 simd fn scoop(mix: Mix, bands: Bands, start: Dice, turns: Int, edit bins: [Bin]) {
@@ -84,7 +149,8 @@ simd fn scoop(mix: Mix, bands: Bands, start: Dice, turns: Int, edit bins: [Bin])
   var handful = Handful {}, found = specks.Found(), dice = copy start
   seeks_specks = has_specks(mix)
   for done in 0..turns * lanes by handful_size {
-    drawn = draw(mix, edit dice, min(handful_size, turns * lanes - done), edit handful)
+    var drawn = draw(mix, edit dice, min(handful_size, turns * lanes - done), edit handful)
+    if mix.shape.height < flat_height { drawn &= may_fill(handful, mix.shape.height) }
     if seeks_specks { found.find(handful, bands) }
     each_bit(drawn & found.whole, i => bins[found.bands[i]].specks.push(found.specks[i]))
     each_bit(drawn & found.cut, i => {
@@ -145,4 +211,16 @@ simd fn draw(mix: Mix, edit dice: Dice, count: Int, edit handful: Handful) -> u6
 inline fn outward(centre_at: F64, radius: F64, side: F64) -> F64 {
   gap = (centre_at - side / 2.0).abs() - radius - 1.0
   if gap > 0.0 { gap } else { 0.0 }
+}
+
+// Returns a bit for each ground that reaches the nearest voxel's centre in the grid's layers. Most
+// of a fine grind misses them all in a flat puck. The 1.001 is far more than rounding could add.
+simd fn may_fill(handful: Handful, height: Int) -> u64 {
+  last_z = F64(height) - 0.5
+  masks.bitmask_x64(i => {
+    ground = handful.ground(i)
+    (dx, dy) = (ground.x.floor() + 0.5 - ground.x, ground.y.floor() + 0.5 - ground.y)
+    dz = (ground.z.floor() + 0.5).clamp(0.5, last_z) - ground.z
+    dx * dx + dy * dy + dz * dz < 1.001 * ground.radius * ground.radius
+  })
 }

@@ -98,6 +98,17 @@ internal simd fn Layout.add_grounds(self, edit words: [u64], top: Int, balls: [G
   Int(filled.sum())
 }
 
+// Starts to fetch the vector of rows at a ground's centre, in each layer that the ground reaches.
+internal inline fn Layout.prefetch(self, words: [u64], ground: Ground) {
+  (x, y) = (ground.x.to_int_clamped(0, @shape.width), ground.y.to_int_clamped(0, @shape.depth))
+  (first_z, end_z) = span(ground.z, ground.radius, @shape.height)
+  for z in first_z..end_z {
+    at = z * @layer_words + (x >> 6) * @shape.depth + y
+    words.prefetch(at)
+    words.prefetch(at + lanes - 1)
+  }
+}
+
 internal const lane_numbers = [0.0, 1.0, 2.0, 3.0, 4.0, 5.0, 6.0, 7.0]
 
 inline fn bits_from(place: F64) -> u64 {

@@ -6,7 +6,6 @@
 
 import math { pi }
 import random
-import ./dice { lanes }
 import ./grid { Grid }
 import ./grounds { Mix }
 import ./pouring { Pourer }
@@ -22,7 +21,7 @@ internal fn tamp(mix: Mix, layout: Layout, porosity: F64, seed: Int, caution: F6
   var pourer = Pourer(mix, layout), rng = random.new(seed), batches = List<Int>()
   while F64(room) > wanted_room {
     safe = safe_count(mix, basket, F64(room), wanted_room, caution)
-    count = safe.to_int_clamped(0, pourer.largest_batch()).round_down(lanes)
+    count = pourer.batch_size(safe.to_int_clamped(0))
     if count < smallest_batch { break }
 
     left = room - pourer.pour(edit words, edit rng, count)

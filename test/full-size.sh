@@ -28,6 +28,8 @@ compare() {
 compare "puck 640 640 250" 1 2 4 3:1 8:7 4:250
 compare "fine_puck 333 301 130" 1 4
 compare "coarse_puck 333 301 130" 1 4
+compare "fine_puck 5001 4999 1" 1 3 8
+compare "fine_puck 2001 1999 7" 1 4
 compare "noise 465 465 465" 4 3:2
 compare "checkerboard 465 465 465" 4
 compare "snake 465 465 465" 4 8:1
