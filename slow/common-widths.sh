@@ -1,0 +1,13 @@
+#!/bin/sh
+# Checks that a grid of a common width takes at most half as long again to measure as one that's two
+# voxels narrower (rule 11 in NOTES.md). That needs a quiet machine, so run it by hand, from the
+# project's top.
+set -e
+work=$(mktemp -d)
+trap 'rm -r "$work"' EXIT
+stet build test/support/strides.stet -o "$work/strides"
+
+for sides in "8192 12207" "1024 97656" "16384 6103"; do
+  "$work/strides" open $sides 1
+done >"$work/throats"
+printf '%s\n' 8191 1023 6103 | diff - "$work/throats"
