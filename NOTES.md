@@ -24,7 +24,8 @@
 10. Widths, a particle's labelling, its depth and the profile are exact, and the same for any number
     of threads and any thickness of slab.
 11. On a hundred million voxels each of those takes seconds, however wide or winding the pores, and
-    little memory beyond two labels a voxel.
+    little memory beyond two labels a voxel. A grid of a common width, such as 8,192, takes at most
+    half as long again to measure as one that's two voxels narrower.
 12. A voxel size is from 0.001 to 1,000,000 micrometres, and is 1 if none is given. It's the unit of
     widths, the profile's figures and particles' diameters, and of nothing else. A size of 1 changes
     no answer, and no size takes noticeable time or memory.

@@ -10,18 +10,31 @@ import ./shape { Shape }
 // Fewer voxels than this aren't worth a thread.
 const smallest_part = 1 << 13
 
+// The cells in a line of the processor's cache, and in all of a typical core's, which has room for
+// at least eight lines however they're spaced.
+const line_cells = 16
+const cache_cells = 1 << 18
+
 // Returns the clearances in scan order.
 internal fn of_grid(grid: Grid) -> List<u32> {
   size = grid.shape
   (width, layer_size, reach) = (Int(size.width), size.layer_size(), farthest(size))
+
+  // In a narrow grid, the copy would be a large share of a layer.
+  copies_columns = crowds_cache(size) and width >= 8 * line_cells
   var cells = upright_distances(grid, reach)
   cells.parallel_chunks(smallest_part.round_up(layer_size), (_, edit part) => {
     for edit cell in part { cell *= cell }
 
-    var sites = Deque<Site>()
+    var sites = Deque<Site>(), columns = List<u32>()
     for first in 0..part.size by layer_size {
       edit layer = part[first..first + layer_size]
-      for x in 0..width { sweep(edit layer[x..], width, size.depth, reach, edit sites) }
+      if copies_columns {
+        sweep_copies(edit layer, size, edit columns, edit sites)
+      } else {
+        for x in 0..width { sweep(edit layer[x..], width, size.depth, reach, edit sites) }
+      }
+
       for row in 0..layer_size by width { sweep(edit layer[row..], 1, width, reach, edit sites) }
     }
   })
@@ -47,6 +60,36 @@ fn upright_distances(grid: Grid, reach: Int) -> List<u32> {
   }
 
   cells
+}
+
+// Whether going down a column would miss the cache. That uses one cell of each line, and the larger
+// the power of two that divides the width, the fewer of the cache's places those lines can have.
+fn crowds_cache(size: Shape) -> Bool {
+  spacing = (1 << u64(size.width).trailing_zeros()).clamp(line_cells, cache_cells / 8)
+  spacing * size.depth > cache_cells
+}
+
+// Sweeps a layer's columns in a copy, a line's worth at a time.
+fn sweep_copies(edit layer: [u32], size: Shape, edit columns: List<u32>, edit sites: Deque<Site>) {
+  (width, depth, reach) = (Int(size.width), Int(size.depth), farthest(size))
+
+  // The copies are an odd number of lines apart, so that they don't crowd the cache too.
+  pitch = (depth.ceil_div(line_cells) | 1) * line_cells
+  columns.grow_to(line_cells * pitch, 0)
+  for left in 0..width by line_cells {
+    count = min(line_cells, width - left)
+    for y in 0..depth {
+      for k, cell in layer[y * width + left..][..count] { columns[k * pitch + y] = cell }
+    }
+
+    for k in 0..count {
+      sweep(edit columns[k * pitch..], 1, depth, reach, edit sites)
+    }
+
+    for y in 0..depth {
+      for k, edit cell in layer[y * width + left..][..count] { cell = columns[k * pitch + y] }
+    }
+  }
 }
 
 // A voxel of a line, with its clearance by the axes that have been done.

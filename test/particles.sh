@@ -28,6 +28,8 @@ done <<END
 10000   cavern 201 190 170
 10000   cavern 201 190 170 --voxel-size 0.1
 1000    cavern 1030 1000 5
+2000    cavern 1024 1001 3
+100000  puck 1021 17000 2
 100000  cavern 7 6 200000
 100000  cavern 200000 9 4
 100000  cavern 9 200000 4
