@@ -17,6 +17,8 @@ fn without_throats(output: Str) -> List<Text> {
   lines[..7].map(line => "{line[..65]}{line[78..]}") + lines[7..].map(line => "{line}")
 }
 
+fn porosities(output: Str) -> List<Text> { output.lines()[1..7].map(line => "{line[..13].trim()}") }
+
 test "tamping harder chokes a small puck" {
   (code, output) = run(["--width", "40", "--height", "16", "--grind", "4"])
   rows = output.lines().map(line => line.words().list())
@@ -60,3 +62,10 @@ test "the picture tells wet pores from dry ones" {
 }
 
 test "a puck with no height is refused" { expect run(["--height", "0"]) == (1, "") }
+
+test "a coarse grind's rows and caption show the porosity that it overshot to" {
+  set_time_limit(120s)
+  (_, output) = run(["--grind", "200"])
+  expect porosities(output) == ["17.9%", "17.9%", "2.6%", "2.6%", "2.6%", "0.8%"]
+  expect output.lines()[8] == "A cut through the middle, at 2.6% porosity."
+}
