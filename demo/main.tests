@@ -69,3 +69,30 @@ test "a coarse grind's rows and caption show the porosity that it overshot to" {
   expect porosities(output) == ["17.9%", "17.9%", "2.6%", "2.6%", "2.6%", "0.8%"]
   expect output.lines()[8] == "A cut through the middle, at 2.6% porosity."
 }
+
+type SmallSide = Int where 1 <= it <= 14
+type SmallGrind = Int where 1 <= it <= 40
+
+test "each porosity that's shown is its own puck's share of the basket" (
+  width: SmallSide,
+  height: SmallSide,
+  grind: SmallGrind,
+  seed: u8,
+) {
+  set_time_limit(120s)
+  var basket = 0
+  for x in 0..width {
+    for y in 0..width {
+      if (2 * x + 1 - width).pow(2) + (2 * y + 1 - width).pow(2) < width.pow(2) { basket += height }
+    }
+  }
+
+  expected = [0.3, 0.2, 0.1, 0.05, 0.03, 0.01].map(porosity => {
+    grid = puck.pack(Shape(width, width, height), Recipe { grind: F64(grind), porosity, seed })
+    "{(100.0 * F64(grid.empty_count()) / F64(basket)).to_fixed(1)}%"
+  })
+
+  (_, output) = run(["--width={width}", "--height={height}", "--grind={grind}", "--seed={seed}"])
+  expect porosities(output) == expected
+  expect output.lines()[8] == "A cut through the middle, at {expected[2]} porosity."
+}
