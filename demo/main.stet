@@ -22,19 +22,25 @@ const pictured_percent = 10
 fn main() -> u8 {
   options = cli.read<Options>("demo") catch e { return cli.report(e) }
   shape = Shape(options.width, options.width, options.height)
-  var picture = ""
+  basket = puck.pack(shape, Recipe { porosity: 1.0 }).empty_count()
+  var picture = "", pictured_porosity = ""
   throat = if options.voxel_size is none { "throat" } else { "throat (um)" }
   print_row(["porosity", "regions", "largest", "wet regions", "wet pores", throat, "fine depth"])
   for percent in percents_empty {
     recipe = Recipe { grind: options.grind, porosity: F64(percent) / 100.0, seed: options.seed }
     grid = puck.pack(shape, recipe)
+
+    // Packing stops at the first ground that reaches the recipe's porosity, which may overshoot it.
+    porosity = percentage(grid.empty_count(), basket)
     profile = particles.measure(grid).profile()
     found = pores.label(grid)
-    print_summary(percent, found, profile, recipe.fine_diameter(), options.voxel_size else 1.0)
-    if percent == pictured_percent { picture = cross_section(found) }
+    print_summary(porosity, found, profile, recipe.fine_diameter(), options.voxel_size else 1.0)
+    if percent == pictured_percent {
+      (picture, pictured_porosity) = (cross_section(found), porosity)
+    }
   }
 
-  Console.print("\nA cut through the middle, at {pictured_percent}% porosity.")
+  Console.print("\nA cut through the middle, at {pictured_porosity} porosity.")
   Console.print("Wet pores are #, dry ones are o, and coffee is blank.{picture}")
   0
 }
@@ -42,7 +48,7 @@ fn main() -> u8 {
 // The profile is in voxels, as the fine is, and only the throat is converted. Converting the fine
 // would round it, which could change its depth.
 fn print_summary(
-  percent: Int,
+  porosity: Str,
   found: Labelling,
   profile: Profile,
   fine: Diameter,
@@ -56,16 +62,20 @@ fn print_summary(
   }
 
   wet = found.wet_regions()
-  wet_percent = if empty == 0 { 0.0 } else { 100.0 * F64(wet.sum(it => it.size)) / F64(empty) }
   print_row([
-    "{percent}%",
+    porosity,
     count.with_commas(),
     largest.with_commas(),
     wet.size.with_commas(),
-    "{wet_percent.to_fixed(1)}%",
+    percentage(wet.sum(it => it.size), empty),
     profile.throat().map(throat => (throat * voxel_size).to_fixed(2)) else "-",
     profile.depth_reached(fine).map(depth => depth.with_commas()) else "-",
   ])
+}
+
+fn percentage(part: Int, whole: Int) -> Text {
+  percent = if whole == 0 { 0.0 } else { 100.0 * F64(part) / F64(whole) }
+  "{percent.to_fixed(1)}%"
 }
 
 fn print_row(cells: [Str]) {

@@ -23,8 +23,8 @@ test "tamping harder chokes a small puck" {
   (code, output) = run(["--width", "40", "--height", "16", "--grind", "4"])
   rows = output.lines().map(line => line.words().list())
   expect code == 0
-  expect rows[1][0] == "30%" and rows[1][3] == "1"
-  expect rows[6][0] == "1%" and rows[6][3] == "0" and rows[6][4] == "0.0%"
+  expect rows[1][0] == "30.0%" and rows[1][3] == "1"
+  expect rows[6][0] == "1.0%" and rows[6][3] == "0" and rows[6][4] == "0.0%"
 }
 
 test "the table ends with the throat and a typical fine's depth, or a dash for none" {
