@@ -31,7 +31,7 @@
     no answer, and no size takes noticeable time or memory.
 13. With a voxel size of at most nine significant digits, a particle fits at a width of a whole
     number of voxels if its diameter is that number times the size, written as a decimal. With any
-    size, it fits at a width if the caller gets its diameter by multiplying that by the size.
+    size, so does a diameter that the caller gets by multiplying a width in voxels by the size.
 
 ## Other rules
 - In a grid with one layer, that layer is both the top and the bottom, so every region carries water.
