@@ -1,6 +1,6 @@
 #!/bin/sh
 # Checks that a grid of a common width takes at most half as long again to measure as one that's two
-# voxels narrower (rule 11 in NOTES.md). That needs a quiet machine, so run it by hand, from the
+# voxels narrower (rule 5 in NOTES.md). That needs a quiet machine, so run it by hand, from the
 # project's top.
 set -e
 work=$(mktemp -d)

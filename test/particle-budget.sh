@@ -1,5 +1,5 @@
 #!/bin/sh
-# Holds the answers about particles to limits on time and memory (rule 11 in NOTES.md), in grids of
+# Holds the answers about particles to limits on time and memory (rule 5 in NOTES.md), in grids of
 # a hundred million voxels whose pores are many, wide or winding.
 #
 # The runtime counts one thread's time and the bytes that it allocates. A time limit is about five

@@ -1,6 +1,5 @@
 // Plain answers about widths and particles, for the tests to compare the package with. They're
-// written from rules 7 to 9 and 13 of NOTES.md, and must share no code with the package but its
-// grids.
+// written from rules 7 to 9 of NOTES.md, and must share no code with the package but its grids.
 
 import ../../pores { Grid, Shape }
 import ./flood { flood }
