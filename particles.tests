@@ -400,3 +400,23 @@ test "a voxel size of over nine digits gives just the product" {
   expect 3.0 * 1.00000009 < 3.00000027 and throat_of(grid, 1.00000009) == 3.00000027
   expect 3.0 * 1.000000002 < 3.000000006 and throat_of(grid, 1.000000002) == 3.0 * 1.000000002
 }
+
+test "a place or a layer outside the grid is the caller's mistake" {
+  sim.allow_panics(2)
+  widths = measure(open(Shape(3, 3, 2)))
+  profile = widths.profile()
+  (x, z) = (widths.shape.width, each(-1, 2))
+  expect profile.at(1) == 3.0
+  expect tasks.isolated(() => widths.width_at(x, 0, 0)) fails tasks.StopReport { .. }
+  expect tasks.isolated(() => profile.at(z)) fails tasks.StopReport { .. }
+}
+
+test "a square hole in micrometres lets through just the particles that fit it" {
+  grid = Grid.of(Shape(7, 7, 4), (x, y, z) => z != 2 or (2 <= x <= 4 and 2 <= y <= 4))
+  expect figures(grid, 2.5).map(it => it?.to_fixed(2)) == ["11.64", "8.68", "7.50", "7.50"]
+  expect throat_of(grid, 2.5) == 7.5
+  expect regions(grid, 7.5, 2.5) == [(8, 28, true)] and depth_of(grid, 7.5, 2.5) == 3
+  expect regions(grid, 7.6, 2.5) == [(16, 10, false), (171, 1, false)]
+  expect depth_of(grid, 7.6, 2.5) == 1
+  expect regions(grid, 12.5, 2.5) == [] and depth_of(grid, 12.5, 2.5) is none
+}

@@ -1,4 +1,6 @@
 import random
+import sim
+import tasks
 import ./puck
 import ./test/support/flood { flood }
 import ./test/support/patterns { make_grid }
@@ -13,6 +15,11 @@ fn drawn(layers: [Str]) -> Grid {
 fn noise(size: Shape, percent_empty: Int, seed: Int) -> Grid {
   var rng = random.new(seed)
   Grid.of(size, (_, _, _) => rng.below(100) < percent_empty)
+}
+
+fn with_solid(take voxels: Grid, x: Int, y: Int, z: Int) -> Grid {
+  voxels.set(x, y, z, false)
+  voxels
 }
 
 fn all_labels(found: Labelling) -> List<Int?> {
@@ -157,4 +164,23 @@ test "changing a grid doesn't change what was found in it" {
   found = label(voxels)
   voxels.set(1, 0, 0, true)
   expect all_labels(found) == [0, none, 2] and all_labels(label(voxels)) == [0, 0, 0]
+}
+
+test "a place outside the grid is the caller's mistake" {
+  sim.allow_panics(5)
+  voxels = Grid.of(Shape(3, 3, 2), (_, _, _) => true)
+  found = label(voxels)
+  (x, index) = (voxels.shape.width, voxels.shape.voxel_count())
+  expect found.label_of(17) == 0
+  expect tasks.isolated(() => voxels.is_empty_at(x, 0, 0)) fails tasks.StopReport { .. }
+  expect tasks.isolated(() => with_solid(voxels, x, 0, 0)) fails tasks.StopReport { .. }
+  expect tasks.isolated(() => found.label_at(x, 0, 0)) fails tasks.StopReport { .. }
+  expect tasks.isolated(() => found.region_at(x, 0, 0)) fails tasks.StopReport { .. }
+  expect tasks.isolated(() => found.label_of(index)) fails tasks.StopReport { .. }
+}
+
+test "a slab thickness below 1 is the caller's mistake" {
+  sim.allow_panics(1)
+  (voxels, thickness) = (drawn(["."]), each(0, -1))
+  expect tasks.isolated(() => label(copy voxels, thickness).shape) fails tasks.StopReport { .. }
 }

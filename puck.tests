@@ -1,3 +1,5 @@
+import sim
+import tasks
 import ./test/support/plain_puck { plain_pack }
 
 fn porosity_of(grid: Grid) -> F64 {
@@ -10,6 +12,12 @@ fn top_layer(grid: Grid) -> List<Text> {
       .filled_by(grid.shape.width, x => if grid.is_empty_at(x, y, 0) { "." } else { "#" })
       .join("")
   })
+}
+
+// How many voxels are empty, how many regions they make, and each wet one's name and size.
+fn pores_of(grid: Grid) -> (Int, Int, List<(Int, Int)>) {
+  found = pores.label(copy grid)
+  (grid.empty_count(), found.regions().count(), found.wet_regions().map(it => (it.name, it.size)))
 }
 
 test "the basket is round, and fills the grid's sides" {
@@ -102,4 +110,38 @@ test "grids of unusual shapes make the plain packer's puck" {
   shape = each(Shape(2, 3, 7000), Shape(700, 40, 1), Shape(1, 17_000, 1), Shape(130, 70, 16))
   recipe = Recipe { grind: each(9.0, 150.0), porosity: 0.6 }
   expect pack(shape, recipe) == plain_pack(shape, recipe)
+}
+
+test "pucks on each side of sixteen layers have their known pores" {
+  set_time_limit(120s)
+  recipe = Recipe { grind: 1.0, fines: 0.15, porosity: 0.35, seed: -1 }
+  expect pores_of(pack(Shape(400, 400, 15), recipe))
+    == (659_799, 74_765, [(187, 465_484), (20_067, 309)])
+  expect pores_of(pack(Shape(400, 400, 16), recipe))
+    == (703_785, 78_976, [(191, 500_664), (4544, 341), (85_301, 119)])
+}
+
+test "a narrow puck has its known pores" {
+  recipe = Recipe { grind: 6.0, fines: 0.15, porosity: 0.3, seed: 2 }
+  expect pores_of(pack(Shape(8, 300, 250), recipe)) == (143_400, 1856, [(203, 137_862)])
+}
+
+test "the ends of the seed and of the fines give their known pores" {
+  shape = Shape(64, 48, 32)
+  coarse = Recipe { grind: 8.0, fines: 0.0, porosity: 0.2, seed: Int.min_value() }
+  dusty = Recipe { ..coarse, fines: 1.0, seed: Int.max_value() }
+  expect pores_of(pack(shape, coarse)) == (15_331, 121, [(207, 14_845)])
+  expect pores_of(pack(shape, dusty)) == (15_385, 2644, [])
+}
+
+test "a recipe's number outside its range is the caller's mistake" {
+  sim.allow_panics(1)
+  (grind, fines, porosity) =
+    each((0.99, 0.15, 0.2), (16.0, 1.01, 0.2), (16.0, 0.15, -0.01), (16.0, 0.15, 1.01))
+  shape = Shape(3, 3, 2)
+  expect tasks.isolated(() => pack(shape, Recipe {
+    grind,
+    fines,
+    porosity,
+  })) fails tasks.StopReport { .. }
 }

@@ -70,6 +70,19 @@ test "a coarse grind's rows and caption show the porosity that it overshot to" {
   expect output.lines()[8] == "A cut through the middle, at 2.6% porosity."
 }
 
+test "every option may be given at once" {
+  (code, output) =
+    run(["--width", "61", "--height", "25", "--grind", "9.5", "--seed", "-3", "--voxel-size", "40"])
+  rows = output.lines()[1..7].map(line => line.words().list())
+  expect code == 0
+  expect porosities(output) == ["29.9%", "19.9%", "9.9%", "5.0%", "3.0%", "1.0%"]
+  expect rows.map(row => row[1]) == ["115", "199", "309", "349", "313", "188"]
+  expect rows.map(row => row[3]) == ["1", "1", "2", "0", "0", "0"]
+  expect rows.map(row => row[5]) == ["73.14", "40.00", "40.00", "-", "-", "-"]
+  expect rows.map(row => row[6]) == ["14", "1", "0", "0", "-", "-"]
+  expect output.lines()[8] == "A cut through the middle, at 9.9% porosity."
+}
+
 type SmallSide = Int where 1 <= it <= 14
 type SmallGrind = Int where 1 <= it <= 40
 
