@@ -1,10 +1,5 @@
-import random
 import ./shape { Shape }
-
-fn noise(shape: Shape, percent_empty: Int) -> Grid {
-  var rng = random.new(1)
-  Grid.of(shape, (_, _, _) => rng.below(100) < percent_empty)
-}
+import ./test/support/patterns { noise }
 
 fn starts_a_run(grid: Grid, voxel: Int) -> Bool {
   at = grid.shape.position_of(voxel)
@@ -13,7 +8,7 @@ fn starts_a_run(grid: Grid, voxel: Int) -> Bool {
 
 test "runs are numbered in scan order, through more than one block" {
   width = each(1, 3, 64, 100, 70_000)
-  grid = noise(Shape(width, 70_000 / width, 1), each(60, 100))
+  grid = noise(Shape(width, 70_000 / width, 1), each(60, 100), 1)
   numbering = Numbering(grid)
   var count = 0
   for voxel in 0..grid.shape.voxel_count() {
@@ -25,7 +20,7 @@ test "runs are numbered in scan order, through more than one block" {
 }
 
 test "a window may begin and end anywhere" (first: u8, size: u16) {
-  grid = noise(Shape(each(1, 7, 130), 100, 90), 70)
+  grid = noise(Shape(each(1, 7, 130), 100, 90), 70, 1)
   count = Int(size) % window_size + 1
   var window = Window(), run_count = 0
   window.read_voxels(grid, 0, window_size)  // None of this may be left over.

@@ -2,6 +2,7 @@ import random
 import sim
 import tasks
 import ./puck
+import ./test/support/patterns { noise }
 import ./test/support/plain_particles {
   distinct, plain_depth, plain_fitting, plain_profile, plain_widths,
 }
@@ -25,11 +26,6 @@ fn pit_and_shaft() -> Grid {
 }
 
 fn one_solid_voxel() -> Grid { Grid.of(Shape(5, 5, 1), (x, y, _) => (x, y) != (1, 1)) }
-
-fn noise(size: Shape, percent_empty: Int, seed: Int) -> Grid {
-  var rng = random.new(seed)
-  Grid.of(size, (_, _, _) => rng.below(100) < percent_empty)
-}
 
 // Each region's name and size, and whether the particle gets through it.
 fn regions(grid: Grid, diameter: Diameter, voxel_size: VoxelSize = 1.0) -> List<(Int, Int, Bool)> {

@@ -1,20 +1,14 @@
-import random
 import sim
 import tasks
 import ./puck
-import ./test/support/flood { flood }
-import ./test/support/patterns { make_grid }
+import ./test/support/comparing { Expected }
+import ./test/support/patterns { make_grid, noise }
 
 // Each string is a layer, from the top down, with a space between its rows. A dot is empty.
 fn drawn(layers: [Str]) -> Grid {
   rows = layers.map(layer => layer.split(' ').list())
   size = Shape(rows[0][0].size, rows[0].size, rows.size)
   Grid.of(size, (x, y, z) => rows[z][y][x] == '.')
-}
-
-fn noise(size: Shape, percent_empty: Int, seed: Int) -> Grid {
-  var rng = random.new(seed)
-  Grid.of(size, (_, _, _) => rng.below(100) < percent_empty)
 }
 
 fn with_solid(take voxels: Grid, x: Int, y: Int, z: Int) -> Grid {
@@ -32,25 +26,8 @@ fn expect_flood_fill(voxels: Grid) {
 }
 
 fn expect_flood_fill_with(voxels: Grid, thicknesses: [Int?]) {
-  size = voxels.shape
-  expected = flood(size.width, size.depth, size.height, (x, y, z) => voxels.is_empty_at(x, y, z))
-  regions = expected.pools.map(pool => Region {
-    name: pool.first,
-    size: pool.size,
-    carries_water: pool.touches_top and pool.touches_bottom,
-  })
-
-  labels = expected.labels.map(name => name.map(it => Int(it)))
-  for thickness in thicknesses {
-    found = label(voxels, thickness)
-    expect all_labels(found) == labels
-    expect found.regions().list() == regions
-    expect found.wet_regions() == regions.filter(region => region.carries_water)
-    for region in regions {
-      at = size.position_of(region.name)
-      expect found.region_at(at.x, at.y, at.z) == region
-    }
-  }
+  expected = Expected.of(voxels)
+  for thickness in thicknesses { expect expected.mistake_in(label(voxels, thickness)) is none }
 }
 
 test "a region is named after its first voxel, and a solid voxel has no label" {

@@ -1,10 +1,9 @@
 // A slip in these steps spoils a label only in a rare tangle, which a comparison with the flood
 // fill can miss. So this checks what each step promises the next.
-import random
-import ./grid { Grid }
 import ./linking
 import ./shape { Shape }
 import ./sizing
+import ./test/support/patterns { noise }
 
 fn is_root(cells: [u32], run: Int) -> Bool { cells[run] >= run }
 
@@ -12,8 +11,7 @@ test "a run points at its slab's root, and then is within two steps of the grid'
   set_time_limit(120s)
   shape = Shape(16, 6, 20)
   slab_size = each(1, 3, 5) * shape.layer_size()
-  var rng = random.new(seed)
-  numbered = Numbering(Grid.of(shape, (_, _, _) => rng.below(100) < 40))
+  numbered = Numbering(noise(shape, 40, seed))
   bounds = numbered.bounds(slab_size)
   var cells = List.filled(numbered.run_count(), u32(0))
   parallel.parts(edit cells, bounds, (number, edit slab) => {

@@ -2,8 +2,8 @@
 // compare runs with each other and with the flood fill. The time that labelling took goes to the
 // log.
 import cli
-import pores { Grid, Shape, Thickness }
-import ./flood { flood }
+import pores { Grid, Region, Shape, Thickness }
+import ./comparing { flood_grid, region_of }
 import ./patterns { Pattern, make_grid }
 
 // Prints a digest of a grid's labels and reports.
@@ -35,22 +35,15 @@ fn package_digest(grid: Grid, thickness: Thickness?) -> Digest {
   Log.line("labelled in {Clock.monotonic() - start}")
   var digest = Digest {}
   for index in 0..grid.shape.voxel_count() { digest.add(found.label_of(index) else -1) }
-  for region in found.regions() {
-    digest.add_region(region.name, region.size, region.carries_water)
-  }
-
+  for region in found.regions() { digest.add_region(region) }
   digest
 }
 
 fn flood_digest(grid: Grid) -> Digest {
-  shape = grid.shape
-  found = flood(shape.width, shape.depth, shape.height, (x, y, z) => grid.is_empty_at(x, y, z))
+  found = flood_grid(grid)
   var digest = Digest {}
   for label in found.labels { digest.add(label.map(name => Int(name)) else -1) }
-  for pool in found.pools {
-    digest.add_region(pool.first, pool.size, pool.touches_top and pool.touches_bottom)
-  }
-
+  for pool in found.pools { digest.add_region(region_of(pool)) }
   digest
 }
 
@@ -61,8 +54,8 @@ fn Digest.add(edit self, number: Int) {
   @hash = ((@hash ^ u64.wrap(number)) *% 0x9e37_79b9_7f4a_7c15).rotate_left(29)
 }
 
-fn Digest.add_region(edit self, name: Int, size: Int, is_wet: Bool) {
-  for number in [name, size, Int(is_wet)] { @add(number) }
+fn Digest.add_region(edit self, region: Region) {
+  for number in [region.name, region.size, Int(region.carries_water)] { @add(number) }
   @regions += 1
-  @wet += Int(is_wet)
+  @wet += Int(region.carries_water)
 }

@@ -24,7 +24,7 @@ pub fn make_grid(pattern: Pattern, shape: Shape, is_plain: Bool = false) -> Grid
     :puck => pack(shape, Recipe {}, is_plain)
     :fine_puck => pack(shape, Recipe { grind: 8.0, porosity: 0.1, seed: 1 }, is_plain)
     :coarse_puck => pack(shape, Recipe { grind: 26.0, porosity: 0.05, seed: 2 }, is_plain)
-    :noise => Grid.of(shape, (_, _, _) => rng.below(100) < 33)  // Regions are most tangled here.
+    :noise => noise(shape, 33, 1)  // Regions are most tangled here.
     :checkerboard => Grid.of(shape, (x, y, z) => (x + y + z) % 2 == 0)  // The most regions.
     :snake => Grid.of(shape, (x, y, z) => is_on_snake(shape, x, y, z))
     :combs => Grid.of(shape, is_on_comb)
@@ -35,6 +35,12 @@ pub fn make_grid(pattern: Pattern, shape: Shape, is_plain: Bool = false) -> Grid
     :cavern => Grid.of(shape, (_, _, z) => z < shape.height - 1 and rng.below(10_000) > 0)
     :maze => Grid.of(shape, (x, y, z) => is_in_maze(shape, x, y, z))
   }
+}
+
+// Each voxel is empty by chance, whatever its neighbours are.
+pub fn noise(shape: Shape, percent_empty: Int, seed: Int) -> Grid {
+  var rng = random.new(seed)
+  Grid.of(shape, (_, _, _) => rng.below(100) < percent_empty)
 }
 
 fn pack(shape: Shape, recipe: Recipe, is_plain: Bool) -> Grid {

@@ -5,7 +5,7 @@
 import cli
 import pores { Grid, Position, Region, Shape }
 import random
-import ./flood { Flooded, flood }
+import ./comparing { Expected }
 
 // Labels a grid that's all empty but for its far end, and fails if an answer is wrong.
 data Options { width: Int, depth: Int, height: Int }
@@ -31,31 +31,10 @@ fn main() -> u8 {
     grid.set(to.x, to.y, to.z, model.is_empty_at(from.x, from.y, from.z))
   }
 
-  expected = flood(small.width, small.depth, small.height, (x, y, z) => model.is_empty_at(x, y, z))
-  if agrees(stretch, expected, pores.label(grid, 1)) { return 0 }
-
-  Log.line("the labelling isn't what the flood fill found")
+  expected = stretch.answers(Expected.of(model))
+  what = expected.mistake_in(pores.label(grid, 1)) else return 0
+  Log.line("wrong {what}")
   1
-}
-
-fn agrees(stretch: Stretch, expected: Flooded, found: pores.Labelling) -> Bool {
-  added = stretch.large.voxel_count() - stretch.small.voxel_count()
-  regions = expected.pools.map(pool => Region {
-    name: stretch.index(pool.first),
-    size: pool.size + if pool.first == 0 { added } else { 0 },
-    carries_water: pool.touches_top and pool.touches_bottom,
-  })
-
-  for index, name in expected.labels {
-    if found.label_of(stretch.index(index)) != name.map(it => stretch.index(it)) { return false }
-  }
-
-  found.regions().list() == regions
-    and found.wet_regions() == regions.filter(region => region.carries_water)
-    and regions.all(region => {
-      at = found.shape.position_of(region.name)
-      found.region_at(at.x, at.y, at.z) == region
-    })
 }
 
 type Stretch { small: Shape, large: Shape }
@@ -71,6 +50,19 @@ fn Stretch.is_repeated(self, at: Position) -> Bool {
   (at.x == 0 and @small.width < @large.width)
     or (at.y == 0 and @small.depth < @large.depth)
     or (at.z == 0 and @small.height < @large.height)
+}
+
+// Turns the small grid's answers into the large one's. The repeated slice is in the first region.
+fn Stretch.answers(self, small: Expected) -> Expected {
+  added = @large.voxel_count() - @small.voxel_count()
+  labels = small.labels.map(((voxel, label)) => (@index(voxel), label.map(name => @index(name))))
+  regions = small.regions.map(region => Region {
+    ..region,
+    name: @index(region.name),
+    size: region.size + if region.name == 0 { added } else { 0 },
+  })
+
+  Expected { shape: @large, labels, regions }
 }
 
 // Returns the number in the large grid of the first voxel that stands for one of the small grid's.

@@ -1,9 +1,9 @@
 // Compares the package with the flood fill and the plain packer, on many grids of odd shapes.
 import cli
-import pores { Grid, Region, Shape, Thickness }
+import pores { Grid, Shape, Thickness }
 import random
 import ../../puck { Recipe }
-import ./flood { flood }
+import ./comparing { Expected }
 import ./patterns { make_grid }
 import ./plain_puck { plain_pack }
 
@@ -62,30 +62,10 @@ fn mistake(shape: Shape, edit rng: random.Rng) -> Text? {
     else => Grid.of(shape, (_, _, _) => rng.below(100) < percent_empty)
   }
 
-  labelling_mistake(grid, [none, Thickness(rng.between(1, 3)), rng.between(1, shape.height)])
-}
-
-fn labelling_mistake(grid: Grid, thicknesses: [Thickness?]) -> Text? {
-  shape = grid.shape
-  expected = flood(shape.width, shape.depth, shape.height, (x, y, z) => grid.is_empty_at(x, y, z))
-  regions = expected.pools.map(pool => Region {
-    name: pool.first,
-    size: pool.size,
-    carries_water: pool.touches_top and pool.touches_bottom,
-  })
-
+  expected = Expected.of(grid)
+  thicknesses = [none, Thickness(rng.between(1, 3)), rng.between(1, shape.height)]
   for thickness in thicknesses {
-    found = pores.label(copy grid, thickness)
-    for index, name in expected.labels {
-      if found.label_of(index) != name.map(it => Int(it)) { return "label for voxel {index}" }
-    }
-
-    if found.regions().list() != regions { return "regions" }
-    if found.wet_regions() != regions.filter(region => region.carries_water) { return "water" }
-    for region in regions {
-      at = shape.position_of(region.name)
-      if found.region_at(at.x, at.y, at.z) != region { return "region {region.name}" }
-    }
+    if expected.mistake_in(pores.label(copy grid, thickness)) is some(what) { return what }
   }
 
   none
