@@ -11,7 +11,7 @@ stet build test/support/budget.stet -o "$work/budget"
 
 while read -r seconds megabytes grid; do
   printf '%s: ' "$grid"
-  "$work/budget" $grid --seconds "$seconds" --megabytes "$megabytes"
+  "$work/budget" "$grid" --seconds "$seconds" --megabytes "$megabytes"
 done <<END
 2   33  puck 640 640 250
 4   36  fine_puck 640 640 250

@@ -11,13 +11,13 @@ stet build test/support/digest.stet -o "$work/digest"
 compare() {
   grid=$1
   shift
-  expected=$("$work/digest" $grid --flood)
+  expected=$("$work/digest" "$grid" --flood)
   for run in "$@"; do
     case $run in
       *:*) slab="--slab ${run#*:}" ;;
       *) slab= ;;
     esac
-    found=$(STET_CORES=${run%:*} "$work/digest" $grid $slab)
+    found=$(STET_CORES=${run%:*} "$work/digest" "$grid" $slab)
     if [ "$found" != "$expected" ]; then
       echo "$grid, run $run: found $found, but the flood fill found $expected"
       exit 1

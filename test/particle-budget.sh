@@ -11,7 +11,7 @@ stet build test/support/particle_budget.stet -o "$work/budget"
 
 while read -r seconds grid; do
   printf '%s: ' "$grid"
-  "$work/budget" $grid --seconds "$seconds"
+  "$work/budget" "$grid" --seconds "$seconds"
 done <<END
 15 puck 640 640 250
 20 checkerboard 640 640 250

@@ -2,30 +2,25 @@
 // compare runs with each other and with the flood fill. The time that labelling took goes to the
 // log.
 import cli
-import pores { Grid, Region, Shape, Thickness }
+import pores { Grid, Region, Thickness }
 import ./comparing { flood_grid, region_of }
-import ./patterns { Pattern, make_grid }
+import ./hashing { Hash }
+import ./samples { Sample }
 
 // Prints a digest of a grid's labels and reports.
 data Options {
-  pattern: Pattern,
-  width: Int,
-  depth: Int,
-  height: Int,
+  sample: Sample,
   slab: Thickness?,  // layers in a slab
   flood: Bool,       // use the plain packer and the flood fill, and not the package
 }
 
-Options is cli.Cli {
-  pattern as "PATTERN", width as "WIDTH", depth as "DEPTH", height as "HEIGHT"
-}
+Options is cli.Cli { sample as "GRID" }
 
 fn main() -> u8 {
   options = cli.read<Options>("digest") catch e { return cli.report(e) }
-  shape = Shape(options.width, options.depth, options.height)
-  grid = make_grid(options.pattern, shape, options.flood)
+  grid = options.sample.grid(is_plain: options.flood)
   digest = if options.flood { flood_digest(grid) } else { package_digest(grid, options.slab) }
-  Console.print("{digest.regions} regions, {digest.wet} wet, digest {digest.hash.hex(16)}")
+  Console.print("{digest.regions} regions, {digest.wet} wet, digest {digest.hash.bits.hex(16)}")
   0
 }
 
@@ -47,12 +42,9 @@ fn flood_digest(grid: Grid) -> Digest {
   digest
 }
 
-type Digest { hash: u64 = 1, regions: Int = 0, wet: Int = 0 }
+type Digest { hash: Hash = Hash {}, regions: Int = 0, wet: Int = 0 }
 
-// Each step can be undone, so one wrong number always changes the hash.
-fn Digest.add(edit self, number: Int) {
-  @hash = ((@hash ^ u64.wrap(number)) *% 0x9e37_79b9_7f4a_7c15).rotate_left(29)
-}
+fn Digest.add(edit self, number: Int) { @hash.add(u64.wrap(number)) }
 
 fn Digest.add_region(edit self, region: Region) {
   for number in [region.name, region.size, Int(region.carries_water)] { @add(number) }

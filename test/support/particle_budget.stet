@@ -1,29 +1,23 @@
 // Asks each question about particles on one thread, and fails if any takes more than it's allowed.
 import cli
-import pores { Shape }
 import tasks
 import ../../particles
-import ./patterns { Pattern, make_grid }
+import ./samples { Sample }
 
 // Measures a grid, and then finds its profile or labels it, within limits on time and memory.
 data Options {
-  pattern: Pattern,
-  width: Int,
-  depth: Int,
-  height: Int,
+  sample: Sample,
   seconds: Int,  // of the processor's time, for each answer
 }
 
-Options is cli.Cli {
-  pattern as "PATTERN", width as "WIDTH", depth as "DEPTH", height as "HEIGHT"
-}
+Options is cli.Cli { sample as "GRID" }
 
 // Two labels, and half a byte.
 const bits_per_voxel = 68
 
 fn main() -> u8 {
   options = cli.read<Options>("particle_budget") catch e { return cli.report(e) }
-  grid = make_grid(options.pattern, Shape(options.width, options.depth, options.height))
+  grid = options.sample.grid()
   limits = tasks.Limits {
     cpu: :total(Duration.from_seconds(options.seconds)),
     memory: grid.shape.voxel_count() * bits_per_voxel / 8,

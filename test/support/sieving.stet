@@ -1,32 +1,28 @@
 // Checks the widths and the profile of a large grid, and prints a digest of them, so that scripts
 // can compare runs with each other.
 import cli
-import pores { Grid, Labelling, Shape }
+import pores { Grid, Labelling }
 import random
 import ../../particles { Profile, VoxelSize, Widths }
-import ./patterns { Pattern, make_grid }
+import ./hashing { Hash }
 import ./plain_particles { plain_scaled, plain_width }
+import ./samples { Sample }
 
 // Fails if a grid's widths or its profile are wrong.
 data Options {
-  pattern: Pattern,
-  width: Int,
-  depth: Int,
-  height: Int,
-  samples: Int,  // how many voxels to compare with the plain search
+  sample: Sample,
+  probes: Int,  // how many voxels to compare with the plain search
   voxel_size: VoxelSize = 1.0,
 }
 
-Options is cli.Cli {
-  pattern as "PATTERN", width as "WIDTH", depth as "DEPTH", height as "HEIGHT"
-}
+Options is cli.Cli { sample as "GRID" }
 
 fn main() -> u8 {
   options = cli.read<Options>("sieving") catch e { return cli.report(e) }
-  grid = make_grid(options.pattern, Shape(options.width, options.depth, options.height))
+  grid = options.sample.grid()
   widths = particles.measure(grid, options.voxel_size)
   profile = widths.profile()
-  if (width_mistake(grid, widths, options.samples) else profile_mistake(widths, profile))
+  if (width_mistake(grid, widths, options.probes) else profile_mistake(widths, profile))
       is some(what) {
     Log.line("wrong {what}")
     return 1
@@ -36,9 +32,9 @@ fn main() -> u8 {
   0
 }
 
-fn width_mistake(grid: Grid, widths: Widths, samples: Int) -> Text? {
+fn width_mistake(grid: Grid, widths: Widths, probes: Int) -> Text? {
   var rng = random.new(2)
-  for _ in 0..samples {
+  for _ in 0..probes {
     at = grid.shape.position_of(rng.below(grid.shape.voxel_count()))
     expected = plain_width(grid, at.x, at.y, at.z).map(it => plain_scaled(it, widths.voxel_size))
     if widths.width_at(at.x, at.y, at.z) != expected { return "width at ({at.x}, {at.y}, {at.z})" }
@@ -80,17 +76,13 @@ fn reaches(found: Labelling, z: Int) -> Bool {
 }
 
 fn digest(widths: Widths, profile: Profile) -> u64 {
-  var hash = u64(1)
+  var hash = Hash {}
   for z in 0..widths.shape.height {
-    hash = mixed(hash, profile.at(z))
+    hash.add((profile.at(z) else 0.0).bits())
     for y in 0..widths.shape.depth {
-      for x in 0..widths.shape.width { hash = mixed(hash, widths.width_at(x, y, z)) }
+      for x in 0..widths.shape.width { hash.add((widths.width_at(x, y, z) else 0.0).bits()) }
     }
   }
 
-  hash
-}
-
-fn mixed(hash: u64, width: F64?) -> u64 {
-  ((hash ^ (width else 0.0).bits()) *% 0x9e37_79b9_7f4a_7c15).rotate_left(29)
+  hash.bits
 }

@@ -2,14 +2,12 @@
 import cli
 import pores { Grid, Shape }
 import ../../particles
-import ./patterns { Pattern, make_grid }
+import ./samples { Sample }
 
 // Compares the times to measure two grids, and prints the wider one's throat.
-data Options { pattern: Pattern, width: Int, depth: Int, height: Int }
+data Options { sample: Sample }
 
-Options is cli.Cli {
-  pattern as "PATTERN", width as "WIDTH", depth as "DEPTH", height as "HEIGHT"
-}
+Options is cli.Cli { sample as "GRID" }
 
 const most_slowdown = 1.5
 
@@ -18,17 +16,16 @@ const tries = 3
 
 fn main() -> u8 {
   options = cli.read<Options>("strides") catch e { return cli.report(e) }
-  wide = make_grid(options.pattern, Shape(options.width, options.depth, options.height))
-  narrow = make_grid(options.pattern, Shape(options.width - 2, options.depth, options.height))
+  (sample, shape) = (options.sample, options.sample.shape)
+  wide = sample.grid()
+  narrow = Sample { ..sample, shape: Shape(shape.width - 2, shape.depth, shape.height) }.grid()
   var wide_time = forever, narrow_time = forever
   for _ in 0..tries {
     wide_time = min(wide_time, time_to_measure(wide))
     narrow_time = min(narrow_time, time_to_measure(narrow))
   }
 
-  Log.line(
-    "{options.width} x {options.depth} x {options.height}: {wide_time}, against {narrow_time}"
-  )
+  Log.line("{sample}: {wide_time}, against {narrow_time}")
   if wide_time.float_seconds() > most_slowdown * narrow_time.float_seconds() { return 1 }
 
   Console.print("{particles.measure(wide).profile().throat() else 0.0}")
