@@ -6,7 +6,7 @@ test/flat-pucks.sh --seconds 20
 
 work=$(mktemp -d)
 trap 'rm -r "$work"' EXIT
-stet build test/support/timed_puck.stet -o "$work/timed_puck"
+stet build test/support/packing.stet -o "$work/packing"
 
 # So do square, wide and deep pucks of any height. The finest grinds have the most grounds.
 for height in 1 2 3 4 6 7 9 10 13 16 24 48; do
@@ -14,7 +14,7 @@ for height in 1 2 3 4 6 7 9 10 13 16 24 48; do
   long=$((1000000 / height))
   for sides in "$side $side" "$long 100" "100 $long"; do
     for grind in 1 2; do
-      "$work/timed_puck" $sides $height $grind 0.05 --seconds 20
+      "$work/packing" $sides $height $grind 0.15 0.05 --seed 1 --pores --seconds 20
     done
   done
 done

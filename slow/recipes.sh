@@ -9,8 +9,8 @@ stet build test/support/packing.stet -o "$work/packing"
 for grind in 4294967295 300 16 4 1; do
   for fines in 0 0.5 1; do
     for porosity in 1 0.2 0.01 0; do
-      printf 'grind %s, fines %s, porosity %s: ' $grind $fines $porosity
-      "$work/packing" 640 640 250 $grind $fines $porosity --seconds 60
+      echo "grind $grind, fines $fines, porosity $porosity"
+      "$work/packing" 640 640 250 $grind $fines $porosity --cpu-seconds 60
     done
   done
 done

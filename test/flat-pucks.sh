@@ -4,10 +4,10 @@
 set -e
 work=$(mktemp -d)
 trap 'rm -r "$work"' EXIT
-stet build test/support/timed_puck.stet -o "$work/timed_puck"
+stet build test/support/packing.stet -o "$work/packing"
 
 for grid in "10000 10000 1" "7071 7071 2" "4472 4472 5"; do
-  "$work/timed_puck" $grid 1 0.05 "$@"
+  "$work/packing" $grid 1 0.15 0.05 --seed 1 --pores "$@"
 done >"$work/found"
 diff - "$work/found" <<END
 3926992 empty, 3507142 regions, 3507142 wet

@@ -6,7 +6,7 @@ trap 'rm -r "$work"' EXIT
 stet build test/support/packing.stet -o "$work/packing"
 
 # This is nearly the largest grid, and takes about 5 seconds.
-"$work/packing" 2560 2560 640 2 0.15 0.97 --seconds 30
+"$work/packing" 2560 2560 640 2 0.15 0.97 --cpu-seconds 30
 
 # A sweep of porosities may well end at 0.
-"$work/packing" 640 640 250 1 0.15 0 --seconds 2
+"$work/packing" 640 640 250 1 0.15 0 --cpu-seconds 2

@@ -1,11 +1,11 @@
-// Packs one puck on one thread, and fails if that takes more than it's allowed.
+// Packs one puck for a script, and makes whichever checks it asks for. The times go to the log.
 import cli
-import pores { Shape }
+import pores { Grid, Shape }
 import tasks
 import ../../puck { Diameter, Recipe, Share }
 import ./plain_puck { plain_pack }
 
-// Packs a puck, within a limit on time.
+// Packs a puck on all threads, and times it by the clock.
 data Options {
   width: Int,
   depth: Int,
@@ -13,8 +13,11 @@ data Options {
   grind: Diameter,
   fines: Share,
   porosity: Share,
-  seconds: Int,  // of the processor's time
-  plain: Bool,   // compare it with the plain packer's too
+  seed: Int = 0,
+  seconds: Int?,      // fail if it takes longer, which needs a quiet machine
+  cpu_seconds: Int?,  // pack it on one thread too, within this much of the processor's time
+  plain: Bool,        // compare it with the plain packer's
+  pores: Bool,        // print how many pores it has
 }
 
 Options is cli.Cli {
@@ -25,18 +28,42 @@ Options is cli.Cli {
 fn main() -> u8 {
   options = cli.read<Options>("packing") catch e { return cli.report(e) }
   shape = Shape(options.width, options.depth, options.height)
-  recipe = Recipe { grind: options.grind, fines: options.fines, porosity: options.porosity }
-  limits = tasks.Limits { cpu: :total(Duration.from_seconds(options.seconds)) }
-  start = Clock.monotonic()
-  empty = tasks.isolated(limits: limits, () => puck.pack(shape, recipe).empty_count())
-  Console.print("{empty} empty voxels, packed in {Clock.monotonic() - start}")
+  recipe = Recipe {
+    grind: options.grind,
+    fines: options.fines,
+    porosity: options.porosity,
+    seed: options.seed,
+  }
 
-  // Work that has limits is done on one thread, so it's done again to compare with all of them.
+  // This comes first, so that two pucks are never held at once.
+  empty_on_one = options.cpu_seconds.map(limit => count_on_one_thread(shape, recipe, limit))
+  start = Clock.monotonic()
   grid = puck.pack(shape, recipe)
-  if grid.empty_count() != empty or (options.plain and grid != plain_pack(shape, recipe)) {
+  time = Clock.monotonic() - start
+  Log.line("{shape.width} x {shape.depth} x {shape.height} packed in {time}")
+  if options.seconds is some(limit) and time > Duration.from_seconds(limit) { return 1 }
+
+  if (empty_on_one is some(empty) and empty != grid.empty_count())
+      or (options.plain and grid != plain_pack(shape, recipe)) {
     Log.line("the pucks differ")
     return 1
   }
 
+  if options.pores { print_pores(grid) }
   0
+}
+
+// Work that has limits is done on one thread. This returns the puck's number of empty voxels.
+fn count_on_one_thread(shape: Shape, recipe: Recipe, seconds: Int) -> Int {
+  limits = tasks.Limits { cpu: :total(Duration.from_seconds(seconds)) }
+  start = Clock.monotonic()
+  empty = tasks.isolated(limits: limits, () => puck.pack(shape, recipe).empty_count())
+  Log.line("{empty} empty voxels, packed on one thread in {Clock.monotonic() - start}")
+  empty
+}
+
+fn print_pores(take grid: Grid) {
+  empty = grid.empty_count()
+  found = pores.label(grid)
+  Console.print("{empty} empty, {found.regions().count()} regions, {found.wet_regions().size} wet")
 }
