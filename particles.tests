@@ -2,10 +2,10 @@ import random
 import sim
 import tasks
 import ./puck
-import ./test/support/patterns { noise }
-import ./test/support/plain_particles {
+import ./test/models/plain_particles {
   distinct, plain_depth, plain_fitting, plain_profile, plain_widths,
 }
+import ./test/support/patterns { noise }
 
 // The width at a squared distance.
 fn root(squared: Int) -> F64 { 2.0 * F64(squared).sqrt() - 1.0 }

@@ -1,6 +1,6 @@
 import sim
 import tasks
-import ./test/support/plain_puck { plain_pack }
+import ./test/models/plain_puck { plain_pack }
 
 fn porosity_of(grid: Grid) -> F64 {
   F64(grid.empty_count()) / F64(empty_basket(grid.shape).empty_count())

@@ -5,10 +5,10 @@
 set -e
 work=$(mktemp -d)
 trap 'rm -r "$work"' EXIT
-stet build test/support/strides.stet -o "$work/strides"
+stet build test/programs/common_widths.stet -o "$work/common_widths"
 
 for sides in "8192 12207" "1024 97656" "16384 6103"; do
-  "$work/strides" "open $sides 1"
+  "$work/common_widths" "open $sides 1"
 done >"$work/throats"
 printf '%s\n' 8191 1023 6103 | diff - "$work/throats"
 
@@ -16,10 +16,10 @@ printf '%s\n' 8191 1023 6103 | diff - "$work/throats"
 power=16
 while [ $power -le 65536 ]; do
   for width in $power $((3 * power)); do
-    "$work/strides" "open $width $((50000000 / width)) 1"
-    "$work/strides" "puck $width $((50000000 / width)) 1"
-    "$work/strides" "cavern $width $((6250000 / width)) 8"
-    "$work/strides" "open $width 40 $((1250000 / width))"
+    "$work/common_widths" "open $width $((50000000 / width)) 1"
+    "$work/common_widths" "puck $width $((50000000 / width)) 1"
+    "$work/common_widths" "cavern $width $((6250000 / width)) 8"
+    "$work/common_widths" "open $width 40 $((1250000 / width))"
   done
   power=$((2 * power))
 done >/dev/null

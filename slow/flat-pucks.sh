@@ -6,7 +6,7 @@ test/flat-pucks.sh --seconds 20
 
 work=$(mktemp -d)
 trap 'rm -r "$work"' EXIT
-stet build test/support/packing.stet -o "$work/packing"
+stet build test/programs/packing.stet -o "$work/packing"
 
 # So do square, wide and deep pucks of any height. The finest grinds have the most grounds.
 for height in 1 2 3 4 6 7 9 10 13 16 24 48; do

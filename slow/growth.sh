@@ -4,5 +4,5 @@
 set -e
 work=$(mktemp -d)
 trap 'rm -r "$work"' EXIT
-stet build test/support/growth.stet -o "$work/growth"
+stet build test/programs/growth.stet -o "$work/growth"
 "$work/growth"

@@ -4,5 +4,5 @@
 set -e
 work=$(mktemp -d)
 trap 'rm -r "$work"' EXIT
-stet build test/support/stretched.stet -o "$work/stretched"
-"$work/stretched" 1 65535 65537
+stet build test/programs/many_voxels.stet -o "$work/many_voxels"
+"$work/many_voxels" 1 65535 65537

@@ -4,7 +4,7 @@
 set -e
 work=$(mktemp -d)
 trap 'rm -r "$work"' EXIT
-stet build test/support/packing.stet -o "$work/packing"
+stet build test/programs/packing.stet -o "$work/packing"
 
 for grind in 4294967295 300 16 4 1; do
   for fines in 0 0.5 1; do

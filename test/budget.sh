@@ -7,7 +7,7 @@
 set -e
 work=$(mktemp -d)
 trap 'rm -r "$work"' EXIT
-stet build test/support/budget.stet -o "$work/budget"
+stet build test/programs/budget.stet -o "$work/budget"
 
 while read -r seconds megabytes grid; do
   printf '%s: ' "$grid"

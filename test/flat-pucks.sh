@@ -4,7 +4,7 @@
 set -e
 work=$(mktemp -d)
 trap 'rm -r "$work"' EXIT
-stet build test/support/packing.stet -o "$work/packing"
+stet build test/programs/packing.stet -o "$work/packing"
 
 for grid in "10000 10000 1" "7071 7071 2" "4472 4472 5"; do
   "$work/packing" $grid 1 0.15 0.05 --seed 1 --pores "$@"

@@ -5,19 +5,19 @@
 set -e
 work=$(mktemp -d)
 trap 'rm -r "$work"' EXIT
-stet build test/support/digest.stet -o "$work/digest"
+stet build test/programs/full_size.stet -o "$work/full_size"
 
 # Takes a grid, as a pattern and three sides, and then runs, each as THREADS or THREADS:THICKNESS.
 compare() {
   grid=$1
   shift
-  expected=$("$work/digest" "$grid" --flood)
+  expected=$("$work/full_size" "$grid" --flood)
   for run in "$@"; do
     case $run in
       *:*) slab="--slab ${run#*:}" ;;
       *) slab= ;;
     esac
-    found=$(STET_CORES=${run%:*} "$work/digest" "$grid" $slab)
+    found=$(STET_CORES=${run%:*} "$work/full_size" "$grid" $slab)
     if [ "$found" != "$expected" ]; then
       echo "$grid, run $run: found $found, but the flood fill found $expected"
       exit 1

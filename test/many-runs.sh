@@ -12,5 +12,5 @@ fi
 
 work=$(mktemp -d)
 trap 'rm -r "$work"' EXIT
-stet build test/support/stretched.stet -o "$work/stretched"
-"$work/stretched" 1 65535 32800
+stet build test/programs/many_voxels.stet -o "$work/many_voxels"
+"$work/many_voxels" 1 65535 32800

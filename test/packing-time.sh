@@ -3,7 +3,7 @@
 set -e
 work=$(mktemp -d)
 trap 'rm -r "$work"' EXIT
-stet build test/support/packing.stet -o "$work/packing"
+stet build test/programs/packing.stet -o "$work/packing"
 
 # This is nearly the largest grid, and takes about 5 seconds.
 "$work/packing" 2560 2560 640 2 0.15 0.97 --cpu-seconds 30

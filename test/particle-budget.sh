@@ -7,7 +7,7 @@
 set -e
 work=$(mktemp -d)
 trap 'rm -r "$work"' EXIT
-stet build test/support/particle_budget.stet -o "$work/budget"
+stet build test/programs/particle_budget.stet -o "$work/budget"
 
 while read -r seconds grid; do
   printf '%s: ' "$grid"

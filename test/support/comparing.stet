@@ -1,7 +1,7 @@
 // Compares a labelling with what the plain flood fill finds.
 
 import ../../pores { Grid, Labelling, Region, Shape }
-import ./flood { Flooded, Pool, flood }
+import ../models/flood { Flooded, Pool, flood }
 
 pub fn flood_grid(grid: Grid) -> Flooded {
   shape = grid.shape

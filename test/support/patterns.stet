@@ -3,7 +3,7 @@
 import random
 import ../../pores { Grid, Shape }
 import ../../puck { Recipe }
-import ./plain_puck { plain_pack }
+import ../models/plain_puck { plain_pack }
 
 pub type Pattern =
   | puck

@@ -1,6 +1,6 @@
 // Fails if making or labelling any pattern takes time that grows much faster than its grid.
 import pores { Shape }
-import ./patterns { Pattern, make_grid }
+import ../support/patterns { Pattern, make_grid }
 
 // A larger grid fits in no cache, which alone makes each voxel up to about twice as slow.
 const most_slowdown = 3.0

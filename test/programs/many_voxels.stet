@@ -2,10 +2,12 @@
 //
 // The grid is a small one, stretched. That has one empty slice and then noise, and the empty slice
 // is repeated along the longest side. So a flood fill of the small grid gives all the answers.
+//
+// It's run by test/many-voxels.sh, test/many-runs.sh and slow/most-runs.sh.
 import cli
 import pores { Grid, Position, Region, Shape }
 import random
-import ./comparing { Expected }
+import ../support/comparing { Expected }
 
 // Labels a grid that's all empty but for its far end, and fails if an answer is wrong.
 data Options { width: Int, depth: Int, height: Int }
@@ -15,7 +17,7 @@ Options is cli.Cli { width as "WIDTH", depth as "DEPTH", height as "HEIGHT" }
 const noisy_voxels = 1 << 22
 
 fn main() -> u8 {
-  options = cli.read<Options>("stretched") catch e { return cli.report(e) }
+  options = cli.read<Options>("many_voxels") catch e { return cli.report(e) }
   stretch = Stretch(Shape(options.width, options.depth, options.height))
   small = stretch.small
   var rng = random.new(1), grid = Grid.of(stretch.large, (_, _, _) => true)

@@ -4,9 +4,9 @@ import cli
 import pores { Grid, Labelling }
 import random
 import ../../particles { Profile, VoxelSize, Widths }
-import ./hashing { Hash }
-import ./plain_particles { plain_scaled, plain_width }
-import ./samples { Sample }
+import ../models/plain_particles { plain_scaled, plain_width }
+import ../support/hashing { Hash }
+import ../support/samples { Sample }
 
 // Fails if a grid's widths or its profile are wrong.
 data Options {
@@ -18,7 +18,7 @@ data Options {
 Options is cli.Cli { sample as "GRID" }
 
 fn main() -> u8 {
-  options = cli.read<Options>("sieving") catch e { return cli.report(e) }
+  options = cli.read<Options>("widths") catch e { return cli.report(e) }
   grid = options.sample.grid()
   widths = particles.measure(grid, options.voxel_size)
   profile = widths.profile()

@@ -2,7 +2,7 @@
 import cli
 import tasks
 import ../../particles
-import ./samples { Sample }
+import ../support/samples { Sample }
 
 // Measures a grid, and then finds its profile or labels it, within limits on time and memory.
 data Options {

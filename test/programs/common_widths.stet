@@ -2,7 +2,7 @@
 import cli
 import pores { Grid, Shape }
 import ../../particles
-import ./samples { Sample }
+import ../support/samples { Sample }
 
 // Compares the times to measure two grids, and prints the wider one's throat.
 data Options { sample: Sample }
@@ -15,7 +15,7 @@ const most_slowdown = 1.5
 const tries = 3
 
 fn main() -> u8 {
-  options = cli.read<Options>("strides") catch e { return cli.report(e) }
+  options = cli.read<Options>("common_widths") catch e { return cli.report(e) }
   (sample, shape) = (options.sample, options.sample.shape)
   wide = sample.grid()
   narrow = Sample { ..sample, shape: Shape(shape.width - 2, shape.depth, shape.height) }.grid()

@@ -2,7 +2,7 @@
 import cli
 import pores
 import tasks
-import ./samples { Sample }
+import ../support/samples { Sample }
 
 // Makes and labels a grid, within limits on time and memory.
 data Options {

@@ -1,9 +1,12 @@
-// Packs one puck for a script, and makes whichever checks it asks for. The times go to the log.
+// Packs one puck, and makes whichever checks a script asks for. The times go to the log.
+//
+// It's run by flat-pucks.sh, large-pucks.sh and packing-time.sh in test/, and by flat-pucks.sh and
+// recipes.sh in slow/.
 import cli
 import pores { Grid, Shape }
 import tasks
 import ../../puck { Diameter, Recipe, Share }
-import ./plain_puck { plain_pack }
+import ../models/plain_puck { plain_pack }
 
 // Packs a puck on all threads, and times it by the clock.
 data Options {

@@ -4,21 +4,12 @@
 set -e
 work=$(mktemp -d)
 trap 'rm -r "$work"' EXIT
-stet build test/support/throats.stet -o "$work/throats"
-stet build test/support/sieving.stet -o "$work/sieving"
-
-# The first two throats are twice the square roots of 3 and 6, less one.
-"$work/throats" >"$work/found"
-diff - "$work/found" <<END
-2.4641016151377544 19
-3.8989794855663558 162
-61.60 [249, 39, 19]
-END
+stet build test/programs/widths.stet -o "$work/widths"
 
 while read -r probes voxel_size grid; do
   echo "$grid, with a voxel size of $voxel_size"
-  one=$(STET_CORES=1 "$work/sieving" "$grid" --voxel-size "$voxel_size" --probes 0)
-  many=$(STET_CORES=7 "$work/sieving" "$grid" --voxel-size "$voxel_size" --probes "$probes")
+  one=$(STET_CORES=1 "$work/widths" "$grid" --voxel-size "$voxel_size" --probes 0)
+  many=$(STET_CORES=7 "$work/widths" "$grid" --voxel-size "$voxel_size" --probes "$probes")
   [ "$one" = "$many" ]
 done <<END
 1000000 1   puck 640 640 250

@@ -3,9 +3,9 @@
 // log.
 import cli
 import pores { Grid, Region, Thickness }
-import ./comparing { flood_grid, region_of }
-import ./hashing { Hash }
-import ./samples { Sample }
+import ../support/comparing { flood_grid, region_of }
+import ../support/hashing { Hash }
+import ../support/samples { Sample }
 
 // Prints a digest of a grid's labels and reports.
 data Options {
@@ -17,7 +17,7 @@ data Options {
 Options is cli.Cli { sample as "GRID" }
 
 fn main() -> u8 {
-  options = cli.read<Options>("digest") catch e { return cli.report(e) }
+  options = cli.read<Options>("full_size") catch e { return cli.report(e) }
   grid = options.sample.grid(is_plain: options.flood)
   digest = if options.flood { flood_digest(grid) } else { package_digest(grid, options.slab) }
   Console.print("{digest.regions} regions, {digest.wet} wet, digest {digest.hash.bits.hex(16)}")

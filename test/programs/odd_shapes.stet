@@ -3,9 +3,9 @@ import cli
 import pores { Grid, Shape, Thickness }
 import random
 import ../../puck { Recipe }
-import ./comparing { Expected }
-import ./patterns { make_grid }
-import ./plain_puck { plain_pack }
+import ../models/plain_puck { plain_pack }
+import ../support/comparing { Expected }
+import ../support/patterns { make_grid }
 
 // Tries one grid for each seed, and fails at the first that comes out wrong.
 data Options { first_seed: Int, count: Int }
@@ -18,7 +18,7 @@ const most_voxels = 600_000
 const edges = [1, 2, 3, 8, 16, 32, 64, 128, 256, 1024, 8192, 65_536]
 
 fn main() -> u8 {
-  options = cli.read<Options>("sweep") catch e { return cli.report(e) }
+  options = cli.read<Options>("odd_shapes") catch e { return cli.report(e) }
   for seed in options.first_seed..options.first_seed + options.count {
     var rng = random.new(seed)
     shape = odd_shape(edit rng)
