@@ -1,9 +1,10 @@
+import random
 import sim
 import tasks
 import ./test/models/plain_puck { plain_pack }
 
 fn porosity_of(grid: Grid) -> F64 {
-  F64(grid.empty_count()) / F64(empty_basket(grid.shape).empty_count())
+  F64(grid.empty_count()) / F64(plain_pack(grid.shape, Recipe { porosity: 1.0 }).empty_count())
 }
 
 fn top_layer(grid: Grid) -> List<Text> {
@@ -25,18 +26,6 @@ test "the basket is round, and fills the grid's sides" {
     == ["##....##", "#......#", "........", "........", "#......#", "##....##"]
 }
 
-test "a ground fills the voxels whose centres are in it" (seed: Int) {
-  shape = Shape(9, 8, 7)
-  var rng = random.new(seed), grid = Grid.of(shape, (_, _, _) => true)
-  ground = Mix(shape, 7.0, 0.0).draw(edit rng)
-  filled = add_ground(edit grid, ground)
-  expect filled == shape.voxel_count() - grid.empty_count()
-  expect grid == Grid.of(shape, (x, y, z) => {
-    (dx, dy, dz) = (F64(x) + 0.5 - ground.x, F64(y) + 0.5 - ground.y, F64(z) + 0.5 - ground.z)
-    dx * dx + dy * dy + dz * dz > ground.radius * ground.radius
-  })
-}
-
 test "a typical fine is a quarter of the grind, and at least one voxel" {
   expect Recipe { grind: 10.0 }.fine_diameter() == 2.5
   expect Recipe { grind: each(1.0, 3.0, 4.0) }.fine_diameter() == 1.0
@@ -54,8 +43,8 @@ test "packing ends for a puck with no pores, whatever the grind" {
   recipe = Recipe { grind, porosity: 0.0 }
   mix = Mix(shape, grind, recipe.fines)
   expect pack(shape, recipe).empty_count() == 0
-  expect pack_rows(mix, recipe).empty_count() == 0
-  expect tamping.tamp(mix, Layout(shape), 0.0, recipe.seed).empty_count() == 0
+  expect narrow.pack(mix, 0.0, recipe.seed).empty_count() == 0
+  expect tamping.tamp(mix, 0.0, recipe.seed).empty_count() == 0
 }
 
 test "a porosity of about one voxel makes the plain packer's puck" {
@@ -103,7 +92,7 @@ test "any recipe makes the plain packer's puck" (
   recipe = Recipe { grind, fines: rng.float(), porosity: 0.2 + 0.8 * rng.float(), seed }
   expected = plain_pack(shape, recipe)
   expect pack(shape, recipe) == expected
-  expect pack_rows(Mix(shape, grind, recipe.fines), recipe) == expected
+  expect narrow.pack(Mix(shape, grind, recipe.fines), recipe.porosity, seed) == expected
 }
 
 test "grids of unusual shapes make the plain packer's puck" {

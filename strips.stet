@@ -21,11 +21,6 @@ internal fn Layout.new(shape: Shape) -> Layout {
 // The layers are shared among threads in bands, of which the last may be thinner.
 internal data Bands { layout: Layout, layers: Int where it >= 3 }
 
-// A grid that's only a few voxels across would be mostly padding.
-internal fn Layout.is_wasteful(self) -> Bool {
-  64 * @layer_words > 3 * @shape.layer_size() and @layer_words * @shape.height > 1 << 16
-}
-
 // Returns the words of an empty basket, and how many voxels are in it.
 internal fn Layout.empty_basket(self) -> (List<u64>, Int) {
   var layer = List.filled(@layer_words, u64(0)), room = 0

@@ -15,7 +15,8 @@ import ./strips { Layout }
 const smallest_batch = 512
 
 // A batch stops short by `caution` standard deviations.
-internal fn tamp(mix: Mix, layout: Layout, porosity: F64, seed: Int, caution: F64 = 4.0) -> Grid {
+internal fn tamp(mix: Mix, porosity: F64, seed: Int, caution: F64 = 4.0) -> Grid {
+  layout = Layout(mix.shape)
   var (words, room) = layout.empty_basket()
   (basket, wanted_room) = (F64(room), F64(room) * porosity)
   var pourer = Pourer(mix, layout), rng = random.new(seed), batches = List<Int>()

@@ -7,8 +7,7 @@ test "batches make the plain packer's puck, even if one goes too far" {
   shape = each(Shape(70, 30, 19), Shape(30, 70, 50))
   recipe = Recipe { grind: each(2.0, 5.0), porosity: 0.1, seed: 3 }
   mix = Mix(shape, recipe.grind, recipe.fines)
-  expect tamp(mix, Layout(shape), recipe.porosity, recipe.seed, each(4.0, -4.0))
-    == plain_pack(shape, recipe)
+  expect tamp(mix, recipe.porosity, recipe.seed, each(4.0, -4.0)) == plain_pack(shape, recipe)
 }
 
 test "a flat puck's large batches make the plain packer's puck, even if one goes too far" {
@@ -16,8 +15,7 @@ test "a flat puck's large batches make the plain packer's puck, even if one goes
   (shape, recipe) = (Shape(330, 300, 1), Recipe { grind: 1.0, porosity: 0.38, seed: 3 })
   mix = Mix(shape, recipe.grind, recipe.fines)
   expect Pourer(mix, Layout(shape)).batch_size(280_000) == 280_000
-  expect tamp(mix, Layout(shape), recipe.porosity, recipe.seed, each(4.0, -4.0))
-    == plain_pack(shape, recipe)
+  expect tamp(mix, recipe.porosity, recipe.seed, each(4.0, -4.0)) == plain_pack(shape, recipe)
 }
 
 test "nearly all of a large puck is poured in batches" {
