@@ -1,8 +1,6 @@
 // Adds a batch of a recipe's grounds to a puck, on all threads. The order of grounds doesn't matter
-// to the result, so they're sorted into bands of layers, and each band is filled by one thread.
-//
-// A flat puck has too few bands for that. So in a large batch, each thread fills a copy of the
-// whole puck with its share of the grounds, and a voxel stays empty if it does in every copy.
+// to the result, so each thread makes its own scoops of them. ways.stet says whether those go into
+// bands or into copies.
 
 import masks
 import parallel
@@ -12,70 +10,42 @@ import ./dice { Dice, lanes }
 import ./grounds { Ground, Handful, Mix, centre, draws_per_ground, handful_size, span }
 import ./specks { Speck }
 import ./strips { Bands, Layout }
+import ./ways { Batch, Plan }
 
 const band_count = 16
-const scoop_count = 16
-
-// A puck with fewer layers than this is flat.
-const flat_height = 16
 const copy_count = 4
 
 // A thread makes this many grounds at a time.
 const scoop_size = 1 << 13
 
-// A ground in a bin takes four words, so a large puck's bins take less memory than it does.
-const words_per_ground = 12
-
 // The grounds that a scoop has for one band.
 type Bin { grounds: List<Ground> = [], specks: List<Speck> = [] }
 
 // The bins are kept from one batch to the next, for their memory.
-internal type Pourer { mix: Mix, bands: Bands, scoops: List<List<Bin>> = [] }
+internal type Pourer { plan: Plan, scoops: List<List<Bin>> = [] }
 
-internal fn Pourer.new(mix: Mix, layout: Layout) -> Pourer {
-  Pourer { mix, bands: Bands { layout, layers: max(mix.shape.height.ceil_div(band_count), 3) } }
-}
+internal fn Pourer.new(plan: Plan) -> Pourer { Pourer { plan } }
 
-// Returns the size of the next batch, when at most `wanted` grounds may be added.
-internal fn Pourer.batch_size(self, wanted: Int) -> Int {
-  (if @uses_copies(wanted) { wanted } else { min(wanted, @largest_batch()) }).round_down(lanes)
-}
-
-// Copies need few bins, so their batch may be of any size. A small one wouldn't repay making them.
-fn Pourer.uses_copies(self, count: Int) -> Bool {
-  @mix.shape.height < flat_height and count.round_down(lanes) > 2 * @largest_batch()
-}
-
-// A batch has to go through the whole puck, so it's as large as a few megabytes of bins allow. In a
-// larger puck it grows in step, which keeps that pass a fixed share of the batch's time.
-fn Pourer.largest_batch(self) -> Int {
-  word_count = @bands.layout.layer_words * @mix.shape.height
-  count = max(scoop_count * scoop_size, word_count / words_per_ground)
-  (if has_specks(@mix) and @mix.fine_chance > 0.8 { 3 } else { 1 }) * count
-}
-
-fn has_specks(mix: Mix) -> Bool { mix.radius(0.0, 0.5) < specks.largest_radius }
-
-// Adds the next `count` grounds of `rng`, and returns how many empty voxels they filled.
-internal fn Pourer.pour(edit self, edit words: [u64], edit rng: random.Rng, count: Int) -> Int {
-  require count % lanes == 0, count > 0
+// Adds the next grounds of `rng`, and returns how many empty voxels they filled.
+internal fn Pourer.pour(edit self, edit words: [u64], edit rng: random.Rng, batch: Batch) -> Int {
+  require batch.count % lanes == 0, batch.count > 0
 
   start = copy rng
-  rng = Dice(start, count * draws_per_ground, 0).first()
-  if @uses_copies(count) {
-    fill_copies(@mix, @bands.layout, edit words, start, count)
-  } else {
-    @fill_bands(edit words, start, count)
+  rng = Dice(start, batch.count * draws_per_ground, 0).first()
+  match batch.sharing {
+    :bands => @fill_bands(edit words, start, batch.count)
+    :copies => fill_copies(@plan, edit words, start, batch.count)
   }
 }
 
+// Every scoop is sorted into bins first, and then each band is filled by one thread.
 fn Pourer.fill_bands(edit self, edit words: [u64], start: random.Rng, count: Int) -> Int {
-  (mix, bands) = (@mix, @bands)
-  var filled = List.filled(mix.shape.height.ceil_div(bands.layers), 0)
+  (plan, bands) = (@plan, Bands(@plan.layout, band_count))
+  var filled = List.filled(plan.mix.shape.height.ceil_div(bands.layers), 0)
   used = count.ceil_div(scoop_size)
   @scoops.grow_to(used, List.filled(filled.size, Bin {}))
   @scoops[..used].parallel_each((number, edit bins) => {
-    take_scoop(mix, bands, start, count, number, edit bins)
+    take_scoop(plan, bands, start, count, number, edit bins)
   })
 
   scoops = @scoops[..used]
@@ -97,24 +67,9 @@ fn fill_band(layout: Layout, edit words: [u64], top: Int, scoops: [List<Bin>], b
   before - empty_count(words)
 }
 
-fn fill_copies(mix: Mix, layout: Layout, edit words: [u64], start: random.Rng, count: Int) -> Int {
-  one_band = Bands { layout, layers: max(mix.shape.height, 3) }
-  copies = parallel.filled_by(copy_count, first => {
-    var own = copy words, bins = [Bin {}]
-    for number in first..count.ceil_div(scoop_size) by copy_count {
-      take_scoop(mix, one_band, start, count, number, edit bins)
-      specks.add(layout, edit own, bins[0].specks)
-
-      // A copy is too large for the nearer caches, so these grounds wait for memory together.
-      for group in bins[0].grounds.chunks(32) {
-        for ground in group { layout.prefetch(own, ground) }
-        balls.add(layout, edit own, 0, group)
-      }
-    }
-
-    own
-  })
-
+// A voxel stays empty if it does in every copy.
+fn fill_copies(plan: Plan, edit words: [u64], start: random.Rng, count: Int) -> Int {
+  copies = parallel.filled_by(copy_count, first => fill_copy(plan, words, start, count, first))
   before = empty_count(words)
   for own in copies {
     for i, edit word in words { word &= own[i] }
@@ -123,11 +78,30 @@ fn fill_copies(mix: Mix, layout: Layout, edit words: [u64], start: random.Rng, c
   before - empty_count(words)
 }
 
+// Returns a copy of the puck, with one thread's share of the scoops added to it.
+fn fill_copy(plan: Plan, words: [u64], start: random.Rng, count: Int, first: Int) -> List<u64> {
+  // No other thread has any of the copy, so it's all one band.
+  (layout, whole) = (plan.layout, Bands(plan.layout, 1))
+  var own = copy words, bins = [Bin {}]
+  for number in first..count.ceil_div(scoop_size) by copy_count {
+    take_scoop(plan, whole, start, count, number, edit bins)
+    specks.add(layout, edit own, bins[0].specks)
+
+    // A copy is too large for the nearer caches, so these grounds wait for memory together.
+    for group in bins[0].grounds.chunks(32) {
+      for ground in group { layout.prefetch(own, ground) }
+      balls.add(layout, edit own, 0, group)
+    }
+  }
+
+  own
+}
+
 simd fn empty_count(words: [u64]) -> Int { words.sum(word => word.count_ones()) }
 
 // Takes one of the scoops of the `count` grounds from `start` on.
 fn take_scoop(
-  mix: Mix,
+  plan: Plan,
   bands: Bands,
   start: random.Rng,
   count: Int,
@@ -136,22 +110,22 @@ fn take_scoop(
 ) {
   turns = min(scoop_size, count - number * scoop_size) / lanes
   dice = Dice(start, number * scoop_size * draws_per_ground, turns * draws_per_ground)
-  scoop(mix, bands, dice, turns, edit bins)
+  scoop(plan, bands, dice, turns, edit bins)
 }
 
 // Sorts the grounds of `turns` throws of the dice into the bins, in place of what they held.
-simd fn scoop(mix: Mix, bands: Bands, start: Dice, turns: Int, edit bins: [Bin]) {
+simd fn scoop(plan: Plan, bands: Bands, start: Dice, turns: Int, edit bins: [Bin]) {
   for edit bin in bins {
     bin.grounds.clear()
     bin.specks.clear()
   }
 
   var handful = Handful {}, found = specks.Found(), dice = copy start
-  seeks_specks = has_specks(mix)
+  mix = plan.mix
   for done in 0..turns * lanes by handful_size {
     var drawn = draw(mix, edit dice, min(handful_size, turns * lanes - done), edit handful)
-    if mix.shape.height < flat_height { drawn &= may_fill(handful, mix.shape.height) }
-    if seeks_specks { found.find(handful, bands) }
+    if plan.is_flat { drawn &= may_fill(handful, mix.shape.height) }
+    if plan.has_specks { found.find(handful, bands) }
     each_bit(drawn & found.whole, i => bins[found.bands[i]].specks.push(found.specks[i]))
     each_bit(drawn & found.cut, i => {
       (upper, lower) = specks.split(found.specks[i], bands)
@@ -213,8 +187,8 @@ inline fn outward(centre_at: F64, radius: F64, side: F64) -> F64 {
   if gap > 0.0 { gap } else { 0.0 }
 }
 
-// Returns a bit for each ground that reaches the nearest voxel's centre in the grid's layers. Most
-// of a fine grind misses them all in a flat puck. The 1.001 is far more than rounding could add.
+// Returns a bit for each ground that reaches the nearest voxel's centre in the grid's layers. The
+// 1.001 is far more than rounding could add.
 simd fn may_fill(handful: Handful, height: Int) -> u64 {
   last_z = F64(height) - 0.5
   masks.bitmask_x64(i => {

@@ -19,7 +19,7 @@ test "a batch may take several scoops" {
 test "copies of a flat puck fill what the grounds do one by one" (seed: Int) {
   set_time_limit(120s)
   var rng = random.new(seed)
-  shape = Shape(rng.between(1, 140), rng.between(1, 30), rng.between(1, flat_height - 1))
+  shape = Shape(rng.between(1, 140), rng.between(1, 30), rng.between(1, ways.flat_height - 1))
   mix = Mix(shape, 1.0 + 11.0 * rng.float().powi(2), rng.float())
   expect_plain_copies(mix, rng, lanes * rng.between(1, 40))
 }
@@ -51,7 +51,7 @@ fn expect_plain_copies(mix: Mix, start: random.Rng, count: Int) {
   layout = Layout(mix.shape)
   var words = layout.empty_basket().0, expected = copy words, rng = copy start
   one_by_one = List.filled_by(count, _ => mix.draw(edit rng))
-  expect fill_copies(mix, layout, edit words, start, count)
+  expect fill_copies(Plan(mix), edit words, start, count)
     == layout.add_grounds(edit expected, 0, one_by_one)
   expect words == expected
 }
@@ -59,11 +59,11 @@ fn expect_plain_copies(mix: Mix, start: random.Rng, count: Int) {
 // The second batch shows that nothing is left over from the first.
 fn expect_plain_batch(mix: Mix, start: random.Rng, count: Int) {
   layout = Layout(mix.shape)
-  var words = layout.empty_basket().0, rng = copy start, pourer = Pourer(mix, layout)
+  var words = layout.empty_basket().0, rng = copy start, pourer = Pourer(Plan(mix))
   var expected = copy words, plain_rng = copy start
   for size in [count, lanes] {
     one_by_one = List.filled_by(size, _ => mix.draw(edit plain_rng))
-    expect pourer.pour(edit words, edit rng, size)
+    expect pourer.pour(edit words, edit rng, Batch { count: size, sharing: :bands })
       == layout.add_grounds(edit expected, 0, one_by_one)
     expect words == expected
   }

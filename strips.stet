@@ -19,7 +19,15 @@ internal fn Layout.new(shape: Shape) -> Layout {
 }
 
 // The layers are shared among threads in bands, of which the last may be thinner.
-internal data Bands { layout: Layout, layers: Int where it >= 3 }
+internal data Bands { layout: Layout, layers: Int where it >= thinnest_band }
+
+// A speck is this many layers thick, and has to fit in one band, or be cut between two.
+const thinnest_band = 3
+
+// Cuts the layers into at most `count` bands.
+internal fn Bands.new(layout: Layout, count: Int) -> Bands {
+  Bands { layout, layers: max(layout.shape.height.ceil_div(count), thinnest_band) }
+}
 
 // Returns the words of an empty basket, and how many voxels are in it.
 internal fn Layout.empty_basket(self) -> (List<u64>, Int) {

@@ -9,23 +9,19 @@ import random
 import ./grid { Grid }
 import ./grounds { Mix }
 import ./pouring { Pourer }
-import ./strips { Layout }
-
-// A smaller batch isn't worth sharing among threads.
-const smallest_batch = 512
+import ./ways { Batch, Plan }
 
 // A batch stops short by `caution` standard deviations.
 internal fn tamp(mix: Mix, porosity: F64, seed: Int, caution: F64 = 4.0) -> Grid {
-  layout = Layout(mix.shape)
+  plan = Plan(mix)
+  layout = plan.layout
   var (words, room) = layout.empty_basket()
   (basket, wanted_room) = (F64(room), F64(room) * porosity)
-  var pourer = Pourer(mix, layout), rng = random.new(seed), batches = List<Int>()
+  var pourer = Pourer(plan), rng = random.new(seed), batches = List<Batch>()
   while F64(room) > wanted_room {
     safe = safe_count(mix, basket, F64(room), wanted_room, caution)
-    count = pourer.batch_size(safe.to_int_clamped(0))
-    if count < smallest_batch { break }
-
-    left = room - pourer.pour(edit words, edit rng, count)
+    batch = plan.next_batch(safe.to_int_clamped(0)) else break
+    left = room - pourer.pour(edit words, edit rng, batch)
     if F64(left) <= wanted_room {
       (words, rng) = (layout.empty_basket().0, random.new(seed))
       for earlier in batches { _ = pourer.pour(edit words, edit rng, earlier) }
@@ -33,7 +29,7 @@ internal fn tamp(mix: Mix, porosity: F64, seed: Int, caution: F64 = 4.0) -> Grid
     }
 
     room = left
-    batches.push(count)
+    batches.push(batch)
   }
 
   while F64(room) > wanted_room {

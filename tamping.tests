@@ -14,12 +14,12 @@ test "a flat puck's large batches make the plain packer's puck, even if one goes
   set_time_limit(120s)
   (shape, recipe) = (Shape(330, 300, 1), Recipe { grind: 1.0, porosity: 0.38, seed: 3 })
   mix = Mix(shape, recipe.grind, recipe.fines)
-  expect Pourer(mix, Layout(shape)).batch_size(280_000) == 280_000
+  expect Plan(mix).next_batch(280_000) == Batch { count: 280_000, sharing: :copies }
   expect tamp(mix, recipe.porosity, recipe.seed, each(4.0, -4.0)) == plain_pack(shape, recipe)
 }
 
 test "nearly all of a large puck is poured in batches" {
   shape = Shape(640, 640, 250)
   mix = Mix(shape, each(8.0, 24.0), 0.15)
-  expect safe_count(mix, 8e7, 0.202 * 8e7, 0.2 * 8e7, 4.0) > F64(smallest_batch)
+  expect safe_count(mix, 8e7, 0.202 * 8e7, 0.2 * 8e7, 4.0) > F64(ways.smallest_batch)
 }
