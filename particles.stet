@@ -5,6 +5,7 @@ pub module
 import ./clearance
 import ./descent { Step, are_in_order }
 import ./pores { Grid, Labelling, Shape, Side, Thickness }
+import ./scaling { Written }
 
 // A particle's, in micrometres if a voxel size was given, or else in voxels. It needn't be whole.
 pub type Diameter = F64 where 0.0 < it <= F64.max_value()
@@ -16,9 +17,10 @@ pub type VoxelSize = F64 where 0.001 <= it <= 1_000_000.0
 pub type Widths {
   pub readonly shape: Shape,
   pub readonly voxel_size: VoxelSize,
-  ruler: Ruler,
+  written: Written?,
   clearances: List<u32>,
 } where clearances.size == shape.voxel_count()
+  claim scaling.is_written(@voxel_size, @written)
 
 // Measures a grid once, for any number of questions. Everything beyond its four sides counts as
 // solid, and the space above the top and below the bottom doesn't.
@@ -28,7 +30,7 @@ pub type Widths {
 // that number times the size, written as a decimal.
 pub fn measure(grid: Grid, voxel_size: VoxelSize = 1.0) -> Widths {
   clearances = clearance.of_grid(grid)
-  Widths { shape: grid.shape, voxel_size, ruler: Ruler(voxel_size), clearances }
+  Widths { shape: grid.shape, voxel_size, written: scaling.as_written(voxel_size), clearances }
 }
 
 // Returns twice the distance from a voxel's centre to the nearest solid voxel's, less one, times
@@ -37,8 +39,10 @@ pub fn Widths.width_at(self, x: Int, y: Int, z: Int) -> F64? {
   require @shape.has(x, y, z)
 
   room = @clearances[@shape.index_of(x, y, z)]
-  if room == 0 { none } else { width_of(room, @ruler) }
+  if room == 0 { none } else { @width_of(room) }
 }
+
+fn Widths.width_of(self, room: u32) -> F64 { scaling.width_of(room, @voxel_size, @written) }
 
 // Labels the grid in which only the voxels where a particle fits are empty. So a region "carries
 // water" if the particle gets through it.
@@ -51,7 +55,7 @@ pub fn Widths.label(self, diameter: Diameter, slab_thickness: Thickness? = none)
       == (@width_at(at.x, at.y, at.z) is some(width) and width >= diameter)
   }
 
-  too_small = most_room_too_small(diameter, @ruler)
+  too_small = scaling.largest_too_small(diameter, @voxel_size, @written)
   pores.label(Grid.of_cells(@shape, @clearances, room => room > too_small), slab_thickness)
 }
 
@@ -59,27 +63,41 @@ pub fn Widths.label(self, diameter: Diameter, slab_thickness: Thickness? = none)
 pub type Profile {
   pub readonly height: Side,
   pub readonly voxel_size: VoxelSize,
-  ruler: Ruler,
-  steps: List<Step>,
+  figures: List<Figure>,
 }
-  claim are_in_order(@steps, @height)
+  claim every figure in @figures { 1 <= figure.layers <= @height }
+  claim every i, figure in @figures {
+    every k in 0..i {
+      @figures[k].width > figure.width and @figures[k].layers < figure.layers
+    }
+  }
+
+// A particle this wide reaches this many layers, and any wider one reaches fewer.
+data Figure { width: F64, layers: Int }
 
 // Works out the profile, which then answers for any layer or diameter at once.
-pub fn Widths.profile(self) -> Profile {
-  Profile {
-    height: @shape.height,
-    voxel_size: @voxel_size,
-    ruler: @ruler,
-    steps: descent.steps(@shape, @clearances),
+pub fn Widths.profile(self) -> Profile { @profile_of(descent.steps(@shape, @clearances)) }
+
+fn Widths.profile_of(self, steps: [Step]) -> Profile {
+  proved require are_in_order(steps, @shape.height)
+
+  prove every a in steps {
+    every b in steps {
+      if a.room < b.room { @width_of(a.room) < @width_of(b.room) }
+    }
+  } by {
+    scaling.widths_are_in_order(a.room, b.room, @voxel_size, @written)
   }
+
+  figures = steps.map(step => Figure { width: @width_of(step.room), layers: step.layers })
+  Profile { height: @shape.height, voxel_size: @voxel_size, figures }
 }
 
 // Returns the largest diameter that can reach a layer, or none if even water can't.
 pub fn Profile.at(self, z: Int) -> F64? {
   require 0 <= z < @height
 
-  step = try @steps.get(@steps.partition_point(it => it.layers <= z))
-  width_of(step.room, @ruler)
+  @figures.get(@figures.partition_point(it => it.layers <= z))?.width
 }
 
 // Returns the largest diameter that gets through, or none if even water doesn't.
@@ -90,18 +108,10 @@ pub fn Profile.depth_reached(self, diameter: Diameter) -> Int? {
   claim if result is some(depth) { 0 <= depth < @height }
   claim every z in 0..@height {
     (result is some(depth) and z <= depth) == (@at(z) is some(figure) and diameter <= figure)
-  } by {
-    prove every a in @steps {
-      every b in @steps {
-        if a.room < b.room { width_of(a.room, @ruler) < width_of(b.room, @ruler) }
-      }
-    } by {
-      widths_are_in_order(a.room, b.room, @ruler)
-    }
   }
 
-  step = try @steps.last_where(it => fits(diameter, it.room, @ruler))
-  step.layers - 1
+  figure = try @figures.last_where(it => diameter <= it.width)
+  figure.layers - 1
 }
 
 // Goes through each layer's figure, top first.
@@ -116,69 +126,4 @@ pub Layers is Iterator {
     @z += 1
     some(@profile.at(@z - 1))
   }
-}
-
-// Returns the largest clearance at which a particle doesn't fit. Comparing with that saves working
-// out each voxel's width.
-fn most_room_too_small(diameter: Diameter, ruler: Ruler) -> u32 {
-  claim every room: u32 { fits(diameter, room, ruler) == (room > result) } by {
-    widths_are_in_order(room, result, ruler)
-    if result < u32.max_value() { widths_are_in_order(result + 1, room, ruler) }
-  }
-
-  var too_small = 0, enough = 1 << 32
-  while enough - too_small > 1 {
-    invariant 0 <= too_small < enough <= 1 << 32 and not fits(diameter, u32(too_small), ruler)
-    invariant enough == 1 << 32 or fits(diameter, u32(enough), ruler)
-
-    middle = (too_small + enough) / 2
-    if fits(diameter, u32(middle), ruler) { enough = middle } else { too_small = middle }
-  }
-
-  u32(too_small)
-}
-
-// This compares with the very number that's reported. Squaring the diameter, or dividing it by the
-// voxel size, would round another way, and then a particle might not fit at a voxel whose width it
-// was given.
-fn fits(diameter: Diameter, room: u32, ruler: Ruler) -> Bool { diameter <= width_of(room, ruler) }
-
-fn width_of(room: u32, ruler: Ruler) -> F64 {
-  claim if room == 0 { result < 0.0 }  // So nothing fits at a solid voxel.
-  claim result >= in_voxels(room) * ruler.size
-
-  voxels = in_voxels(room)
-  multiplied = voxels * ruler.size
-  if ruler.scale == 1.0 or voxels != voxels.floor() { return multiplied }
-
-  // A caller may multiply a diameter out or type it, and either can be the larger: 3 * 0.1 is over
-  // 0.3, and 3 * 0.3 is under 0.9.
-  typed = voxels * ruler.digits / ruler.scale
-  if typed > multiplied { typed } else { multiplied }
-}
-
-fn in_voxels(room: u32) -> F64 { 2.0 * F64(room).sqrt() - 1.0 }
-
-// Rounding never puts two widths out of order.
-proof fn widths_are_in_order(a: u32, b: u32, ruler: Ruler) {
-  claim if a < b { width_of(a, ruler) < width_of(b, ruler) }
-
-  if a < b {
-    prove in_voxels(a) + 1e-5 < in_voxels(b)
-    prove in_voxels(a) * ruler.size + 1e-6 * ruler.size < in_voxels(b) * ruler.size
-    prove in_voxels(a) * ruler.digits / ruler.scale <= in_voxels(a) * ruler.size + 1e-6 * ruler.size
-  }
-}
-
-// A voxel size, and the same as a decimal fraction, such as 12 / 10 for 1.2. Its digits times a
-// whole width are exact, so the division rounds just as reading that width's decimal would.
-type Ruler { size: VoxelSize, digits: F64, scale: F64 }
-  where 1.0 <= scale <= 1e11 and 0.001 <= digits <= 1e9 and digits / scale == size
-
-// A size that's whole, or has over nine significant digits, is left as itself over 1.
-fn Ruler.new(size: VoxelSize) -> Ruler {
-  (digits, exponent) = size.decimal_digits() else panic("a voxel size is finite")
-  if exponent >= 0 or digits >= 1_000_000_000 { return Ruler { size, digits: size, scale: 1.0 } }
-
-  Ruler { size, digits: F64(digits), scale: F64.from_decimal(1, -exponent) }
 }

@@ -355,7 +355,7 @@ fn typed(digits: Int, exponent: Int) -> F64 {
 fn channel(across: Int, voxel_size: VoxelSize) -> (Widths, Profile) {
   widths = measure(open(Shape(1, 1, 1)), voxel_size)
   room = u32(across.ceil_div(2).pow(2))
-  profile = Profile { ..widths.profile(), steps: [Step { room, layers: 1 }] }
+  profile = widths.profile_of([Step { room, layers: 1 }])
   (Widths { ..widths, clearances: [room] }, profile)
 }
 
