@@ -2,10 +2,10 @@
 
 pub module
 
-import ./clearance
-import ./descent { Step, are_in_order }
+import ./particles/clearance
+import ./particles/descent { Step, are_in_order }
+import ./particles/scaling { Written }
 import ./pores { Grid, Labelling, Shape, Side, Thickness }
-import ./scaling { Written }
 
 // A particle's, in micrometres if a voxel size was given, or else in voxels. It needn't be whole.
 pub type Diameter = F64 where 0.0 < it <= F64.max_value()

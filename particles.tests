@@ -1,4 +1,4 @@
-// Each call's answers. scaling.tests has the close calls, where rounding decides.
+// Each call's answers. particles/scaling.tests has the close calls, where rounding decides.
 import sim
 import tasks
 import ./puck

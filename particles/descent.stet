@@ -3,15 +3,15 @@
 // The flood begins with the largest particle that can enter, and shrinks it whenever it's stuck. A
 // smaller one can go wherever a larger one has been, so no voxel is visited twice.
 
-import ./grid { Grid }
-import ./shape { Shape }
+import ../grid { Grid }
+import ../shape { Shape }
 
 // A particle that needs this much clearance reaches this many layers, and one that needs any more
 // reaches fewer.
-internal data Step { room: u32, layers: Int }
+pub data Step { room: u32, layers: Int }
 
 // Each step is narrower and deeper than those before it, and all are within the grid.
-internal spec fn are_in_order(found: [Step], height: Int) -> Bool {
+pub spec fn are_in_order(found: [Step], height: Int) -> Bool {
   (every step in found { 1 <= step.layers <= height }) and every i, step in found {
     every k in 0..i { found[k].room > step.room and found[k].layers < step.layers }
   }
@@ -22,7 +22,7 @@ const batch_size = 64
 
 // Returns the steps from the top down. No two have the same clearance or the same layers, so
 // they're few even in a very tall grid.
-internal fn steps(size: Shape, clearances: [u32]) -> List<Step> {
+pub fn steps(size: Shape, clearances: [u32]) -> List<Step> {
   claim are_in_order(result, size.height)
 
   top = clearances[..size.layer_size()]

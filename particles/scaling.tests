@@ -1,11 +1,13 @@
 // Diameters that are within a rounding error of a width.
 import random
-import ./particles { channel, measure }
-import ./pores { Shape }
-import ./puck
-import ./test/models/plain_particles { distinct, plain_widths }
-import ./test/support/asking { depth_of, expect_plain_answers, just_over, open, regions, throat_of }
-import ./test/support/patterns { noise }
+import ../particles { channel, measure }
+import ../pores { Shape }
+import ../puck
+import ../test/models/plain_particles { distinct, plain_widths }
+import ../test/support/asking {
+  depth_of, expect_plain_answers, just_over, open, regions, throat_of,
+}
+import ../test/support/patterns { noise }
 
 // Reads a number as a person would type it.
 fn typed(digits: Int, exponent: Int) -> F64 {

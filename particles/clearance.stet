@@ -4,8 +4,8 @@
 // A squared distance is a sum of one square for each axis, so it's found an axis at a time: first
 // along z, then along y, and then along x.
 
-import ./grid { Grid }
-import ./shape { Shape }
+import ../grid { Grid }
+import ../shape { Shape }
 
 // Fewer voxels than this aren't worth a thread.
 const smallest_part = 1 << 13
@@ -16,7 +16,7 @@ const line_cells = 16
 const cache_cells = 1 << 18
 
 // Returns the clearances in scan order.
-internal fn of_grid(grid: Grid) -> List<u32> {
+pub fn of_grid(grid: Grid) -> List<u32> {
   size = grid.shape
   (width, layer_size, reach) = (Int(size.width), size.layer_size(), farthest(size))
 

@@ -1,15 +1,14 @@
 // Turns a clearance into a width, for a voxel size. All the rounding in a width is done here.
 
-import ./particles { Diameter, VoxelSize }
+import ../particles { Diameter, VoxelSize }
 
 // A voxel size as a decimal fraction, such as 12 / 10 for 1.2. Its digits times a whole width are
 // exact, so the division rounds just as reading that width's decimal would.
-internal type Written { digits: F64, scale: F64 }
-  where 1.0 <= scale <= 1e11 and 1.0 <= digits <= 1e9
+pub type Written { digits: F64, scale: F64 } where 1.0 <= scale <= 1e11 and 1.0 <= digits <= 1e9
 
 // Returns none if the size is whole, since its products are then exact anyway, or if it has over
 // nine significant digits.
-internal fn as_written(size: VoxelSize) -> Written? {
+pub fn as_written(size: VoxelSize) -> Written? {
   claim is_written(size, result)
 
   (digits, exponent) = size.decimal_digits() else panic("a voxel size is finite")
@@ -21,11 +20,11 @@ internal fn as_written(size: VoxelSize) -> Written? {
 }
 
 // The fraction, if there is one, is this size.
-internal spec fn is_written(size: VoxelSize, written: Written?) -> Bool {
+pub spec fn is_written(size: VoxelSize, written: Written?) -> Bool {
   if written is some(it) { it.digits / it.scale == size }
 }
 
-internal fn width_of(clearance: u32, size: VoxelSize, written: Written?) -> F64 {
+pub fn width_of(clearance: u32, size: VoxelSize, written: Written?) -> F64 {
   claim if clearance == 0 { result < 0.0 }  // So nothing fits at a solid voxel.
   claim result >= in_voxels(clearance) * size
 
@@ -48,7 +47,7 @@ fn in_voxels(clearance: u32) -> F64 { 2.0 * F64(clearance).sqrt() - 1.0 }
 // It searches the very widths that are reported. Squaring the diameter, or dividing it by the voxel
 // size, would round another way, and then a particle might not fit at a voxel whose width it was
 // given.
-internal fn largest_too_small(diameter: Diameter, size: VoxelSize, written: Written?) -> u32 {
+pub fn largest_too_small(diameter: Diameter, size: VoxelSize, written: Written?) -> u32 {
   proved require is_written(size, written)
   claim every clearance: u32 {
     (diameter <= width_of(clearance, size, written)) == (clearance > result)
@@ -75,7 +74,7 @@ internal fn largest_too_small(diameter: Diameter, size: VoxelSize, written: Writ
 }
 
 // Rounding never puts two widths out of order.
-internal proof fn widths_are_in_order(a: u32, b: u32, size: VoxelSize, written: Written?) {
+pub proof fn widths_are_in_order(a: u32, b: u32, size: VoxelSize, written: Written?) {
   require is_written(size, written)
   claim if a < b { width_of(a, size, written) < width_of(b, size, written) }
 
