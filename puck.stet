@@ -5,12 +5,12 @@
 
 pub module
 
-import ./grounds { Mix }
-import ./narrow
+import ./packer/grounds { Mix }
+import ./packer/narrow
+import ./packer/tamping
+import ./packer/ways
 import ./pores { Grid, Shape }
 import ./shape { max_voxels }
-import ./tamping
-import ./ways
 
 // From one voxel up to the longest side that a grid can have.
 pub type Diameter = F64 where 1.0 <= it <= F64(max_voxels)

@@ -19,4 +19,4 @@ stet build test/programs/odd_shapes.stet --dev -o "$work/plain"
 STET_CORES=2 "$work/plain" 3000 40
 
 # Random grounds seldom graze a voxel, so the tests of those are run on real vectors too.
-stet test balls.tests specks.tests --optimized
+stet test packer/balls.tests packer/specks.tests --optimized

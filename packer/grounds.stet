@@ -2,7 +2,7 @@
 // recipe would make another puck.
 
 import random
-import ./shape { Shape, Side }
+import ../shape { Shape, Side }
 
 // A ball. The voxel at (0, 0, 0) has its centre at (0.5, 0.5, 0.5).
 internal data Ground { x: F64, y: F64, z: F64, radius: F64 }
@@ -22,14 +22,14 @@ internal inline fn Handful.ground(self, i: Int) -> Ground {
 }
 
 // What's dropped into a grid: grounds of two typical diameters.
-internal data Mix { shape: Shape, grind: F64, fine_diameter: F64, fine_chance: F64 }
+pub data Mix { shape: Shape, grind: F64, fine_diameter: F64, fine_chance: F64 }
 
-internal fn Mix.new(shape: Shape, grind: F64, fines: F64) -> Mix {
+pub fn Mix.new(shape: Shape, grind: F64, fines: F64) -> Mix {
   fine_diameter = typical_fine(grind)
   Mix { shape, grind, fine_diameter, fine_chance: share_by_count(fines, grind / fine_diameter) }
 }
 
-internal fn typical_fine(grind: F64) -> F64 { max(grind / 4.0, 1.0) }
+pub fn typical_fine(grind: F64) -> F64 { max(grind / 4.0, 1.0) }
 
 // Turns the fines' share of the volume into their share of the grounds.
 fn share_by_count(fines: F64, size_ratio: F64) -> F64 {

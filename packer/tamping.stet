@@ -6,13 +6,13 @@
 
 import math { pi }
 import random
-import ./grid { Grid }
+import ../grid { Grid }
 import ./grounds { Mix }
 import ./pouring { Pourer }
 import ./ways { Batch, Plan }
 
 // A batch stops short by `caution` standard deviations.
-internal fn tamp(mix: Mix, porosity: F64, seed: Int, caution: F64 = 4.0) -> Grid {
+pub fn tamp(mix: Mix, porosity: F64, seed: Int, caution: F64 = 4.0) -> Grid {
   plan = Plan(mix)
   layout = plan.layout
   var (words, room) = layout.empty_basket()

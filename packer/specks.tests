@@ -1,5 +1,5 @@
 import random
-import ./shape { Shape }
+import ../shape { Shape }
 
 // Half of the numbers are multiples of a quarter, or nearly, so that many voxels lie on a surface.
 fn awkward(edit rng: random.Rng, low: F64, high: F64) -> F64 {

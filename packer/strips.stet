@@ -3,9 +3,9 @@
 // Each layer is cut into strips that are 64 voxels wide, and a strip has a word for each row. As in
 // a grid, a set bit is an empty voxel.
 
-import ./grid { Grid, fill_bits }
+import ../grid { Grid, fill_bits }
+import ../shape { Shape }
 import ./grounds { Ground, span }
-import ./shape { Shape }
 
 const lanes = 8
 

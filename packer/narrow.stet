@@ -2,11 +2,11 @@
 // than the grid, however narrow it is.
 
 import random
-import ./grid { Grid }
+import ../grid { Grid }
+import ../shape { Shape }
 import ./grounds { Ground, Mix, span }
-import ./shape { Shape }
 
-internal fn pack(mix: Mix, porosity: F64, seed: Int) -> Grid {
+pub fn pack(mix: Mix, porosity: F64, seed: Int) -> Grid {
   var grid = empty_basket(mix.shape), rng = random.new(seed)
   var room = grid.empty_count()
   wanted_room = F64(room) * porosity

@@ -1,4 +1,4 @@
-import ./shape { Shape }
+import ../shape { Shape }
 
 test "a batch fills what its grounds do one by one" (seed: Int) {
   set_time_limit(120s)

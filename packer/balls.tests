@@ -1,5 +1,5 @@
 import random
-import ./shape { Shape }
+import ../shape { Shape }
 
 // Returns a ground that has some voxel's centre on its surface, or within a hair of it.
 fn grazing(edit rng: random.Rng) -> Ground {

@@ -3,18 +3,18 @@
 //
 // `choose` picks the way for a whole puck. If that's in batches, a `Plan` picks the way for each.
 
+import ../shape { Shape }
 import ./dice
 import ./grounds { Mix }
-import ./shape { Shape }
 import ./specks
 import ./strips { Layout }
 
-internal type Way =
+pub type Way =
   | solid    // No grounds are dropped at all.
   | rows     // Each ground goes straight into the grid, on one thread (narrow.stet).
   | batches  // Grounds are poured into strips, on all threads (tamping.stet).
 
-internal fn choose(shape: Shape, porosity: F64) -> Way {
+pub fn choose(shape: Shape, porosity: F64) -> Way {
   // Any grounds would end in a solid grid, but random ones take very long to hit its last pores.
   if F64(shape.voxel_count()) * porosity < 1.0 { return :solid }
 

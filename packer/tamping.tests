@@ -1,6 +1,6 @@
-import ./puck { Recipe }
-import ./shape { Shape }
-import ./test/models/plain_puck { plain_pack }
+import ../puck { Recipe }
+import ../shape { Shape }
+import ../test/models/plain_puck { plain_pack }
 
 test "batches make the plain packer's puck, even if one goes too far" {
   set_time_limit(120s)

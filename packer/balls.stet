@@ -6,8 +6,8 @@
 
 part proofs/balls
 
+import ../shape { Side }
 import ./grounds { Ground, span }
-import ./shape { Side }
 import ./strips { Layout, lane_numbers }
 
 const largest_radius = 15.9

@@ -3,8 +3,8 @@
 
 part proofs/specks
 
+import ../shape { Shape, Side, max_voxels }
 import ./grounds { Ground, Handful, handful_size }
-import ./shape { Shape, Side, max_voxels }
 import ./strips { Bands, Layout }
 
 // The cube is around the voxel that the centre is in, so any other voxel is at least 1.5 away.
