@@ -1,7 +1,7 @@
 // A grid of solid and empty voxels, at one bit for each.
 
 import masks
-import ./bits { bit }
+import ./proofs/bits { bit }
 import ./shape { Shape }
 
 // Bit i of the words is set if voxel i is empty. Rows aren't padded, so a narrow grid costs no more

@@ -9,18 +9,18 @@ part proofs/pores
 
 import bitset { BitSet }
 import parallel
-import ./census { District, Entry, Named, district_size }
-import ./contacts
-import ./forest { root_of }
 import ./grid
-import ./linking
-import ./naming { are_districts, is_named, roots_in }
-import ./numbering { Numbering, cut, run_of, started, starts_row, starts_run }
-import ./paths
+import ./labeller/census { District, Entry, Named, district_size }
+import ./labeller/contacts
+import ./labeller/forest { root_of }
+import ./labeller/linking
+import ./labeller/naming { are_districts, is_named, roots_in }
+import ./labeller/numbering { Numbering, cut, run_of, started, starts_row, starts_run }
+import ./labeller/proofs/paths
+import ./labeller/seams { are_slabs, is_slab }
+import ./labeller/sizing
 import ./rules { are_linked, is_label, is_name, region_named, regions_from }
-import ./seams { are_slabs, is_slab }
 import ./shape
-import ./sizing
 
 pub type Side = shape.Side
 pub type Shape = shape.Shape

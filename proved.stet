@@ -1,6 +1,6 @@
 // The rules that compare several answers. They follow from the claims in pores.stet.
 
-import ./paths
+import ./labeller/proofs/paths
 import ./pores { Labelling }
 import ./rules { are_linked }
 

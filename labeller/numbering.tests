@@ -1,5 +1,5 @@
-import ./shape { Shape }
-import ./test/support/patterns { noise }
+import ../shape { Shape }
+import ../test/support/patterns { noise }
 
 fn starts_a_run(grid: Grid, voxel: Int) -> Bool {
   at = grid.shape.position_of(voxel)

@@ -4,17 +4,17 @@
 part proofs/seams
 
 import parallel
+import ../grid { Grid }
 import ./contacts { Contacts, contact_starts, holds_above, is_sealed, volume }
 import ./forest {
   Group, are_same_trees, have_parents, is_inside, is_light, is_whole, keeps_parents, weight,
 }
-import ./grid { Grid }
 import ./numbering { Numbering, Window, cut, started, starts_row, window_size, window_words }
 import ./tallies { Words }
 
 // The cells are for the runs of the voxels `first..end`. Two of those are in one tree exactly when
 // contacts among those voxels link them, and each root has its tree's size.
-internal spec fn is_slab(grid: Grid, cells: [u32], first: Int, end: Int) -> Bool {
+pub spec fn is_slab(grid: Grid, cells: [u32], first: Int, end: Int) -> Bool {
   opaque
   base = started(grid, first)
   cells.size == started(grid, end) - base and is_inside(cells, base) and every group: Group {
@@ -26,7 +26,7 @@ internal spec fn is_slab(grid: Grid, cells: [u32], first: Int, end: Int) -> Bool
 }
 
 // That's true of the first few slabs of this size.
-internal spec fn are_slabs(grid: Grid, cells: [u32], size: Int, count: Int) -> Bool {
+pub spec fn are_slabs(grid: Grid, cells: [u32], size: Int, count: Int) -> Bool {
   opaque
   cells.size == started(grid, grid.shape.voxel_count()) and every slab in 0..count {
     is_slab(
@@ -48,7 +48,7 @@ internal spec fn cells_of(grid: Grid, cells: [u32], size: Int, slab: Int) -> [u3
 //
 // Afterward, no run is more than two steps from its root. That isn't proved, so it's checked where
 // it's relied on.
-internal fn join_all(numbering: Numbering, edit cells: [u32], slab_size: Int) {
+pub fn join_all(numbering: Numbering, edit cells: [u32], slab_size: Int) {
   spec grid = numbering.grid
 
   require slab_size > 0

@@ -89,7 +89,7 @@ internal spec fn is_light(cells: [u32], base: Int) -> Bool {
 }
 
 // A run's root, in the cells of a whole grid.
-internal spec fn root_of(cells: [u32], run: Int) -> Int {
+pub spec fn root_of(cells: [u32], run: Int) -> Int {
   decreases run
   claim result <= run
   claim if 0 <= run < cells.size { result >= 0 and cells[result] >= result }
@@ -98,9 +98,7 @@ internal spec fn root_of(cells: [u32], run: Int) -> Int {
 }
 
 // A root is its own parent.
-internal inline fn parent(cells: [u32], base: Int, run: Int) -> Int {
-  min(Int(cells[run - base]), run)
-}
+pub inline fn parent(cells: [u32], base: Int, run: Int) -> Int { min(Int(cells[run - base]), run) }
 
 internal inline fn tree_size(cells: [u32], base: Int, root: Int) -> Int {
   Int(cells[root - base]) - root + 1

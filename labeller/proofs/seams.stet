@@ -138,7 +138,7 @@ proof fn one_slab_is_left(grid: Grid, joined: [u32], cells: [u32], size: Int) {
 
 // A pass that finishes its own slab, and changes no cell before it, adds one to those that are
 // done.
-internal proof fn one_more_slab(grid: Grid, cells: [u32], slab: [u32], size: Int, number: Int) {
+pub proof fn one_more_slab(grid: Grid, cells: [u32], slab: [u32], size: Int, number: Int) {
   spec from = started(grid, cut(grid, size, number))
   spec to = started(grid, cut(grid, size, number + 1))
 

@@ -1,9 +1,9 @@
 // A slip in these steps spoils a label only in a rare tangle, which a comparison with the flood
 // fill can miss. So this checks what each step promises the next.
+import ../shape { Shape }
+import ../test/support/patterns { noise }
 import ./linking
-import ./shape { Shape }
 import ./sizing
-import ./test/support/patterns { noise }
 
 fn is_root(cells: [u32], run: Int) -> Bool { cells[run] >= run }
 

@@ -3,10 +3,10 @@
 part proofs/sizing
 
 import masks
-import ./bits { bit, ones }
+import ../grid { Grid }
+import ../proofs/bits { bit, ones }
 import ./contacts { volume }
 import ./forest { Group, are_same_trees, is_unmeasured, is_whole, weight }
-import ./grid { Grid }
 import ./numbering { Numbering, Window, started, starts_row, window_size, window_words }
 import ./rows { Row, lanes }
 import ./tallies { Counts, Numbers, count_before, tally }
@@ -30,7 +30,7 @@ internal spec fn is_measured(
 
 // Points each run straight at its root, and gives each root its tree's size. The cells are for the
 // runs of the voxels `first..end`.
-internal fn measure(numbering: Numbering, edit cells: [u32], first: Int, end: Int) {
+pub fn measure(numbering: Numbering, edit cells: [u32], first: Int, end: Int) {
   spec grid = numbering.grid
 
   proved require 0 <= first <= end <= grid.shape.voxel_count(),

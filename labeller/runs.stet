@@ -1,6 +1,6 @@
 // Finds the runs of set bits in a word, which stand for unbroken lines of empty voxels.
 
-import ./bits as words { lowest, one_more_bit }
+import ../proofs/bits as words { lowest, one_more_bit }
 
 // Keeps only the lowest bit of each run.
 internal inline fn run_starts(bits: u64) -> u64 {

@@ -1,4 +1,4 @@
-import ./shape { max_voxels }
+import ../shape { max_voxels }
 
 const run_count = 12
 

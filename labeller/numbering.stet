@@ -3,42 +3,42 @@
 part proofs/numbering
 
 import parallel
-import ./bits { bit, lowest, ones }
-import ./grid { Grid }
+import ../grid { Grid }
+import ../proofs/bits { bit, lowest, ones }
+import ../shape { Side }
 import ./runs
-import ./shape { Side }
 import ./tallies { Counts, Words, are_counted, batch_words, count_before }
 
 // Whether a voxel is the first of a run.
-internal spec fn starts_run(grid: Grid, voxel: Int) -> Bool {
+pub spec fn starts_run(grid: Grid, voxel: Int) -> Bool {
   grid.is_pore(voxel) and (starts_row(voxel, grid.shape.width) or not grid.is_pore(voxel - 1))
 }
 
-internal spec fn starts_row(voxel: Int, width: Int) -> Bool {
+pub spec fn starts_row(voxel: Int, width: Int) -> Bool {
   opaque
   width > 0 and voxel % width == 0
 }
 
 // How many runs start before a voxel.
-internal spec fn started(grid: Grid, end: Int) -> Int {
+pub spec fn started(grid: Grid, end: Int) -> Int {
   claim 0 <= result <= max(end, 0)
 
   if end <= 0 { 0 } else { started(grid, end - 1) + Int(starts_run(grid, end - 1)) }
 }
 
 // The number of an empty voxel's run.
-internal spec fn run_of(grid: Grid, voxel: Int) -> Int { started(grid, voxel + 1) - 1 }
+pub spec fn run_of(grid: Grid, voxel: Int) -> Int { started(grid, voxel + 1) - 1 }
 
 // Where a part begins, if the grid is cut into parts of this many voxels.
-internal spec fn cut(grid: Grid, part_size: Int, part: Int) -> Int {
+pub spec fn cut(grid: Grid, part_size: Int, part: Int) -> Int {
   min(part * part_size, grid.shape.voxel_count())
 }
 
 // Counts are kept for each word, from the start of its block, so that they fit in 16 bits.
 const block_words = 1 << 10
 
-internal type Numbering {
-  internal readonly grid: Grid,
+pub type Numbering {
+  pub readonly grid: Grid,
   before_block: List<u32>,  // How many runs start before each block, and then in the whole grid.
   before_word: List<u16>,
   row_pattern: u64,  // Where rows start, in a word that starts with one.
@@ -51,7 +51,7 @@ internal type Numbering {
   claim @before_block[@before_block.size - 1] == started(@grid, @grid.shape.voxel_count())
   claim every k in 0..64 { has_bit(@row_pattern, k) == starts_row(k, @grid.shape.width) }
 
-internal fn Numbering.new(take grid: Grid) -> Numbering {
+pub fn Numbering.new(take grid: Grid) -> Numbering {
   claim result.grid == grid
   claim never panics
   claim terminates
@@ -132,14 +132,14 @@ simd fn count_block(grid: Grid, block: Int, edit before_word: [u16]) -> u32 {
   u32(total)
 }
 
-internal fn Numbering.run_count(self) -> Int {
+pub fn Numbering.run_count(self) -> Int {
   claim result == started(@grid, @grid.shape.voxel_count())
 
   @before_block[@before_block.size - 1]
 }
 
 // Returns how many runs start before a voxel, or in all if it's just past the last one.
-internal fn Numbering.runs_before(self, voxel: Int) -> Int {
+pub fn Numbering.runs_before(self, voxel: Int) -> Int {
   proved require 0 <= voxel <= @grid.shape.voxel_count()
   claim result == started(@grid, voxel)
   claim never panics
@@ -149,7 +149,7 @@ internal fn Numbering.runs_before(self, voxel: Int) -> Int {
 
 // Cuts the grid into parts of `part_size` voxels, and returns how many runs come before each cut,
 // including those at the two ends.
-internal fn Numbering.bounds(self, part_size: Int) -> List<Int> {
+pub fn Numbering.bounds(self, part_size: Int) -> List<Int> {
   require 0 < part_size <= 2 * @grid.shape.voxel_count()
   claim never panics
   claim result.size == @grid.shape.voxel_count().ceil_div(part_size) + 1
@@ -171,7 +171,7 @@ internal fn Numbering.bounds(self, part_size: Int) -> List<Int> {
 }
 
 // Returns the last run that starts at or before a voxel. For an empty voxel, that's its own.
-internal inline fn Numbering.run_at(self, voxel: Int) -> Int {
+pub inline fn Numbering.run_at(self, voxel: Int) -> Int {
   require 0 <= voxel < @grid.shape.voxel_count()
   claim result == run_of(@grid, voxel)
 

@@ -50,7 +50,7 @@ internal proof fn window_knows_runs(window: Window, grid: Grid, first: Int, coun
   }
 }
 
-internal proof fn started_grows(grid: Grid, from: Int, to: Int) {
+pub proof fn started_grows(grid: Grid, from: Int, to: Int) {
   require from <= to
   claim 0 <= started(grid, to) - started(grid, from) <= to - from
 }
@@ -66,7 +66,7 @@ internal proof fn cuts_are_in_order(grid: Grid, part_size: Int, part: Int, later
 }
 
 // A run doesn't reach back into the row before.
-internal proof fn row_starts_its_runs(grid: Grid, row: Int, voxel: Int) {
+pub proof fn row_starts_its_runs(grid: Grid, row: Int, voxel: Int) {
   require starts_row(row, grid.shape.width), row <= voxel, grid.is_pore(voxel)
   decreases voxel - row
   claim run_of(grid, voxel) >= started(grid, row)

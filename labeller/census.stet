@@ -3,19 +3,19 @@
 part proofs/census
 
 // Regions are kept by the district that their name is in, so a name takes only 16 bits.
-internal const district_size = 1 << 16
+pub const district_size = 1 << 16
 
 // Stands for any size that doesn't fit in a byte. Those are kept in `large`.
 const large_mark: u8 = 255
 
 // A region's name, less the number of its district's first voxel, and its size.
-internal data Entry { offset: u16, size: u32 }
+pub data Entry { offset: u16, size: u32 }
 
-internal type District {
+pub type District {
   offsets: List<u16> = [],
   sizes: List<u8> = [],
   large: List<Entry> = [],
-  internal readonly entries: ProofOnly<List<Entry>> = proof_only([]),
+  pub readonly entries: ProofOnly<List<Entry>> = proof_only([]),
 }
   claim @offsets.size == @entries.size and @sizes.size == @entries.size
   claim every i, entry in @entries {
@@ -34,13 +34,13 @@ internal spec fn are_entries(entries: [Entry], offsets: [u32], sizes: [u32], cou
     and every i, entry in entries { entry.offset == offsets[i] and entry.size == sizes[i] }
 }
 
-internal spec fn are_in_order(entries: [Entry]) -> Bool {
+pub spec fn are_in_order(entries: [Entry]) -> Bool {
   every later in 0..entries.size {
     every i in 0..later { entries[i].offset < entries[later].offset }
   }
 }
 
-internal fn District.new() -> District {
+pub fn District.new() -> District {
   claim result.entries.size == 0
 
   District {}
@@ -75,7 +75,7 @@ internal simd fn District.of(offsets: [u32], sizes: [u32]) -> District {
 }
 
 // Adds regions whose names all come later, as for a district that a seam runs through.
-internal fn District.append(edit self, take later: District) {
+pub fn District.append(edit self, take later: District) {
   claim @entries == old @entries + later.entries
 
   if @offsets.is_empty() {
@@ -90,7 +90,7 @@ internal fn District.append(edit self, take later: District) {
 }
 
 // Returns the size of the region that has this offset. There has to be one.
-internal fn District.size_at(self, offset: Int) -> Int {
+pub fn District.size_at(self, offset: Int) -> Int {
   proved require are_in_order(@entries), any entry in @entries { entry.offset == offset }
   claim every entry in @entries {
     if entry.offset == offset { result == entry.size }
@@ -106,14 +106,14 @@ internal fn District.size_at(self, offset: Int) -> Int {
 }
 
 // A region's whole name, and its size.
-internal data Named { name: Int, size: Int }
+pub data Named { name: Int, size: Int }
 
-internal spec fn named(entries: [Entry], first_voxel: u32) -> [Named] {
+pub spec fn named(entries: [Entry], first_voxel: u32) -> [Named] {
   entries.map(entry => Named { name: first_voxel + entry.offset, size: entry.size })
 }
 
 // The regions of one district and all those after it.
-internal spec fn named_from(districts: [District], number: Int) -> [Named] {
+pub spec fn named_from(districts: [District], number: Int) -> [Named] {
   decreases districts.size - number
 
   if not (0 <= number < min(districts.size, most_districts)) { return [] }
@@ -124,7 +124,7 @@ internal spec fn named_from(districts: [District], number: Int) -> [Named] {
 const most_districts = (1 << 32) / district_size
 
 // Goes through the regions of all the districts. The slices are those of the current one.
-internal type Entries {
+pub type Entries {
   districts: [District],
   next_district: Size,
   first_voxel: u32 = 0,
@@ -147,12 +147,12 @@ spec fn Entries.is_in_step(self) -> Bool {
     and @large_entry == only_large(current.entries[..@entry]).size
 }
 
-internal spec fn Entries.remaining(self) -> [Named] {
+pub spec fn Entries.remaining(self) -> [Named] {
   named(@districts[@next_district - 1].entries[@entry..], @first_voxel)
     + named_from(@districts, @next_district)
 }
 
-internal inline fn Entries.new(districts: [District]) -> Entries {
+pub inline fn Entries.new(districts: [District]) -> Entries {
   require 0 < districts.size <= most_districts
   claim result.remaining() == named_from(districts, 0)
 
@@ -167,7 +167,7 @@ internal inline fn Entries.new(districts: [District]) -> Entries {
 }
 
 // Returns a region's name and size.
-internal inline fn Entries.next(edit self) -> (Int, Int)? {
+pub inline fn Entries.next(edit self) -> (Int, Int)? {
   claim if result is some((name, size)) {
     (old self).remaining() == [Named { name, size }] + @remaining()
   } else {

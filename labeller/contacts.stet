@@ -2,11 +2,11 @@
 
 part proofs/contacts
 
-import ./bits { bit, lowest, ones }
+import ../grid { Grid }
+import ../proofs/bits { bit, lowest, ones }
+import ../shape { Shape }
 import ./forest { Group }
-import ./grid { Grid }
 import ./numbering { Window, run_of, started, starts_row, starts_run, window_size }
-import ./shape { Shape }
 import ./tallies { Pair, Tallied, Word, Words, first_of, second_of }
 
 // If both voxels are empty, the group has the runs of both or neither.

@@ -3,15 +3,15 @@
 part proofs/naming
 
 import masks
-import ./bits { bit, ones }
+import ../grid { Grid }
+import ../proofs/bits { bit, ones }
 import ./census { District, Entry, are_entries, district_size }
-import ./grid { Grid }
 import ./numbering { Numbering, Window, started, starts_run, window_size, window_words }
 import ./rows { lanes }
 import ./tallies { Counts, Numbers, Words, are_counted, batch_words, count_before, tally }
 
 // The first `done` of the cells have been named. A root then holds its first voxel.
-internal spec fn is_named(grid: Grid, cells: [u32], sized: [u32], base: Int, done: Int) -> Bool {
+pub spec fn is_named(grid: Grid, cells: [u32], sized: [u32], base: Int, done: Int) -> Bool {
   cells.size == sized.size and every i, cell in cells {
     if i < done and sized[i] >= base + i {
       starts_run(grid, cell) and started(grid, cell) == base + i
@@ -22,7 +22,7 @@ internal spec fn is_named(grid: Grid, cells: [u32], sized: [u32], base: Int, don
 }
 
 // An entry for each root whose first voxel is in `from..to`.
-internal spec fn roots_in(grid: Grid, sized: [u32], base: Int, from: Int, to: Int) -> [Entry] {
+pub spec fn roots_in(grid: Grid, sized: [u32], base: Int, from: Int, to: Int) -> [Entry] {
   decreases to - from
 
   if to <= from {
@@ -42,7 +42,7 @@ internal spec fn root_at(grid: Grid, sized: [u32], base: Int, voxel: Int) -> [En
 }
 
 // These are the parts of the districts that the voxels `first..end` are in.
-internal spec fn are_districts(
+pub spec fn are_districts(
   grid: Grid,
   parts: [District],
   sized: [u32],
@@ -59,7 +59,7 @@ internal spec fn are_districts(
 
 // Replaces each root's size by its name, and returns the slab's part of each district that it's in.
 // The cells are for the runs of the voxels `first..end`.
-internal fn name(numbering: Numbering, edit cells: [u32], first: Int, end: Int) -> List<District> {
+pub fn name(numbering: Numbering, edit cells: [u32], first: Int, end: Int) -> List<District> {
   spec grid = numbering.grid
   spec sized = old cells
 

@@ -2,12 +2,12 @@
 
 part proofs/linking
 
-import ./bits { bit, lowest, ones }
+import ../grid { Grid, fill_bits }
+import ../proofs/bits { bit, lowest, ones }
 import ./contacts {
   Contacts, contact_starts, has_behind, holds, holds_above, holds_behind, holds_marks, is_sealed,
 }
 import ./forest { Group, Link, holds_links, is_unmeasured, is_whole }
-import ./grid { Grid, fill_bits }
 import ./numbering {
   Numbering, Window, run_of, started, started_grows, starts_row, window_size, window_words,
 }
@@ -26,7 +26,7 @@ internal spec fn is_linked(grid: Grid, cells: [u32], first: Int, end: Int) -> Bo
 
 // Makes one tree of each group of runs that are linked inside the voxels `first..end`, whose runs
 // the cells are for.
-internal fn link(numbering: Numbering, edit cells: [u32], first: Int, end: Int) {
+pub fn link(numbering: Numbering, edit cells: [u32], first: Int, end: Int) {
   spec grid = numbering.grid
 
   proved require 0 <= first <= end - grid.shape.layer_size(),

@@ -178,7 +178,7 @@ internal proof fn one_more_is_held(listed: Contacts, count: Int) {
 }
 
 // Slabs of whole layers begin at a layer, and each has at least one.
-internal proof fn slabs_are_layers(shape: Shape, slab_size: Int, number: Int) {
+pub proof fn slabs_are_layers(shape: Shape, slab_size: Int, number: Int) {
   spec layer_size = shape.layer_size()
 
   require slab_size > 0, starts_row(slab_size, layer_size), number >= 0

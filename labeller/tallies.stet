@@ -7,7 +7,7 @@
 
 part proofs/tallies
 
-import ./bits { bit, dropped, lowest, ones }
+import ../proofs/bits { bit, dropped, lowest, ones }
 
 const lanes = 8
 

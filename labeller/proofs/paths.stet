@@ -1,15 +1,15 @@
 // Shows that the trees of a finished forest are the grid's regions, as rules.stet defines those.
 
-import ./contacts { has_behind, holds, is_sealed, volume }
-import ./forest { Group, is_whole, root_of, weight }
-import ./grid { Grid }
-import ./numbering { run_of, started, starts_row, starts_run }
-import ./rules { Trail, are_linked, are_neighbours, is_label, is_name, size_of }
-import ./seams { is_slab }
-import ./shape { Shape }
+import ../../grid { Grid }
+import ../../rules { Trail, are_linked, are_neighbours, is_label, is_name, size_of }
+import ../../shape { Shape }
+import ../contacts { has_behind, holds, is_sealed, volume }
+import ../forest { Group, is_whole, root_of, weight }
+import ../numbering { run_of, started, starts_row, starts_run }
+import ../seams { is_slab }
 
 // A voxel's place, as the labeller sees it.
-internal proof fn place_is_known(shape: Shape, voxel: Int) {
+pub proof fn place_is_known(shape: Shape, voxel: Int) {
   require 0 <= voxel < shape.voxel_count()
 
   spec at = shape.position_of(voxel)
@@ -98,7 +98,7 @@ proof fn next_is_linked_alike(grid: Grid, from: Int, a: Int, b: Int) {
 }
 
 // Where a run starts, if that's before `end`.
-internal spec fn first_voxel(grid: Grid, run: Int, end: Int) -> Int {
+pub spec fn first_voxel(grid: Grid, run: Int, end: Int) -> Int {
   claim if 0 <= run < started(grid, end) {
     0 <= result < end and starts_run(grid, result) and started(grid, result) == run
   }
@@ -109,7 +109,7 @@ internal spec fn first_voxel(grid: Grid, run: Int, end: Int) -> Int {
 spec fn start_of(grid: Grid, run: Int) -> Int { first_voxel(grid, run, grid.shape.voxel_count()) }
 
 // An empty voxel's run is one of the grid's, and is linked to all that its first voxel is.
-internal proof fn pore_has_a_run(grid: Grid, from: Int, voxel: Int) {
+pub proof fn pore_has_a_run(grid: Grid, from: Int, voxel: Int) {
   require grid.is_pore(voxel)
   decreases voxel
   claim 0 <= run_of(grid, voxel) < started(grid, grid.shape.voxel_count())
@@ -191,7 +191,7 @@ proof fn trail_stays_inside(grid: Grid, group: Group, trail: Trail, a: Int, b: I
   }
 }
 
-internal proof fn links_go_both_ways(grid: Grid, a: Int, b: Int) {
+pub proof fn links_go_both_ways(grid: Grid, a: Int, b: Int) {
   require are_linked(grid, a, b)
   claim grid.is_pore(a) and grid.is_pore(b) and are_linked(grid, b, a)
 
@@ -209,7 +209,7 @@ internal proof fn links_join(grid: Grid, a: Int, b: Int, c: Int) {
 }
 
 // The rules leave a voxel only one label.
-internal proof fn label_is_unique(grid: Grid, voxel: Int, label: Int?, other: Int?) {
+pub proof fn label_is_unique(grid: Grid, voxel: Int, label: Int?, other: Int?) {
   require is_label(grid, voxel, label), is_label(grid, voxel, other)
   claim label == other
 
@@ -220,7 +220,7 @@ internal proof fn label_is_unique(grid: Grid, voxel: Int, label: Int?, other: In
   }
 }
 
-internal proof fn labels_are_shared(grid: Grid, a: Int, b: Int, label: Int?, other: Int?) {
+pub proof fn labels_are_shared(grid: Grid, a: Int, b: Int, label: Int?, other: Int?) {
   require is_label(grid, a, label), is_label(grid, b, other)
   claim are_linked(grid, a, b) == (label is not none and label == other)
 
@@ -237,12 +237,12 @@ internal proof fn labels_are_shared(grid: Grid, a: Int, b: Int, label: Int?, oth
   }
 }
 
-internal spec fn root_under(grid: Grid, cells: [u32], voxel: Int) -> Int {
+pub spec fn root_under(grid: Grid, cells: [u32], voxel: Int) -> Int {
   root_of(cells, run_of(grid, voxel))
 }
 
 // Two voxels are linked exactly when they're empty and their runs are in one tree.
-internal proof fn trees_are_regions(grid: Grid, cells: [u32], a: Int, b: Int) {
+pub proof fn trees_are_regions(grid: Grid, cells: [u32], a: Int, b: Int) {
   require is_slab(grid, cells, 0, grid.shape.voxel_count())
   claim are_linked(grid, a, b)
     == (grid.is_pore(a)
@@ -262,7 +262,7 @@ internal proof fn trees_are_regions(grid: Grid, cells: [u32], a: Int, b: Int) {
 }
 
 // A voxel is a name exactly when it's the first of a root.
-internal proof fn roots_are_names(grid: Grid, cells: [u32], voxel: Int) {
+pub proof fn roots_are_names(grid: Grid, cells: [u32], voxel: Int) {
   spec run = started(grid, voxel)
 
   require is_slab(grid, cells, 0, grid.shape.voxel_count())
@@ -305,7 +305,7 @@ proof fn volume_is_count(grid: Grid, cells: [u32], name: Int, end: Int) {
 }
 
 // A root's cell has its region's size.
-internal proof fn roots_have_sizes(grid: Grid, cells: [u32], name: Int) {
+pub proof fn roots_have_sizes(grid: Grid, cells: [u32], name: Int) {
   spec root = started(grid, name)
 
   require is_slab(grid, cells, 0, grid.shape.voxel_count()), is_name(grid, name)
