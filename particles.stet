@@ -2,12 +2,14 @@
 
 pub module
 
-import ./particles/clearance
+import ./particles/clearance { clearances_of }
 import ./particles/descent { Step, are_in_order }
 import ./particles/scaling { Written }
 import ./pores { Grid, Labelling, Shape, Side, Thickness }
 
-// A particle's, in micrometres if a voxel size was given, or else in voxels. It needn't be whole.
+// A particle's diameter, which may be any finite number above 0. It's in micrometres if a voxel
+// size was given, or else in voxels, unlike a `puck.Diameter`, which is always in voxels and is at
+// least 1.
 pub type Diameter = F64 where 0.0 < it <= F64.max_value()
 
 // The length of a voxel's edge, in micrometres.
@@ -29,7 +31,7 @@ pub type Widths {
 // If it has at most nine significant digits, a width of a whole number of voxels is never less than
 // that number times the size, written as a decimal.
 pub fn measure(grid: Grid, voxel_size: VoxelSize = 1.0) -> Widths {
-  clearances = clearance.of_grid(grid)
+  clearances = clearances_of(grid)
   Widths { shape: grid.shape, voxel_size, written: scaling.as_written(voxel_size), clearances }
 }
 
@@ -38,11 +40,13 @@ pub fn measure(grid: Grid, voxel_size: VoxelSize = 1.0) -> Widths {
 pub fn Widths.width_at(self, x: Int, y: Int, z: Int) -> F64? {
   require @shape.has(x, y, z)
 
-  room = @clearances[@shape.index_of(x, y, z)]
-  if room == 0 { none } else { @width_of(room) }
+  clearance = @clearances[@shape.index_of(x, y, z)]
+  if clearance == 0 { none } else { @width_of(clearance) }
 }
 
-fn Widths.width_of(self, room: u32) -> F64 { scaling.width_of(room, @voxel_size, @written) }
+fn Widths.width_of(self, clearance: u32) -> F64 {
+  scaling.width_of(clearance, @voxel_size, @written)
+}
 
 // Labels the grid in which only the voxels where a particle fits are empty. So a region "carries
 // water" if the particle gets through it.
@@ -56,7 +60,10 @@ pub fn Widths.label(self, diameter: Diameter, slab_thickness: Thickness? = none)
   }
 
   too_small = scaling.largest_too_small(diameter, @voxel_size, @written)
-  pores.label(Grid.of_cells(@shape, @clearances, room => room > too_small), slab_thickness)
+  pores.label(
+    Grid.of_cells(@shape, @clearances, clearance => clearance > too_small),
+    slab_thickness,
+  )
 }
 
 // The largest diameter that can reach each layer from the top.
@@ -83,13 +90,13 @@ fn Widths.profile_of(self, steps: [Step]) -> Profile {
 
   prove every a in steps {
     every b in steps {
-      if a.room < b.room { @width_of(a.room) < @width_of(b.room) }
+      if a.clearance < b.clearance { @width_of(a.clearance) < @width_of(b.clearance) }
     }
   } by {
-    scaling.widths_are_in_order(a.room, b.room, @voxel_size, @written)
+    scaling.widths_are_in_order(a.clearance, b.clearance, @voxel_size, @written)
   }
 
-  figures = steps.map(step => Figure { width: @width_of(step.room), layers: step.layers })
+  figures = steps.map(step => Figure { width: @width_of(step.clearance), layers: step.layers })
   Profile { height: @shape.height, voxel_size: @voxel_size, figures }
 }
 

@@ -17,9 +17,9 @@ fn root(squared: Int) -> F64 { 2.0 * F64(squared).sqrt() - 1.0 }
 // It needs the private fields, so it's here, though scaling.tests is what uses it.
 internal fn channel(across: Int, voxel_size: VoxelSize) -> (Widths, Profile) {
   widths = measure(open(Shape(1, 1, 1)), voxel_size)
-  room = u32(across.ceil_div(2).pow(2))
-  profile = widths.profile_of([Step { room, layers: 1 }])
-  (Widths { ..widths, clearances: [room] }, profile)
+  clearance = u32(across.ceil_div(2).pow(2))
+  profile = widths.profile_of([Step { clearance, layers: 1 }])
+  (Widths { ..widths, clearances: [clearance] }, profile)
 }
 
 // Widths.
@@ -139,7 +139,7 @@ test "a particle may go up to get further down" {
 
 // Voxel sizes.
 
-test "with a voxel size, widths, figures and diameters are in micrometres" {
+test "with a voxel shape, widths, figures and diameters are in micrometres" {
   grid = open(Shape(5, 5, 3))
   widths = measure(grid, voxel_size: 10.0)
   expect widths.voxel_size == 10.0 and widths.profile().voxel_size == 10.0
@@ -185,7 +185,7 @@ test "what has no width or figure in voxels has none in micrometres" {
   expect depth_of(grid, 0.4, 0.5) == 2 and depth_of(grid, 1.0, 0.5) == 1
 }
 
-test "a voxel size may be at either end of its range, and is 1 if none is given" {
+test "a voxel shape may be at either end of its range, and is 1 if none is given" {
   grid = open(Shape(1, 1, 1))
   expect measure(grid, 0.001).width_at(0, 0, 0) == 0.001
   expect measure(grid, 1_000_000.0).width_at(0, 0, 0) == 1_000_000.0
@@ -224,7 +224,7 @@ test "a diameter that isn't a finite number above 0 is the caller's mistake" {
   }
 }
 
-test "a voxel size outside its range is the caller's mistake" {
+test "a voxel shape outside its range is the caller's mistake" {
   sim.allow_panics(1)
   voxel_size = each(0.0, -1.0, 0.0009, 1_000_001.0, F64.infinity(), F64.nan())
   grid = open(Shape(1, 1, 1))
@@ -236,9 +236,9 @@ test "a voxel size outside its range is the caller's mistake" {
 
 test "every small grid has the plain answers" {
   set_time_limit(120s)
-  size = each(Shape(3, 1, 3), Shape(1, 3, 3), Shape(2, 2, 2))
-  for bits in 0..1 << size.voxel_count() {
-    expect_plain_answers(Grid.of(size, (x, y, z) => ((bits >> size.index_of(x, y, z)) & 1) == 1))
+  shape = each(Shape(3, 1, 3), Shape(1, 3, 3), Shape(2, 2, 2))
+  for bits in 0..1 << shape.voxel_count() {
+    expect_plain_answers(Grid.of(shape, (x, y, z) => ((bits >> shape.index_of(x, y, z)) & 1) == 1))
   }
 }
 
@@ -257,8 +257,8 @@ test "noise has the plain answers" (
 
 test "wide pores, and grids that are long or have many parts, have the plain answers" {
   set_time_limit(120s)
-  size = each(Shape(25, 24, 3), Shape(150, 7, 2), Shape(7, 150, 2), Shape(5, 6, 600))
-  expect_plain_answers(noise(size, 99, 1))
+  shape = each(Shape(25, 24, 3), Shape(150, 7, 2), Shape(7, 150, 2), Shape(5, 6, 600))
+  expect_plain_answers(noise(shape, 99, 1))
 }
 
 test "a puck has the plain answers" {

@@ -20,12 +20,12 @@ import ./labeller/proofs/paths
 import ./labeller/seams { are_slabs, is_slab }
 import ./labeller/sizing
 import ./rules { are_linked, is_label, is_name, region_named, regions_from }
-import ./shape
+import ./shape as shapes
 
-pub type Side = shape.Side
-pub type Shape = shape.Shape
-pub type BadShape = shape.BadShape
-pub type Position = shape.Position
+pub type Side = shapes.Side
+pub type Shape = shapes.Shape
+pub type BadShape = shapes.BadShape
+pub type Position = shapes.Position
 pub type Grid = grid.Grid
 
 // A number of layers.
@@ -79,8 +79,8 @@ pub fn label(take voxels: Grid, slab_thickness: Thickness? = none) -> Labelling 
   claim never panics except [root_is_too_far]
   claim terminates
 
-  size = voxels.shape
-  slab_size = choose_slab_size(size, slab_thickness)
+  shape = voxels.shape
+  slab_size = choose_slab_size(shape, slab_thickness)
   numbering = Numbering(voxels)
   var cells = link_slabs(numbering, slab_size)
   seams.join_all(numbering, edit cells, slab_size)
@@ -89,7 +89,7 @@ pub fn label(take voxels: Grid, slab_thickness: Thickness? = none) -> Labelling 
   districts = name_slabs(numbering, edit cells, slab_size)
   proof roots_give_names(numbering.grid, sized, cells)
   proof roots_give_entries(numbering.grid, sized, districts)
-  Labelling { shape: size, wet_names: wet_names(numbering, cells), numbering, cells, districts }
+  Labelling { shape, wet_names: wet_names(numbering, cells), numbering, cells, districts }
 }
 
 // Links and measures each slab by itself, and returns the cells of them all.
@@ -132,12 +132,12 @@ fn name_slabs(numbering: Numbering, edit cells: [u32], slab_size: Int) -> List<D
   claim is_named(voxels, cells, sized, 0, cells.size)
   claim are_gathered(voxels, result, sized, voxels.shape.voxel_count())
 
-  size = numbering.grid.shape
+  shape = numbering.grid.shape
   bounds = numbering.bounds(slab_size)
   parts = parallel.map_parts(edit cells, bounds, (number, edit slab) => {
     invariant 0 <= number < bounds.size and is_named(voxels, cells, sized, 0, bounds[number])
 
-    (first, end) = slab_ends(size, slab_size, number)
+    (first, end) = slab_ends(shape, slab_size, number)
     prove slab == sized[bounds[number]..bounds[number + 1]]
     own = naming.name(numbering, edit slab, first, end)
     proof slab_has_its_roots(voxels, own, sized, first, end)
@@ -146,13 +146,13 @@ fn name_slabs(numbering: Numbering, edit cells: [u32], slab_size: Int) -> List<D
   })
 
   prove every number, slab in parts { are_parts(voxels, slab, sized, slab_size, number) }
-  var districts = List.filled(size.voxel_count().ceil_div(district_size), District())
+  var districts = List.filled(shape.voxel_count().ceil_div(district_size), District())
   for number, slab in take parts {
     invariant are_gathered(voxels, districts, sized, cut(voxels, slab_size, number))
 
     first = number * slab_size
     spec end = cut(voxels, slab_size, number + 1)
-    proof contacts.slabs_are_layers(size, slab_size, number)
+    proof contacts.slabs_are_layers(shape, slab_size, number)
     spec own = slab
     prove are_districts(voxels, own, sized, 0, first, end)
     for i, part in take slab {
@@ -168,25 +168,25 @@ fn name_slabs(numbering: Numbering, edit cells: [u32], slab_size: Int) -> List<D
 }
 
 // Returns how many voxels each slab has, which is some whole layers.
-fn choose_slab_size(size: Shape, thickness: Thickness?) -> Int {
-  claim 0 < result <= size.voxel_count() and starts_row(result, size.layer_size())
+fn choose_slab_size(shape: Shape, thickness: Thickness?) -> Int {
+  claim 0 < result <= shape.voxel_count() and starts_row(result, shape.layer_size())
   claim never panics
 
   asked = thickness
-    else max(size.height.ceil_div(default_slab_count), smallest_default_slab / size.layer_size())
-  layers = asked.clamp(size.height.ceil_div(most_slabs), size.height)
-  layers * size.layer_size()
+    else max(shape.height.ceil_div(default_slab_count), smallest_default_slab / shape.layer_size())
+  layers = asked.clamp(shape.height.ceil_div(most_slabs), shape.height)
+  layers * shape.layer_size()
 }
 
 // Returns the number of a slab's first voxel, and of the one after its last.
-inline fn slab_ends(size: Shape, slab_size: Int, number: Int) -> (Int, Int) {
-  proved require slab_size > 0, starts_row(slab_size, size.layer_size())
-  proved require 0 <= number < size.voxel_count().ceil_div(slab_size)
-  claim result == (number * slab_size, min((number + 1) * slab_size, size.voxel_count()))
-  claim 0 <= result.0 <= result.1 - size.layer_size() and starts_row(result.0, size.layer_size())
+inline fn slab_ends(shape: Shape, slab_size: Int, number: Int) -> (Int, Int) {
+  proved require slab_size > 0, starts_row(slab_size, shape.layer_size())
+  proved require 0 <= number < shape.voxel_count().ceil_div(slab_size)
+  claim result == (number * slab_size, min((number + 1) * slab_size, shape.voxel_count()))
+  claim 0 <= result.0 <= result.1 - shape.layer_size() and starts_row(result.0, shape.layer_size())
 
-  proof contacts.slabs_are_layers(size, slab_size, number)
-  (number * slab_size, min((number + 1) * slab_size, size.voxel_count()))
+  proof contacts.slabs_are_layers(shape, slab_size, number)
+  (number * slab_size, min((number + 1) * slab_size, shape.voxel_count()))
 }
 
 // Returns the names of the regions that touch both the top and the bottom. Scan order starts with
@@ -195,16 +195,16 @@ fn wet_names(numbering: Numbering, cells: [u32]) -> BitSet {
   proved require has_names(numbering.grid, cells)
   claim has_wet_names(numbering.grid, result)
 
-  size = numbering.grid.shape
-  bottom = numbering.runs_before(size.voxel_count() - size.layer_size())
+  shape = numbering.grid.shape
+  bottom = numbering.runs_before(shape.voxel_count() - shape.layer_size())
   var names = BitSet()
   for run in bottom..cells.size {
     invariant every name: Int {
-      names.has(name) == (name < size.layer_size() and names_a_run(cells, name, bottom, run))
+      names.has(name) == (name < shape.layer_size() and names_a_run(cells, name, bottom, run))
     }
 
     name = name_of_run(cells, run)
-    if name < size.layer_size() { names.add(name) }
+    if name < shape.layer_size() { names.add(name) }
   }
 
   proof bottom_runs_are_wet(numbering.grid, cells)

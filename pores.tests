@@ -7,8 +7,8 @@ import ./test/support/patterns { make_grid, noise }
 // Each string is a layer, from the top down, with a space between its rows. A dot is empty.
 fn drawn(layers: [Str]) -> Grid {
   rows = layers.map(layer => layer.split(' ').list())
-  size = Shape(rows[0][0].size, rows[0].size, rows.size)
-  Grid.of(size, (x, y, z) => rows[z][y][x] == '.')
+  shape = Shape(rows[0][0].size, rows[0].size, rows.size)
+  Grid.of(shape, (x, y, z) => rows[z][y][x] == '.')
 }
 
 fn with_solid(take voxels: Grid, x: Int, y: Int, z: Int) -> Grid {
@@ -65,9 +65,9 @@ test "a single layer is both the top and the bottom" {
 
 test "every small grid agrees with a flood fill" {
   set_time_limit(120s)
-  size = each(Shape(3, 2, 2), Shape(2, 2, 3), Shape(1, 3, 4), Shape(3, 1, 4))
+  shape = each(Shape(3, 2, 2), Shape(2, 2, 3), Shape(1, 3, 4), Shape(3, 1, 4))
   for bits in 0..1 << 12 {
-    expect_flood_fill(Grid.of(size, (x, y, z) => ((bits >> size.index_of(x, y, z)) & 1) == 1))
+    expect_flood_fill(Grid.of(shape, (x, y, z) => ((bits >> shape.index_of(x, y, z)) & 1) == 1))
   }
 }
 
@@ -88,8 +88,8 @@ test "noise agrees with a flood fill" (
 }
 
 test "rows that end near a word's end agree with a flood fill" {
-  size = Shape(each(63, 64, 65, 127, 128, 129, 192, 193), 3, 4)
-  expect_flood_fill(noise(size, each(0, 40, 70, 98, 100), 1))
+  shape = Shape(each(63, 64, 65, 127, 128, 129, 192, 193), 3, 4)
+  expect_flood_fill(noise(shape, each(0, 40, 70, 98, 100), 1))
 }
 
 test "a path that crosses every seam many times is one region" {
@@ -115,8 +115,8 @@ test "a puck agrees with a flood fill" {
 
 test "a grid with many windows and districts agrees with a flood fill" {
   set_time_limit(120s)
-  size = each(Shape(131, 97, 11), Shape(9001, 3, 5), Shape(2, 3, 12_000), Shape(1, 150, 500))
-  expect_flood_fill_with(noise(size, each(33, 60, 99), 1), [none, 1, 3])
+  shape = each(Shape(131, 97, 11), Shape(9001, 3, 5), Shape(2, 3, 12_000), Shape(1, 150, 500))
+  expect_flood_fill_with(noise(shape, each(33, 60, 99), 1), [none, 1, 3])
 }
 
 test "a run may be longer than a window or a district" {

@@ -1,6 +1,6 @@
 // Makes up an espresso puck: round grounds in a round basket.
 //
-// Grounds are dropped at random places until little enough room is left. They may overlap, which
+// Grounds are dropped at random places until few enough voxels are empty. They may overlap, which
 // stands in for the way that tamping crushes them together.
 
 pub module
@@ -12,7 +12,8 @@ import ./packer/ways
 import ./pores { Grid, Shape }
 import ./shape { max_voxels }
 
-// From one voxel up to the longest side that a grid can have.
+// A ground's diameter, from one voxel up to the longest side that a grid can have. It's always in
+// voxels, unlike a `particles.Diameter`, which may be in micrometres and may be below 1.
 pub type Diameter = F64 where 1.0 <= it <= F64(max_voxels)
 pub type Share = F64 where 0.0 <= it <= 1.0
 

@@ -1,6 +1,6 @@
 // The size of a grid, and the scan order that numbers its voxels.
 
-// Every voxel's number has to fit in a 32-bit label, with one value left over to mean "solid".
+// A region may have every voxel, and its size has to fit in 32 bits, as its label does.
 pub const max_voxels = 0xffff_ffff
 
 pub type Side = Int where 1 <= it <= max_voxels

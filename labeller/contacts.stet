@@ -87,16 +87,16 @@ internal type Contacts {
 
 // Makes room for the windows of this many voxels.
 internal fn Contacts.new(voxel_count: Int) -> Contacts {
-  claim result.room() == min(voxel_count, window_size)
+  claim result.capacity() == min(voxel_count, window_size)
 
   Contacts { pairs: List.filled(min(voxel_count, window_size) + tallies.slack, u32(0)) }
 }
 
 // Lists the contacts at the marked voxels, in place of those that were listed before.
 internal inline fn Contacts.list(edit self, here: Window, other: Window, marks: Words) {
-  proved require here.word_count % 8 == 0, ones(marks, 64 * here.word_count) <= @room()
+  proved require here.word_count % 8 == 0, ones(marks, 64 * here.word_count) <= @capacity()
   claim never panics
-  claim @room() == (old self).room() and @count <= ones(marks, 64 * here.word_count)
+  claim @capacity() == (old self).capacity() and @count <= ones(marks, 64 * here.word_count)
   claim every low: u32 {
     every high: u32 {
       if are_within(here, other, marks, low, high) { @are_within(low, high) }
@@ -139,7 +139,7 @@ internal spec fn Contacts.is_held(self, group: Group, pair: Int) -> Bool {
 }
 
 // How many contacts can be listed.
-internal spec fn Contacts.room(self) -> Int { @pairs.size - tallies.slack }
+internal spec fn Contacts.capacity(self) -> Int { @pairs.size - tallies.slack }
 
 internal spec fn Contacts.are_within(self, low: Int, high: Int) -> Bool {
   @count <= @pairs.size and every i in 0..@count { @is_within(@pairs[i], low, high) }

@@ -40,7 +40,7 @@ pub fn link(numbering: Numbering, edit cells: [u32], first: Int, end: Int) {
   (width, layer_size) = (numbering.grid.shape.width, numbering.grid.shape.layer_size())
   base = u32(numbering.runs_before(first))
   var near = Neighbourhood {}, marks = Marks {}, touching = Contacts(end - first)
-  var parents: Numbers = [0; tallies.room]
+  var parents: Numbers = [0; tallies.capacity]
   var links = List.filled(min(end - first, window_size), Link.between(0, 0))
   var at = first
   while at < end {

@@ -79,7 +79,7 @@ pub fn name(numbering: Numbering, edit cells: [u32], first: Int, end: Int) -> Li
 
   base = u32(numbering.runs_before(first))
   var window = Window(), districts = List<District>()
-  var places: Numbers = [0; tallies.room], roots: Numbers = [0; tallies.room]
+  var places: Numbers = [0; tallies.capacity], roots: Numbers = [0; tallies.capacity]
   var voxels = List.filled(min(cells.size, window_size), u32(0))
   var offsets = List.filled(min(cells.size, district_size) + lanes, u32(0)), sizes = copy offsets
   for district in first.round_down(district_size)..end by district_size {

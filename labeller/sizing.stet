@@ -41,7 +41,7 @@ pub fn measure(numbering: Numbering, edit cells: [u32], first: Int, end: Int) {
   claim never panics
 
   base = u32(numbering.runs_before(first))
-  var window = Window(), reached: Numbers = [0; tallies.room]
+  var window = Window(), reached: Numbers = [0; tallies.capacity]
   var roots = List.filled(min(cells.size, window_size), u32(0)), lengths = copy roots
   for at in first..end by window_size {
     // Each root has counted its tree's voxels before this window.

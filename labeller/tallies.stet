@@ -18,13 +18,13 @@ internal type Word = Int where 0 <= it < most_words  // A word's place in a list
 internal type Words = [u64; most_words]
 internal type Count = u16 where it <= 64 * most_words
 internal type Counts = [Count; most_words]
-internal const room = 64 * most_words + slack
-internal type Numbers = [u16; room]
+internal const capacity = 64 * most_words + slack
+internal type Numbers = [u16; capacity]
 
 // A lane that holds a 16-bit number.
 internal type Number = u64 where it <= 0xffff
 
-// The room that a list needs beyond its items.
+// The capacity that a list needs beyond its items.
 internal const slack = 64
 
 // Lists a 16-bit number for each mark, in order. `before` says how many marks come before each

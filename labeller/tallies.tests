@@ -45,7 +45,7 @@ test "tallies are those that a plain loop counts" (seed: Int) {
   second_bases = first_bases.reversed()
   firsts = plain_list(marks, first, first_bases)
   seconds = plain_list(marks, second, second_bases)
-  var before: Counts = [0; most_words], numbers: Numbers = [0; room]
+  var before: Counts = [0; most_words], numbers: Numbers = [0; capacity]
   _ = count_before(padded(marks), word_count, edit before)
   list(padded(marks), before, word_count, edit numbers, (word, up_to) => {
     u64(first_bases[word]) + tally(first[word], up_to)

@@ -8,9 +8,9 @@ import ./grounds { Ground, Mix, span }
 
 pub fn pack(mix: Mix, porosity: F64, seed: Int) -> Grid {
   var grid = empty_basket(mix.shape), rng = random.new(seed)
-  var room = grid.empty_count()
-  wanted_room = F64(room) * porosity
-  while F64(room) > wanted_room { room -= add_ground(edit grid, mix.draw(edit rng)) }
+  var empty = grid.empty_count()
+  wanted_empty = F64(empty) * porosity
+  while F64(empty) > wanted_empty { empty -= add_ground(edit grid, mix.draw(edit rng)) }
   grid
 }
 

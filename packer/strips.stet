@@ -31,12 +31,12 @@ internal fn Bands.new(layout: Layout, count: Int) -> Bands {
 
 // Returns the words of an empty basket, and how many voxels are in it.
 internal fn Layout.empty_basket(self) -> (List<u64>, Int) {
-  var layer = List.filled(@layer_words, u64(0)), room = 0
+  var layer = List.filled(@layer_words, u64(0)), empty = 0
   for y in 0..@shape.depth {
     (first, end) = grounds.basket_row(@shape, y)
     for strip in first >> 6..end.ceil_div(64) {
       at = strip * @shape.depth + y
-      room += fill_bits(
+      empty += fill_bits(
         edit layer[at..at + 1],
         max(first - 64 * strip, 0),
         min(end - 64 * strip, 64),
@@ -50,7 +50,7 @@ internal fn Layout.empty_basket(self) -> (List<u64>, Int) {
     for at in 0..part.size by layer.size { part[at..at + layer.size].copy_from(layer) }
   })
 
-  (words, room * @shape.height)
+  (words, empty * @shape.height)
 }
 
 // Fills each voxel whose centre is in one of the grounds, and returns how many of those were empty.

@@ -15,39 +15,39 @@ import ./ways { Batch, Plan }
 pub fn tamp(mix: Mix, porosity: F64, seed: Int, caution: F64 = 4.0) -> Grid {
   plan = Plan(mix)
   layout = plan.layout
-  var (words, room) = layout.empty_basket()
-  (basket, wanted_room) = (F64(room), F64(room) * porosity)
+  var (words, empty) = layout.empty_basket()
+  (basket, wanted_empty) = (F64(empty), F64(empty) * porosity)
   var pourer = Pourer(plan), rng = random.new(seed), batches = List<Batch>()
-  while F64(room) > wanted_room {
-    safe = safe_count(mix, basket, F64(room), wanted_room, caution)
+  while F64(empty) > wanted_empty {
+    safe = safe_count(mix, basket, F64(empty), wanted_empty, caution)
     batch = plan.next_batch(safe.to_int_clamped(0)) else break
-    left = room - pourer.pour(edit words, edit rng, batch)
-    if F64(left) <= wanted_room {
+    left = empty - pourer.pour(edit words, edit rng, batch)
+    if F64(left) <= wanted_empty {
       (words, rng) = (layout.empty_basket().0, random.new(seed))
       for earlier in batches { _ = pourer.pour(edit words, edit rng, earlier) }
       break
     }
 
-    room = left
+    empty = left
     batches.push(batch)
   }
 
-  while F64(room) > wanted_room {
-    room -= layout.add_grounds(edit words, 0, [mix.draw(edit rng)])
+  while F64(empty) > wanted_empty {
+    empty -= layout.add_grounds(edit words, 0, [mix.draw(edit rng)])
   }
 
   layout.grid(words)
 }
 
-// Estimates how many more grounds can be added with the room still above what's wanted. Every voxel
-// has the same chance of being in a ground, so the room's logarithm falls at a steady rate.
-fn safe_count(mix: Mix, basket: F64, room: F64, wanted_room: F64, caution: F64) -> F64 {
-  fall = (room / max(wanted_room, 1.0)).ln()
+// Estimates how many more grounds can be added before the empty voxels are as few as wanted. Every
+// voxel has the same chance of being in a ground, so that count's logarithm falls at a steady rate.
+fn safe_count(mix: Mix, basket: F64, empty: F64, wanted_empty: F64, caution: F64) -> F64 {
+  fall = (empty / max(wanted_empty, 1.0)).ln()
 
-  // The fall is uneven if a ground is a large share of the basket, or a pore is of the room.
+  // The fall is uneven if a ground is a large share of the basket, or a pore is of what's empty.
   diameter = 2.0 * mix.radius(1.0, 1.0)
   largest = pi / 6.0 * volume(mix, side => min(side, diameter))
-  variance = min(fall, 1.0) * (largest / basket + 64.0 / room)
+  variance = min(fall, 1.0) * (largest / basket + 64.0 / empty)
   min(fall - caution * variance.sqrt(), 1.0) / chance_per_ground(mix)
 }
 

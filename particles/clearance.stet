@@ -16,12 +16,12 @@ const line_cells = 16
 const cache_cells = 1 << 18
 
 // Returns the clearances in scan order.
-pub fn of_grid(grid: Grid) -> List<u32> {
-  size = grid.shape
-  (width, layer_size, reach) = (Int(size.width), size.layer_size(), farthest(size))
+pub fn clearances_of(grid: Grid) -> List<u32> {
+  shape = grid.shape
+  (width, layer_size, reach) = (Int(shape.width), shape.layer_size(), farthest(shape))
 
   // In a narrow grid, the copy would be a large share of a layer.
-  copies_columns = crowds_cache(size) and width >= 8 * line_cells
+  copies_columns = crowds_cache(shape) and width >= 8 * line_cells
   var cells = upright_distances(grid, reach)
   cells.parallel_chunks(smallest_part.round_up(layer_size), (_, edit part) => {
     for edit cell in part { cell *= cell }
@@ -30,9 +30,11 @@ pub fn of_grid(grid: Grid) -> List<u32> {
     for first in 0..part.size by layer_size {
       edit layer = part[first..first + layer_size]
       if copies_columns {
-        sweep_copies(edit layer, size, edit columns, edit sites)
+        sweep_copies(edit layer, shape, edit columns, edit sites)
       } else {
-        for x in 0..width { sweep(edit layer[x..], width, size.depth, reach, edit sites) }
+        for x in 0..width {
+          sweep(edit layer[x..], width, shape.depth, reach, edit sites)
+        }
       }
 
       for row in 0..layer_size by width { sweep(edit layer[row..], 1, width, reach, edit sites) }
@@ -44,7 +46,7 @@ pub fn of_grid(grid: Grid) -> List<u32> {
 
 // No voxel is farther than this from the solid beyond the sides, so nothing farther off matters.
 // It's at most 2^15, which keeps a clearance within 32 bits however tall the grid is.
-fn farthest(size: Shape) -> Int { min(size.width, size.depth).ceil_div(2) }
+fn farthest(shape: Shape) -> Int { min(shape.width, shape.depth).ceil_div(2) }
 
 // Returns how far each voxel is from a solid one straight above or below it, up to `reach`.
 fn upright_distances(grid: Grid, reach: Int) -> List<u32> {
@@ -64,14 +66,14 @@ fn upright_distances(grid: Grid, reach: Int) -> List<u32> {
 
 // Whether going down a column would miss the cache. That uses one cell of each line, and the larger
 // the power of two that divides the width, the fewer of the cache's places those lines can have.
-fn crowds_cache(size: Shape) -> Bool {
-  spacing = (1 << u64(size.width).trailing_zeros()).clamp(line_cells, cache_cells / 8)
-  spacing * size.depth > cache_cells
+fn crowds_cache(shape: Shape) -> Bool {
+  spacing = (1 << u64(shape.width).trailing_zeros()).clamp(line_cells, cache_cells / 8)
+  spacing * shape.depth > cache_cells
 }
 
 // Sweeps a layer's columns in a copy, a line's worth at a time.
-fn sweep_copies(edit layer: [u32], size: Shape, edit columns: List<u32>, edit sites: Deque<Site>) {
-  (width, depth, reach) = (Int(size.width), Int(size.depth), farthest(size))
+fn sweep_copies(edit layer: [u32], shape: Shape, edit columns: List<u32>, edit sites: Deque<Site>) {
+  (width, depth, reach) = (Int(shape.width), Int(shape.depth), farthest(shape))
 
   // The copies are an odd number of lines apart, so that they don't crowd the cache too.
   pitch = (depth.ceil_div(line_cells) | 1) * line_cells

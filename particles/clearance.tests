@@ -7,16 +7,16 @@ test "columns that are swept in a copy come out as they do in place" (
   depth: Span,
   seed: Int,
 ) {
-  size = Shape(width, depth, 1)
-  reach = farthest(size)
+  shape = Shape(width, depth, 1)
+  reach = farthest(shape)
   var rng = random.new(seed), sites = Deque<Site>(), columns = List<u32>()
 
   // The second layer shows that nothing is left over from the first.
   for _ in 0..2 {
-    var layer = List.filled_by(size.layer_size(), _ => u32(rng.between(0, reach).pow(2)))
+    var layer = List.filled_by(shape.layer_size(), _ => u32(rng.between(0, reach).pow(2)))
     var expected = copy layer
     for x in 0..width { sweep(edit expected[x..], width, depth, reach, edit sites) }
-    sweep_copies(edit layer, size, edit columns, edit sites)
+    sweep_copies(edit layer, shape, edit columns, edit sites)
     expect layer == expected
   }
 }

@@ -8,12 +8,14 @@ import ../shape { Shape }
 
 // A particle that needs this much clearance reaches this many layers, and one that needs any more
 // reaches fewer.
-pub data Step { room: u32, layers: Int }
+pub data Step { clearance: u32, layers: Int }
 
 // Each step is narrower and deeper than those before it, and all are within the grid.
 pub spec fn are_in_order(found: [Step], height: Int) -> Bool {
   (every step in found { 1 <= step.layers <= height }) and every i, step in found {
-    every k in 0..i { found[k].room > step.room and found[k].layers < step.layers }
+    every k in 0..i {
+      found[k].clearance > step.clearance and found[k].layers < step.layers
+    }
   }
 }
 
@@ -22,28 +24,28 @@ const batch_size = 64
 
 // Returns the steps from the top down. No two have the same clearance or the same layers, so
 // they're few even in a very tall grid.
-pub fn steps(size: Shape, clearances: [u32]) -> List<Step> {
-  claim are_in_order(result, size.height)
+pub fn steps(shape: Shape, clearances: [u32]) -> List<Step> {
+  claim are_in_order(result, shape.height)
 
-  top = clearances[..size.layer_size()]
+  top = clearances[..shape.layer_size()]
   widest = top.max() else panic("a layer has a voxel")
-  var flood = Flood(size, clearances, widest)
-  for voxel, room in top {
-    if flood.meet(voxel) { flood.hold(voxel, room) }
+  var flood = Flood(shape, clearances, widest)
+  for voxel, clearance in top {
+    if flood.meet(voxel) { flood.hold(voxel, clearance) }
   }
 
   var found = List<Step>(), layers = 0
-  for room in reverse u32(1)..=widest {
-    invariant flood.size == size and layers >= 0 and are_in_order(found, size.height)
-    invariant every step in found { step.room > room and step.layers <= layers }
+  for clearance in reverse u32(1)..=widest {
+    invariant flood.shape == shape and layers >= 0 and are_in_order(found, shape.height)
+    invariant every step in found { step.clearance > clearance and step.layers <= layers }
 
-    reached = flood.spread(clearances, room)
+    reached = flood.spread(clearances, clearance)
     if reached > layers {
-      found.push(Step { room, layers: reached })
+      found.push(Step { clearance, layers: reached })
       layers = reached
     }
 
-    if layers == size.height { break }
+    if layers == shape.height { break }
   }
 
   found
@@ -56,7 +58,7 @@ pub fn steps(size: Shape, clearances: [u32]) -> List<Step> {
 // clearance. Only the stack that's being emptied also gets wider voxels. Their places come after
 // its own and are no longer in use, so it can grow into those.
 type Flood {
-  size: Shape,
+  shape: Shape,
   unseen: Grid,  // The empty voxels that it hasn't met.
   waiting: List<u32>,
   starts: List<u32>,  // Where each clearance's stack starts and ends.
@@ -67,16 +69,16 @@ type Flood {
   throat: u32 = 0,
 }
 
-fn Flood.new(size: Shape, clearances: [u32], widest: u32) -> Flood {
+fn Flood.new(shape: Shape, clearances: [u32], widest: u32) -> Flood {
   var starts = List.filled(Int(widest) + 1, u32(0)), total = u32(0)
-  for room in clearances[..clearances.size - size.layer_size()] {
-    starts[Int(min(room, widest))] += 1
+  for clearance in clearances[..clearances.size - shape.layer_size()] {
+    starts[Int(min(clearance, widest))] += 1
   }
 
   // Solid voxels need no places.
   for edit start in starts[1..] { (start, total) = (total, total + start) }
-  unseen = Grid.of_cells(size, clearances, room => room > 0)
-  Flood { size, unseen, waiting: List.filled(Int(total), u32(0)), starts, ends: starts }
+  unseen = Grid.of_cells(shape, clearances, clearance => clearance > 0)
+  Flood { shape, unseen, waiting: List.filled(Int(total), u32(0)), starts, ends: starts }
 }
 
 // Returns whether a voxel is empty, and hadn't been met before.
@@ -86,26 +88,26 @@ inline fn Flood.meet(edit self, voxel: Int) -> Bool {
   is_new
 }
 
-inline fn Flood.hold(edit self, voxel: Int, room: u32) {
-  if voxel >= @size.voxel_count() - @size.layer_size() {
-    @throat = max(@throat, room)
+inline fn Flood.hold(edit self, voxel: Int, clearance: u32) {
+  if voxel >= @shape.voxel_count() - @shape.layer_size() {
+    @throat = max(@throat, clearance)
     return
   }
 
-  edit end = @ends[Int(room)]
+  edit end = @ends[Int(clearance)]
   @waiting[Int(end)] = u32(voxel)
   end += 1
 }
 
 // Goes everywhere new that a particle which needs this clearance can, once all larger ones have.
 // Returns how many layers there are down to the deepest of those voxels, or 0 if there are none.
-inline fn Flood.spread(edit self, clearances: [u32], room: u32) -> Int {
-  claim @size == old @size and result <= @size.height
+inline fn Flood.spread(edit self, clearances: [u32], clearance: u32) -> Int {
+  claim @shape == old @shape and result <= @shape.height
 
-  size = @size
-  (stack, width, layer_size) = (Int(room), Int(size.width), size.layer_size())
+  shape = @shape
+  (stack, width, layer_size) = (Int(clearance), Int(shape.width), shape.layer_size())
   var layers = 0
-  while @throat < room and @ends[stack] > @starts[stack] {
+  while @throat < clearance and @ends[stack] > @starts[stack] {
     end = Int(@ends[stack])
     first = max(end - batch_size, @starts[stack])
     @ends[stack] = u32(first)
@@ -114,12 +116,12 @@ inline fn Flood.spread(edit self, clearances: [u32], room: u32) -> Int {
     var met = [u32(0); 6 * batch_size], count = 0
     for place in first..end {
       voxel = Int(@waiting[place])
-      at = size.position_of(voxel)
+      at = shape.position_of(voxel)
       layers = max(layers, at.z + 1)
       for (is_inside, neighbour) in [
         (at.z > 0, voxel - layer_size),
         (at.y > 0, voxel - width),
-        (at.y < size.depth - 1, voxel + width),
+        (at.y < shape.depth - 1, voxel + width),
         (at.x > 0, voxel - 1),
         (at.x < width - 1, voxel + 1),
         (true, voxel + layer_size),
@@ -132,8 +134,8 @@ inline fn Flood.spread(edit self, clearances: [u32], room: u32) -> Int {
     }
 
     for voxel in met[..count] { clearances.prefetch(Int(voxel)) }
-    for voxel in met[..count] { @hold(voxel, min(room, clearances[Int(voxel)])) }
+    for voxel in met[..count] { @hold(voxel, min(clearance, clearances[Int(voxel)])) }
   }
 
-  if @throat >= room { size.height } else { layers }
+  if @throat >= clearance { shape.height } else { layers }
 }

@@ -19,7 +19,7 @@ pub fn plain_scaled(width: F64, voxel_size: F64) -> F64 {
   written = voxel_size.without_exponent()
   (units, after_point) = written.cut('.')
   places = after_point else ""
-  digits = "{units}{places}".to_int() else panic("a voxel size has at most 17 digits")
+  digits = "{units}{places}".to_int() else panic("a voxel shape has at most 17 digits")
   if width != width.round() or "{digits}".size > 9 { return product }
 
   decimal = "{width.to_int_clamped() * digits}e-{places.size}"
@@ -43,10 +43,10 @@ pub fn plain_fitting(shape: Shape, widths: [F64?], diameter: F64) -> Grid {
 
 // The deepest layer of any region that touches the top, in the grid where a particle fits.
 pub fn plain_depth(fitting: Grid) -> Int? {
-  size = fitting.shape
-  found = flood(size.width, size.depth, size.height, (x, y, z) => fitting.is_empty_at(x, y, z))
-  last = found.labels.find_last_where(label => label is some(name) and name < size.layer_size())
-  last.map(index => index / size.layer_size())
+  shape = fitting.shape
+  found = flood(shape.width, shape.depth, shape.height, (x, y, z) => fitting.is_empty_at(x, y, z))
+  last = found.labels.find_last_where(label => label is some(name) and name < shape.layer_size())
+  last.map(index => index / shape.layer_size())
 }
 
 // Tries a particle of every width.

@@ -7,13 +7,13 @@ import ../../puck { Recipe }
 
 pub fn plain_pack(shape: Shape, recipe: Recipe) -> Grid {
   var grid = empty_basket(shape), rng = random.new(recipe.seed)
-  var room = grid.empty_count()
-  wanted_room = F64(room) * recipe.porosity
+  var empty = grid.empty_count()
+  wanted_empty = F64(empty) * recipe.porosity
   fine_diameter = max(recipe.grind / 4.0, 1.0)
   fine_chance = share_by_count(recipe.fines, recipe.grind / fine_diameter)
-  while F64(room) > wanted_room {
+  while F64(empty) > wanted_empty {
     diameter = if rng.float() < fine_chance { fine_diameter } else { recipe.grind }
-    room -= add_ground(edit grid, random_ground(edit rng, shape, diameter))
+    empty -= add_ground(edit grid, random_ground(edit rng, shape, diameter))
   }
 
   grid

@@ -32,16 +32,16 @@ fn main() -> u8 {
 }
 
 fn odd_shape(edit rng: random.Rng) -> Shape {
-  var sides = [1; 3], room = most_voxels
+  var sides = [1; 3], longest = most_voxels
   for edit side in sides {
     near_edge = edges[rng.below(edges.size)] + rng.between(-1, 1)
-    side = if rng.chance(0.5) and 1 <= near_edge <= room {
+    side = if rng.chance(0.5) and 1 <= near_edge <= longest {
       near_edge
     } else {
-      F64(room).pow(rng.float().sqrt()).to_int_clamped(1, room)
+      F64(longest).pow(rng.float().sqrt()).to_int_clamped(1, longest)
     }
 
-    room /= side
+    longest /= side
   }
 
   rng.shuffle(edit sides)

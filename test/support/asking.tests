@@ -6,7 +6,7 @@ import ../models/plain_particles {
   distinct, plain_depth, plain_fitting, plain_profile, plain_widths,
 }
 
-pub fn open(size: Shape) -> Grid { Grid.of(size, (_, _, _) => true) }
+pub fn open(shape: Shape) -> Grid { Grid.of(shape, (_, _, _) => true) }
 
 // Layer 3 is solid, but for any hole in its middle.
 pub fn plate(has_hole: Bool) -> Grid {
@@ -49,18 +49,18 @@ pub fn just_over(width: F64) -> F64 { width.nextafter(F64.infinity()) }
 
 // Tries each width that the grid has as a diameter, and the next number above it.
 pub fn expect_plain_answers(grid: Grid, voxel_size: VoxelSize = 1.0) {
-  size = grid.shape
+  shape = grid.shape
   (widths, expected) = (measure(grid, voxel_size), plain_widths(grid, voxel_size))
   for index, width in expected {
-    at = size.position_of(index)
+    at = shape.position_of(index)
     expect widths.width_at(at.x, at.y, at.z) == width
   }
 
   profile = widths.profile()
-  expect profile.layers().list() == plain_profile(size, expected)
+  expect profile.layers().list() == plain_profile(shape, expected)
   for width in distinct(expected) {
     for diameter in [width, just_over(width)] {
-      (found, fitting) = (widths.label(diameter), plain_fitting(size, expected, diameter))
+      (found, fitting) = (widths.label(diameter), plain_fitting(shape, expected, diameter))
       expect found == pores.label(fitting)
       expect profile.depth_reached(diameter) == plain_depth(fitting)
       expect found.wet_regions().is_empty() == not (profile.throat() is some(it) and diameter <= it)
