@@ -7,7 +7,7 @@ import ../proofs/bits { bit, lowest, ones }
 import ../shape { Shape }
 import ./forest { Group }
 import ./numbering { Window, run_of, started, starts_row, starts_run, window_size }
-import ./tallies { Pair, Tallied, Word, Words, first_of, second_of }
+import ./tallies { Pair, Tallied, Word, Words, first_of, group_words, second_of }
 
 // If both voxels are empty, the group has the runs of both or neither.
 internal spec fn holds(grid: Grid, group: Group, a: Int, b: Int) -> Bool {
@@ -94,7 +94,8 @@ internal fn Contacts.new(voxel_count: Int) -> Contacts {
 
 // Lists the contacts at the marked voxels, in place of those that were listed before.
 internal inline fn Contacts.list(edit self, here: Window, other: Window, marks: Words) {
-  proved require here.word_count % 8 == 0, ones(marks, 64 * here.word_count) <= @capacity()
+  proved require here.word_count % group_words == 0,
+    ones(marks, 64 * here.word_count) <= @capacity()
   claim never panics
   claim @capacity() == (old self).capacity() and @count <= ones(marks, 64 * here.word_count)
   claim every low: u32 {

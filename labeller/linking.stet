@@ -11,9 +11,9 @@ import ./forest { Group, Link, holds_links, is_unmeasured, is_whole }
 import ./numbering {
   Numbering, Window, run_of, started, started_grows, starts_row, window_size, window_words,
 }
-import ./rows { lanes }
 import ./runs { is_search, searched }
-import ./tallies { Numbers, Words, tally }
+import ./tallies { Numbers, Words, group_words, tally }
+import ./vectors { lanes }
 
 // The cells are for the runs of the voxels `first..end`, and two of those are in one tree exactly
 // when contacts among those voxels link them.
@@ -165,7 +165,7 @@ const in_above = 1 << 15
 // Lists a parent for each run that starts in the window. That's its first contact, or else itself.
 simd fn list_parents(near: Neighbourhood, marks: Marks, edit parents: Numbers) {
   proved require tallies.are_counted(marks.firsts, near.here.before, near.here.word_count)
-  proved require near.here.word_count % 8 == 0
+  proved require near.here.word_count % group_words == 0
   claim never panics
   claim every mark in 0..64 * near.here.word_count {
     if bit(marks.firsts, mark) {
@@ -199,11 +199,11 @@ inline fn plant(edit own: [u32], near: Neighbourhood, parents: [u16]) {
   claim every i, cell in own { i < parents.size and cell == near.listed_run(parents[i]) }
 
   first_runs = (near.here.first_run, near.behind.first_run, near.above.first_run)
-  plant_rows(edit own, first_runs, parents)
+  plant_vectors(edit own, first_runs, parents)
   for i in own.size.round_down(lanes)..own.size { own[i] = parent_run(parents[i], first_runs) }
 }
 
-simd fn plant_rows(edit own: [u32], first_runs: (u32, u32, u32), parents: [u16]) {
+simd fn plant_vectors(edit own: [u32], first_runs: (u32, u32, u32), parents: [u16]) {
   require own.size == parents.size
   proved require every parent in parents { 0 <= listed_run(parent, first_runs) < u32.max_value() }
   claim never panics
@@ -212,10 +212,10 @@ simd fn plant_rows(edit own: [u32], first_runs: (u32, u32, u32), parents: [u16])
   for at in 0..own.size - (lanes - 1) by lanes {
     invariant at % lanes == 0 and every i in 0..at { own[i] == listed_run(parents[i], first_runs) }
 
-    var row = rows.widen(parents, at)
-    for k in 0..lanes { row[k] = parent_run(row[k], first_runs) }
+    var vector = vectors.widen(parents, at)
+    for k in 0..lanes { vector[k] = parent_run(vector[k], first_runs) }
 
-    rows.store(edit own, at, row)
+    vectors.store(edit own, at, vector)
   }
 }
 
@@ -233,7 +233,7 @@ simd fn shorten(edit cells: [u32], base: u32, from: Int) {
   claim never panics
   claim is_unmeasured(cells, base) and forest.are_same_trees(cells, old cells, base)
 
-  rows.each_unrolled(cells.size, from, cells.size, at => {
+  vectors.each_unrolled(cells.size, from, cells.size, at => {
     invariant is_unmeasured(cells, base) and forest.are_same_trees(cells, old cells, base)
 
     cells[at] = cells[Int(cells[Int(cells[at]) - base]) - base]

@@ -7,8 +7,10 @@ import ../grid { Grid }
 import ../proofs/bits { bit, ones }
 import ./census { District, Entry, are_entries, district_size }
 import ./numbering { Numbering, Window, started, starts_run, window_size, window_words }
-import ./rows { lanes }
-import ./tallies { Counts, Numbers, Words, are_counted, batch_words, count_before, tally }
+import ./tallies {
+  Counts, Numbers, Words, are_counted, batch_words, count_before, group_words, tally,
+}
+import ./vectors { lanes }
 
 // The first `done` of the cells have been named. A root then holds its first voxel.
 pub spec fn is_named(grid: Grid, cells: [u32], sized: [u32], base: Int, done: Int) -> Bool {
@@ -107,7 +109,7 @@ pub fn name(numbering: Numbering, edit cells: [u32], first: Int, end: Int) -> Li
       if root_count > 0 {
         list_voxels(window, u32(at), edit places, edit voxels)
 
-        // The last root is repeated to fill its row.
+        // The last root is repeated to fill its vector.
         last = roots[root_count - 1]
         roots[root_count..root_count + lanes].fill(last)
         listed = roots[..root_count.round_up(lanes)]
@@ -190,7 +192,7 @@ simd fn list_roots(own: [u32], first_run: u32, edit roots: Numbers) -> Int {
 inline fn list_voxels(window: Window, first: u32, edit places: Numbers, edit voxels: [u32]) {
   proved require are_counted(window.starts, window.before, window.word_count)
   proved require window.run_count == ones(window.starts, 64 * window.word_count)
-  proved require window.word_count % 8 == 0, window.run_count <= voxels.size
+  proved require window.word_count % group_words == 0, window.run_count <= voxels.size
   proved require every mark in 0..64 * window.word_count {
     if bit(window.starts, mark) { first + mark <= u32.max_value() }
   }
@@ -211,7 +213,9 @@ inline fn list_voxels(window: Window, first: u32, edit places: Numbers, edit vox
 
 // Lists where each set bit is.
 simd fn list_places(marks: Words, before: Counts, word_count: Int, edit out: Numbers) {
-  proved require are_counted(marks, before, word_count), word_count >= 0, word_count % 8 == 0
+  proved require are_counted(marks, before, word_count),
+    word_count >= 0,
+    word_count % group_words == 0
   claim never panics
   claim every mark in 0..64 * word_count {
     if bit(marks, mark) { out[ones(marks, mark)] == mark }
@@ -255,8 +259,8 @@ simd fn report(
     invariant at % lanes == 0
       and are_reported(own, first_run, roots, voxels, district, offsets, sizes, at)
 
-    places = rows.widen(roots, at)
-    var offset = rows.gather(voxels, 0, places), size = rows.gather(own, 0, places)
+    places = vectors.widen(roots, at)
+    var offset = vectors.gather(voxels, 0, places), size = vectors.gather(own, 0, places)
     for k in 0..lanes {
       invariant every j in 0..lanes {
         offset[j] == voxels[places[j]] - (if j < k { district } else { 0 })
@@ -271,8 +275,8 @@ simd fn report(
         and size[k] == own[places[k]] - first_run - places[k] + 1
     }
 
-    rows.store(edit offsets, at, offset)
-    rows.store(edit sizes, at, size)
+    vectors.store(edit offsets, at, offset)
+    vectors.store(edit sizes, at, size)
     prove are_reported(own, first_run, roots, voxels, district, offsets, sizes, at + lanes)
   }
 }

@@ -8,8 +8,8 @@ import ../proofs/bits { bit, ones }
 import ./contacts { volume }
 import ./forest { Group, are_same_trees, is_unmeasured, is_whole, weight }
 import ./numbering { Numbering, Window, started, starts_row, window_size, window_words }
-import ./rows { Row, lanes }
 import ./tallies { Counts, Numbers, count_before, tally }
+import ./vectors { Vector, lanes }
 
 // The cells have the trees of `linked`, and their roots count each voxel of `first..end` once.
 internal spec fn is_measured(
@@ -84,7 +84,7 @@ inline fn add_window(
   count = list_lengths(edit cells, base, from, reached[..whole + 1], edit roots, edit lengths)
   spec listed = cells
   add_lengths(edit cells, base, roots[..count], lengths[..count])
-  proof rows_are_added(flat, listed, cells, base, from, reached, whole, roots, lengths, count)
+  proof vectors_are_added(flat, listed, cells, base, from, reached, whole, roots, lengths, count)
   for i in whole..cells.size - from {
     invariant is_grown(cells, flat, base, from + i)
       and is_credited(cells, flat, base, from, reached, i)
@@ -113,7 +113,7 @@ simd fn flatten(edit cells: [u32], base: u32, from: Int) {
   claim never panics
   claim is_flattened(cells, old cells, base, from, cells.size)
 
-  rows.each_unrolled(cells.size, from, cells.size, at => {
+  vectors.each_unrolled(cells.size, from, cells.size, at => {
     invariant is_flattened(cells, old cells, base, from, at)
 
     cells[at] = min(cells[Int(cells[at]) - base], cells[at])
@@ -148,8 +148,8 @@ simd fn list_reached(window: Window, edit reached: Numbers) {
   reached[window.run_count] = u16(empty_count + 1)
 }
 
-// Lists the lengths of whole rows of runs from `cells[from]` on, with their roots' places in the
-// cells, and returns how many it listed. A row that's all in one earlier tree is added at once.
+// Lists the lengths of whole vectors of runs from `cells[from]` on, with their roots' places in the
+// cells, and returns how many it listed. One that's all in one earlier tree is added at once.
 simd fn list_lengths(
   edit cells: [u32],
   base: u32,
@@ -177,12 +177,12 @@ simd fn list_lengths(
 
     at = from + i
     first = u32(base + at + lanes) - lanes
-    row = rows.load(cells, at)
-    prove every k in 0..lanes { row[k] == flat[at + k] }
+    vector = vectors.load(cells, at)
+    prove every k in 0..lanes { vector[k] == flat[at + k] }
     root = cells[at]
-    if root < first and masks.bitmask_x16(k => row[k] != root) == 0 {
+    if root < first and masks.bitmask_x16(k => vector[k] != root) == 0 {
       prove every k in 0..lanes { flat[at + k] == root }
-      proof row_is_one_tree(flat, base, from, reached, i, lanes, root)
+      proof vector_is_one_tree(flat, base, from, reached, i, lanes, root)
       proof growth_keeps_trees(cells, flat, base, at)
       prove every group: Group {
         if is_whole(flat, base, group) {
@@ -197,25 +197,25 @@ simd fn list_lengths(
     }
 
     // A root's cell already stands for one voxel.
-    before = rows.widen(reached, i)
-    var length = rows.widen(reached, i + 1), places: Row = [0; lanes]
+    before = vectors.widen(reached, i)
+    var length = vectors.widen(reached, i + 1), places: Vector = [0; lanes]
     prove every k in 0..lanes { before[k] < length[k] }
     for k in 0..lanes { length[k] -= before[k] }
     prove every k in 0..lanes { length[k] > 0 }
     for k in 0..lanes {
-      length[k] -= if row[k] == first + u32(k) { 1 } else { 0 }
+      length[k] -= if vector[k] == first + u32(k) { 1 } else { 0 }
     }
 
-    for k in 0..lanes { places[k] = row[k] - base }
+    for k in 0..lanes { places[k] = vector[k] - base }
     prove every k in 0..lanes {
       places[k] == flat[at + k] - base and length[k] == added(flat, base, from, reached, i + k)
     }
 
     spec (last_roots, last_lengths) = (roots, lengths)
-    rows.store(edit roots, listed, places)
-    rows.store(edit lengths, listed, length)
+    vectors.store(edit roots, listed, places)
+    vectors.store(edit lengths, listed, length)
     proof same_are_pending(last_roots, last_lengths, roots, lengths, base, listed)
-    proof row_is_pending(flat, base, from, reached, i, lanes, roots, lengths, listed)
+    proof vector_is_pending(flat, base, from, reached, i, lanes, roots, lengths, listed)
     listed += lanes
     prove are_listed(cells, flat, base, from, reached, i + lanes, roots, lengths, listed)
   }
@@ -230,7 +230,7 @@ simd fn add_lengths(edit cells: [u32], base: u32, roots: [u32], lengths: [u32]) 
   claim never panics
   claim are_added(cells, old cells, base, roots, lengths, roots.size)
 
-  rows.each_unrolled(roots.size, 0, roots.size, i => {
+  vectors.each_unrolled(roots.size, 0, roots.size, i => {
     invariant are_added(cells, old cells, base, roots, lengths, i)
 
     proof next_length_has_room(cells, old cells, base, roots, lengths, i)

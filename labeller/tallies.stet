@@ -9,7 +9,9 @@ part proofs/tallies
 
 import ../proofs/bits { bit, dropped, lowest, ones }
 
-const lanes = 8
+// Words give up their marks in groups, with one word in each lane of a vector.
+internal const group_words = 8
+const lanes = group_words
 
 // Words are used in whole batches.
 internal const batch_words = 32
@@ -399,10 +401,10 @@ internal inline fn tally(counted: u64, up_to: u64) -> u64 { u64((counted & up_to
 
 inline fn up_to_lowest(marks: u64) -> u64 { marks ^ (marks -% 1) }
 
-inline fn has_any(row: [u64; lanes]) -> Bool {
-  claim result == any k in 0..lanes { row[k] != 0 }
+inline fn has_any(vector: [u64; lanes]) -> Bool {
+  claim result == any k in 0..lanes { vector[k] != 0 }
 
   var any_bits = u64(0)
-  for k in 0..lanes { any_bits |= row[k] }
+  for k in 0..lanes { any_bits |= vector[k] }
   any_bits != 0
 }

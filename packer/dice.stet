@@ -52,10 +52,10 @@ inline fn step(a: u64, b: u64, c: u64, d: u64) -> (u64, u64, u64, u64) {
 }
 
 internal const lanes = 8
-type Row = [u64; lanes]
+type Vector = [u64; lanes]
 
 // Eight generators, one in each lane.
-internal type Dice { a: Row, b: Row, c: Row, d: Row }
+internal type Dice { a: Vector, b: Vector, c: Vector, d: Vector }
 
 // Lane k draws what `rng` would after `skipped + k * gap` draws.
 internal simd fn Dice.new(rng: random.Rng, skipped: Size, gap: Size) -> Dice {
@@ -64,7 +64,7 @@ internal simd fn Dice.new(rng: random.Rng, skipped: Size, gap: Size) -> Dice {
   var skips = [0; lanes]
   for k in 0..lanes { skips[k] = skipped + k * gap }
   for power, jump in jumps {
-    var chosen: Row = [0; lanes]
+    var chosen: Vector = [0; lanes]
     for k in 0..lanes {
       chosen[k] = if ((skips[k] >> power) & 1) == 1 { u64.max_value() } else { 0 }
     }
@@ -76,7 +76,7 @@ internal simd fn Dice.new(rng: random.Rng, skipped: Size, gap: Size) -> Dice {
 }
 
 // Moves the lanes whose bits are all set in `chosen`.
-inline fn Dice.jump(edit self, terms: Bits, chosen: Row) {
+inline fn Dice.jump(edit self, terms: Bits, chosen: Vector) {
   var at = copy self
   for k in 0..lanes {
     (@a[k], @b[k], @c[k], @d[k]) =

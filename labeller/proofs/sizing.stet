@@ -158,7 +158,7 @@ spec fn is_measured_up_to(grid: Grid, cells: [u32], linked: [u32], first: Int, a
     }
 }
 
-proof fn row_is_one_tree(
+proof fn vector_is_one_tree(
   flat: [u32],
   base: Int,
   from: Int,
@@ -179,7 +179,7 @@ proof fn row_is_one_tree(
   }
 
   if count > 0 {
-    row_is_one_tree(flat, base, from, reached, i, count - 1, root)
+    vector_is_one_tree(flat, base, from, reached, i, count - 1, root)
   }
 }
 
@@ -204,7 +204,7 @@ proof fn same_are_pending(
   }
 }
 
-proof fn row_is_pending(
+proof fn vector_is_pending(
   flat: [u32],
   base: Int,
   from: Int,
@@ -237,11 +237,11 @@ proof fn row_is_pending(
   }
 
   if count > 0 {
-    row_is_pending(flat, base, from, reached, i, count - 1, roots, lengths, listed)
+    vector_is_pending(flat, base, from, reached, i, count - 1, roots, lengths, listed)
   }
 }
 
-proof fn rows_are_added(
+proof fn vectors_are_added(
   flat: [u32],
   listed: [u32],
   cells: [u32],

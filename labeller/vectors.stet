@@ -1,45 +1,45 @@
 // Works on the forest's cells sixteen at a time. `base` is the number of the run at `cells[0]`.
 
 internal const lanes = 16
-internal type Row = [u32; lanes]
+internal type Vector = [u32; lanes]
 
-internal inline fn load(items: [u32], at: Int) -> Row {
+internal inline fn load(items: [u32], at: Int) -> Vector {
   claim 0 <= at <= items.size - lanes and every k in 0..lanes { result[k] == items[at + k] }
 
-  var row: Row = [0; lanes]
+  var vector: Vector = [0; lanes]
   part = items[at..at + lanes]
-  for k in 0..lanes { row[k] = part[k] }
-  row
+  for k in 0..lanes { vector[k] = part[k] }
+  vector
 }
 
-internal inline fn widen(items: [u16], at: Int) -> Row {
+internal inline fn widen(items: [u16], at: Int) -> Vector {
   claim 0 <= at <= items.size - lanes and every k in 0..lanes { result[k] == items[at + k] }
 
-  var row: Row = [0; lanes]
+  var vector: Vector = [0; lanes]
   part = items[at..at + lanes]
-  for k in 0..lanes { row[k] = part[k] }
-  row
+  for k in 0..lanes { vector[k] = part[k] }
+  vector
 }
 
-internal inline fn store(edit items: [u32], at: Int, row: Row) {
+internal inline fn store(edit items: [u32], at: Int, vector: Vector) {
   claim 0 <= at <= items.size - lanes
   claim every i, item in items {
-    item == if at <= i < at + lanes { row[i - at] } else { (old items)[i] }
+    item == if at <= i < at + lanes { vector[i - at] } else { (old items)[i] }
   }
 
-  items[at..at + lanes].copy_from(row)
+  items[at..at + lanes].copy_from(vector)
 }
 
 // Returns `items[number - base]` for each number.
-internal inline fn gather(items: [u32], base: u32, numbers: Row) -> Row {
+internal inline fn gather(items: [u32], base: u32, numbers: Vector) -> Vector {
   claim every k in 0..lanes {
     0 <= numbers[k] - base < items.size and result[k] == items[numbers[k] - base]
   }
 
-  var row: Row = [0; lanes]
-  for k in 0..lanes { row[k] = numbers[k] - base }
-  for k in 0..lanes { row[k] = items[Int(row[k])] }
-  row
+  var vector: Vector = [0; lanes]
+  for k in 0..lanes { vector[k] = numbers[k] - base }
+  for k in 0..lanes { vector[k] = items[Int(vector[k])] }
+  vector
 }
 
 // Calls `visit` with each of `from..to`, which must be below `size`. A loop that follows pointers
