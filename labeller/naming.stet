@@ -79,84 +79,162 @@ pub fn name(numbering: Numbering, edit cells: [u32], first: Int, end: Int) -> Li
   claim terminates
   claim never panics
 
-  base = u32(numbering.runs_before(first))
-  var window = Window(), districts = List<District>()
-  var places: Numbers = [0; tallies.capacity], roots: Numbers = [0; tallies.capacity]
-  var voxels = List.filled(min(cells.size, window_size), u32(0))
-  var offsets = List.filled(min(cells.size, district_size) + lanes, u32(0)), sizes = copy offsets
+  base = numbering.runs_before(first)
+  var work = Workspace(cells.size), districts = List<District>()
   for district in first.round_down(district_size)..end by district_size {
     invariant district == first.round_down(district_size) + districts.size * district_size
-    invariant window.is_on(grid) and are_districts(grid, districts, sized, base, first, district)
+    invariant work.is_ready(grid, cells.size)
+    invariant are_districts(grid, districts, sized, base, first, district)
     invariant is_named(grid, cells, sized, base, started(grid, max(district, first)) - base)
 
-    var found = 0
     (start, stop) = (max(district, first), min(district + district_size, end))
-    for at in start..stop by window_size {
-      invariant window.is_on(grid) and is_named(grid, cells, sized, base, started(grid, at) - base)
-      invariant are_entries(roots_in(grid, sized, base, start, at), offsets, sizes, found)
-      invariant found <= started(grid, at) - started(grid, start)
-      invariant every i in 0..found { offsets[i] < district_size }
-
-      count = min(stop - at, window_size)
-      proof window_has_room(grid, first, start, at, count, end)
-      window.read(numbering, at, count)
-      from = Int(window.first_run - base)
-      spec (earlier, last_offsets, last_sizes) = (cells, offsets, sizes)
-      edit own = cells[from..from + window.run_count]
-      prove own == sized[from..from + window.run_count]
-      spec own_sized = own
-      root_count = list_roots(own, window.first_run, edit roots)
-      if root_count > 0 {
-        list_voxels(window, u32(at), edit places, edit voxels)
-
-        // The last root is repeated to fill its vector.
-        last = roots[root_count - 1]
-        roots[root_count..root_count + lanes].fill(last)
-        listed = roots[..root_count.round_up(lanes)]
-        proof roots_are_reportable(grid, window, own, roots, root_count, voxels, at, count)
-        prove are_reportable(own, window.first_run, listed, voxels, district)
-        report(
-          own,
-          window.first_run,
-          listed,
-          voxels,
-          u32(district),
-          edit offsets[found..],
-          edit sizes[found..],
-        )
-        prove are_reported(
-          own,
-          window.first_run,
-          roots,
-          voxels,
-          district,
-          offsets[found..],
-          sizes[found..],
-          root_count,
-        )
-        rename(edit own, window.first_run, voxels[..window.run_count])
-      }
-
-      spec work = Work { window, sized: own_sized, roots, root_count, voxels }
-      proof window_is_reported(
-        grid, work, sized, base, district, start, at, count, last_offsets, last_sizes, offsets,
-        sizes, found,
-      )
-      proof window_is_named(grid, work, sized, earlier, cells, base, at, count)
-      found += root_count
-      prove every i in 0..found { offsets[i] < district_size }
-    }
-
-    prove is_named(grid, cells, sized, base, started(grid, stop) - base)
-    prove are_entries(roots_in(grid, sized, base, start, stop), offsets, sizes, found)
-    prove every i in 0..found { offsets[i] < district_size }
-    part = District.of(offsets[..found], sizes[..found])
-    prove part.entries == roots_in(grid, sized, base, start, stop)
-    districts.push(part)
+    proof part_is_within(grid, sized, first, start, stop, end)
+    (from, to) = (numbering.runs_before(start) - base, numbering.runs_before(stop) - base)
+    prove cells[from..to] == sized[from..to]
+    districts.push(name_district(numbering, edit cells[from..to], district, start, stop, edit work))
     prove are_districts(grid, districts, sized, base, first, stop)
   }
 
   districts
+}
+
+// What a slab's districts take turns to use, so that it's only made once.
+type Workspace {
+  window: Window = Window(),
+  lists: Lists,
+  offsets: List<u32>,  // These two are for the roots of one district.
+  sizes: List<u32>,
+}
+
+// The lists for one window.
+type Lists {
+  roots: Numbers = [0; tallies.capacity],   // Which of its runs are roots.
+  places: Numbers = [0; tallies.capacity],  // Where each run starts in the window,
+  voxels: List<u32>,                        // and in the grid.
+}
+
+inline fn Workspace.new(run_count: Size) -> Workspace {
+  claim every grid: Grid { result.is_ready(grid, run_count) }
+
+  lists = Lists { voxels: List.filled(min(run_count, window_size), u32(0)) }
+  offsets = List.filled(min(run_count, district_size) + lanes, u32(0))
+  Workspace { lists, offsets, sizes: offsets }
+}
+
+// Names and reports the roots of the voxels `start..stop`, which are all in the district whose
+// first voxel is `district`. The cells are for just their runs.
+fn name_district(
+  numbering: Numbering,
+  edit cells: [u32],
+  district: Int,
+  start: Int,
+  stop: Int,
+  edit work: Workspace,
+) -> District {
+  spec grid = numbering.grid
+  spec sized = old cells
+
+  proved require are_sized(grid, cells, start, stop), is_in_district(district, start, stop)
+  proved require work.is_ready(grid, cells.size)
+  claim is_named(grid, cells, sized, started(grid, start), cells.size)
+  claim result.entries == roots_in(grid, sized, started(grid, start), start, stop)
+  claim work.window.is_on(grid) and work.has_lists_like(old work)
+  claim terminates
+  claim never panics
+
+  spec base = started(grid, start)
+  var done = 0, found = 0
+  for at in start..stop by window_size {
+    invariant work.window.is_on(grid) and work.has_lists_like(old work)
+    invariant 0 <= found <= done and done == started(grid, min(at, stop)) - base
+    invariant is_named(grid, cells, sized, base, done)
+    invariant are_entries(
+      roots_in(grid, sized, base, start, min(at, stop)),
+      work.offsets,
+      work.sizes,
+      found,
+    )
+
+    count = min(stop - at, window_size)
+    proof part_is_within(grid, sized, start, at, at + count, stop)
+    proof roots_join(grid, sized, base, start, at, at + count)
+    work.window.read(numbering, at, count)
+    edit own = cells[done..done + work.window.run_count]
+    prove own == sized[done..done + work.window.run_count]
+    found += name_window(
+      numbering.grid,
+      work.window,
+      edit own,
+      district,
+      at,
+      count,
+      edit work.lists,
+      edit work.offsets[found..],
+      edit work.sizes[found..],
+    )
+    done += work.window.run_count
+  }
+
+  District.of(work.offsets[..found], work.sizes[..found])
+}
+
+// Names the roots among a window's own cells. The window has `count` voxels from `at` on. It writes
+// each root's offset in the district and its size, and returns how many roots there are.
+inline fn name_window(
+  grid: Grid,
+  window: Window,
+  edit own: [u32],
+  district: Int,
+  at: Int,
+  count: Int,
+  edit lists: Lists,
+  edit offsets: [u32],
+  edit sizes: [u32],
+) -> Int {
+  spec sized = old own
+
+  proved require window.is_at(grid, at, count), is_in_district(district, at, at + count)
+  proved require are_sized(grid, own, at, at + count), own.size == window.run_count
+  proved require own.size <= lists.voxels.size, own.size + lanes <= min(offsets.size, sizes.size)
+  claim is_named(grid, own, sized, window.first_run, own.size)
+  claim are_entries(roots_in(grid, sized, window.first_run, at, at + count), offsets, sizes, result)
+  claim 0 <= result <= own.size and lists.voxels.size == old lists.voxels.size
+  claim terminates
+  claim never panics
+
+  first_run = window.first_run
+  root_count = list_roots(own, first_run, edit lists.roots)
+  if root_count > 0 {
+    list_voxels(window, u32(at), edit lists.places, edit lists.voxels)
+    padded = pad(edit lists.roots, root_count)
+    proof roots_are_reportable(grid, window, own, lists.roots, root_count, lists.voxels, at, count)
+    report(
+      own,
+      first_run,
+      lists.roots[..padded],
+      lists.voxels,
+      u32(district),
+      edit offsets,
+      edit sizes,
+    )
+    rename(edit own, first_run, lists.voxels[..window.run_count])
+  }
+
+  spec listing = Listing { window, sized, roots: lists.roots, root_count, voxels: lists.voxels }
+  proof reported_so_far(grid, listing, district, at, count, offsets, sizes, count)
+  proof window_is_named(grid, listing, own, at, count)
+  root_count
+}
+
+// Repeats the last of `count` roots to fill its vector, and returns how many that makes.
+inline fn pad(edit roots: Numbers, count: Int) -> Int {
+  proved require 0 < count <= window_size
+  claim result == count.round_up(lanes)
+  claim every i in 0..result { roots[i] == (old roots)[min(i, count - 1)] }
+
+  last = roots[count - 1]
+  roots[count..count + lanes].fill(last)
+  count.round_up(lanes)
 }
 
 // Lists the places of the cells that are roots, and returns how many there are.

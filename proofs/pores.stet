@@ -88,15 +88,6 @@ spec fn reach(first: Int, end: Int, count: Int) -> Int {
   max(first, min((first / district_size + count) * district_size, end))
 }
 
-proof fn roots_join(voxels: Grid, sized: [u32], from: Int, middle: Int, to: Int) {
-  require from <= middle <= to
-  decreases to - middle
-  claim roots_in(voxels, sized, 0, from, to)
-    == roots_in(voxels, sized, 0, from, middle) + roots_in(voxels, sized, 0, middle, to)
-
-  if middle < to { roots_join(voxels, sized, from, middle, to - 1) }
-}
-
 proof fn part_is_gathered(
   voxels: Grid,
   earlier: [District],
@@ -119,23 +110,14 @@ proof fn part_is_gathered(
 
   claim are_gathered(voxels, districts, sized, reach(first, end, i + 1))
 
-  roots_join(voxels, sized, at * district_size, reach(first, end, i), reach(first, end, i + 1))
-}
-
-proof fn slab_has_same_roots(voxels: Grid, sized: [u32], first: Int, end: Int, from: Int, to: Int) {
-  spec base = started(voxels, first)
-
-  require first <= from, to <= end, base <= started(voxels, end) <= sized.size
-  decreases to - from
-
-  claim roots_in(voxels, sized[base..started(voxels, end)], base, from, to)
-    == roots_in(voxels, sized, 0, from, to)
-
-  if from < to {
-    slab_has_same_roots(voxels, sized, first, end, from, to - 1)
-    numbering.started_grows(voxels, first, to - 1)
-    numbering.started_grows(voxels, to, end)
-  }
+  naming.roots_join(
+    voxels,
+    sized,
+    0,
+    at * district_size,
+    reach(first, end, i),
+    reach(first, end, i + 1),
+  )
 }
 
 proof fn slab_has_its_roots(voxels: Grid, parts: [District], sized: [u32], first: Int, end: Int) {
@@ -156,9 +138,10 @@ proof fn slab_has_its_roots(voxels: Grid, parts: [District], sized: [u32], first
       min(origin + i * district_size + district_size, end),
     )
   } by {
-    slab_has_same_roots(
+    naming.part_has_same_roots(
       voxels,
       sized,
+      0,
       first,
       end,
       max(origin + i * district_size, first),

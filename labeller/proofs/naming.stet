@@ -1,5 +1,29 @@
 part of naming
 
+// The cells are for the runs of the voxels `from..to`, and each root's size fits in 32 bits.
+spec fn are_sized(grid: Grid, cells: [u32], from: Int, to: Int) -> Bool {
+  0 <= from < to <= grid.shape.voxel_count()
+    and cells.size == started(grid, to) - started(grid, from)
+    and every i, cell in cells { cell - (started(grid, from) + i) < u32.max_value() }
+}
+
+spec fn is_in_district(district: Int, from: Int, to: Int) -> Bool {
+  district % district_size == 0 and 0 <= district <= from and to <= district + district_size
+}
+
+// The lists are long enough for any window or district that has at most this many runs.
+spec fn Workspace.is_ready(self, grid: Grid, run_count: Int) -> Bool {
+  @window.is_on(grid)
+    and @lists.voxels.size >= min(run_count, window_size)
+    and min(@offsets.size, @sizes.size) >= min(run_count, district_size) + lanes
+}
+
+spec fn Workspace.has_lists_like(self, other: Workspace) -> Bool {
+  @lists.voxels.size == other.lists.voxels.size
+    and @offsets.size == other.offsets.size
+    and @sizes.size == other.sizes.size
+}
+
 spec fn is_root(own: [u32], first_run: Int, i: Int) -> Bool {
   0 <= i < own.size and own[i] >= first_run + i
 }
@@ -55,7 +79,7 @@ spec fn are_reported(
 }
 
 // What's been listed for one window, whose runs had the cells `sized`.
-spec data Work {
+spec data Listing {
   window: Window,
   sized: List<u32>,
   roots: Numbers,
@@ -63,11 +87,9 @@ spec data Work {
   voxels: List<u32>,
 }
 
-spec fn Work.is_done(self, grid: Grid, sized: [u32], base: Int, at: Int, count: Int) -> Bool {
-  from = @window.first_run - base
+spec fn Listing.is_done(self, grid: Grid, at: Int, count: Int) -> Bool {
   @window.is_at(grid, at, count)
-    and 0 <= from <= sized.size - @window.run_count
-    and @sized == sized[from..from + @window.run_count]
+    and @sized.size == @window.run_count
     and are_roots(@sized, @window.first_run, @roots, @root_count)
     and (@root_count == 0 or are_first_voxels(@window, at, @voxels))
 }
@@ -97,130 +119,63 @@ proof fn marks_are_roots(own: [u32], first_run: Int, marks: Words, roots: Number
 
 proof fn reported_so_far(
   grid: Grid,
-  work: Work,
-  sized: [u32],
-  base: Int,
+  listing: Listing,
   district: Int,
-  start: Int,
   at: Int,
   count: Int,
   offsets: [u32],
   sizes: [u32],
-  found: Int,
   done: Int,
 ) {
-  spec first_run = work.window.first_run
+  spec first_run = listing.window.first_run
 
-  require work.is_done(grid, sized, base, at, count), 0 <= done <= count
-  require district % district_size == 0,
-    0 <= district <= start <= at,
-    at + count <= district + district_size
-  require are_entries(roots_in(grid, sized, base, start, at), offsets, sizes, found)
+  require listing.is_done(grid, at, count), 0 <= done <= count
+  require is_in_district(district, at, at + count)
   require are_reported(
-    work.sized,
-    first_run,
-    work.roots,
-    work.voxels,
-    district,
-    offsets[found..],
-    sizes[found..],
-    work.root_count,
+    listing.sized, first_run, listing.roots, listing.voxels, district, offsets, sizes,
+    listing.root_count,
   )
   decreases done
 
   claim are_entries(
-    roots_in(grid, sized, base, start, at + done),
+    roots_in(grid, listing.sized, first_run, at, at + done),
     offsets,
     sizes,
-    found + root_rank(work.sized, first_run, ones(work.window.starts, done)),
+    root_rank(listing.sized, first_run, ones(listing.window.starts, done)),
   )
 
   if done > 0 {
     spec mark = done - 1
-    spec i = ones(work.window.starts, mark)
-    reported_so_far(
-      grid, work, sized, base, district, start, at, count, offsets, sizes, found, mark,
-    )
-    bits.ones_grow(work.window.starts, done, 64 * work.window.word_count)
+    spec i = ones(listing.window.starts, mark)
+    reported_so_far(grid, listing, district, at, count, offsets, sizes, mark)
+    bits.ones_grow(listing.window.starts, done, 64 * listing.window.word_count)
     prove started(grid, at + mark) == first_run + i
   }
 }
 
-proof fn window_is_reported(
-  grid: Grid,
-  work: Work,
-  sized: [u32],
-  base: Int,
-  district: Int,
-  start: Int,
-  at: Int,
-  count: Int,
-  last_offsets: [u32],
-  last_sizes: [u32],
-  offsets: [u32],
-  sizes: [u32],
-  found: Int,
-) {
-  require work.is_done(grid, sized, base, at, count)
-  require district % district_size == 0,
-    0 <= district <= start <= at,
-    at + count <= district + district_size
-  require are_entries(roots_in(grid, sized, base, start, at), last_offsets, last_sizes, found)
-  require offsets.size == last_offsets.size, sizes.size == last_sizes.size
-  require every i in 0..found { offsets[i] == last_offsets[i] and sizes[i] == last_sizes[i] }
-  require are_reported(
-    work.sized,
-    work.window.first_run,
-    work.roots,
-    work.voxels,
-    district,
-    offsets[found..],
-    sizes[found..],
-    work.root_count,
-  )
-  claim are_entries(
-    roots_in(grid, sized, base, start, at + count),
-    offsets,
-    sizes,
-    found + work.root_count,
-  )
+proof fn window_is_named(grid: Grid, listing: Listing, own: [u32], at: Int, count: Int) {
+  spec (sized, first_run) = (listing.sized, listing.window.first_run)
 
-  reported_so_far(grid, work, sized, base, district, start, at, count, offsets, sizes, found, count)
-}
-
-proof fn window_is_named(
-  grid: Grid,
-  work: Work,
-  sized: [u32],
-  earlier: [u32],
-  cells: [u32],
-  base: Int,
-  at: Int,
-  count: Int,
-) {
-  spec from = work.window.first_run - base
-  spec to = from + work.window.run_count
-
-  require work.is_done(grid, sized, base, at, count), is_named(grid, earlier, sized, base, from)
-  require cells.size == earlier.size, work.root_count == 0 or work.voxels.size >= to - from
-  require every i, cell in cells {
+  require listing.is_done(grid, at, count), own.size == sized.size
+  require listing.root_count == 0 or listing.voxels.size >= own.size
+  require every i, cell in own {
     cell
-      == if work.root_count > 0 and is_root(work.sized, work.window.first_run, i - from) {
-        work.voxels[i - from]
+      == if listing.root_count > 0 and is_root(sized, first_run, i) {
+        listing.voxels[i]
       } else {
-        earlier[i]
+        sized[i]
       }
   }
 
-  claim is_named(grid, cells, sized, base, started(grid, at + count) - base)
+  claim is_named(grid, own, sized, first_run, own.size)
 
-  prove every i in from..to {
-    if sized[i] >= base + i {
-      starts_run(grid, cells[i]) and started(grid, cells[i]) == base + i
+  prove every i in 0..own.size {
+    if sized[i] >= first_run + i {
+      starts_run(grid, own[i]) and started(grid, own[i]) == first_run + i
     }
   } by {
-    spec mark = bits.place(work.window.starts, i - from, 64 * work.window.word_count)
-    prove cells[i] == at + mark and mark < count
+    spec mark = bits.place(listing.window.starts, i, 64 * listing.window.word_count)
+    prove own[i] == at + mark and mark < count
   }
 }
 
@@ -239,16 +194,56 @@ spec fn are_reportable(
   }
 }
 
-proof fn window_has_room(grid: Grid, first: Int, start: Int, at: Int, count: Int, end: Int) {
-  require first <= start <= at <= at + count <= end
-  claim started(grid, first)
-    <= started(grid, start)
-    <= started(grid, at)
-    <= started(grid, at + count)
-    <= started(grid, end)
-  claim started(grid, at + count) - started(grid, start) <= at + count - start
+// The cells of the voxels `from..to` can be named by themselves.
+proof fn part_is_within(grid: Grid, sized: [u32], first: Int, from: Int, to: Int, end: Int) {
+  spec base = started(grid, first)
+  spec (low, high) = (started(grid, from) - base, started(grid, to) - base)
 
-  numbering.started_grows(grid, at, at + count)
+  require first <= from < to <= end, are_sized(grid, sized, first, end)
+
+  claim 0 <= low <= high <= sized.size and high - low <= to - from and low <= from - first
+  claim are_sized(grid, sized[low..high], from, to)
+  claim roots_in(grid, sized[low..high], base + low, from, to)
+    == roots_in(grid, sized, base, from, to)
+
+  numbering.started_grows(grid, first, from)
+  numbering.started_grows(grid, from, to)
+  numbering.started_grows(grid, to, end)
+  part_has_same_roots(grid, sized, base, from, to, from, to)
+}
+
+// The cells of the voxels `first..end` are all that it takes to find the roots among them.
+pub proof fn part_has_same_roots(
+  grid: Grid,
+  sized: [u32],
+  base: Int,
+  first: Int,
+  end: Int,
+  from: Int,
+  to: Int,
+) {
+  spec (low, high) = (started(grid, first) - base, started(grid, end) - base)
+
+  require first <= from, to <= end, 0 <= low <= high <= sized.size
+  decreases to - from
+
+  claim roots_in(grid, sized[low..high], base + low, from, to)
+    == roots_in(grid, sized, base, from, to)
+
+  if from < to {
+    part_has_same_roots(grid, sized, base, first, end, from, to - 1)
+    numbering.started_grows(grid, first, to - 1)
+    numbering.started_grows(grid, to, end)
+  }
+}
+
+pub proof fn roots_join(grid: Grid, sized: [u32], base: Int, from: Int, middle: Int, to: Int) {
+  require from <= middle <= to
+  decreases to - middle
+  claim roots_in(grid, sized, base, from, to)
+    == roots_in(grid, sized, base, from, middle) + roots_in(grid, sized, base, middle, to)
+
+  if to > middle { roots_join(grid, sized, base, from, middle, to - 1) }
 }
 
 // Where the root is that has `count` others before it.
