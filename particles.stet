@@ -19,10 +19,9 @@ pub type VoxelSize = F64 where 0.001 <= it <= 1_000_000.0
 pub type Widths {
   pub readonly shape: Shape,
   pub readonly voxel_size: VoxelSize,
-  written: Written?,
+  written: Written,
   clearances: List<u32>,
-} where clearances.size == shape.voxel_count()
-  claim scaling.is_written(@voxel_size, @written)
+} where clearances.size == shape.voxel_count() and scaling.is_written(voxel_size, written)
 
 // Measures a grid once, for any number of questions. Everything beyond its four sides counts as
 // solid, and the space above the top and below the bottom doesn't.

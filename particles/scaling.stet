@@ -4,38 +4,37 @@ import ../particles { Diameter, VoxelSize }
 
 // A voxel size as a decimal fraction, such as 12 / 10 for 1.2. Its digits times a whole width are
 // exact, so the division rounds just as reading that width's decimal would.
-pub type Written { digits: F64, scale: F64 } where 1.0 <= scale <= 1e11 and 1.0 <= digits <= 1e9
+//
+// Not every size has one. That's a flag, and not an optional, since an optional would keep a
+// caller's loop over `width_at` from being vectorized.
+pub type Written { exists: Bool, digits: F64 = 1.0, scale: F64 = 1.0 }
+  where 1.0 <= scale <= 1e11 and 1.0 <= digits <= 1e9
 
-// Returns none if the size is whole, since its products are then exact anyway, or if it has over
+// A size has no fraction if it's whole, since its products are then exact anyway, or if it has over
 // nine significant digits.
-pub fn as_written(size: VoxelSize) -> Written? {
-  claim is_written(size, result)
-
+pub fn as_written(size: VoxelSize) -> Written {
   (digits, exponent) = size.decimal_digits() else panic("a voxel size is finite")
-  if exponent >= 0 or digits >= 1_000_000_000 { return none }
+  if exponent >= 0 or digits >= 1_000_000_000 { return Written { exists: false } }
 
-  written = Written { digits: F64(digits), scale: F64.from_decimal(1, -exponent) }
-  if written.digits / written.scale != size { panic("a voxel size equals its own decimal") }
-  written
+  Written { exists: true, digits: F64(digits), scale: F64.from_decimal(1, -exponent) }
 }
 
 // The fraction, if there is one, is this size.
-pub spec fn is_written(size: VoxelSize, written: Written?) -> Bool {
-  if written is some(it) { it.digits / it.scale == size }
+pub fn is_written(size: VoxelSize, written: Written) -> Bool {
+  not written.exists or written.digits / written.scale == size
 }
 
-pub fn width_of(clearance: u32, size: VoxelSize, written: Written?) -> F64 {
+pub fn width_of(clearance: u32, size: VoxelSize, written: Written) -> F64 {
   claim if clearance == 0 { result < 0.0 }  // So nothing fits at a solid voxel.
   claim result >= in_voxels(clearance) * size
 
   voxels = in_voxels(clearance)
   multiplied = voxels * size
-  fraction = written else return multiplied
-  if voxels != voxels.floor() { return multiplied }
+  if not written.exists or voxels != voxels.floor() { return multiplied }
 
   // A caller may multiply a diameter out or type it, and either can be the larger: 3 * 0.1 is over
   // 0.3, and 3 * 0.3 is under 0.9.
-  typed = voxels * fraction.digits / fraction.scale
+  typed = voxels * written.digits / written.scale
   if typed > multiplied { typed } else { multiplied }
 }
 
@@ -47,7 +46,7 @@ fn in_voxels(clearance: u32) -> F64 { 2.0 * F64(clearance).sqrt() - 1.0 }
 // It searches the very widths that are reported. Squaring the diameter, or dividing it by the voxel
 // size, would round another way, and then a particle might not fit at a voxel whose width it was
 // given.
-pub fn largest_too_small(diameter: Diameter, size: VoxelSize, written: Written?) -> u32 {
+pub fn largest_too_small(diameter: Diameter, size: VoxelSize, written: Written) -> u32 {
   proved require is_written(size, written)
   claim every clearance: u32 {
     (diameter <= width_of(clearance, size, written)) == (clearance > result)
@@ -74,15 +73,15 @@ pub fn largest_too_small(diameter: Diameter, size: VoxelSize, written: Written?)
 }
 
 // Rounding never puts two widths out of order.
-pub proof fn widths_are_in_order(a: u32, b: u32, size: VoxelSize, written: Written?) {
+pub proof fn widths_are_in_order(a: u32, b: u32, size: VoxelSize, written: Written) {
   require is_written(size, written)
   claim if a < b { width_of(a, size, written) < width_of(b, size, written) }
 
   if a < b {
     prove in_voxels(a) + 1e-5 < in_voxels(b)
     prove in_voxels(a) * size + 1e-6 * size < in_voxels(b) * size
-    if written is some(it) {
-      prove in_voxels(a) * it.digits / it.scale <= in_voxels(a) * size + 1e-6 * size
+    if written.exists {
+      prove in_voxels(a) * written.digits / written.scale <= in_voxels(a) * size + 1e-6 * size
     }
   }
 }
