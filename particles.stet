@@ -86,6 +86,7 @@ pub fn Widths.profile(self) -> Profile { @profile_of(descent.steps(@shape, @clea
 
 fn Widths.profile_of(self, steps: [Step]) -> Profile {
   proved require are_in_order(steps, @shape.height)
+  claim result.height == @shape.height and result.voxel_size == @voxel_size
 
   prove every a in steps {
     every b in steps {
