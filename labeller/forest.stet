@@ -264,8 +264,6 @@ internal simd fn union_all(edit cells: [u32], base: u32, edit links: [Link]) {
           == (is_whole(start, base, group) and holds_links(group, asked, 0, asked.size))
       }
 
-      invariant every j in 0..kept { links[j].later + links[j].earlier < limit - 1 }
-
       (later, earlier) = (links[i].later, links[i].earlier)
       above = u32(parent(cells, base, parent(cells, base, later)))
       cells[Int(later) - base] = min(above, earlier)

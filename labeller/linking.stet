@@ -210,8 +210,6 @@ simd fn plant_vectors(edit own: [u32], first_runs: (u32, u32, u32), parents: [u1
   claim every i in 0..own.size.round_down(lanes) { own[i] == listed_run(parents[i], first_runs) }
 
   for at in 0..own.size - (lanes - 1) by lanes {
-    invariant at % lanes == 0 and every i in 0..at { own[i] == listed_run(parents[i], first_runs) }
-
     var vector = vectors.widen(parents, at)
     for k in 0..lanes { vector[k] = parent_run(vector[k], first_runs) }
 

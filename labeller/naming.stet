@@ -82,7 +82,6 @@ pub fn name(numbering: Numbering, edit cells: [u32], first: Int, end: Int) -> Li
   base = numbering.runs_before(first)
   var work = Workspace(cells.size), districts = List<District>()
   for district in first.round_down(district_size)..end by district_size {
-    invariant district == first.round_down(district_size) + districts.size * district_size
     invariant work.is_ready(grid, cells.size)
     invariant are_districts(grid, districts, sized, base, first, district)
     invariant is_named(grid, cells, sized, base, started(grid, max(district, first)) - base)
@@ -92,7 +91,6 @@ pub fn name(numbering: Numbering, edit cells: [u32], first: Int, end: Int) -> Li
     (from, to) = (numbering.runs_before(start) - base, numbering.runs_before(stop) - base)
     prove cells[from..to] == sized[from..to]
     districts.push(name_district(numbering, edit cells[from..to], district, start, stop, edit work))
-    prove are_districts(grid, districts, sized, base, first, stop)
   }
 
   districts
@@ -145,7 +143,6 @@ fn name_district(
   spec base = started(grid, start)
   var done = 0, found = 0
   for at in start..stop by window_size {
-    invariant work.window.is_on(grid) and work.has_lists_like(old work)
     invariant 0 <= found <= done and done == started(grid, min(at, stop)) - base
     invariant is_named(grid, cells, sized, base, done)
     invariant are_entries(
@@ -282,10 +279,6 @@ inline fn list_voxels(window: Window, first: u32, edit places: Numbers, edit vox
   for i in 0..window.run_count {
     prove places[i] == bits.place(window.starts, i, 64 * window.word_count)
     voxels[i] = first + u32(places[i])
-  }
-
-  prove every mark in 0..64 * window.word_count {
-    if bit(window.starts, mark) { ones(window.starts, mark) < window.run_count }
   }
 }
 

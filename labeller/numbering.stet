@@ -295,7 +295,6 @@ simd fn Window.read_voxels(edit self, grid: Grid, first: Int, count: Int) {
       bit(@starts, i) == (i < row and starts_row(first + i, width))
     }
 
-    proof next_row(first + row, width)
     @starts[row >> 6] |= u64(1) << (row & 63)
   }
 

@@ -314,9 +314,7 @@ internal simd fn list_pairs(
       spec done += 4
     }
 
-    prove every word in group..group + lanes { tallied.count(word) <= done } by {
-      prove left[word - group] == 0
-    }
+    prove every word in group..group + lanes { tallied.count(word) <= done }
 
     proof group_is_counted(tallied, group, lanes, done)
   }

@@ -57,7 +57,6 @@ pub fn largest_too_small(diameter: Diameter, size: VoxelSize, written: Written) 
 
   var too_small = 0, enough = 1 << 32
   while enough - too_small > 1 {
-    invariant 0 <= too_small < enough <= 1 << 32
     invariant diameter > width_of(u32(too_small), size, written)
     invariant enough == 1 << 32 or diameter <= width_of(u32(enough), size, written)
 

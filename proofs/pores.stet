@@ -280,7 +280,6 @@ proof fn bottom_runs_are_wet(voxels: Grid, cells: [u32]) {
           name < layer_size
         }
       } by {
-        paths.place_is_known(voxels.shape, voxel)
         paths.links_go_both_ways(voxels, name, voxel)
       }
     }

@@ -148,7 +148,6 @@ proof fn reported_so_far(
     spec mark = done - 1
     spec i = ones(listing.window.starts, mark)
     reported_so_far(grid, listing, district, at, count, offsets, sizes, mark)
-    bits.ones_grow(listing.window.starts, done, 64 * listing.window.word_count)
     prove started(grid, at + mark) == first_run + i
   }
 }
@@ -206,9 +205,6 @@ proof fn part_is_within(grid: Grid, sized: [u32], first: Int, from: Int, to: Int
   claim roots_in(grid, sized[low..high], base + low, from, to)
     == roots_in(grid, sized, base, from, to)
 
-  numbering.started_grows(grid, first, from)
-  numbering.started_grows(grid, from, to)
-  numbering.started_grows(grid, to, end)
   part_has_same_roots(grid, sized, base, from, to, from, to)
 }
 
@@ -233,7 +229,6 @@ pub proof fn part_has_same_roots(
   if from < to {
     part_has_same_roots(grid, sized, base, first, end, from, to - 1)
     numbering.started_grows(grid, first, to - 1)
-    numbering.started_grows(grid, to, end)
   }
 }
 

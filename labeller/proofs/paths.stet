@@ -226,7 +226,6 @@ pub proof fn labels_are_shared(grid: Grid, a: Int, b: Int, label: Int?, other: I
 
   if are_linked(grid, a, b) { links_go_both_ways(grid, a, b) }
   if label is some(name) {
-    links_go_both_ways(grid, name, a)
     if are_linked(grid, a, b) {
       links_join(grid, name, a, b)
       label_is_unique(grid, b, label, other)
@@ -278,11 +277,6 @@ pub proof fn roots_are_names(grid: Grid, cells: [u32], voxel: Int) {
     } else {
       spec first = start_of(grid, root_under(grid, cells, voxel))
       trees_are_regions(grid, cells, first, voxel)
-      prove first < voxel by {
-        if first >= voxel { numbering.started_grows(grid, voxel, first) }
-      }
-
-      prove are_linked(grid, first, voxel)
     }
   }
 }

@@ -64,7 +64,6 @@ proof fn pair_can_be_joined(grid: Grid, start: [u32], size: Int, number: Int) {
     is_slab(grid, apart, first, end)
   }
 
-  prove number * (2 * size) < voxel_count
   contacts.slabs_are_layers(grid.shape, size, 2 * number + 1)
   prove first == cut(grid, size, 2 * number) and end == cut(grid, size, 2 * number + 2)
   prove is_slab(

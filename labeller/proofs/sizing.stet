@@ -258,8 +258,6 @@ proof fn vectors_are_added(
   require are_added(cells, listed, base, roots[..count], lengths[..count], count)
   claim is_grown(cells, flat, base, from + whole)
   claim is_credited(cells, flat, base, from, reached, whole)
-
-  same_are_pending(roots, lengths, roots[..count], lengths[..count], base, count)
 }
 
 // A new root's cell already stood for the voxel that `credit` leaves out.
@@ -382,7 +380,6 @@ proof fn window_is_measured(
   claim is_measured_up_to(grid, cells, linked, first, at + count)
 
   forest.forest_splits(cells, base, to)
-  forest.forest_splits(earlier, base, to)
 }
 
 // Each run has at least one voxel.
@@ -505,7 +502,6 @@ proof fn reached_rises(
   claim reached[i] < reached[later]
 
   spec (from, to) = (bits.place(window.starts, i, end), bits.place(window.starts, later, end))
-  prove from < to
 
   bits.ones_grow(window.empty, from + 1, to)
 }

@@ -333,7 +333,6 @@ proof fn stays_short(near: F64, exact: F64, centre: F64, nearest: F64, radius: F
   prove gap * centre >= radius * radius * (3.99 / unit)
   prove centre * centre >= 0.48 / unit
   square_is_under(near, limit - gap, limit)
-  prove exact.sqrt() <= limit + 0.5 / unit
 }
 
 proof fn square_is_under(square: F64, low: F64, high: F64) {
